@@ -1,0 +1,180 @@
+// Arithmetic as the engineer wrote it. Answers are computed from this form, so that they don't
+// depend on the algebra that lays out the chart.
+import math
+import scan
+import unicode
+import ./numbers
+import ./problem { refuse }
+
+pub type Expression =
+  | number(F64, spelling: Text)
+  | name(Text)
+  | group(Expression)
+  | square_root(Expression)
+  | negated(Expression)
+  | inverted(Expression)
+  | power(base: Expression, exponent: Expression)
+  | sum(List<Expression>)
+  | product(List<Expression>)
+
+pub data Equation { left: Expression, right: Expression }
+
+const digits = ascii_set("0123456789")
+const digits_and_point = ascii_set("0123456789.")
+
+pub fn parse_equation(text: Str) -> Equation {
+  var input = scan.new(text)
+  {
+    left = parse_sum(edit input)
+    input.expect_token("=")
+    right = parse_sum(edit input)
+    if input.skip_to_token() is not none { fail input.error("expected +, -, *, / or ^") }
+    Equation { left, right }
+  } catch e {
+    fail match e {
+      scan.ParseError(error) => refuse("{error.message} {describe_place(text[error.offset..])}")
+      TooDeep(_) => refuse("the formula is nested too deeply")
+    }
+  }
+}
+
+fn describe_place(rest: Str) -> Text {
+  if rest.is_blank() { "at the end of the formula" } else { "at '{rest.trim()}'" }
+}
+
+fn parse_sum(edit input: scan.Scanner) -> Expression {
+  var terms: List<Expression> = [parse_product(edit input)]
+  loop {
+    if input.eat_token("+") {
+      terms.push(parse_product(edit input))
+    } else if eat_minus(edit input) {
+      terms.push(:negated(parse_product(edit input)))
+    } else {
+      return if terms is [only] { only } else { :sum(terms) }
+    }
+  }
+}
+
+fn parse_product(edit input: scan.Scanner) -> Expression {
+  var factors: List<Expression> = [parse_power(edit input)]
+  loop {
+    if input.eat_token("*") or input.eat_token("×") or input.eat_token("·") {
+      factors.push(parse_power(edit input))
+    } else if input.eat_token("/") {
+      factors.push(:inverted(parse_power(edit input)))
+    } else {
+      return if factors is [only] { only } else { :product(factors) }
+    }
+  }
+}
+
+fn parse_power(edit input: scan.Scanner) -> Expression {
+  max_depth 64
+
+  if eat_minus(edit input) { return :negated(parse_power(edit input)) }
+  base = parse_atom(edit input)
+  if input.eat_token("^") { :power(base, parse_power(edit input)) } else { base }
+}
+
+fn parse_atom(edit input: scan.Scanner) -> Expression {
+  if input.eat_token("(") { return :group(parse_until_closed(edit input)) }
+  if input.peek_byte() is some(byte) and digits_and_point.has(byte) {
+    return parse_number(edit input)
+  }
+
+  word = input.eat_chars_while(c => unicode.is_letter(c) or c.is_digit() or c == '_')
+  match word {
+    "" => fail input.error("expected a number or a name")
+    "pi" | "π" => :number(math.pi, "π")
+    "sqrt" => {
+      input.expect_token("(")
+      :square_root(parse_until_closed(edit input))
+    }
+    else => :name(word)
+  }
+}
+
+fn parse_until_closed(edit input: scan.Scanner) -> Expression {
+  inner = parse_sum(edit input)
+  input.expect_token(")")
+  inner
+}
+
+fn parse_number(edit input: scan.Scanner) -> Expression {
+  start = input.offset()
+  input.skip_while(digits_and_point)
+  if input.eat("e") or input.eat("E") {
+    _ = input.eat("-") or input.eat("+")
+    input.skip_while(digits)
+  }
+
+  spelling = input.text_since(start)
+  value = numbers.parse(spelling) else fail input.error_at(start, "expected a number")
+  :number(value, spelling)
+}
+
+fn eat_minus(edit input: scan.Scanner) -> Bool { input.eat_token("-") or input.eat_token("−") }
+
+// The names from left to right, with any repeats.
+pub fn Expression.names(self) -> List<Text> {
+  match self {
+    :number(_, _) => []
+    :name(name) => [name]
+    :group(inner) | :square_root(inner) | :negated(inner) | :inverted(inner) => inner.names()
+    :power(base, exponent) => base.names() + exponent.names()
+    :sum(parts) | :product(parts) => parts.flat_map(part => part.names())
+  }
+}
+
+pub fn Expression.evaluate(self, values: Map<Text, F64>) -> F64 {
+  match self {
+    :number(value, _) => value
+    :name(name) => values.get(name) else panic("every name has a value")
+    :group(inner) => inner.evaluate(values)
+    :square_root(inner) => inner.evaluate(values).sqrt()
+    :negated(inner) => -inner.evaluate(values)
+    :inverted(inner) => 1.0 / inner.evaluate(values)
+    :power(base, exponent) => base.evaluate(values).pow(exponent.evaluate(values))
+    :sum(terms) => terms.sum(term => term.evaluate(values))
+    :product(factors) => {
+      var result = 1.0
+      for factor in factors { result *= factor.evaluate(values) }
+      result
+    }
+  }
+}
+
+// The equation as it's printed on the card.
+pub fn Equation.typeset(self) -> Text { "{@left.typeset()} = {@right.typeset()}" }
+
+fn Expression.typeset(self) -> Text {
+  match self {
+    :number(_, text) | :name(text) => text
+    :group(inner) => "({inner.typeset()})"
+    :square_root(:name(name)) => "√{name}"
+    :square_root(inner) => "√({inner.typeset()})"
+    :negated(inner) => "−{inner.typeset()}"
+    :inverted(inner) => "/ {inner.typeset()}"
+    :power(base, exponent) => {
+      plain = exponent.typeset()
+      base.typeset() + (numbers.superscript(plain) else "^{plain}")
+    }
+    :sum(terms) => {
+      var text = terms[0].typeset()
+      for term in terms[1..] {
+        text += if term is :negated(inner) { " − {inner.typeset()}" } else { " + {term.typeset()}" }
+      }
+
+      text
+    }
+    :product(factors) => {
+      var text = factors[0].typeset()
+      for factor in factors[1..] {
+        text += if factor is :inverted(_) { " " } else { " × " }
+        text += factor.typeset()
+      }
+
+      text
+    }
+  }
+}

@@ -1,0 +1,41 @@
+import ./problem { Problem }
+
+fn value_of(text: Str) -> F64 {
+  parse_equation("y = {text}").right.evaluate(Map.of_pairs([("a", 2.0), ("ρ_1", 3.0)]))
+}
+
+fn refusal(text: Str) -> Text {
+  _ = parse_equation(text) catch Problem(problem) { return problem.message }
+  "accepted"
+}
+
+test "operators bind as they do in mathematics" {
+  expect value_of("1 + a * ρ_1^2") == 19.0
+  expect value_of("10 - a - ρ_1") == 5.0
+  expect value_of("12 / a / 2 * ρ_1") == 9.0
+  expect value_of("-a^2") == -4.0
+  expect value_of("a^-1") == 0.5
+  expect value_of("a^ρ_1^2") == 512.0
+  expect value_of("sqrt(8 × a) · (ρ_1 − 1)") == 8.0
+  expect value_of("2.5e-1 * a + .5") == 1.0
+  expect value_of("pi").is_near(3.14159, 0.00001)
+}
+
+test "names are listed from left to right" {
+  expect parse_equation("y = b * sqrt(a) / (pi * b^c)").right.names() == ["b", "a", "b", "c"]
+}
+
+test "an equation is typeset" {
+  expect parse_equation("1/f=2*pi*a^-2/sqrt(b)-(c*d)^0.8+sqrt(3*e)").typeset()
+    == "1 / f = 2 × π × a⁻² / √b − (c × d)^0.8 + √(3 × e)"
+}
+
+test "a mistake is reported with its place" {
+  expect refusal("y = 2 a") == "expected +, -, *, / or ^ at 'a'"
+  expect refusal("y = a *") == "expected a number or a name at the end of the formula"
+  expect refusal("y = 1.2.3 * a") == "expected a number at '1.2.3 * a'"
+  expect refusal("y = (a").ends_with("at the end of the formula")
+  expect refusal("y = " + "(".repeat(10_000)) == "the formula is nested too deeply"
+}
+
+test "no text crashes the parser" (text: Text) { _ = refusal(text) }
