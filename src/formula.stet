@@ -1,0 +1,218 @@
+// A formula that parallel scales can solve, with an axis for each of its quantities.
+import ./axis { Axis, Curve, Range, float_noise }
+import ./expression { Equation }
+import ./problem { refuse }
+import ./terms { Factor, Term }
+
+pub const max_inputs = 5
+
+// What the engineer says about a quantity. Only the answer may go without a range.
+pub data Entry { name: Text, range: Range?, unit: Text = "", description: Text = "" }
+
+pub data Quantity { name: Text, unit: Text, description: Text, axis: Axis }
+
+pub type Inputs = List<Quantity> where 1 <= it.size <= max_inputs
+
+pub type Formula {
+  pub readonly equation: Equation,
+  pub readonly inputs: Inputs,
+  pub readonly answer: Quantity,
+  pub readonly is_product: Bool,
+  pub readonly constant: F64,  // The answer's level is this plus the sum of the inputs' levels.
+  left: LeftSide,
+}
+
+// The left side of the equation is coefficient × answer^power.
+data LeftSide { name: Text, coefficient: F64, power: F64 }
+
+pub fn Formula.new(equation: Equation, entries: [Entry]) -> Formula {
+  check_names(equation, entries)
+  left = left_side(equation)
+  right = terms.expand(equation.right)
+  for term in right { check_term(term) }
+
+  var inputs = List<Quantity>()
+  is_product = is_product_of_powers(right, entries)
+  for term in right {
+    for factor in term.factors {
+      curve: Curve = if is_product {
+        :logarithm(factor.power)
+      } else {
+        :power(term.coefficient, factor.power)
+      }
+
+      inputs.push(input_quantity(entry_for(factor.name, entries), factor, curve))
+    }
+  }
+
+  constant = if is_product {
+    right[0].coefficient.abs().ln() - left.coefficient.abs().ln()
+  } else {
+    right.filter(term => term.factors.is_empty()).sum(term => term.coefficient)
+  }
+
+  entry = entry_for(left.name, entries)
+  curve: Curve = if is_product {
+    :logarithm(left.power)
+  } else {
+    :power(left.coefficient, left.power)
+  }
+
+  axis = answer_axis(entry, curve, possible_answers(equation, left, inputs, entry))
+  answer = Quantity { name: entry.name, unit: entry.unit, description: entry.description, axis }
+  Formula { equation, inputs, answer, is_product, constant, left }
+}
+
+// Computes the answer from the equation as it was written, given a value for each input. It's none
+// if the answer isn't on its scale.
+pub fn Formula.answer_for(self, values: [F64]) -> F64? {
+  side = right_side(@equation, @left, @inputs, values)
+  if @left.power != 1.0 and side < 0.0 { return none }
+
+  answer = side.pow(1.0 / @left.power)
+  levels = @answer.axis.levels()
+  level = @answer.axis.curve.level(answer)
+  distance = max(levels.low - level, level - levels.high)
+  if distance <= 2.0 * float_noise * levels.width() { answer } else { none }
+}
+
+// The value of answer^power.
+fn right_side(equation: Equation, left: LeftSide, inputs: [Quantity], values: [F64]) -> F64 {
+  var by_name = Map<Text, F64>()
+  for index, input in inputs { by_name[input.name] = values[index] }
+  equation.right.evaluate(by_name) / left.coefficient
+}
+
+fn check_names(equation: Equation, entries: [Entry]) {
+  known = equation.right.names().size
+  if not (1 <= known <= max_inputs) {
+    fail refuse("the right side needs 1 to {max_inputs} quantities, and has {known}")
+  }
+
+  var names = Set<Text>()
+  for name in equation.left.names() + equation.right.names() {
+    if names.has(name) {
+      fail refuse("{name} has one scale, so it can be in the formula only once")
+    }
+
+    names.add(name)
+  }
+
+  for entry in entries {
+    if not names.has(entry.name) { fail refuse("{entry.name} isn't in the formula") }
+  }
+}
+
+fn left_side(equation: Equation) -> LeftSide {
+  left = terms.expand(equation.left)
+  if left is [term] and term.factors is [factor] {
+    check_term(term)
+    return LeftSide { name: factor.name, coefficient: term.coefficient, power: factor.power }
+  }
+
+  fail refuse("the left side has to be the answer or a power of it, such as R, 1/R or c^2")
+}
+
+fn check_term(term: Term) {
+  if not term.coefficient.is_finite() or term.factors.any(factor => not factor.power.is_finite()) {
+    fail refuse("a constant in the formula isn't a finite number")
+  }
+
+  for factor in term.factors {
+    if term.coefficient == 0.0 or factor.power == 0.0 {
+      fail refuse("{factor.name} has no effect in the formula")
+    }
+  }
+}
+
+// A power of one quantity is both a sum and a product. It's a product unless its range has zero.
+fn is_product_of_powers(right: [Term], entries: [Entry]) -> Bool {
+  if right is [term] {
+    [factor] = term.factors else return true
+    return not (entry_for(factor.name, entries).range is some(range) and range.has(0.0))
+  }
+
+  if right.any(term => term.factors.size > 1) {
+    fail refuse(
+      "the formula mixes a sum with a product of quantities, and has to be one or the other"
+    )
+  }
+
+  false
+}
+
+fn entry_for(name: Str, entries: [Entry]) -> Entry {
+  entries.first_where(entry => entry.name == name) else Entry { name, range: none }
+}
+
+fn input_quantity(entry: Entry, factor: Factor, curve: Curve) -> Quantity {
+  name = entry.name
+  range = entry.range else fail refuse("{name} needs a range, as in '{name}: 1 to 10'")
+  if range.has(0.0) and (curve is :logarithm(_) or factor.power < 0.0) {
+    fail refuse("{name} multiplies or divides, so its range can't include zero")
+  }
+
+  if range.low < 0.0 and factor.is_under_root {
+    fail refuse("{name} has a fractional power, so its range can't be negative")
+  }
+
+  if range.low < 0.0 < range.high and factor.power.floor_mod(2.0) == 0.0 {
+    fail refuse("{name} has an even power, so its range can't cross zero")
+  }
+
+  axis = Axis { curve, range }
+  check_precision(name, axis)
+  Quantity { name, unit: entry.unit, description: entry.description, axis }
+}
+
+// An answer that has a power is taken to be positive. The range is infinite at a pole.
+fn possible_answers(equation: Equation, left: LeftSide, inputs: [Quantity], entry: Entry) -> Range {
+  bottom = right_side(equation, left, inputs, inputs.map(input => input.axis.value_along(0.0)))
+  top = right_side(equation, left, inputs, inputs.map(input => input.axis.value_along(1.0)))
+  if not bottom.is_finite() or not top.is_finite() { fail beyond_arithmetic(left.name) }
+
+  side = Range.between(bottom, top)
+  if left.power == 1.0 { return side }
+  if side.high <= 0.0 {
+    fail refuse("{left.name} has a power, so the formula has to make it positive")
+  }
+
+  if entry.range is none and (side.low < 0.0 or (side.low == 0.0 and left.power < 0.0)) {
+    fail refuse("some values give no positive {left.name}, so it needs a range of its own")
+  }
+
+  lowest = if side.low > 0.0 { side.low } else { 0.0 }
+  Range.between(lowest.pow(1.0 / left.power), side.high.pow(1.0 / left.power))
+}
+
+fn answer_axis(entry: Entry, curve: Curve, possible: Range) -> Axis {
+  exact = Axis { curve, range: limited_by(entry, possible) }
+  check_precision(entry.name, exact)
+  Axis { curve, range: limited_by(entry, exact.with_round_ends().range) }
+}
+
+fn limited_by(entry: Entry, range: Range) -> Range {
+  wanted = entry.range else return range
+  overlap = Range { low: max(range.low, wanted.low), high: min(range.high, wanted.high) }
+  if overlap.low >= overlap.high {
+    fail refuse("the formula never gives {entry.name} in its range")
+  }
+
+  overlap
+}
+
+// These bounds keep ticks and positions well within what floating point can tell apart.
+fn check_precision(name: Str, axis: Axis) {
+  levels = axis.levels()
+  if not (1e-100 <= axis.range.magnitude() <= 1e100 and 1e-100 <= levels.magnitude() <= 1e100) {
+    fail beyond_arithmetic(name)
+  }
+
+  if [axis.range, levels].any(range => range.width() <= 1e-10 * range.magnitude()) {
+    fail refuse("{name} varies too little to compute with")
+  }
+}
+
+fn beyond_arithmetic(name: Str) -> problem.Problem {
+  refuse("{name} gets too large or too small to compute with")
+}

@@ -1,0 +1,69 @@
+import ./expression { parse_equation }
+import ./problem { Problem }
+
+fn formula_of(text: Str, ranges: [(Str, F64, F64)]) -> Formula {
+  entries = ranges.map(((name, low, high)) => Entry { name, range: Range { low, high } })
+  Formula.new(parse_equation(text), entries)
+}
+
+fn refusal(text: Str, ranges: [(Str, F64, F64)] = [("a", 1.0, 2.0), ("b", 3.0, 4.0)]) -> Text {
+  _ = formula_of(text, ranges) catch Problem(problem) { return problem.message }
+  "accepted"
+}
+
+test "the levels add up to the answer's" {
+  text = each("y = 3 * a^2 / b", "2 * y^2 = a * b", "y = -a * b", "1/y = 1/a + 2 * sqrt(b) + 7")
+  formula = formula_of(text, [("a", 1.0, 5.0), ("b", 2.0, 9.0)])
+  answer = formula.answer_for([2.0, 3.0]) else panic("it's in range")
+  total = formula.inputs[0].axis.curve.level(2.0) + formula.inputs[1].axis.curve.level(3.0)
+  expect formula.answer.axis.curve.level(answer).is_near(formula.constant + total, 1e-12)
+}
+
+test "the answer's scale covers every possible answer, unless it has a range" {
+  ranges = [("a", 3.0, 6.0), ("b", 4.0, 8.0)]
+  whole = formula_of("c^2 = a^2 + b^2", ranges)
+  expect whole.answer.axis.range == Range { low: 5.0, high: 10.0 }
+  expect whole.answer_for([6.0, 8.0]) == 10.0
+
+  cut = formula_of("c^2 = a^2 + b^2", [ranges[0], ranges[1], ("c", 0.0, 7.5)])
+  expect cut.answer.axis.range == Range { low: 5.0, high: 7.5 }
+  expect cut.answer_for([6.0, 8.0]) is none
+}
+
+test "a range for the answer cuts off a pole, and what has no root" {
+  lens = formula_of("1/v = 1/f - 1/u", [("f", 1.0, 4.0), ("u", 2.0, 8.0), ("v", 2.0, 20.0)])
+  expect lens.answer.axis.range == Range { low: 2.0, high: 20.0 }
+  expect lens.answer_for([2.0, 4.0]) == 4.0
+  expect lens.answer_for([4.0, 2.0]) is none and lens.answer_for([2.0, 2.0]) is none
+
+  root = formula_of("sqrt(y) = a - b", [("a", 0.0, 5.0), ("b", 0.0, 5.0), ("y", 0.0, 25.0)])
+  expect root.answer_for([3.0, 1.0]) == 4.0 and root.answer_for([1.0, 3.0]) is none
+}
+
+test "a formula of the wrong shape is refused" {
+  expect refusal("y = 3") == "the right side needs 1 to 5 quantities, and has 0"
+  expect refusal("y = a*b*c*d*e*f") == "the right side needs 1 to 5 quantities, and has 6"
+  expect refusal("y = a * b / a") == "a has one scale, so it can be in the formula only once"
+  expect refusal("a = a * b") == "a has one scale, so it can be in the formula only once"
+  expect refusal("y = a") == "b isn't in the formula"
+  expect refusal("y = a * b * c") == "c needs a range, as in 'c: 1 to 10'"
+  expect refusal("y = a * b + 1").starts_with("the formula mixes a sum with a product")
+  expect refusal("y + 1 = a + b").starts_with("the left side has to be the answer")
+  expect refusal("y = a + 0 * b") == "b has no effect in the formula"
+  expect refusal("y = a + b / 0") == "a constant in the formula isn't a finite number"
+}
+
+test "a range that no scale can show is refused" {
+  around_zero = [("a", -1.0, 2.0), ("b", 3.0, 4.0)]
+  expect refusal("y = a * b", around_zero).ends_with("can't include zero")
+  expect refusal("y = 1/a + b", around_zero).ends_with("can't include zero")
+  expect refusal("y = a^2 + b", around_zero).ends_with("can't cross zero")
+  expect refusal("y = a^3 + b", around_zero) == "accepted"
+  expect refusal("y = sqrt(a^2)", [("a", -2.0, -1.0)]).ends_with("can't be negative")
+  expect refusal("y^2 = a - b") == "y has a power, so the formula has to make it positive"
+  expect refusal("1/y = 2 * a - b").ends_with("needs a range of its own")
+  expect refusal("y = a", [("a", 1.0, 2.0), ("y", 2.0, 3.0)])
+    == "the formula never gives y in its range"
+  expect refusal("y = a^2000 * b") == "y gets too large or too small to compute with"
+  expect refusal("y = a + b + 1e20") == "y varies too little to compute with"
+}
