@@ -1,0 +1,154 @@
+// Reads the engineer's description of a card, which is lines of "key: value".
+import ./axis { Range }
+import ./expression { Equation, parse_equation }
+import ./formula { Entry, Formula }
+import ./numbers
+import ./problem { Problem, refuse }
+
+// The card's size in millimeters.
+pub data Paper { width: F64, height: F64 }
+
+// How far a reading may be off: by a percentage, or by an amount in the answer's unit.
+pub data Margin { amount: F64, is_percent: Bool }
+
+pub data Description {
+  title: Text,
+  formula: Formula,
+  example: List<F64>?,  // It has a value for each of the formula's inputs.
+  tolerance: Margin?,
+  paper: Paper,
+}
+
+// The lines that have been read so far.
+data Draft {
+  title: Text = "",
+  equation: Equation? = none,
+  entries: List<Entry> = [],
+  example: Map<Text, F64>? = none,
+  tolerance: Margin? = none,
+  paper: Paper = Paper { width: 148.0, height: 210.0 },
+}
+
+// The number of ticks grows with the card, so it can't be endless.
+const max_side_mm = 2000.0
+
+pub fn parse(text: Str) -> Description {
+  var draft = Draft {}, keys = Set<Text>()
+  for index, line in text.trim_prefix("\u{feff}").lines() {
+    if line.is_blank() or line.trim().starts_with("#") { continue }
+    {
+      (key, some(value)) = line.cut(':') else fail refuse("expected a name, a colon and a value")
+      if keys.has(key.trim()) { fail refuse("{key.trim()} is given twice") }
+      keys.add(key.trim())
+      draft.read(key.trim(), value.trim())
+    } catch Problem(problem) {
+      fail refuse("line {index + 1}: {problem.message}")
+    }
+  }
+
+  equation = draft.equation else fail refuse("there's no line such as 'formula: y = a * b^2'")
+  parsed = Formula.new(equation, draft.entries)
+  example = if draft.example is some(values) { some(example_values(parsed, values)) } else { none }
+  Description {
+    title: draft.title,
+    formula: parsed,
+    example,
+    tolerance: draft.tolerance,
+    paper: draft.paper,
+  }
+}
+
+fn Draft.read(edit self, key: Str, value: Str) {
+  match key {
+    "title" => @title = value
+    "formula" => @equation = parse_equation(value)
+    "example" => @example = parse_example(value)
+    "tolerance" => @tolerance = parse_margin(value)
+    "card" => @paper = parse_paper(value)
+    else => @entries.push(parse_entry(key, value))
+  }
+}
+
+// Reads "4 to 20 cm, rotor radius". Each of the three parts may be missing.
+fn parse_entry(name: Str, text: Str) -> Entry {
+  (head, tail) = text.cut(',')
+  after_comma = tail else ""
+  if head.bytes.last() is some('0'..='9') and after_comma.get(0) is some('0'..='9') {
+    fail refuse("a number can't have a comma in it")
+  }
+
+  description = after_comma.trim()
+  words = head.words().list()
+  if words is [low, "to", high, ..] {
+    range = Range { low: parse_number(low), high: parse_number(high) }
+    if range.low >= range.high { fail refuse("a range has to go from low to high") }
+    return Entry { name, range, unit: words[3..].join(" "), description }
+  }
+
+  // A mistyped range mustn't end up on the card as a unit.
+  if head.chars.first() is some('0'..='9' | '.' | '-' | '−') and not head.starts_with("1/") {
+    fail refuse("expected a range such as '1 to 10'")
+  }
+
+  Entry { name, range: none, unit: head.trim(), description }
+}
+
+fn parse_number(text: Str) -> F64 {
+  numbers.parse(text.trim()) else fail refuse("'{text.trim()}' isn't a number")
+}
+
+fn parse_example(text: Str) -> Map<Text, F64> {
+  var values = Map<Text, F64>()
+  for part in text.split(',') {
+    (name, some(value)) = part.cut('=') else fail refuse("expected values such as 'a = 1, b = 2'")
+    if values.has(name.trim()) { fail refuse("{name.trim()} is given twice") }
+    values[name.trim()] = parse_number(value)
+  }
+
+  values
+}
+
+fn example_values(parsed: Formula, by_name: Map<Text, F64>) -> List<F64> {
+  for name, _ in by_name {
+    if not parsed.inputs.any(input => input.name == name) {
+      fail refuse("the example has {name}, which isn't on the formula's right side")
+    }
+  }
+
+  values = parsed.inputs.map(input => {
+    value = by_name.get(input.name) else fail refuse("the example has no value for {input.name}")
+    if not input.axis.range.has(value) { fail refuse("the example's {input.name} is out of range") }
+    value
+  })
+
+  if parsed.answer_for(values) is none { fail refuse("the example's answer is out of range") }
+  values
+}
+
+fn parse_margin(text: Str) -> Margin {
+  amount = parse_number(text.trim_suffix("%"))
+  if amount <= 0.0 { fail refuse("the tolerance has to be above zero") }
+  Margin { amount, is_percent: text.ends_with("%") }
+}
+
+fn parse_paper(text: Str) -> Paper {
+  match text.lower_ascii() {
+    "a4" => Paper { width: 210.0, height: 297.0 }
+    "a5" => Paper { width: 148.0, height: 210.0 }
+    "a6" => Paper { width: 105.0, height: 148.0 }
+    else => {
+      (width, some(height)) = text.trim_suffix("mm").cut('x')
+        else fail refuse("expected A4, A5, A6 or a size such as '120 x 180 mm'")
+      Paper { width: parse_side(width), height: parse_side(height) }
+    }
+  }
+}
+
+fn parse_side(text: Str) -> F64 {
+  side = parse_number(text)
+  if not (0.0 < side <= max_side_mm) {
+    fail refuse("a card's side has to be above 0 and at most {max_side_mm} mm")
+  }
+
+  side
+}

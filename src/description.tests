@@ -1,0 +1,61 @@
+const rotor = """
+  # A comment
+  title: Rotor force: model 5
+  formula: F = 1.118e-5 * r * N^2
+
+  r: 4 to 20 cm, rotor radius, to the tube's tip
+  N: 500 to 1.5e4
+  """
+
+fn refusal(text: Str) -> Text {
+  _ = parse(text) catch Problem(problem) { return problem.message }
+  "accepted"
+}
+
+fn refusal_of_line(line: Str) -> Text { refusal("{rotor}\n{line}") }
+
+test "every part of a description is read" {
+  read =
+    parse("{rotor}\nF: × g, force\nexample: N = 3000, r = 10\ntolerance: 5 %\ncard: 90 x 140 mm")
+  expect read.title == "Rotor force: model 5"
+  expect read.formula.inputs.map(input => "{input.name}|{input.unit}|{input.description}")
+    == ["r|cm|rotor radius, to the tube's tip", "N||"]
+  expect read.formula.inputs[1].axis.range == Range { low: 500.0, high: 15000.0 }
+  expect read.formula.answer.unit == "× g" and read.formula.answer.description == "force"
+  expect read.example is some(values) and values == [10.0, 3000.0]
+  expect read.tolerance == Margin { amount: 5.0, is_percent: true }
+  expect read.paper == Paper { width: 90.0, height: 140.0 }
+}
+
+test "only the formula and the ranges are required" {
+  read = parse("\u{feff}formula: y = a\r\na: -1 to 1\r\n")
+  expect read.example is none and read.tolerance is none and read.paper.width == 148.0
+  expect refusal("") == "there's no line such as 'formula: y = a * b^2'"
+}
+
+test "a mistake is reported with its line" {
+  expect refusal_of_line("F") == "line 7: expected a name, a colon and a value"
+  expect refusal_of_line("r : 1 to 2") == "line 7: r is given twice"
+  expect refusal_of_line("F: 2 to 2") == "line 7: a range has to go from low to high"
+  expect refusal_of_line("F: 1 to inf") == "line 7: 'inf' isn't a number"
+  expect refusal_of_line("F: 1 to 2,000 g") == "line 7: a number can't have a comma in it"
+  expect refusal_of_line("F: 10-500 g") == "line 7: expected a range such as '1 to 10'"
+  expect refusal_of_line("F: 1/s") == "accepted"
+  expect refusal_of_line("tolerance: 0%") == "line 7: the tolerance has to be above zero"
+  expect refusal_of_line("card: B5").starts_with("line 7: expected A4")
+  expect refusal_of_line("card: 100 x 1e9").ends_with("at most 2000 mm")
+}
+
+test "an example has each input once, in its range" {
+  expect refusal_of_line("example: r = 5") == "the example has no value for N"
+  expect refusal_of_line("example: r = 5, r = 6") == "line 7: r is given twice"
+  expect refusal_of_line("example: r = 3, N = 600") == "the example's r is out of range"
+  expect refusal_of_line("example: r = 5, N = 600, F = 1").starts_with("the example has F")
+  expect refusal_of_line("example: r = 5, N = 600\nF: 100 to 900")
+    == "the example's answer is out of range"
+}
+
+test "a damaged description doesn't crash the reader" (position: u16, c: Char) {
+  at = Int(position) % rotor.size
+  _ = refusal("{rotor[..at]}{c}{rotor[at + 1..]}")
+}

@@ -1,0 +1,161 @@
+// Chooses the ticks on a scale, and which of them are labeled.
+//
+// Round numbers called *posts* are placed first, and get the labels. The gap between two posts is
+// then divided evenly, so that a reader can count the ticks that have no label.
+import ./axis { Axis }
+import ./numbers
+
+pub type Rank = minor | medium | major
+
+pub data Tick { value: F64, rank: Rank, is_labeled: Bool = false }
+
+// The smallest distances between neighbors, in millimeters.
+pub const label_gap = 3.2
+const post_gap = 5.5
+const tick_gap = 0.8
+
+// A scale of some length.
+data Rule { axis: Axis, mm_per_level: F64 }
+
+// The ticks run from the lowest value to the highest, and both ends are labeled.
+pub fn graduate(axis: Axis, length: F64) -> List<Tick> {
+  rule = Rule { axis, mm_per_level: length / axis.levels().width() }
+  first_posts = if axis.curve.is_linear() { rule.enclosing_posts() } else { rule.one_digit_posts() }
+
+  var posts: List<F64> = [first_posts[0]]
+  for next in first_posts[1..] { rule.add_posts(edit posts, next) }
+
+  var inner = List<Tick>()
+  for index in 1..posts.size {
+    inner.append(rule.ticks_between(posts[index - 1], posts[index]))
+    inner.push(Tick { value: posts[index], rank: :major })
+  }
+
+  var ticks: List<Tick> = [Tick { value: axis.range.low, rank: :major, is_labeled: true }]
+  for tick in inner {
+    if not axis.range.has(tick.value) { continue }
+    room =
+      min(rule.distance(tick.value, axis.range.low), rule.distance(tick.value, axis.range.high))
+    if room >= tick_gap {
+      ticks.push(Tick { ..tick, is_labeled: tick.rank is :major and room >= label_gap })
+    }
+  }
+
+  ticks.push(Tick { value: axis.range.high, rank: :major, is_labeled: true })
+  ticks
+}
+
+fn Rule.distance(self, a: F64, b: F64) -> F64 {
+  (@axis.curve.level(a) - @axis.curve.level(b)).abs() * @mm_per_level
+}
+
+// Whether those of these rising values that are on the scale are far enough apart.
+fn Rule.has_room(self, values: [F64], gap: F64) -> Bool {
+  shown = values.filter(value => @axis.range.has(value))
+  for index in 1..shown.size {
+    if @distance(shown[index - 1], shown[index]) < gap { return false }
+  }
+
+  true
+}
+
+// The multiples of a power of ten that's wider than the range, from below it to above it.
+fn Rule.enclosing_posts(self) -> List<F64> {
+  range = @axis.range
+  place = numbers.decade(range.width()) + 1
+  var posts: List<F64> = [
+    numbers.round(range.low, place, :down),
+    numbers.round(range.low, place, :up),
+    numbers.round(range.high, place, :up),
+  ]
+  posts.dedup()
+  posts
+}
+
+// On an uneven scale, numbers such as 20 and 0.5 are placed wherever they fit, the roundest first.
+// The nearest ones beyond each end are posts too, so that the ticks run to the ends.
+fn Rule.one_digit_posts(self) -> List<F64> {
+  range = @axis.range
+  largest = numbers.decade(range.magnitude())
+  smallest = if range.has(0.0) {
+    largest - 12
+  } else {
+    numbers.decade(min(range.low.abs(), range.high.abs()))
+  }
+
+  var posts: List<F64> = if range.has(0.0) { [0.0] } else { [] }
+  for digit in [1, 5, 2, 3, 7, 4, 6, 8, 9] {
+    for exponent in reverse smallest..largest + 1 {
+      for value in [F64.from_decimal(digit, exponent), F64.from_decimal(-digit, exponent)] {
+        if range.has(value) and posts.all(post => @distance(post, value) >= label_gap) {
+          posts.push(value)
+        }
+      }
+    }
+  }
+
+  posts.push_unique(numbers.round(range.low, numbers.decade(range.low), :down))
+  posts.push_unique(numbers.round(range.high, numbers.decade(range.high), :up))
+  posts.sorted_by(post => post)
+}
+
+// Adds the posts that fit between the last one and `next`, and then `next`.
+fn Rule.add_posts(self, edit posts: List<F64>, next: F64) {
+  last = posts[posts.size - 1]
+  if last < @axis.range.high and next > @axis.range.low {
+    if @finest_division(last, next, max_parts: 10, gap: post_gap) is some(division) {
+      for value in division.values()[1..] { @add_posts(edit posts, value) }
+      return
+    }
+  }
+
+  posts.push(next)
+}
+
+fn Rule.ticks_between(self, low: F64, high: F64) -> List<Tick> {
+  division = @finest_division(low, high, max_parts: 25, gap: tick_gap) else return []
+  values = division.values()
+  every_nth = if division.step is 5 | 50 | 500 { 2 } else { 5 }
+
+  var ticks = List<Tick>()
+  for index in 1..values.size - 1 {
+    is_medium = (division.first / division.step + index) % every_nth == 0
+    ticks.push(Tick { value: values[index], rank: if is_medium { :medium } else { :minor } })
+  }
+
+  ticks
+}
+
+// Even steps from first × 10^exponent to last × 10^exponent. Whole numbers keep them exact.
+data Division { first: Int, last: Int, step: Int, exponent: Int }
+
+fn Division.values(self) -> List<F64> {
+  List.filled_by(
+    (@last - @first) / @step + 1,
+    index => F64.from_decimal(@first + index * @step, @exponent),
+  )
+}
+
+fn Rule.finest_division(self, low: F64, high: F64, max_parts: Int, gap: F64) -> Division? {
+  exponent = numbers.decade(high - low) - 2
+  first = try in_units(low, exponent)
+  last = try in_units(high, exponent)
+  for step in [5, 10, 20, 50, 100, 200, 500] {
+    if first % step != 0 or last % step != 0 or not (2 <= (last - first) / step <= max_parts) {
+      continue
+    }
+
+    division = Division { first, last, step, exponent }
+    if @has_room(division.values(), gap) { return division }
+  }
+
+  none
+}
+
+// The value as a whole number of 10^exponent, if it is one and floating point can count it.
+fn in_units(value: F64, exponent: Int) -> Int? {
+  if value == 0.0 { return 0 }
+  (digits, own_exponent) = numbers.decimal_digits(value)
+  if own_exponent < exponent or numbers.decade(value) - exponent > 15 { return none }
+  digits * Int(10).pow(own_exponent - exponent)
+}

@@ -1,0 +1,84 @@
+import ./axis { Curve, Range }
+
+const linear = Curve.power(1.0, 1.0)
+const logarithmic = Curve.logarithm(1.0)
+
+// Draws a scale as text, with a dot for a minor tick, a colon for a medium one and a bar for a
+// major.
+fn sketch(curve: Curve, low: F64, high: F64, length: F64) -> Text {
+  graduate(Axis { curve, range: Range { low, high } }, length)
+    .map(tick => match tick.rank {
+      _ if tick.is_labeled => " {numbers.show(tick.value)} "
+      :major => "|"
+      :medium => ":"
+      :minor => "."
+    })
+    .join("")
+    .replace("  ", " ")
+    .trim()
+}
+
+test "a linear scale is evenly divided" {
+  expect sketch(linear, 0.0, 30.0, 30.0) == "0 ....:.... 10 ....:.... 20 ....:.... 30"
+  expect sketch(linear, -0.2, 0.2, 18.0) == "−0.2 ....:.... 0 ....:.... 0.2"
+  expect sketch(linear, 1.333, 1.334, 12.0) == "1.333 .... 1.3335 .... 1.334"
+}
+
+test "an end keeps its label, and a post that's too near gives way" {
+  expect sketch(linear, 7.0, 22.0, 15.0) == "7 ..|....:....|. 22"
+}
+
+test "an uneven scale has as many labels as it has room for" {
+  expect sketch(logarithmic, 1.0, 10.0, 30.0) == "1 .... 2 .... 3 .:. 5 .:. 7 .. 10"
+  expect sketch(logarithmic, 1.0, 1000.0, 25.0) == "1 . 3 10 . 30 100 . 300 1000"
+  expect sketch(logarithmic, 1.0, 1e9, 25.0) == "1 | 1000 100000 10⁷ 10⁹"
+  expect sketch(:power(1.0, 2.0), 0.0, 10.0, 40.0)
+    == "0 3 .:. 5 .... 6 .... 7 .... 8 .... 9 .... 10"
+}
+
+test "a scale with no room still shows its ends" {
+  expect sketch(logarithmic, 18.0, 25.0, 0.01) == "18 25"
+}
+
+table Shape  | curve: Curve      | allows_zero: Bool {
+  straight   | :power(-3.0, 1.0) | true
+  cubic      | :power(1.0, 3.0)  | true
+  reciprocal | :power(1.0, -1.0) | false
+  log        | :logarithm(-0.5)  | false
+}
+
+test "ticks are in order, apart, and evenly stepped between posts" (
+  shape: Shape,
+  start: i16,
+  width: u16,
+  exponent: i8,
+  length: u8,
+) {
+  first = if shape.allows_zero { Int(start) } else { Int(start).abs() + 1 }
+  place = Int(exponent) / 10
+  range = Range {
+    low: F64.from_decimal(first, place),
+    high: F64.from_decimal(first + Int(width) + 1, place),
+  }
+
+  axis = Axis { curve: shape.curve, range }
+  mm = F64(length) + 4.0
+  ticks = graduate(axis, mm)
+  apart = mm / axis.levels().width()
+
+  expect ticks[0].value == range.low and ticks[ticks.size - 1].value == range.high
+  for i in 1..ticks.size {
+    expect ticks[i - 1].value < ticks[i].value
+    expect (shape.curve.level(ticks[i].value) - shape.curve.level(ticks[i - 1].value)).abs() * apart
+      > 0.79
+  }
+
+  labels = ticks.filter(tick => tick.is_labeled).map(tick => shape.curve.level(tick.value) * apart)
+  for i in 1..labels.size { expect (labels[i] - labels[i - 1]).abs() > 3.19 }
+
+  for i in 2..ticks.size - 2 {
+    if ticks[i].rank is :major { continue }
+    step = ticks[i].value - ticks[i - 1].value
+    expect (ticks[i + 1].value - ticks[i].value).is_near(step, step * 1e-6)
+  }
+}
