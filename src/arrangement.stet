@@ -1,0 +1,90 @@
+// Where a chart's lines stand, and the reading error that follows from that.
+//
+// Lines are numbered in the order of use. Step k lays the ruler from line 2k to line 2k + 1, and
+// crosses line 2k + 2, which stands between them. So line 0 and the odd lines are inputs, the last
+// line is the answer, and the other even lines are turning lines. With one input there are no
+// steps, and the answer shares line 0.
+//
+// Any such positions make a correct chart. Where the ruler crosses is a weighted mean of the two
+// heights that it joins, so each line has an *influence*: how far the answer moves when the ruler
+// moves 1 mm on that line. A line's magnification has to be the answer's divided by its influence,
+// and the longest line then sets the size of them all.
+
+// How far a hand is typically off, across the ruler's edge, each time it sets, marks or reads it.
+pub const hand_error_mm = 0.2
+
+// What the lines have to show. A share is a part of the levels that all the inputs span together.
+pub data Demand {
+  input_shares: List<F64>,
+  answer_share: F64,  // What's needed to show the answer's scale, with the inputs centered.
+  height: F64,
+}
+
+// The standard deviation of a reading, as a share.
+pub type ReadingError = F64 where it >= 0.0
+
+pub data Arrangement {
+  order: List<Size>,        // The inputs, in the order of use.
+  xs: List<F64>,            // For each line, in millimeters.
+  mm_per_share: List<F64>,  // For each line.
+  error: ReadingError,
+}
+
+pub fn line_count(inputs: Int) -> Int { 2 * inputs - 1 }
+
+// The line of the input that's used in this place of the order.
+pub fn input_line(place: Int) -> Int { max(2 * place - 1, 0) }
+
+pub fn Arrangement.new(demand: Demand, take order: List<Size>, take xs: List<F64>) -> Arrangement {
+  require xs.size == line_count(order.size)
+
+  influences = influences_of(xs)
+  var longest = demand.answer_share
+  for place, input in order {
+    longest = max(longest, demand.input_shares[input] / influences[input_line(place)])
+  }
+
+  answer_mm = demand.height / longest
+  mm_per_share = influences.map(influence => answer_mm / influence)
+  lengths = List.filled_by(order.size, place => {
+    demand.input_shares[order[place]] * mm_per_share[input_line(place)]
+  })
+
+  error = hand_error_mm * hand_errors_squared(xs, influences, lengths).sqrt() / answer_mm
+  Arrangement { order, xs, mm_per_share, error }
+}
+
+fn influences_of(xs: [F64]) -> List<F64> {
+  var influences = List.filled(xs.size, 1.0)
+  for step in reverse 0..xs.size / 2 {
+    along = crossing_fraction(xs, step)
+    influences[2 * step] = (1.0 - along) * influences[2 * step + 2]
+    influences[2 * step + 1] = along * influences[2 * step + 2]
+  }
+
+  influences
+}
+
+// How far from a step's first line to its second the crossed line stands.
+fn crossing_fraction(xs: [F64], step: Int) -> F64 {
+  (xs[2 * step + 2] - xs[2 * step]) / (xs[2 * step + 1] - xs[2 * step])
+}
+
+// The variance of the answer's height, in units of one hand error's. A step has three independent
+// errors, and each is stretched by the slant at which the ruler meets the lines. The slant is
+// averaged over settings that are spread evenly along the input scales, whose `lengths` are given.
+fn hand_errors_squared(xs: [F64], influences: [F64], lengths: [F64]) -> F64 {
+  if lengths.size == 1 { return 2.0 }
+
+  var total = 0.0, first_variance = lengths[0].powi(2) / 12.0
+  for step in 0..lengths.size - 1 {
+    second_variance = lengths[step + 1].powi(2) / 12.0
+    slope_squared = (first_variance + second_variance) / (xs[2 * step + 1] - xs[2 * step]).powi(2)
+    total += (1.0 + slope_squared) * influences[2 * step..2 * step + 3].sum(each => each * each)
+
+    along = crossing_fraction(xs, step)
+    first_variance = (1.0 - along).powi(2) * first_variance + along.powi(2) * second_variance
+  }
+
+  total
+}
