@@ -1,0 +1,146 @@
+// Looks for the arrangement that reads most accurately.
+//
+// It tries every order of the inputs, with every left-to-right sequence of the lines, evenly
+// spaced. Then it takes the most promising, and shifts their lines for as long as that helps.
+import ./arrangement { Demand, line_count }
+import ./trials { Trials }
+
+// What a line needs beside it, in millimeters: for its labels, and for half of its heading. Labels
+// are on the left, except on the rightmost line.
+pub data Room { labels: F64, heading: F64 }
+
+pub data Space { width: F64, inputs: List<Room>, answer: Room }
+
+const turning_room = Room { labels: 0.0, heading: 2.5 }
+const clearance = 2.0
+
+// On random formulas, ten times as many finalists lowered the error by at most about 2%.
+const finalists = 500
+
+// `sequence` has the lines from left to right. `slack` shares out the spare width among the gaps
+// between them.
+data Layout { order: List<Size>, sequence: List<Size>, slack: List<F64> }
+
+// There's no winner if nothing fits the space.
+pub fn search(demand: Demand, space: Space) -> Trials {
+  var trials = Trials.new()
+  count = demand.input_shares.size
+  if count == 1 {
+    widest = [space.inputs[0], space.answer].map(room => max(room.labels, 2.0 * room.heading))
+    if widest.all(width => width + clearance <= space.width / 2.0) {
+      _ = trials.try_out(demand, [0], [space.width / 2.0])
+    }
+
+    return trials
+  }
+
+  gaps = line_count(count) - 1
+  slack = List.filled(gaps, 1.0 / F64(gaps))
+  all_sequences = sequences(count)
+  var leaders = List<(F64, Layout)>()
+  for order in orders(count) {
+    for sequence in all_sequences {
+      layout = Layout { order, sequence, slack }
+      xs = layout.positions(space) else continue
+      error = trials.try_out(demand, order, xs)
+      place = leaders.partition_point(leader => leader.0 <= error)
+      if place < finalists {
+        leaders.insert(place, (error, layout))
+        leaders.truncate(finalists)
+      }
+    }
+  }
+
+  for (error, layout) in leaders { refine(edit trials, demand, space, layout, error) }
+  trials
+}
+
+// Every order of the inputs, except that swapping the first two would only mirror the chart.
+fn orders(count: Int) -> List<List<Size>> {
+  var found: List<List<Size>> = [[]]
+  for input in 0..count {
+    found =
+      found.flat_map(order => List.filled_by(order.size + 1, at => inserted(order, at, input)))
+  }
+
+  found.filter(order => order[0] < order[1])
+}
+
+// Every sequence in which line 0 is left of line 1, and each crossed line is between its two.
+fn sequences(count: Int) -> List<List<Size>> {
+  var found: List<List<Size>> = [[0, 2, 1]]
+  for step in 1..count - 1 {
+    var longer = List<List<Size>>()
+    for sequence in found {
+      for to in 0..=sequence.size {
+        with_input = inserted(sequence, to, 2 * step + 1)
+        from = with_input.find(2 * step) else panic("the last step added this line")
+        for at in min(from, to) + 1..=max(from, to) {
+          longer.push(inserted(with_input, at, 2 * step + 2))
+        }
+      }
+    }
+
+    found = longer
+  }
+
+  found
+}
+
+fn inserted(items: [Size], at: Size, item: Size) -> List<Size> {
+  items[..at] + [item] + items[at..]
+}
+
+// Each line's distance from the left edge of the space, or none if they don't fit.
+fn Layout.positions(self, space: Space) -> List<F64>? {
+  var xs = List.filled(@sequence.size, 0.0), edge = -clearance
+  for column, line in @sequence {
+    room = @room_of(line, space)
+    with_labels = max(room.labels, room.heading)
+    is_last = column == @sequence.size - 1
+    xs[line] = edge + clearance + if is_last { room.heading } else { with_labels }
+    edge = xs[line] + if is_last { with_labels } else { room.heading }
+  }
+
+  spare = space.width - edge
+  if spare < 0.0 { return none }
+
+  var shift = 0.0
+  for gap, line in @sequence[1..] {
+    shift += spare * @slack[gap]
+    xs[line] += shift
+  }
+
+  xs
+}
+
+fn Layout.room_of(self, line: Size, space: Space) -> Room {
+  if line == @sequence.size - 1 { return space.answer }
+  if line == 0 or line % 2 == 1 { space.inputs[@order[(line + 1) / 2]] } else { turning_room }
+}
+
+// Moves slack from one gap to another while that lowers the error, in smaller and smaller amounts.
+fn refine(edit trials: Trials, demand: Demand, space: Space, start: Layout, start_error: F64) {
+  var layout = start, error = start_error, amount = 0.25
+  while amount > 0.001 {
+    before = error
+    for from in 0..start.slack.size {
+      for to in 0..start.slack.size {
+        if from == to or layout.slack[from] == 0.0 { continue }
+
+        var moved = layout
+        part = min(amount, layout.slack[from])
+        moved.slack[from] -= part
+        moved.slack[to] += part
+        xs = moved.positions(space) else panic("moving slack keeps the width")
+        moved_error = trials.try_out(demand, moved.order, xs)
+        if moved_error < error {
+          layout = moved
+          error = moved_error
+        }
+      }
+    }
+
+    if error > 0.999 * before { amount /= 2.0 }
+  }
+}
