@@ -1,0 +1,126 @@
+// The scales and turning lines as they're printed. Positions are in millimeters from the chart's
+// top left corner, and are already rounded as they will be in the file.
+import ./arrangement { Demand, input_line }
+import ./formula { Formula, Quantity }
+import ./lettering { Style }
+import ./numbers
+import ./problem { refuse }
+import ./search { Room, Space }
+import ./ticks { Tick }
+
+// A label starts this far from its scale's line.
+pub const label_offset = 3.4
+
+pub data Mark { tick: Tick, y: F64 }
+
+pub data Scale {
+  quantity: Quantity,
+  x: F64,
+  faces_right: Bool,
+  mm_per_level: F64,
+  marks: List<Mark>,  // From the lowest value to the highest.
+}
+
+pub data TurningLine { x: F64, top: F64, bottom: F64 }
+
+pub data Chart {
+  scales: List<Scale>,  // In the order of use, so the answer's is last.
+  turning_lines: List<TurningLine>,
+  error: F64,  // The standard deviation of the level that's read.
+  arrangements_tried: Size,
+}
+
+pub fn Chart.answer_scale(self) -> read Scale { @scales[@scales.size - 1] }
+
+pub fn lay_out(formula: Formula, width: F64, height: F64) -> Chart {
+  claim if succeeds { has_one_scale_each(formula, result.scales) }
+
+  span = formula.inputs.sum(input => input.axis.levels().width())
+  demand = demand_of(formula, span, height)
+  trials = search.search(demand, Space {
+    width,
+    inputs: formula.inputs.map(input => room_for(input, height)),
+    answer: room_for(formula.answer, height),
+  })
+
+  best = trials.best else fail refuse("the scales don't fit side by side, so use a wider card")
+
+  // The middle levels all stand at half height, and the answer grows up the card.
+  upward = if formula.answer.axis.rises() { -1.0 } else { 1.0 }
+  lines = List.filled_by(best.xs.size, line => Line {
+    x: best.xs[line].round_to(2),
+    is_rightmost: best.xs.all(x => x <= best.xs[line]),
+    middle_y: height / 2.0,
+    y_per_level: upward * best.mm_per_share[line] / span,
+  })
+
+  var scales = List<Scale>(), turning_lines = List<TurningLine>(), span_so_far = 0.0
+  for place, index in best.order {
+    input = formula.inputs[index]
+    scales.push(lines[input_line(place)].scale(input, input.axis.levels().at(0.5)))
+    span_so_far += input.axis.levels().width()
+    if 0 < place < best.order.size - 1 { turning_lines.push(lines[2 * place].blank(span_so_far)) }
+  }
+
+  // A lone input is back to back with its answer.
+  if scales.size == 1 { scales[0].faces_right = false }
+  scales.push(lines[lines.size - 1].scale(formula.answer, middle_answer_level(formula)))
+
+  if not has_one_scale_each(formula, scales) { panic("an order has each input once") }
+  Chart { scales, turning_lines, error: best.error * span, arrangements_tried: trials.errors.size }
+}
+
+// Every quantity has exactly one scale, with labels on it, and there are no other scales.
+pub fn has_one_scale_each(formula: Formula, scales: [Scale]) -> Bool {
+  quantities = formula.inputs + [formula.answer]
+  scales.size == quantities.size
+    and quantities.all(each => scales.count(scale => scale.quantity.name == each.name) == 1)
+    and scales.all(scale => scale.marks.count(mark => mark.tick.is_labeled) >= 2)
+}
+
+fn middle_answer_level(formula: Formula) -> F64 {
+  formula.constant + formula.inputs.sum(input => input.axis.levels().at(0.5))
+}
+
+fn demand_of(formula: Formula, span: F64, height: F64) -> Demand {
+  middle = middle_answer_level(formula)
+  levels = formula.answer.axis.levels()
+  Demand {
+    input_shares: formula.inputs.map(input => input.axis.levels().width() / span),
+    answer_share: 2.0 * max(levels.high - middle, middle - levels.low) / span,
+    height,
+  }
+}
+
+// A scale has its longest labels when it's at full height.
+fn room_for(quantity: Quantity, height: F64) -> Room {
+  var widest = 0.0
+  for tick in ticks.graduate(quantity.axis, height) {
+    if tick.is_labeled {
+      widest = max(widest, Style.label.width_of(numbers.show(tick.value)))
+    }
+  }
+
+  heading = max(Style.name.width_of(quantity.name), Style.unit.width_of(quantity.unit))
+  Room { labels: label_offset + widest, heading: heading / 2.0 }
+}
+
+// One of the winning arrangement's lines, before anything is drawn on it.
+data Line { x: F64, is_rightmost: Bool, middle_y: F64, y_per_level: F64 }
+
+fn Line.scale(self, quantity: Quantity, middle_level: F64) -> Scale {
+  axis = quantity.axis
+  mm_per_level = @y_per_level.abs()
+  marks = ticks.graduate(axis, mm_per_level * axis.levels().width()).map(tick => Mark {
+    tick,
+    y: (@middle_y + @y_per_level * (axis.curve.level(tick.value) - middle_level)).round_to(2),
+  })
+
+  Scale { quantity, x: @x, faces_right: @is_rightmost, mm_per_level, marks }
+}
+
+// It runs a little beyond the furthest crossing.
+fn Line.blank(self, span: F64) -> TurningLine {
+  reach = @y_per_level.abs() * span / 2.0 + 2.0
+  TurningLine { x: @x, top: @middle_y - reach, bottom: @middle_y + reach }
+}

@@ -1,0 +1,36 @@
+import ./problem { Problem }
+import ./samples { fahrenheit, five_factors, formula_of, rotor, three_terms }
+
+test "a longer formula has a turning line for each input after the second" {
+  (text, scales, turns) =
+    each((fahrenheit, 2, 0), (rotor, 3, 0), (three_terms, 4, 1), (five_factors, 6, 3))
+  formula = formula_of(text)
+  chart = lay_out(formula, 130.0, 120.0)
+  expect chart.scales.size == scales and chart.turning_lines.size == turns
+  expect chart.answer_scale().quantity.name == formula.answer.name
+}
+
+test "the scales fill the height and stay inside it, and the answer grows upward" {
+  chart = lay_out(formula_of(each(fahrenheit, rotor, three_terms, five_factors)), 130.0, 120.0)
+  ys = chart.scales.flat_map(scale => scale.marks.map(mark => mark.y))
+  expect ys.all(y => 0.0 <= y <= 120.0) and ys.any(y => y == 0.0 or y == 120.0)
+  expect chart.answer_scale().marks[0].y > chart.answer_scale().marks[1].y
+}
+
+test "a lone input and its answer are back to back" {
+  [celsius, answer] = lay_out(formula_of(fahrenheit), 130.0, 120.0).scales else panic("two scales")
+  expect celsius.x == answer.x and not celsius.faces_right and answer.faces_right
+}
+
+test "the check on scales notices one that's missing, doubled or bare" {
+  formula = formula_of(rotor)
+  [a, b, c] = lay_out(formula, 130.0, 120.0).scales else panic("three scales")
+  expect has_one_scale_each(formula, [a, b, c])
+  expect not has_one_scale_each(formula, [a, c])
+  expect not has_one_scale_each(formula, [a, a, c])
+  expect not has_one_scale_each(formula, [a, Scale { ..b, marks: [] }, c])
+}
+
+test "a chart that's too narrow is refused" {
+  expect lay_out(formula_of(five_factors), 60.0, 120.0) fails Problem { .. }
+}

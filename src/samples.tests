@@ -1,0 +1,33 @@
+// Descriptions that several modules' tests share.
+import ./description
+import ./formula { Formula }
+
+pub const rotor = """
+  formula: RCF = 1.118e-5 * r * N^2
+  r: 4 to 20 cm, rotor radius
+  N: 500 to 15000 rpm
+  RCF: × g, centrifugal force
+  """
+
+pub const three_terms = """
+  formula: y = a - 2 * b + sqrt(c) + 5
+  a: -10 to 10
+  b: 0 to 4
+  c: 0 to 100
+  """
+
+pub const five_factors = """
+  formula: y = 3 * a * b^2 / (c * sqrt(d) * e)
+  a: 1 to 10
+  b: 2 to 3
+  c: 0.1 to 0.5
+  d: 10 to 1000
+  e: 5 to 8
+  """
+
+pub const fahrenheit = """
+  formula: F = 1.8 * C + 32
+  C: -20 to 100
+  """
+
+pub fn formula_of(text: Str) -> Formula { description.parse(text).formula }
