@@ -1,0 +1,117 @@
+// The steps that a reader takes, and a ruler that takes them. The card's instructions are worded
+// from the same steps. The ruler sees only what's printed, and nothing of the formula.
+import ./chart { Chart, Scale }
+
+// Each holds a position in the chart's list of them.
+pub type Stop = scale(Size) | turning_line(Size)
+
+pub type Step =
+  | read_across  // From scale 0 to scale 1, which is back to back with it.
+  | lay(from: Stop, to_scale: Size, crossing: Stop)
+
+pub fn steps(input_count: Size) -> List<Step> {
+  require input_count >= 1
+
+  // Every scale is named once, in the order in which the chart lists them, with the answer's last.
+  claim result.flat_map(step => scales_named(step)) == range_list(0, input_count + 1)
+
+  // Each step starts where the one before it crossed.
+  claim every k in 1..result.size {
+    result[k] is :lay(from, _, _) and result[k - 1] is :lay(_, _, crossing) and from == crossing
+  }
+
+  if input_count == 1 { return [:read_across] }
+
+  var found = List<Step>(), from = Stop.scale(0)
+  for next in 1..input_count {
+    invariant found.size == next - 1
+    invariant from
+      == if next == 1 {
+        Stop.scale(0)
+      } else if next == input_count {
+        Stop.scale(next)
+      } else {
+        Stop.turning_line(next - 2)
+      }
+
+    invariant found.flat_map(step => scales_named(step))
+      == range_list(0, if next == 1 { 0 } else if next == input_count { next + 1 } else { next })
+
+    crossing: Stop = if next + 1 == input_count {
+      :scale(input_count)
+    } else {
+      :turning_line(next - 1)
+    }
+
+    found.push(:lay(from, next, crossing))
+    from = crossing
+  }
+
+  found
+}
+
+spec fn scales_named(step: Step) -> [Int] {
+  match step {
+    :read_across => [0, 1]
+    :lay(from, to_scale, crossing) => scales_at(from) + [to_scale] + scales_at(crossing)
+  }
+}
+
+spec fn scales_at(stop: Stop) -> [Int] {
+  if stop is :scale(index) { [index] } else { [] }
+}
+
+pub data Point { x: F64, y: F64 }
+
+// One position of the ruler.
+pub data Stroke { from: Point, to: Point, crossing: Point }
+
+pub data Reading { strokes: List<Stroke>, answer: F64 }
+
+// Follows the steps with a steady hand, given each input's value by its name.
+pub fn follow(chart: Chart, values: Map<Text, F64>) -> Reading {
+  var strokes = List<Stroke>(), point = locate(chart.scales[0], values)
+  for step in steps(chart.scales.size - 1) {
+    match step {
+      :read_across => strokes.push(Stroke { from: point, to: point, crossing: point })
+      :lay(_, to_scale, stop) => {
+        to = locate(chart.scales[to_scale], values)
+        x = match stop {
+          :scale(index) => chart.scales[index].x
+          :turning_line(index) => chart.turning_lines[index].x
+        }
+
+        crossing = Point { x, y: interpolate(x, (point.x, point.y), (to.x, to.y)) }
+        strokes.push(Stroke { from: point, to, crossing })
+        point = crossing
+      }
+    }
+  }
+
+  Reading { strokes, answer: read_off(chart.answer_scale(), point.y) }
+}
+
+// People place a value between two ticks in proportion, whatever the scale's curve.
+fn locate(scale: Scale, values: Map<Text, F64>) -> Point {
+  value = values.get(scale.quantity.name) else panic("every input has a value")
+  marks = scale.marks
+  at = marks[1..].find_where(mark => value <= mark.tick.value)
+    else panic("the value is in its range")
+  (below, above) = (marks[at], marks[at + 1])
+  Point {
+    x: scale.x,
+    y: interpolate(value, (below.tick.value, below.y), (above.tick.value, above.y)),
+  }
+}
+
+// The answer's scale grows upward. A crossing beyond an end reads as that end.
+fn read_off(scale: Scale, y: F64) -> F64 {
+  marks = scale.marks
+  at = marks.find_where(mark => mark.y <= y) else return marks[marks.size - 1].tick.value
+  if at == 0 { return marks[0].tick.value }
+  interpolate(y, (marks[at - 1].y, marks[at - 1].tick.value), (marks[at].y, marks[at].tick.value))
+}
+
+fn interpolate(x: F64, first: (F64, F64), second: (F64, F64)) -> F64 {
+  first.1 + (second.1 - first.1) * ((x - first.0) / (second.0 - first.0))
+}
