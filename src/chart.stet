@@ -35,7 +35,7 @@ pub fn Chart.answer_scale(self) -> read Scale { @scales[@scales.size - 1] }
 pub fn lay_out(formula: Formula, width: F64, height: F64) -> Chart {
   claim if succeeds { has_one_scale_each(formula, result.scales) }
 
-  span = formula.inputs.sum(input => input.axis.levels().width())
+  span = formula.span()
   demand = demand_of(formula, span, height)
   trials = search.search(demand, Space {
     width,

@@ -76,11 +76,24 @@ pub fn Formula.answer_for(self, values: [F64]) -> F64? {
   if distance <= 2.0 * float_noise * levels.width() { answer } else { none }
 }
 
+// The width of the levels that the inputs cover together.
+pub fn Formula.span(self) -> F64 { @inputs.sum(input => input.axis.levels().width()) }
+
+// How far along its axis every input has to be for the answer to be this far along its own.
+pub fn Formula.input_fraction(self, answer_fraction: F64) -> F64 {
+  lowest = @constant + @inputs.sum(input => input.axis.levels().low)
+  (@answer.axis.levels().at(answer_fraction) - lowest) / @span()
+}
+
+pub fn Formula.by_name(self, values: [F64]) -> Map<Text, F64> { name_values(@inputs, values) }
+
+fn name_values(inputs: [Quantity], values: [F64]) -> Map<Text, F64> {
+  Map.of_pairs(List.filled_by(inputs.size, index => (inputs[index].name, values[index])))
+}
+
 // The value of answer^power.
 fn right_side(equation: Equation, left: LeftSide, inputs: [Quantity], values: [F64]) -> F64 {
-  var by_name = Map<Text, F64>()
-  for index, input in inputs { by_name[input.name] = values[index] }
-  equation.right.evaluate(by_name) / left.coefficient
+  equation.right.evaluate(name_values(inputs, values)) / left.coefficient
 }
 
 fn check_names(equation: Equation, entries: [Entry]) {

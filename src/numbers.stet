@@ -31,6 +31,11 @@ pub fn show(value: F64) -> Text {
   if digits < 10 { "{text}×{power}" } else { "{text[..1]}.{text[1..]}×{power}" }
 }
 
+// The space doesn't break, so a number and its unit stay on one row.
+pub fn with_unit(value: F64, unit: Str) -> Text {
+  if unit.is_empty() { show(value) } else { "{show(value)}\u{a0}{unit}" }
+}
+
 // The digits of a finite number, and the power of ten to multiply them by.
 pub fn decimal_digits(value: F64) -> (Int, Int) {
   value.decimal_digits() else panic("the number is finite")

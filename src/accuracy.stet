@@ -1,0 +1,107 @@
+// The reading error and the tolerance that a card states, and the sample lines that check them.
+import ./axis { Axis }
+import ./chart { Chart, Scale }
+import ./description { Margin }
+import ./formula { Formula }
+import ./numbers
+import ./problem { refuse }
+import ./ruler
+
+// Both margins are for the worst part of the answer's scale.
+pub data Accuracy { expected: Margin, tolerance: Margin }
+
+// A tolerance allows for this many times the expected error.
+const errors_tolerated = 3.0
+
+// The inputs' fractions are uneven, so that samples fall between ticks as well as at the ends.
+const sample_fractions = [0.0, 0.23, 0.5, 0.81, 1.0]
+
+// `wanted` is the engineer's own tolerance, if there is one.
+pub fn assess(formula: Formula, chart: Chart, wanted: Margin?) -> Accuracy {
+  // The engineer's tolerance is never swapped for a looser one.
+  claim if succeeds and wanted is some(margin) { identical(result.tolerance, margin) }
+
+  answer = formula.answer
+  is_percent = wanted?.is_percent else formula.is_product
+  if is_percent and answer.axis.range.has(0.0) {
+    fail refuse("{answer.name} can be zero, so its tolerance can't be a percentage")
+  }
+
+  slip = errors_tolerated * chart.error + chart.scales.sum(scale => interpolation_error(scale))
+  if slip >= answer.axis.levels().width() {
+    fail refuse("the range of {answer.name} is too narrow to read beside the other ranges")
+  }
+
+  attainable = margin_for(answer.axis, slip, is_percent)
+  tolerance = wanted else attainable
+  if tolerance.amount < attainable.amount {
+    best = show(attainable, answer.unit)
+    fail refuse(
+      "the best card of this size holds only {best}, so use a larger card or narrower ranges"
+    )
+  }
+
+  Accuracy { expected: margin_for(answer.axis, chart.error, is_percent), tolerance }
+}
+
+pub fn show(margin: Margin, unit: Str) -> Text {
+  "±" + numbers.with_unit(margin.amount, if margin.is_percent { "%" } else { unit })
+}
+
+// The most that the level is off when a value is placed between two ticks in proportion.
+fn interpolation_error(scale: Scale) -> F64 {
+  curve = scale.quantity.axis.curve
+  var worst = 0.0
+  for index in 1..scale.marks.size {
+    (low, high) = (scale.marks[index - 1].tick.value, scale.marks[index].tick.value)
+    for sixteenths in 1..16 {
+      along = F64(sixteenths) / 16.0
+      assumed = curve.level(low) + along * (curve.level(high) - curve.level(low))
+      worst = max(worst, (curve.level(low + along * (high - low)) - assumed).abs())
+    }
+  }
+
+  worst
+}
+
+// The most that the answer changes when its level slips by this much, rounded up to two digits.
+// An answer's curve bends only one way, so that's at one of its ends.
+fn margin_for(axis: Axis, slip: F64, is_percent: Bool) -> Margin {
+  levels = axis.levels()
+  var worst = 0.0
+  for level in [levels.low, levels.high - slip] {
+    (a, b) = (axis.value_at(level), axis.value_at(level + slip))
+    change = (a - b).abs()
+    worst = max(worst, if is_percent { 100.0 * change / min(a.abs(), b.abs()) } else { change })
+  }
+
+  Margin { amount: numbers.round(worst, numbers.decade(worst) - 1, :up), is_percent }
+}
+
+// A grid over all the inputs, and lines aimed along the answer's scale in case that's a small part
+// of the grid. Those whose answer isn't on the scale are left out.
+pub fn samples(formula: Formula) -> List<List<F64>> {
+  var grid: List<List<F64>> = [[]]
+  for input in formula.inputs {
+    choices = sample_fractions.map(fraction => input.axis.value_along(fraction))
+    grid = grid.flat_map(values => choices.map(choice => values + [choice]))
+  }
+
+  aimed = sample_fractions.map(fraction => {
+    formula.inputs.map(input => input.axis.value_along(formula.input_fraction(fraction)))
+  })
+
+  (grid + aimed).filter(values => formula.answer_for(values) is not none)
+}
+
+// Whether the ruler, laid through these values, finds the computed answer within the tolerance.
+pub fn hits(formula: Formula, chart: Chart, tolerance: Margin, values: [F64]) -> Bool {
+  computed = formula.answer_for(values) else return false
+  miss = (ruler.follow(chart, formula.by_name(values)).answer - computed).abs()
+  miss
+    <= if tolerance.is_percent {
+      tolerance.amount / 100.0 * computed.abs()
+    } else {
+      tolerance.amount
+    }
+}

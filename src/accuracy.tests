@@ -1,0 +1,52 @@
+import ./chart { lay_out }
+import ./problem { Problem }
+import ./samples as described { fahrenheit, five_factors, formula_of, rotor, three_terms }
+
+fn stated(text: Str, wanted: Margin? = none) -> Text {
+  formula = formula_of(text)
+  accuracy = assess(formula, lay_out(formula, 130.0, 120.0), wanted) catch Problem(problem) {
+    return problem.message.replace("\u{a0}", " ")
+  }
+
+  "{show(accuracy.expected, "")} {show(accuracy.tolerance, "")}".replace("\u{a0}", " ")
+}
+
+test "a sum's error is an amount, and a product's is a percentage" {
+  // Two hand errors of 0.2 mm make 0.283 mm. The scale has 216 degrees in 120 mm.
+  expect stated(fahrenheit) == "±0.51 ±1.6"
+
+  // RCF spans 8.4 in natural logarithms, and three errors on a slanting ruler make about 0.29 mm.
+  expect stated(rotor) == "±2.1 % ±6.8 %"
+}
+
+test "the engineer's tolerance is stated if it can be held, and refused if not" {
+  expect stated(fahrenheit, Margin { amount: 1.6, is_percent: false }) == "±0.51 ±1.6"
+  expect stated(fahrenheit, Margin { amount: 5.0, is_percent: false }) == "±0.51 ±5"
+  expect stated(fahrenheit, Margin { amount: 1.5, is_percent: false })
+    == "the best card of this size holds only ±1.6, so use a larger card or narrower ranges"
+  expect stated(fahrenheit, Margin { amount: 5.0, is_percent: true })
+    == "F can be zero, so its tolerance can't be a percentage"
+}
+
+test "an answer's range that's narrower than the tolerance is refused" {
+  expect stated(rotor.replace("RCF: ", "RCF: 1000 to 1001 ")).contains("too narrow to read")
+}
+
+test "every sample line hits" {
+  formula = formula_of(each(fahrenheit, rotor, three_terms, five_factors))
+  chart = lay_out(formula, 130.0, 120.0)
+  tolerance = assess(formula, chart, none).tolerance
+  expect samples(formula).size >= Int(5).pow(formula.inputs.size)
+  expect samples(formula).all(values => hits(formula, chart, tolerance, values))
+}
+
+test "the samples notice a scale that's out of place by a little more than the tolerance" {
+  formula = formula_of(three_terms)
+  var chart = lay_out(formula, 130.0, 120.0)
+  tolerance = assess(formula, chart, none).tolerance
+  edit scale = chart.scales[each(0..4)]
+  shift = 1.1 * tolerance.amount * scale.mm_per_level
+  for edit mark in scale.marks { mark.y += shift }
+
+  expect not samples(formula).all(values => hits(formula, chart, tolerance, values))
+}
