@@ -76,6 +76,11 @@ pub fn Formula.answer_for(self, values: [F64]) -> F64? {
   if distance <= 2.0 * float_noise * levels.width() { answer } else { none }
 }
 
+// Whether some of the inputs' values give no answer on its scale.
+pub fn Formula.can_miss_scale(self) -> Bool {
+  [0.0, 1.0].any(end => @answer_for(@inputs.map(input => input.axis.value_along(end))) is none)
+}
+
 // The width of the levels that the inputs cover together.
 pub fn Formula.span(self) -> F64 { @inputs.sum(input => input.axis.levels().width()) }
 

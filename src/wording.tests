@@ -1,0 +1,46 @@
+import ./chart { lay_out }
+import ./samples { fahrenheit, five_factors, formula_of, rotor }
+
+fn plain(text: Paragraph) -> Text {
+  text.words.map(word => word.text).join(" ").replace("\u{a0}", " ")
+}
+
+fn chart_of(text: Str) -> Chart { lay_out(formula_of(text), 130.0, 120.0) }
+
+fn errors_of(text: Str) -> Text {
+  plain(errors(formula_of(text), accuracy.assess(formula_of(text), chart_of(text), none)))
+}
+
+test "one or two inputs take one instruction" {
+  expect instructions(chart_of(rotor)).map(plain)
+    == ["Lay a ruler from r (rotor radius) to N and read RCF (centrifugal force) where it crosses."]
+  expect instructions(chart_of(fahrenheit)).map(plain)
+    == ["Find C on the left of the line and read F opposite it."]
+}
+
+test "the instructions name the scales in the chart's order" {
+  chart = chart_of(five_factors)
+  names = chart.scales.map(scale => scale.quantity.name)
+  expect instructions(chart).map(plain) == [
+    "Lay a ruler from {names[0]} to {names[1]} and mark turning line 1.",
+    "Lay it from that mark to {names[2]} and mark turning line 2.",
+    "Lay it from that mark to {names[3]} and mark turning line 3.",
+    "Lay it from that mark to {names[4]} and read y where it crosses.",
+  ]
+}
+
+test "the example's answer has the digits that can be read" {
+  expect plain(example(formula_of(rotor), chart_of(rotor), [10.0, 3000.0]))
+    == "Example (dashed): r = 10 cm, N = 3000 rpm gives RCF ≈ 1010 × g."
+  expect plain(example(formula_of(fahrenheit), chart_of(fahrenheit), [37.0]))
+    == "Example (dashed): C = 37 gives F ≈ 98.6."
+}
+
+test "the errors say where they vary, and where the ruler can miss" {
+  expect errors_of(rotor)
+    == "Expected reading error ±2.1 %, for a hand that's off by 0.2 mm. Tolerance ±6.8 %."
+
+  lens = errors_of("formula: 1/v = 1/f - 1/u\nf: 5 to 20\nu: 10 to 100\nv: 5 to 50 cm")
+  expect lens.contains(" cm at the scale's worst end")
+  expect lens.ends_with("If the ruler misses the v scale, this card has no answer.")
+}
