@@ -7,8 +7,9 @@ import ./numbers
 import ./problem { refuse }
 import ./ruler
 
-// Both margins are for the worst part of the answer's scale.
-pub data Accuracy { expected: Margin, tolerance: Margin }
+// The margins are for the worst part of the answer's scale. The tolerance is the one that the card
+// states, which is the attainable one unless the engineer gave another.
+pub data Accuracy { expected: Margin, attainable: Margin, tolerance: Margin }
 
 // A tolerance allows for this many times the expected error.
 const errors_tolerated = 3.0
@@ -33,15 +34,8 @@ pub fn assess(formula: Formula, chart: Chart, wanted: Margin?) -> Accuracy {
   }
 
   attainable = margin_for(answer.axis, slip, is_percent)
-  tolerance = wanted else attainable
-  if tolerance.amount < attainable.amount {
-    best = show(attainable, answer.unit)
-    fail refuse(
-      "the best card of this size holds only {best}, so use a larger card or narrower ranges"
-    )
-  }
-
-  Accuracy { expected: margin_for(answer.axis, chart.error, is_percent), tolerance }
+  expected = margin_for(answer.axis, chart.error, is_percent)
+  Accuracy { expected, attainable, tolerance: wanted else attainable }
 }
 
 pub fn show(margin: Margin, unit: Str) -> Text {

@@ -19,11 +19,8 @@ test "a sum's error is an amount, and a product's is a percentage" {
   expect stated(rotor) == "±2.1 % ±6.8 %"
 }
 
-test "the engineer's tolerance is stated if it can be held, and refused if not" {
-  expect stated(fahrenheit, Margin { amount: 1.6, is_percent: false }) == "±0.51 ±1.6"
+test "the engineer's tolerance is the one that's stated" {
   expect stated(fahrenheit, Margin { amount: 5.0, is_percent: false }) == "±0.51 ±5"
-  expect stated(fahrenheit, Margin { amount: 1.5, is_percent: false })
-    == "the best card of this size holds only ±1.6, so use a larger card or narrower ranges"
   expect stated(fahrenheit, Margin { amount: 5.0, is_percent: true })
     == "F can be zero, so its tolerance can't be a percentage"
 }
