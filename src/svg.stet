@@ -1,0 +1,191 @@
+// Draws a card as an SVG picture, whose units are millimeters.
+import markup
+import ./card { Card, margin }
+import ./chart { Chart, Mark, Scale, TurningLine, label_offset }
+import ./lettering { Style, font_family }
+import ./numbers
+import ./paragraph { Row, height_of }
+import ./ruler { Point, Stroke }
+import ./ticks { Rank, label_gap }
+
+const ink = "#111"
+const faint_ink = "#666"
+const answer_ink = "#0b4a8f"
+const example_ink = "#d1491f"
+
+table tick_length(rank: Rank) -> F64 {
+  :minor  => 1.2
+  :medium => 1.9
+  :major  => 2.7
+}
+
+pub fn draw(made: Card) -> Text {
+  (width, height) = (made.paper.width, made.paper.height)
+  footer_top = height - margin - height_of(made.footer)
+  picture: Html = """
+    <svg xmlns="http://www.w3.org/2000/svg" width="{width}mm" height="{height}mm" viewBox="0 0 {width} {height}" font-family="{font_family}" fill="{ink}">
+    <rect width="{width}" height="{height}" fill="#fff"/>
+    <rect x="3" y="3" width="{mm(width - 6.0)}" height="{mm(height - 6.0)}" rx="2.5" fill="none" stroke="{faint_ink}" stroke-width="0.25"/>
+    <g class="header">{draw_rows(made.header, margin - 1.0)}</g>
+    {divider(margin + height_of(made.header) + 1.0, width)}
+    <g class="chart" transform="translate({margin} {mm(made.chart_top)})">
+    <g class="example" stroke="{example_ink}" fill="{example_ink}" stroke-width="0.22">
+    {made.example.strokes.map(draw_stroke)}</g>
+    {draw_lines(made.chart)}</g>
+    {divider(footer_top - 2.0, width)}
+    <g class="footer">{draw_rows(made.footer, footer_top)}</g>
+    </svg>
+
+    """
+  picture.xml()
+}
+
+fn mm(length: F64) -> Text { numbers.round(length, -2, :nearest).without_exponent() }
+
+fn divider(y: F64, width: F64) -> Html {
+  """
+    <line x1="{margin}" y1="{mm(y)}" x2="{mm(width - margin)}" y2="{mm(y)}" stroke="{faint_ink}" stroke-width="0.15"/>
+    """
+}
+
+fn segment(from: Point, to: Point) -> Html {
+  """
+    <line x1="{mm(from.x)}" y1="{mm(from.y)}" x2="{mm(to.x)}" y2="{mm(to.y)}"/>
+    """
+}
+
+type Anchor = start | middle | end
+
+// `at` is on the baseline.
+fn letter(content: Html, style: Style, at: Point, anchor: Anchor = :start) -> Html {
+  weight = if style.is_bold { "bold" } else { "normal" }
+  """
+    <text class="{style.name}" x="{mm(at.x)}" y="{mm(at.y)}" font-size="{style.size}" font-weight="{weight}" text-anchor="{anchor.name}">{content}</text>
+
+    """
+}
+
+// The baseline that centers digits on this height.
+fn baseline(y: F64, style: Style) -> F64 { y + 0.35 * style.size }
+
+fn draw_rows(rows: [Row], top: F64) -> List<Html> {
+  var parts = List<Html>(), y = top
+  for row in rows {
+    style = if row.words[0].style is :strong { Style.body } else { row.words[0].style }
+    at = Point { x: margin, y: baseline(y + row.height / 2.0, style) }
+    if row.number is some(number) { parts.push(letter("{number}.", :strong, at)) }
+
+    var words = List<Html>()
+    for word in row.words {
+      if not words.is_empty() { words.push(" ") }
+      words.push(
+        if word.style is :strong {
+          "<tspan font-weight='bold'>{word.text}</tspan>"
+        } else {
+          "{word.text}"
+        }
+      )
+    }
+
+    parts.push(letter("{words}", style, Point { ..at, x: margin + row.indent }))
+    y += row.height
+  }
+
+  parts
+}
+
+fn draw_lines(drawn: Chart) -> List<Html> {
+  var parts = List<Html>()
+  for index, line in drawn.turning_lines { parts.push(draw_turning_line(line, index + 1)) }
+  for index, scale in drawn.scales {
+    color = if index == drawn.scales.size - 1 { answer_ink } else { ink }
+    parts.push(draw_scale(scale, color, is_back_to_back: drawn.scales.size == 2))
+  }
+
+  parts
+}
+
+fn draw_turning_line(line: TurningLine, number: Int) -> Html {
+  badge = Point { x: line.x, y: line.top - 2.2 }
+  """
+    <g class="turning-line" fill="{faint_ink}">
+    <g stroke="{faint_ink}" stroke-width="0.25">
+    {segment(Point { x: line.x, y: line.top }, Point { x: line.x, y: line.bottom })}
+    <circle cx="{mm(badge.x)}" cy="{mm(badge.y)}" r="2.2" fill="#fff"/></g>
+    {letter("{number}", :strong, Point { ..badge, y: baseline(badge.y, :strong) }, :middle)}</g>
+
+    """
+}
+
+fn draw_scale(scale: Scale, color: Str, is_back_to_back: Bool) -> Html {
+  (first, last) = (scale.marks[0].y, scale.marks[scale.marks.size - 1].y)
+  outward = if scale.faces_right { 1.0 } else { -1.0 }
+  anchor: Anchor = if scale.faces_right { :start } else { :end }
+
+  var strokes = List<Html>(), labels = List<Html>()
+  label_ys = label_heights(scale.marks)
+  for index, mark in scale.marks {
+    tip = Point { x: scale.x + outward * tick_length(mark.tick.rank), y: label_ys[index] }
+    strokes.push("""
+      <line data-value="{mark.tick.value}" x1="{mm(scale.x)}" y1="{mm(mark.y)}" x2="{mm(tip.x)}" y2="{mm(tip.y)}"/>
+
+      """)
+    if mark.tick.is_labeled {
+      at = Point { x: scale.x + outward * label_offset, y: baseline(tip.y, :label) }
+      labels.push(letter("{numbers.show(mark.tick.value)}", :label, at, anchor))
+    }
+  }
+
+  top = min(label_ys[0], label_ys[label_ys.size - 1])
+  heading = if is_back_to_back {
+    draw_heading(scale, Point { x: scale.x + outward * 2.0, y: top }, anchor)
+  } else {
+    draw_heading(scale, Point { x: scale.x, y: top }, :middle)
+  }
+
+  """
+    <g class="scale" fill="{color}">
+    {heading}<g stroke="{color}" stroke-width="0.3" stroke-linecap="square">{segment(Point { x: scale.x, y: first }, Point { x: scale.x, y: last })}</g>
+    <g stroke="{color}" stroke-width="0.16">
+    {strokes}</g>
+    {labels}</g>
+
+    """
+}
+
+// A label is level with its tick. But on a scale that's too short for even its ends' labels, those
+// are moved apart, and their ticks slant to meet them.
+fn label_heights(marks: [Mark]) -> List<F64> {
+  if marks is [first, last] and (last.y - first.y).abs() < label_gap {
+    middle = (first.y + last.y) / 2.0
+    half = (label_gap / 2.0).copysign(last.y - first.y)
+    return [middle - half, middle + half]
+  }
+
+  marks.map(mark => mark.y)
+}
+
+fn draw_heading(scale: Scale, top: Point, anchor: Anchor) -> Html {
+  quantity = scale.quantity
+  lower = Point { ..top, y: top.y - 2.8 }
+  if quantity.unit.is_empty() { return letter("{quantity.name}", :name, lower, anchor) }
+
+  name = letter("{quantity.name}", :name, Point { ..top, y: lower.y - 3.6 }, anchor)
+  "{name}{letter("{quantity.unit}", :unit, lower, anchor)}"
+}
+
+fn draw_stroke(stroke: Stroke) -> Html {
+  // Back-to-back scales are read at one point, so a short level line shows where.
+  reach = if stroke.from.x == stroke.to.x { 3.0 } else { 0.0 }
+  line = segment(
+    Point { ..stroke.from, x: stroke.from.x - reach },
+    Point { ..stroke.to, x: stroke.to.x + reach },
+  )
+  dots: List<Html> = [stroke.from, stroke.to, stroke.crossing].map(point => dot(point))
+  """
+    <g stroke-dasharray="1.6 1">{line}</g>{dots}
+
+    """
+}
+
+fn dot(at: Point) -> Html { "<circle cx='{mm(at.x)}' cy='{mm(at.y)}' r='0.45'/>" }
