@@ -84,7 +84,7 @@ fn fit(description: Description) -> Card {
     drawn = chart.lay_out(formula, width, height)
     stated = accuracy.assess(formula, drawn, description.tolerance)
     values = description.example else example.choose(formula, drawn)
-    closing = [wording.example(formula, drawn, values), wording.errors(formula, stated)]
+    closing = [wording.example(formula, drawn, values)] + wording.errors(formula, stated)
     footer = paragraph.wrap(wording.instructions(drawn) + closing, width)
     if height_of(footer) <= footer_height {
       worked = ruler.follow(drawn, formula.by_name(values))

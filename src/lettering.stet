@@ -21,12 +21,12 @@ pub fn Style.width_of(self, text: Str) -> F64 {
 
 fn width_in_ems(c: Char) -> F64 {
   match c {
-    ' ' | '.' | ',' | ':' | '/' | 'i' | 'j' | 'l' | 'f' | 't' | 'I' => 0.29
+    ' ' | '\u{a0}' | '.' | ',' | ':' | '/' | 'i' | 'j' | 'l' | 'f' | 't' | 'I' => 0.29
     'r' | '(' | ')' | '-' => 0.34
     'm' | 'w' | 'M' | 'W' | '%' | '@' => 0.95
     'a'..='z' | '0'..='9' => 0.56
     '²' | '³' | '¹' | '⁰'..='⁻' | '°' => 0.45
-    '=' | '+' | '−' | '×' | '±' => 0.6
+    '=' | '+' | '≈' | '−' | '×' | '±' => 0.6
     else => if unicode.char_width(c) > 1 { 1.05 } else { 0.8 }
   }
 }

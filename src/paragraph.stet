@@ -7,9 +7,10 @@ pub data Word { text: Text, style: Style }
 // `number` stands before an instruction, whose rows are indented to clear it.
 pub data Paragraph { words: List<Word>, number: Int? = none }
 
-pub data Row { words: List<Word>, number: Int?, indent: F64, height: F64 }
+pub data Row { words: List<Word>, number: Int?, indent: F64, space_above: F64, height: F64 }
 
-const line_spacing = 1.4
+const line_spacing = 1.3
+const paragraph_spacing = 0.8
 const number_width = 4.5
 
 pub fn words(text: Str, style: Style = :body) -> List<Word> {
@@ -20,7 +21,7 @@ pub fn wrap(paragraphs: [Paragraph], width: F64) -> List<Row> {
   paragraphs.flat_map(paragraph => paragraph.rows(width))
 }
 
-pub fn height_of(rows: [Row]) -> F64 { rows.sum(row => row.height) }
+pub fn height_of(rows: [Row]) -> F64 { rows.sum(row => row.space_above + row.height) }
 
 fn Paragraph.rows(self, width: F64) -> List<Row> {
   indent = if @number is none { 0.0 } else { number_width }
@@ -30,7 +31,15 @@ fn Paragraph.rows(self, width: F64) -> List<Row> {
     used += word.style.width_of(" ") + word_width
     if rows.is_empty() or used > width - indent {
       number = if rows.is_empty() { @number } else { none }
-      rows.push(Row { words: [], number, indent, height: line_spacing * word.style.size })
+      space_above = if rows.is_empty() { paragraph_spacing } else { 0.0 }
+      rows.push(Row {
+        words: [],
+        number,
+        indent,
+        space_above,
+        height: line_spacing * word.style.size,
+      })
+
       used = word_width
     }
 

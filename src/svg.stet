@@ -32,7 +32,7 @@ pub fn draw(made: Card) -> Text {
     <g class="example" stroke="{example_ink}" fill="{example_ink}" stroke-width="0.22">
     {made.example.strokes.map(draw_stroke)}</g>
     {draw_lines(made.chart)}</g>
-    {divider(footer_top - 2.0, width)}
+    {divider(footer_top - 1.5, width)}
     <g class="footer">{draw_rows(made.footer, footer_top)}</g>
     </svg>
 
@@ -71,6 +71,7 @@ fn baseline(y: F64, style: Style) -> F64 { y + 0.35 * style.size }
 fn draw_rows(rows: [Row], top: F64) -> List<Html> {
   var parts = List<Html>(), y = top
   for row in rows {
+    y += row.space_above
     style = if row.words[0].style is :strong { Style.body } else { row.words[0].style }
     at = Point { x: margin, y: baseline(y + row.height / 2.0, style) }
     if row.number is some(number) { parts.push(letter("{number}.", :strong, at)) }
@@ -97,9 +98,17 @@ fn draw_rows(rows: [Row], top: F64) -> List<Html> {
 fn draw_lines(drawn: Chart) -> List<Html> {
   var parts = List<Html>()
   for index, line in drawn.turning_lines { parts.push(draw_turning_line(line, index + 1)) }
+
+  // Back-to-back scales have their headings side by side.
+  shared_top = if drawn.scales is [left, right] {
+    some(min(top_of(left), top_of(right)))
+  } else {
+    none
+  }
+
   for index, scale in drawn.scales {
     color = if index == drawn.scales.size - 1 { answer_ink } else { ink }
-    parts.push(draw_scale(scale, color, is_back_to_back: drawn.scales.size == 2))
+    parts.push(draw_scale(scale, color, shared_top))
   }
 
   parts
@@ -117,7 +126,7 @@ fn draw_turning_line(line: TurningLine, number: Int) -> Html {
     """
 }
 
-fn draw_scale(scale: Scale, color: Str, is_back_to_back: Bool) -> Html {
+fn draw_scale(scale: Scale, color: Str, shared_top: F64?) -> Html {
   (first, last) = (scale.marks[0].y, scale.marks[scale.marks.size - 1].y)
   outward = if scale.faces_right { 1.0 } else { -1.0 }
   anchor: Anchor = if scale.faces_right { :start } else { :end }
@@ -136,11 +145,10 @@ fn draw_scale(scale: Scale, color: Str, is_back_to_back: Bool) -> Html {
     }
   }
 
-  top = min(label_ys[0], label_ys[label_ys.size - 1])
-  heading = if is_back_to_back {
+  heading = if shared_top is some(top) {
     draw_heading(scale, Point { x: scale.x + outward * 2.0, y: top }, anchor)
   } else {
-    draw_heading(scale, Point { x: scale.x, y: top }, :middle)
+    draw_heading(scale, Point { x: scale.x, y: top_of(scale) }, :middle)
   }
 
   """
@@ -151,6 +159,10 @@ fn draw_scale(scale: Scale, color: Str, is_back_to_back: Bool) -> Html {
     {labels}</g>
 
     """
+}
+
+fn top_of(scale: Scale) -> F64 {
+  label_heights(scale.marks).min() else panic("a scale has ends")
 }
 
 // A label is level with its tick. But on a scale that's too short for even its ends' labels, those

@@ -69,7 +69,8 @@ fn to_readable_digits(formula: Formula, chart: Chart, answer: F64) -> F64 {
   numbers.round(answer, min(numbers.decade(error), numbers.decade(answer) - 1), :nearest)
 }
 
-pub fn errors(formula: Formula, stated: Accuracy) -> Paragraph {
+// The tolerance has a row to itself, so that its digits can't change the height left for the chart.
+pub fn errors(formula: Formula, stated: Accuracy) -> List<Paragraph> {
   unit = formula.answer.unit
   is_even = if stated.expected.is_percent {
     formula.is_product
@@ -78,15 +79,18 @@ pub fn errors(formula: Formula, stated: Accuracy) -> Paragraph {
   }
 
   place = if is_even { "" } else { " at the scale's worst end" }
+  expected = "{accuracy.show(stated.expected, unit)}{place}, for a hand that's off by {hand_error_mm}\u{a0}mm."
 
-  var text = words("Expected reading error", :strong)
-  text += words(
-    "{accuracy.show(stated.expected, unit)}{place}, for a hand that's off by {hand_error_mm}\u{a0}mm."
-  )
-  text += words("Tolerance", :strong) + words("{accuracy.show(stated.tolerance, unit)}.")
+  var paragraphs: List<Paragraph> = [
+    Paragraph { words: words("Expected reading error", :strong) + words(expected) },
+    Paragraph {
+      words: words("Tolerance", :strong) + words("{accuracy.show(stated.tolerance, unit)}."),
+    },
+  ]
   if formula.can_miss_scale() {
-    text += words("If the ruler misses the {formula.answer.name} scale, this card has no answer.")
+    warning = "If the ruler misses the {formula.answer.name} scale, this card has no answer."
+    paragraphs.push(Paragraph { words: words(warning) })
   }
 
-  Paragraph { words: text }
+  paragraphs
 }

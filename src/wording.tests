@@ -8,7 +8,9 @@ fn plain(text: Paragraph) -> Text {
 fn chart_of(text: Str) -> Chart { lay_out(formula_of(text), 130.0, 120.0) }
 
 fn errors_of(text: Str) -> Text {
-  plain(errors(formula_of(text), accuracy.assess(formula_of(text), chart_of(text), none)))
+  errors(formula_of(text), accuracy.assess(formula_of(text), chart_of(text), none))
+    .map(plain)
+    .join(" ")
 }
 
 test "one or two inputs take one instruction" {
