@@ -7,7 +7,7 @@
 import ./numbers
 
 // Both are fractions of a scale's length.
-pub const float_noise = 1e-9
+const float_noise = 1e-9
 const max_growth = 0.02
 
 pub data Range { low: F64, high: F64 }
@@ -38,6 +38,17 @@ pub fn Axis.levels(self) -> Range {
 }
 
 pub fn Axis.rises(self) -> Bool { @curve.level(@range.low) < @curve.level(@range.high) }
+
+// Whether the value is in the range, but for floating-point noise. Near a pole, values that are far
+// apart have almost the same level, so both have to be near.
+pub fn Axis.nearly_has(self, value: F64) -> Bool {
+  @range.nearly_has(value) and @levels().nearly_has(@curve.level(value))
+}
+
+fn Range.nearly_has(self, value: F64) -> Bool {
+  noise = 2.0 * float_noise * @width()
+  @low - noise <= value <= @high + noise
+}
 
 // The value in the range whose level is nearest. Bisection serves every curve and sign alike.
 pub fn Axis.value_at(self, level: F64) -> F64 {

@@ -33,3 +33,13 @@ test "a card that's too small is refused" {
   expect refusal("{rotor}\ncard: 45 x 200").ends_with("use a wider card")
   expect refusal("{rotor}\ncard: 100 x 60").ends_with("use a taller card")
 }
+
+test "a curve that's nearly a step gets an honest tolerance" {
+  card = make(parse("formula: y = a^{each(0.1, 0.01, 1e-9)} + b\na: 0 to 10\nb: 0 to 1"))
+  expect card.accuracy.tolerance.amount > 4.0 * card.accuracy.expected.amount
+}
+
+test "a pole is off the scale, even if the scale ends very near it" {
+  card = make(parse("formula: 1/y = a^3\na: 0 to 1\ny: 0 to 1e40"))
+  expect card.footer.any(row => row.text().starts_with("If the ruler misses"))
+}

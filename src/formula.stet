@@ -1,10 +1,11 @@
 // A formula that parallel scales can solve, with an axis for each of its quantities.
-import ./axis { Axis, Curve, Range, float_noise }
+import ./axis { Axis, Curve, Range }
 import ./expression { Equation }
 import ./problem { refuse }
 import ./terms { Factor, Term }
 
 pub const max_inputs = 5
+const min_variation = 1e-10  // As a fraction of a quantity's size.
 
 // What the engineer says about a quantity. Only the answer may go without a range.
 pub data Entry { name: Text, range: Range?, unit: Text = "", description: Text = "" }
@@ -51,6 +52,8 @@ pub fn Formula.new(equation: Equation, entries: [Entry]) -> Formula {
     right.filter(term => term.factors.is_empty()).sum(term => term.coefficient)
   }
 
+  if not is_product { check_cancellation(left.name, right, inputs) }
+
   entry = entry_for(left.name, entries)
   curve: Curve = if is_product {
     :logarithm(left.power)
@@ -70,10 +73,7 @@ pub fn Formula.answer_for(self, values: [F64]) -> F64? {
   if @left.power != 1.0 and side < 0.0 { return none }
 
   answer = side.pow(1.0 / @left.power)
-  levels = @answer.axis.levels()
-  level = @answer.axis.curve.level(answer)
-  distance = max(levels.low - level, level - levels.high)
-  if distance <= 2.0 * float_noise * levels.width() { answer } else { none }
+  if @answer.axis.nearly_has(answer) { answer } else { none }
 }
 
 // Whether some of the inputs' values give no answer on its scale.
@@ -82,7 +82,9 @@ pub fn Formula.can_miss_scale(self) -> Bool {
 }
 
 // The width of the levels that the inputs cover together.
-pub fn Formula.span(self) -> F64 { @inputs.sum(input => input.axis.levels().width()) }
+pub fn Formula.span(self) -> F64 { span_of(@inputs) }
+
+fn span_of(inputs: [Quantity]) -> F64 { inputs.sum(input => input.axis.levels().width()) }
 
 // How far along its axis every input has to be for the answer to be this far along its own.
 pub fn Formula.input_fraction(self, answer_fraction: F64) -> F64 {
@@ -226,9 +228,20 @@ fn check_precision(name: Str, axis: Axis) {
     fail beyond_arithmetic(name)
   }
 
-  if [axis.range, levels].any(range => range.width() <= 1e-10 * range.magnitude()) {
-    fail refuse("{name} varies too little to compute with")
+  if [axis.range, levels].any(range => range.width() <= min_variation * range.magnitude()) {
+    fail too_little_variation(name)
   }
+}
+
+// Large terms that cancel would leave an answer that's only rounding noise.
+fn check_cancellation(name: Str, right: [Term], inputs: [Quantity]) {
+  constants = right.filter(term => term.factors.is_empty()).sum(term => term.coefficient.abs())
+  magnitude = constants + inputs.sum(input => input.axis.levels().magnitude())
+  if span_of(inputs) <= min_variation * magnitude { fail too_little_variation(name) }
+}
+
+fn too_little_variation(name: Str) -> problem.Problem {
+  refuse("{name} varies too little to compute with")
 }
 
 fn beyond_arithmetic(name: Str) -> problem.Problem {

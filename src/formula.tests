@@ -65,5 +65,6 @@ test "a range that no scale can show is refused" {
   expect refusal("y = a", [("a", 1.0, 2.0), ("y", 2.0, 3.0)])
     == "the formula never gives y in its range"
   expect refusal("y = a^2000 * b") == "y gets too large or too small to compute with"
+  expect refusal("y = a + b + 1e15 - 1e15") == "y varies too little to compute with"
   expect refusal("y = a + b + 1e20") == "y varies too little to compute with"
 }
