@@ -23,7 +23,7 @@ pub fn assess(formula: Formula, chart: Chart, wanted: Margin?) -> Accuracy {
   claim if succeeds and wanted is some(margin) { identical(result.tolerance, margin) }
 
   answer = formula.answer
-  is_percent = wanted?.is_percent else formula.is_product
+  is_percent = wanted?.is_percent else suits_percent(answer.axis.curve)
   if is_percent and answer.axis.range.has(0.0) {
     fail refuse("{answer.name} can be zero, so its tolerance can't be a percentage")
   }
@@ -36,6 +36,14 @@ pub fn assess(formula: Formula, chart: Chart, wanted: Margin?) -> Accuracy {
   attainable = margin_for(answer.axis, slip, is_percent)
   expected = margin_for(answer.axis, chart.error, is_percent)
   Accuracy { expected, attainable, tolerance: wanted else attainable }
+}
+
+// Whether a percentage varies less along the scale than an amount does.
+fn suits_percent(curve: Curve) -> Bool {
+  match curve {
+    :logarithm(_) => true
+    :power(_, power) => power < 0.0
+  }
 }
 
 pub fn show(margin: Margin, unit: Str) -> Text {

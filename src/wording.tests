@@ -43,6 +43,6 @@ test "the errors say where they vary, and where the ruler can miss" {
     == "Expected reading error ±2.1 %, for a hand that's off by 0.2 mm. Tolerance ±6.8 %."
 
   lens = errors_of("formula: 1/v = 1/f - 1/u\nf: 5 to 20\nu: 10 to 100\nv: 5 to 50 cm")
-  expect lens.contains(" cm at the scale's worst end")
+  expect lens.contains(" % at the scale's worst end")
   expect lens.ends_with("If the ruler misses the v scale, this card has no answer.")
 }
