@@ -13,3 +13,24 @@
 4. No arrangement that was tried has a smaller reading error than the one that's printed.
 5. The card can be read: no label covers another or falls off the edge.
 6. A formula that can't be charted is refused with the reason, and no file is written or harmed.
+
+## Other rules
+- A formula with one known quantity needs no ruler: its two scales are back to back on one line.
+- A quantity with almost no effect still gets its scale, which may be a point with both ends labeled.
+- The answer grows up the card. Its ends are rounded outward by at most 2% of its length each, and
+  it never runs beyond that, even if a wider range is given.
+- If the answer's range leaves out some results, the card says that a ruler that misses has no answer.
+- An answer that has a power is taken to be positive. If some values give no positive answer, it
+  needs a range.
+- A range can't include zero in a product or a divisor, cross zero under an even power, or be
+  negative under a fractional one.
+- Errors are percentages for a product or a negative power of the answer, and otherwise amounts,
+  unless the tolerance is given the other way. They're for the worst end of the answer's scale, and
+  are rounded up to two digits.
+- An answer whose whole range is narrower than the tolerance that it could hold is refused.
+- Numbers use a decimal point, and a comma inside one is refused.
+- A quantity can't be named title, formula, example, tolerance, card, pi or sqrt.
+- A card's side is at most 2000 mm, and the chart on it is at least 25 mm each way.
+- To stay within floating point, a quantity's largest size is between 1e-100 and 1e100, as is its
+  term's, and it varies by more than one part in 1e10. A formula nests at most 64 deep.
+- The card is never saved over the file that's named as its description.
