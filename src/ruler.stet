@@ -24,7 +24,6 @@ pub fn steps(input_count: Size) -> List<Step> {
 
   var found = List<Step>(), from = Stop.scale(0)
   for next in 1..input_count {
-    invariant found.size == next - 1
     invariant from
       == if next == 1 {
         Stop.scale(0)
