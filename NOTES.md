@@ -17,8 +17,8 @@
 ## Other rules
 - A formula with one known quantity needs no ruler: its two scales are back to back on one line.
 - A quantity with almost no effect still gets its scale, which may be a point with both ends labeled.
-- The answer grows up the card. Its ends are rounded outward by at most 2% of its length each, and
-  it never runs beyond that, even if a wider range is given.
+- The answer grows up the card. Its scale covers just the answers that can occur, even if a wider
+  range is given, and each end is rounded outward by at most 2% of the length.
 - If the answer's range leaves out some results, the card says that a ruler that misses has no answer.
 - An answer that has a power is taken to be positive. If some values give no positive answer, it
   needs a range.

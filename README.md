@@ -47,16 +47,17 @@ are for a card that's printed at full size.
 
 **Proved**
 - The search keeps an arrangement whose error is no larger than that of any other that it tried.
+  Working out those errors, and drawing the winner, are only tested.
 - The ruler's steps take in every scale once, in the chart's order with the answer last, and each
   step starts where the one before it crossed. Putting those steps into words is only tested.
-- If the engineer gives a tolerance, any card that's made is held to that one.
-- The command writes its output only after a card has been made.
+- If the engineer gives a tolerance, that's the one that the sample lines are checked against.
+- No file is saved unless a card has been made and has passed its checks.
 
 **Checked on every run,** which stops with no card if a check fails
 - Every quantity has exactly one scale, with at least two labels.
 - Lines through a grid of sample values, five for each quantity, hit the computed answer within the
-  tolerance. They use only the positions of the ticks and lines, and the answers come from the
-  formula as it was written.
+  tolerance, wherever that answer is on its scale. They use only the positions of the ticks and
+  lines, and the answers come from the formula as it was written.
 
 **Only tested**
 - Reading the description, and the reasons for refusing one.

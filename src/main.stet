@@ -31,6 +31,7 @@ fn read_description(options: Options) -> Text {
 fn run(options: Options) {
   // Nothing is written unless a card was made.
   claim before io.save_or_print(_, _) { card.make returned _ }
+  claim never uses files except [files.read, io.save_or_print]
 
   text = read_description(options) catch io.Error(e) { fail Failure.read_failed("{e}") }
   made = card.make(description.parse(text)) catch Problem(e) { fail Failure.refused(e.message) }
