@@ -2,6 +2,7 @@
 // arithmetic of their own.
 import random
 import ./description
+import ./reader { Sheet, attribute, content, printed_number, sections }
 
 data Variable { name: Text, coefficient: F64, power: F64, low: F64, high: F64 }
 data Invented { is_product: Bool, answer_power: F64, variables: List<Variable>, paper: Text }
@@ -48,107 +49,22 @@ fn Invented.answer(self, values: Map<Text, F64>) -> F64 {
 
 fn picture_of(text: Str) -> Text { draw(card.make(description.parse(text))) }
 
-// What follows each occurrence of `open`, up to the next `close`.
-fn sections(text: Str, open: Str, close: Str) -> List<Str> {
-  text.split_text(open).list()[1..].map(rest => rest.cut_text(close).0)
-}
-
-fn attribute(element: Str, name: Str) -> F64 {
-  sections(element, " {name}=\"", "\"")[0].to_float() else panic("{name} isn't a number")
-}
-
-fn content(element: Str) -> Text {
-  element.split('<').map(part => part.cut('>').1 else "").join("").replace("\u{a0}", " ")
-}
-
-fn printed_number(text: Str) -> F64 {
-  var plain = text.replace("−", "-").replace("⁻", "-")
-  if not text.chars.any(c => c is '²' | '³' | '¹' | '⁰'..='⁹') {
-    return plain.to_float() else panic("{text}")
-  }
-
-  plain = if plain.contains("×") { plain.replace("×10", "e") } else { plain.replace("10", "1e") }
-  for digit, raised in "⁰¹²³⁴⁵⁶⁷⁸⁹".char_list() { plain = plain.replace("{raised}", "{digit}") }
-  plain.to_float() else panic("{text}")
-}
-
-// Each tick is a value and a height.
-data Printed { name: Text, x: F64, ticks: List<(F64, F64)> }
-
-fn scale_groups(picture: Str) -> List<Str> {
-  sections(picture, `<g class="scale"`, "</text>\n</g>")
-}
-
-fn printed_scales(picture: Str) -> List<Printed> {
-  scale_groups(picture).map(group => {
-    ticks = sections(group, "<line data-", "/>").map(tick => " {tick}")
-    Printed {
-      name: content(sections(group, `<text class="name"`, "</text>")[0]),
-      x: attribute(ticks[0], "x1"),
-      ticks: ticks.map(tick => (attribute(tick, "value"), attribute(tick, "y1"))),
-    }
-  })
-}
-
-// Reads a table of pairs in proportion, going on past its ends.
-fn look_up(pairs: [(F64, F64)], key: F64) -> F64 {
-  sorted = pairs.sorted_by(pair => pair.0)
-  at = sorted.count(pair => pair.0 < key).clamp(1, sorted.size - 1)
-  (a, b) = (sorted[at - 1], sorted[at])
-  a.1 + (b.1 - a.1) * (key - a.0) / (b.0 - a.0)
-}
-
-fn footer_of(picture: Str) -> Text {
-  sections(sections(picture, `<g class="footer">`, "</g>")[0], "<text", "</text>")
-    .map(row => content(row))
-    .join(" ")
-}
-
-// Does what the instructions say, word by word, and returns what's read on y.
-fn obey(picture: Str, values: Map<Text, F64>) -> F64 {
-  scales = printed_scales(picture)
-  turning_lines = sections(picture, `<g class="turning-line"`, "</text>")
-  words = footer_of(picture).cut_text("Example").0.words().list()
-
-  var points = List<(F64, F64)>()
-  for index, word in words {
-    if index > 1 and words[index - 2] == "turning" {
-      line =
-        turning_lines.first_where(each => content(each).trim() + "." == word) else panic("no line")
-      points = [(attribute(line, "x1"), look_up(points, attribute(line, "x1")))]
-    }
-
-    // "a" is also the article in "a ruler".
-    scale = scales.first_where(each => each.name == word) else continue
-    if words[index + 1] == "ruler" { continue }
-    if words[index - 1] == "read" {
-      y = if points is [only] { only.1 } else { look_up(points, scale.x) }
-      return look_up(scale.ticks.map(((value, height)) => (height, value)), y)
-    }
-
-    points.push((scale.x, look_up(scale.ticks, values.get(word) else panic("no value"))))
-  }
-
-  panic("the instructions never say to read")
-}
-
 test "a reader who obeys the card gets the answer, within the tolerance that it states" {
   set_time_limit(120s)
   seed = each(0..40)
   invented = invent(seed)
   picture = invented.picture()
-  stated = footer_of(picture).cut_text("Tolerance ±").1 else panic("no tolerance")
-  amount = printed_number(stated.cut(' ').0.trim_suffix("."))
+  sheet = Sheet.new(picture)
+  tolerance = sheet.margin("Tolerance")
 
   var rng = random.new(seed)
   for _ in 0..20 {
     values = Map.of(invented.variables, v => (v.name, v.low * (v.high / v.low).pow(rng.float())))
     answer = invented.answer(values)
-    allowed = if stated.contains("%") { amount / 100.0 * answer.abs() } else { amount }
-    expect obey(picture, values).is_near(answer, allowed)
+    expect sheet.obey(values).is_near(answer, tolerance.around(answer))
   }
 
-  names = printed_scales(picture).map(scale => scale.name)
+  names = sheet.scales.map(scale => scale.name)
   expect names.sorted() == invented.variables.map(v => v.name) + ["y"]
   expect_legible(picture)
 }
@@ -180,8 +96,8 @@ fn frames(part: Str, origin: (F64, F64)) -> List<Frame> {
 // Every label says its own tick's value, turning lines are blank, and no text meets other text or
 // the border.
 fn expect_legible(picture: Str) {
-  for group in scale_groups(picture) {
-    ticks = sections(group, "<line data-", "/>").map(tick => " {tick}")
+  for group in reader.scale_groups(picture) {
+    ticks = reader.tick_elements(group)
     labels = sections(group, `<text class="label"`, "</text>")
     expect labels.size >= 2
     for label in labels {
@@ -191,9 +107,7 @@ fn expect_legible(picture: Str) {
     }
   }
 
-  for line in sections(picture, `<g class="turning-line"`, "</text>") {
-    expect line.count("<line") == 1
-  }
+  for line in reader.turning_groups(picture) { expect line.count("<line") == 1 }
 
   (head, some(rest)) = picture.cut_text(`<g class="chart"`) else panic("no chart")
   (middle, some(foot)) = rest.cut_text(`<g class="footer"`) else panic("no footer")

@@ -1,0 +1,147 @@
+// Uses a card as a person would, from its SVG text alone. It shares no code with the program.
+
+// What follows each occurrence of `open`, up to the next `close`.
+pub fn sections(text: Str, open: Str, close: Str) -> List<Str> {
+  text.split_text(open).list()[1..].map(rest => rest.cut_text(close).0)
+}
+
+pub fn attribute(element: Str, name: Str) -> F64 {
+  sections(element, " {name}=\"", "\"")[0].to_float() else panic("{name} isn't a number")
+}
+
+pub fn content(element: Str) -> Text {
+  element.split('<').map(part => part.cut('>').1 else "").join("").replace("\u{a0}", " ")
+}
+
+pub fn printed_number(text: Str) -> F64 {
+  var plain = text.replace("−", "-").replace("⁻", "-")
+  if not text.chars.any(c => c is '²' | '³' | '¹' | '⁰'..='⁹') {
+    return plain.to_float() else panic("{text}")
+  }
+
+  plain = if plain.contains("×") { plain.replace("×10", "e") } else { plain.replace("10", "1e") }
+  for digit, raised in "⁰¹²³⁴⁵⁶⁷⁸⁹".char_list() { plain = plain.replace("{raised}", "{digit}") }
+  plain.to_float() else panic("{text}")
+}
+
+pub data Point { x: F64, y: F64 }
+
+// A scale or a turning line. Each tick is a value and a height, and the lowest value is first.
+pub data Line { name: Text, x: F64, top: F64, bottom: F64, ticks: List<(F64, F64)> }
+
+// The instructions set the ruler on each of `settings` in turn, and cross each of `crossings`.
+pub data Sheet { scales: List<Line>, settings: List<Line>, crossings: List<Line>, footer: Text }
+
+pub fn Sheet.new(picture: Str) -> Sheet {
+  scales = scale_groups(picture).map(group => line_of(group, "name"))
+  turning_lines = turning_groups(picture).map(group => line_of(group, "strong"))
+  footer = sections(sections(picture, `<g class="footer">`, "</g>")[0], "<text", "</text>")
+    .map(row => content(row))
+    .join(" ")
+
+  var settings = List<Line>(), crossings = List<Line>()
+  words = footer.cut_text("Example").0.words().list()
+  for index, word in words {
+    if index > 1 and words[index - 2] == "turning" {
+      crossings.push(
+        turning_lines.first_where(line => line.name + "." == word) else panic("{word}")
+      )
+    }
+
+    // "a" is also the article in "a ruler".
+    scale = scales.first_where(line => line.name == word) else continue
+    if words[index + 1] == "ruler" { continue }
+    if words[index - 1] == "read" { crossings.push(scale) } else { settings.push(scale) }
+
+    // Each step sets the ruler before it crosses anything, and crosses before the next one is set.
+    expect crossings.size == max(settings.size - 2, 0) or words[index - 1] == "read"
+  }
+
+  expect crossings.size == max(settings.size - 1, 1)
+  Sheet { scales, settings, crossings, footer }
+}
+
+pub fn scale_groups(picture: Str) -> List<Str> {
+  sections(picture, `<g class="scale"`, "</text>\n</g>")
+}
+
+pub fn turning_groups(picture: Str) -> List<Str> {
+  sections(picture, `<g class="turning-line"`, "</text>")
+}
+
+pub fn tick_elements(group: Str) -> List<Text> {
+  sections(group, "<line data-", "/>").map(tick => " {tick}")
+}
+
+fn line_of(group: Str, name_class: Str) -> Line {
+  spine = " x1=" + sections(group, "<line x1=", "/>")[0]
+  ends = (attribute(spine, "y1"), attribute(spine, "y2"))
+  ticks = tick_elements(group)
+  expect ticks.all(tick => attribute(tick, "x1") == attribute(spine, "x2"))
+  Line {
+    name: content(sections(group, "<text class=\"{name_class}\"", "</text>")[0]),
+    x: attribute(spine, "x1"),
+    top: min(ends.0, ends.1),
+    bottom: max(ends.0, ends.1),
+    ticks: ticks.map(tick => (attribute(tick, "value"), attribute(tick, "y1"))),
+  }
+}
+
+// Reads a sorted table of pairs in proportion, going on past its ends.
+fn look_up(pairs: [(F64, F64)], key: F64) -> F64 {
+  at = pairs.partition_point(pair => pair.0 < key).clamp(1, pairs.size - 1)
+  (a, b) = (pairs[at - 1], pairs[at])
+  a.1 + (b.1 - a.1) * (key - a.0) / (b.0 - a.0)
+}
+
+// Between two ticks, a person judges in proportion.
+pub fn Line.height_of(self, value: F64) -> F64 { look_up(@ticks, value) }
+
+pub fn Line.value_at(self, y: F64) -> F64 {
+  look_up(@ticks.map(((value, height)) => (height, value)).sorted_by(pair => pair.0), y)
+}
+
+pub fn Sheet.answer(self) -> read Line { @crossings[@crossings.size - 1] }
+
+// Lays the ruler at a height on each of the settings, and returns a height on each of the
+// crossings.
+pub fn Sheet.cross(self, heights: [F64]) -> List<F64> {
+  var from = Point { x: @settings[0].x, y: heights[0] }, found = List<F64>()
+  if heights.size == 1 {
+    expect @answer().x == from.x
+    return [from.y]
+  }
+
+  for step, crossed in @crossings {
+    slope = (heights[step + 1] - from.y) / (@settings[step + 1].x - from.x)
+    from = Point { x: crossed.x, y: from.y + slope * (crossed.x - from.x) }
+    found.push(from.y)
+  }
+
+  found
+}
+
+pub type Values = Map<Text, F64>
+
+pub fn value_of(name: Str, values: Values) -> F64 { values.get(name) else panic("no value") }
+
+// Does what the instructions say, and returns what's read.
+pub fn Sheet.obey(self, values: Values) -> F64 {
+  heights = @settings.map(scale => scale.height_of(value_of(scale.name, values)))
+  @answer().value_at(@cross(heights)[@crossings.size - 1])
+}
+
+pub data Margin { amount: F64, is_percent: Bool }
+
+// The margin that follows these words in the footer.
+pub fn Sheet.margin(self, title: Str) -> Margin {
+  words = (@footer.cut_text("{title} ±").1 else panic("no {title}")).words().list()
+  Margin {
+    amount: printed_number(words[0].trim_chars(ascii_set(".,"))),
+    is_percent: words.size > 1 and words[1].starts_with("%"),
+  }
+}
+
+pub fn Margin.around(self, answer: F64) -> F64 {
+  if @is_percent { @amount / 100.0 * answer.abs() } else { @amount }
+}
