@@ -94,6 +94,8 @@ fn look_up(pairs: [(F64, F64)], key: F64) -> F64 {
   a.1 + (b.1 - a.1) * (key - a.0) / (b.0 - a.0)
 }
 
+pub fn Line.ends(self) -> (F64, F64) { (@ticks[0].0, @ticks[@ticks.size - 1].0) }
+
 // Between two ticks, a person judges in proportion.
 pub fn Line.height_of(self, value: F64) -> F64 { look_up(@ticks, value) }
 

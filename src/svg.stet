@@ -168,13 +168,16 @@ fn top_of(scale: Scale) -> F64 {
 // A label is level with its tick. But on a scale that's too short for even its ends' labels, those
 // are moved apart, and their ticks slant to meet them.
 fn label_heights(marks: [Mark]) -> List<F64> {
-  if marks is [first, last] and (last.y - first.y).abs() < label_gap {
-    middle = (first.y + last.y) / 2.0
-    half = (label_gap / 2.0).copysign(last.y - first.y)
-    return [middle - half, middle + half]
+  var heights = marks.map(mark => mark.y)
+  (first, last) = (heights[0], heights[heights.size - 1])
+  if (last - first).abs() < label_gap {
+    middle = (first + last) / 2.0
+    half = (label_gap / 2.0).copysign(last - first)
+    heights[0] = middle - half
+    heights[heights.size - 1] = middle + half
   }
 
-  marks.map(mark => mark.y)
+  heights
 }
 
 fn draw_heading(scale: Scale, top: Point, anchor: Anchor) -> Html {

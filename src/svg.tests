@@ -1,75 +1,57 @@
 // These tests use a card as a person would, from the SVG text alone, and work out its answers with
 // arithmetic of their own.
 import random
-import ./description
+import ./invented { Invented, invent, picture_of }
+import ./ticks
 import ./reader { Sheet, attribute, content, printed_number, sections }
 
-data Variable { name: Text, coefficient: F64, power: F64, low: F64, high: F64 }
-data Invented { is_product: Bool, answer_power: F64, variables: List<Variable>, paper: Text }
-
-fn pick(edit rng: random.Rng, choices: [F64]) -> F64 { choices[rng.below(choices.size)] }
-
-// The seeds go through every count of inputs, as sums and as products.
-fn invent(seed: Int) -> Invented {
-  var rng = random.new(seed)
-  is_product = seed % 2 == 0
-  answer_power = pick(edit rng, [1.0, 1.0, 2.0, -1.0])
-  variables = ["a", "b", "c", "d", "e"][..seed % 5 + 1].map(name => {
-    low = pick(edit rng, [0.02, 0.5, 1.0, 3.7, 20.0])
-    sign = if answer_power == 1.0 and rng.chance(0.3) { -1.0 } else { 1.0 }
-    Variable {
-      name,
-      coefficient: sign * pick(edit rng, [0.1, 1.0, 2.5]),
-      power: pick(edit rng, [1.0, 1.0, 2.0, -1.0, 0.5]),
-      low,
-      high: (low * pick(edit rng, [1.1, 2.0, 7.0, 50.0])).round_to(4),
-    }
-  })
-
-  Invented { is_product, answer_power, variables, paper: if rng.chance(0.5) { "A5" } else { "A4" } }
-}
-
-fn Invented.picture(self) -> Text {
-  right = @variables
-    .map(v => "{v.coefficient} * {v.name}^{v.power}")
-    .join(if @is_product { " * " } else { " + " })
-  ranges = @variables.map(v => "{v.name}: {v.low} to {v.high} mmol/L\n").join("")
-  picture_of("title: Test\nformula: y^{@answer_power} = {right}\n{ranges}card: {@paper}")
-}
-
-fn Invented.answer(self, values: Map<Text, F64>) -> F64 {
-  var total = if @is_product { 1.0 } else { 0.0 }
-  for v in @variables {
-    term = v.coefficient * (values.get(v.name) else panic("no value")).pow(v.power)
-    total = if @is_product { total * term } else { total + term }
-  }
-
-  total.pow(1.0 / @answer_power)
-}
-
-fn picture_of(text: Str) -> Text { draw(card.make(description.parse(text))) }
-
-test "a reader who obeys the card gets the answer, within the tolerance that it states" {
+// Making a card is the slow part, so each is put through every check at once.
+test "a reader can rely on the card of any description" {
   set_time_limit(120s)
-  seed = each(0..40)
-  invented = invent(seed)
-  picture = invented.picture()
+  expect_reliable(invent(each(0..invented.seeds)))
+}
+
+fn expect_reliable(described: Invented) {
+  picture = described.picture()
   sheet = Sheet.new(picture)
-  tolerance = sheet.margin("Tolerance")
-
-  var rng = random.new(seed)
-  for _ in 0..20 {
-    values = Map.of(invented.variables, v => (v.name, v.low * (v.high / v.low).pow(rng.float())))
-    answer = invented.answer(values)
-    expect sheet.obey(values).is_near(answer, tolerance.around(answer))
-  }
-
-  names = sheet.scales.map(scale => scale.name)
-  expect names.sorted() == invented.variables.map(v => v.name) + ["y"]
+  expect_scales_as_described(described, sheet)
+  expect_within_tolerance(described, sheet)
   expect_legible(picture)
 }
 
-data Frame { left: F64, right: F64, top: F64, bottom: F64 }
+// Each quantity has one scale, which the instructions name once. A known one's spans just its
+// range.
+fn expect_scales_as_described(described: Invented, sheet: Sheet) {
+  known = described.variables.map(v => v.name)
+  expect sheet.scales.map(scale => scale.name).sorted() == known + ["y"]
+  expect sheet.settings.map(scale => scale.name).sorted() == known and sheet.answer().name == "y"
+  for scale in sheet.settings {
+    expect described.variables.any(v => v.name == scale.name and (v.low, v.high) == scale.ends())
+  }
+
+  if described.answer_range is some((low, high)) {
+    expect low <= sheet.answer().ends().0 and sheet.answer().ends().1 <= high
+  }
+}
+
+// A reader who obeys the card gets the answer, within the tolerance that it states.
+fn expect_within_tolerance(described: Invented, sheet: Sheet) {
+  tolerance = sheet.margin("Tolerance")
+  if described.tolerance is some(wanted) { expect tolerance == wanted }
+
+  var rng = random.new(1)
+  for _ in 0..40 {
+    values = described.draw_values(edit rng)
+    answer = described.answer(values) else panic("drawn values have an answer")
+    expect sheet.obey(values).is_near(answer, tolerance.around(answer))
+  }
+}
+
+data Frame { text: Text, left: F64, right: F64, top: F64, bottom: F64 }
+
+fn Frame.meets(self, other: Frame) -> Bool {
+  @left <= other.right and other.left <= @right and @top <= other.bottom and other.top <= @bottom
+}
 
 fn frames(part: Str, origin: (F64, F64)) -> List<Frame> {
   sections(part, "<text", "</text>").map(element => {
@@ -85,6 +67,7 @@ fn frames(part: Str, origin: (F64, F64)) -> List<Frame> {
 
     (left, base) = (origin.0 + attribute(element, "x") - before, origin.1 + attribute(element, "y"))
     Frame {
+      text: content(element),
       left,
       right: left + width,
       top: base - 0.75 * style.size,
@@ -116,9 +99,7 @@ fn expect_legible(picture: Str) {
   size = sections(picture, `viewBox="`, `"`)[0].words().map(word => printed_number(word))
   for index, a in all {
     expect a.left > 3.0 and a.top > 3.0 and a.right < size[2] - 3.0 and a.bottom < size[3] - 3.0
-    expect all[..index].all(
-      b => a.right < b.left or b.right < a.left or a.bottom < b.top or b.bottom < a.top
-    )
+    expect all[..index].filter(b => a.meets(b)).map(b => "{a.text} meets {b.text}") == []
   }
 }
 
@@ -133,6 +114,12 @@ test "awkward cards are still legible" {
       )
     )
   )
+}
+
+test "a short scale's end labels stay apart, whether or not there are ticks between them" {
+  marks = [9.0, 10.0, 11.0].map(y => Mark { tick: ticks.Tick { value: y, rank: :major }, y })
+  expect label_heights(marks) == [8.4, 10.0, 11.6]
+  expect_legible(picture_of("formula: y = a + b\na: 0 to {each(30..60) * 20}\nb: 1 to 3"))
 }
 
 test "the engineer's words can't break the picture" {

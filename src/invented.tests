@@ -1,0 +1,218 @@
+// Random descriptions, with arithmetic of their own to say what their cards should give.
+import random
+import ./card
+import ./description
+import ./numbers
+import ./problem { Problem }
+import ./reader { Margin, Values, printed_number, value_of }
+import ./svg
+
+pub data Variable { name: Text, coefficient: F64, power: F64, low: F64, high: F64 }
+
+// The answer, y, raised to `answer_power`, is the product of the variables' terms, or else their
+// sum plus the constant.
+pub data Invented {
+  is_product: Bool = false,
+  answer_power: F64 = 1.0,
+  variables: List<Variable>,
+  constant: F64 = 0.0,
+  answer_range: (F64, F64)? = none,
+  example: Values? = none,
+  tolerance: Margin? = none,
+  paper: Text = "A5",
+}
+
+pub const seeds = 160
+
+// The first 40 have only positive ranges, and none of a description's optional lines.
+pub fn invent(seed: Int) -> Invented {
+  var rng = random.new(seed)
+  var invented = plain(edit rng, seed)
+  if seed < 40 { return invented }
+
+  invented.vary_terms(edit rng)
+  if invented.answer_power != 1.0 and not invented.is_product or rng.chance(0.3) {
+    invented.limit_answer(edit rng)
+  }
+
+  // An A6 card is too narrow for the longest formulas.
+  small = if invented.variables.size <= 3 { "A6" } else { "A5" }
+  invented.paper = rng.choice(["A4", "A5", small, "160 x 400", "300 x 120 mm"]) else "A5"
+  if rng.chance(0.4) { invented.example = invented.draw_values(edit rng) }
+  if rng.chance(0.4) { invented.ask_for_best_tolerance(is_percent: rng.chance(0.5)) }
+  invented
+}
+
+fn pick(edit rng: random.Rng, choices: [F64]) -> F64 { choices[rng.below(choices.size)] }
+
+// The seeds go through every count of inputs, as sums and as products.
+fn plain(edit rng: random.Rng, seed: Int) -> Invented {
+  is_product = seed % 2 == 0
+  answer_power = pick(edit rng, [1.0, 1.0, 2.0, -1.0])
+  variables = ["a", "b", "c", "d", "e"][..seed % 5 + 1].map(name => {
+    low = pick(edit rng, [0.02, 0.5, 1.0, 3.7, 20.0])
+    sign = if answer_power == 1.0 and rng.chance(0.3) { -1.0 } else { 1.0 }
+    Variable {
+      name,
+      coefficient: sign * pick(edit rng, [0.1, 1.0, 2.5]),
+      power: pick(edit rng, [1.0, 1.0, 2.0, -1.0, 0.5]),
+      low,
+      high: (low * pick(edit rng, [1.1, 2.0, 7.0, 50.0])).round_to(4),
+    }
+  })
+
+  Invented { is_product, answer_power, variables, paper: if rng.chance(0.5) { "A5" } else { "A4" } }
+}
+
+// Brings in steeper powers, and ranges that are negative, touch zero or cross it, as the rules
+// allow.
+fn Invented.vary_terms(edit self, edit rng: random.Rng) {
+  may_have_zero = not @is_product or @variables.size == 1 and @answer_power == 1.0
+  for edit v in @variables {
+    v.power = pick(edit rng, [v.power, v.power, -2.0, 3.0])
+    if v.power != 0.5 and rng.chance(0.3) { (v.low, v.high) = (-v.high, -v.low) }
+    if may_have_zero and v.power > 0.0 and rng.chance(0.5) {
+      end = if v.power % 2.0 == 1.0 { pick(edit rng, [0.0, -0.25, -1.0]) } else { 0.0 }
+      if v.high > 0.0 { v.low = end * v.high + 0.0 } else { v.high = end * v.low + 0.0 }
+    }
+  }
+
+  if not @is_product { @constant = pick(edit rng, [0.0, 0.6, -30.0]) }
+
+  // An answer that has a power needs a right side that's mostly positive.
+  middle = @side(@values_along(0.5))
+  if @answer_power != 1.0 and middle <= 0.0 {
+    if @is_product { @variables[0].coefficient *= -1.0 } else { @constant -= 2.0 * middle - 1e-3 }
+  }
+}
+
+// The range may leave out the low answers, the high ones or both, or reach beyond them.
+fn Invented.limit_answer(edit self, edit rng: random.Rng) {
+  var answers = List<F64>()
+  while answers.size < 40 {
+    values = Map.of(@variables, v => (v.name, @value_along(v, rng.float())))
+    if @answer(values) is some(answer) { answers.push(answer) }
+  }
+
+  sorted = answers.sorted_by(answer => answer)
+  beyond = 2.0 * sorted[39] - sorted[20]
+  (low, high) =
+    [(sorted[5], sorted[34]), (sorted[0], sorted[22]), (sorted[17], beyond)][rng.below(3)]
+  @answer_range = (shortened(low, high - low), shortened(high, high - low))
+}
+
+// An end is labeled with all of its digits, and an engineer wouldn't write 17.
+fn shortened(end: F64, width: F64) -> F64 {
+  numbers.round(end, min(numbers.decade(end), numbers.decade(width)) - 2, :nearest)
+}
+
+// A refusal names the tightest tolerance that the card can hold, so this asks for just that.
+fn Invented.ask_for_best_tolerance(edit self, is_percent: Bool) {
+  @tolerance = Margin { amount: 1e-200, is_percent }
+  reason = { @picture() } catch Problem(problem) { problem.message }
+  if is_percent and reason.starts_with("y can be zero") {
+    return @ask_for_best_tolerance(is_percent: false)
+  }
+
+  offer = reason.cut_text("holds only ±").1 else fail Problem { message: reason }
+  @tolerance = Margin {
+    amount: printed_number(offer.cut(',').0.trim_suffix("\u{a0}%")),
+    is_percent,
+  }
+}
+
+pub fn Invented.text(self) -> Text {
+  var right = @variables
+    .map(v => "{v.coefficient} * {v.name}^{v.power}")
+    .join(if @is_product { " * " } else { " + " })
+  if @constant != 0.0 { right += " + {@constant}" }
+
+  var lines: List<Text> = ["title: Test", "formula: y^{@answer_power} = {right}", "card: {@paper}"]
+  for v in @variables { lines.push("{v.name}: {v.low} to {v.high} mmol/L") }
+  if @answer_range is some((low, high)) { lines.push("y: {low} to {high}") }
+  if @example is some(values) {
+    lines.push("example: {values.map((name, value) => "{name} = {value}").join(", ")}")
+  }
+
+  if @tolerance is some(margin) {
+    lines.push("tolerance: {margin.amount}{if margin.is_percent { "%" } else { "" }}")
+  }
+
+  lines.join("\n")
+}
+
+pub fn Invented.picture(self) -> Text { picture_of(@text()) }
+
+pub fn picture_of(text: Str) -> Text { svg.draw(card.make(description.parse(text))) }
+
+fn Invented.side(self, values: Values) -> F64 {
+  var total = if @is_product { 1.0 } else { @constant }
+  for v in @variables {
+    term = v.coefficient * value_of(v.name, values).pow(v.power)
+    total = if @is_product { total * term } else { total + term }
+  }
+
+  total
+}
+
+// It's none if there's no answer, or it's outside the answer's range.
+pub fn Invented.answer(self, values: Values) -> F64? {
+  side = @side(values)
+  if @answer_power != 1.0 and side <= 0.0 { return none }
+
+  answer = side.pow(1.0 / @answer_power)
+  if @answer_range is some((low, high)) and not (low <= answer <= high) { none } else { answer }
+}
+
+// One power of one quantity counts as a product, unless its range has zero.
+pub fn Invented.is_logarithmic(self) -> Bool {
+  (@is_product or @variables.size == 1 and @constant == 0.0)
+    and not @variables.any(v => v.low <= 0.0 <= v.high)
+}
+
+// The value that's this far along the variable's scale.
+fn Invented.value_along(self, v: Variable, fraction: F64) -> F64 {
+  if @is_logarithmic() {
+    return (v.low * (v.high / v.low).pow(fraction)).clamp(v.low, v.high)
+  }
+
+  raised = (1.0 - fraction) * v.low.pow(v.power) + fraction * v.high.pow(v.power)
+  sign = if v.low < 0.0 < v.high { raised } else { v.low + v.high }
+  raised.abs().pow(1.0 / v.power).copysign(sign).clamp(v.low, v.high)
+}
+
+fn Invented.values_along(self, fraction: F64) -> Values {
+  Map.of(@variables, v => (v.name, @value_along(v, fraction)))
+}
+
+// Values that have an answer. Each is spread evenly along its scale or else over its range, which
+// on a steep scale crowds them at one end.
+pub fn Invented.draw_values(self, edit rng: random.Rng) -> Values {
+  loop {
+    values = Map.of(@variables, v => {
+      fraction = rng.float()
+      by_value = v.low + fraction * (v.high - v.low)
+      (v.name, if rng.chance(0.5) { by_value } else { @value_along(v, fraction) })
+    })
+
+    if @answer(values) is not none { return values }
+  }
+}
+
+test "the descriptions have every kind of range and every optional line" {
+  set_time_limit(120s)
+  all = List.filled_by(seeds, seed => invent(seed))
+  variables = all.flat_map(invented => invented.variables)
+  counts = [
+    variables.count(v => v.high < 0.0),
+    variables.count(v => v.low == 0.0),
+    variables.count(v => v.high == 0.0),
+    variables.count(v => v.low < 0.0 < v.high),
+    all.count(invented => invented.answer_range is not none),
+    all.count(invented => invented.example is not none),
+    all.count(invented => invented.tolerance?.is_percent == true),
+    all.count(invented => invented.tolerance?.is_percent == false),
+    all.count(invented => invented.paper == "A6"),
+  ]
+  expect counts.all(count => count >= 5)
+}
