@@ -48,7 +48,7 @@ pub fn lay_out(formula: Formula, width: F64, height: F64) -> Chart {
   // The middle levels all stand at half height, and the answer grows up the card.
   upward = if formula.answer.axis.rises() { -1.0 } else { 1.0 }
   lines = List.filled_by(best.xs.size, line => Line {
-    x: best.xs[line].round_to(2),
+    x: best.xs[line],
     is_rightmost: best.xs.all(x => x <= best.xs[line]),
     middle_y: height / 2.0,
     y_per_level: upward * best.mm_per_share[line] / span,

@@ -165,9 +165,15 @@ pub fn Invented.answer(self, values: Values) -> F64? {
 }
 
 // One power of one quantity counts as a product, unless its range has zero.
-pub fn Invented.is_logarithmic(self) -> Bool {
+fn Invented.is_logarithmic(self) -> Bool {
   (@is_product or @variables.size == 1 and @constant == 0.0)
     and not @variables.any(v => v.low <= 0.0 <= v.high)
+}
+
+// What distance along this quantity's scale has to be in proportion to.
+pub fn Invented.spacing(self, name: Str, value: F64) -> F64 {
+  if @is_logarithmic() { return value.abs().ln() }
+  value.pow(@variables.first_where(v => v.name == name)?.power else @answer_power)
 }
 
 // The value that's this far along the variable's scale.
@@ -183,6 +189,18 @@ fn Invented.value_along(self, v: Variable, fraction: F64) -> F64 {
 
 fn Invented.values_along(self, fraction: F64) -> Values {
   Map.of(@variables, v => (v.name, @value_along(v, fraction)))
+}
+
+// Every combination of the ranges' ends.
+pub fn Invented.corners(self) -> List<Values> {
+  List.filled_by(1 << @variables.size, bits => {
+    var values = Values()
+    for index, v in @variables {
+      values[v.name] = if ((bits >> index) & 1) == 0 { v.low } else { v.high }
+    }
+
+    values
+  })
 }
 
 // Values that have an answer. Each is spread evenly along its scale or else over its range, which

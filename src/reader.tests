@@ -96,6 +96,10 @@ fn look_up(pairs: [(F64, F64)], key: F64) -> F64 {
 
 pub fn Line.ends(self) -> (F64, F64) { (@ticks[0].0, @ticks[@ticks.size - 1].0) }
 
+pub fn Line.reaches(self, y: F64, extra_mm: F64 = 0.0) -> Bool {
+  @top - extra_mm <= y <= @bottom + extra_mm
+}
+
 // Between two ticks, a person judges in proportion.
 pub fn Line.height_of(self, value: F64) -> F64 { look_up(@ticks, value) }
 

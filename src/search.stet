@@ -28,7 +28,7 @@ pub fn search(demand: Demand, space: Space) -> Trials {
   if count == 1 {
     widest = [space.inputs[0], space.answer].map(room => max(room.labels, 2.0 * room.heading))
     if widest.all(width => width + clearance <= space.width / 2.0) {
-      _ = trials.try_out(demand, [0], [space.width / 2.0])
+      _ = trials.try_out(demand, [0], [as_printed(space.width / 2.0)])
     }
 
     return trials
@@ -111,8 +111,13 @@ fn Layout.positions(self, space: Space) -> List<F64>? {
     xs[line] += shift
   }
 
+  for edit x in xs { x = as_printed(x) }
   xs
 }
+
+// A line's magnification depends on where it stands, so that's rounded before anything is worked
+// out.
+fn as_printed(x: F64) -> F64 { (100.0 * x).round() / 100.0 }
 
 fn Layout.room_of(self, line: Size, space: Space) -> Room {
   if line == @sequence.size - 1 { return space.answer }

@@ -3,7 +3,7 @@
 import random
 import ./invented { Invented, invent, picture_of }
 import ./ticks
-import ./reader { Sheet, attribute, content, printed_number, sections }
+import ./reader { Line, Sheet, Values, attribute, content, printed_number, sections }
 
 // Making a card is the slow part, so each is put through every check at once.
 test "a reader can rely on the card of any description" {
@@ -16,6 +16,8 @@ fn expect_reliable(described: Invented) {
   sheet = Sheet.new(picture)
   expect_scales_as_described(described, sheet)
   expect_within_tolerance(described, sheet)
+  expect_ticks_in_place(described, sheet)
+  expect_lines_in_place(described, sheet)
   expect_legible(picture)
 }
 
@@ -44,6 +46,51 @@ fn expect_within_tolerance(described: Invented, sheet: Sheet) {
     values = described.draw_values(edit rng)
     answer = described.answer(values) else panic("drawn values have an answer")
     expect sheet.obey(values).is_near(answer, tolerance.around(answer))
+  }
+}
+
+// Heights are printed to 0.01 mm, so two that should agree can differ by that much.
+const rounding_mm = 0.0101
+
+// Where a value belongs on a scale, going by the scale's ends and the formula alone.
+fn true_height(described: Invented, scale: Line, value: F64) -> F64 {
+  (first, last) = (scale.ticks[0], scale.ticks[scale.ticks.size - 1])
+  [low, high, level] = [first.0, last.0, value].map(each => described.spacing(scale.name, each))
+    else panic("three values")
+  first.1 + (last.1 - first.1) * (level - low) / (high - low)
+}
+
+fn true_settings(described: Invented, sheet: Sheet, values: Values) -> List<F64> {
+  sheet.settings.map(scale => true_height(described, scale, reader.value_of(scale.name, values)))
+}
+
+fn expect_ticks_in_place(described: Invented, sheet: Sheet) {
+  for scale in sheet.scales {
+    for (value, y) in scale.ticks {
+      expect y.is_near(true_height(described, scale, value), rounding_mm) and scale.reaches(y)
+    }
+  }
+}
+
+// A steady ruler has no use for the tolerance. It meets every turning line, and crosses the
+// answer's scale just where the answer belongs. If there's no answer, it misses, as the card has to
+// warn.
+fn expect_lines_in_place(described: Invented, sheet: Sheet) {
+  var rng = random.new(2)
+  drawn = List.filled_by(40, _ => described.draw_values(edit rng))
+  for values in drawn + described.corners() {
+    heights = sheet.cross(true_settings(described, sheet, values))
+    y = heights[heights.size - 1]
+    for step in 0..heights.size - 1 { expect sheet.crossings[step].reaches(heights[step]) }
+
+    scale = sheet.answer()
+    if described.answer(values) is some(answer) {
+      expect y.is_near(true_height(described, scale, answer), rounding_mm)
+      expect scale.reaches(y, rounding_mm)
+    } else {
+      expect not scale.reaches(y, -rounding_mm)
+      expect sheet.footer.contains("If the ruler misses the y scale, this card has no answer.")
+    }
   }
 }
 
