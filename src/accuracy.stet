@@ -14,6 +14,10 @@ pub data Accuracy { expected: Margin, attainable: Margin, tolerance: Margin }
 // A tolerance allows for this many times the expected error.
 const errors_tolerated = 3.0
 
+// Rounding the printed heights moves a crossing by up to 0.01 mm. The rest is for floating point,
+// on a quantity that barely varies.
+const max_misplacement_mm = 0.05
+
 // The inputs' fractions are uneven, so that samples fall between ticks as well as at the ends.
 const sample_fractions = [0.0, 0.23, 0.5, 0.81, 1.0]
 
@@ -118,4 +122,13 @@ pub fn hits(formula: Formula, chart: Chart, tolerance: Margin, values: [F64]) ->
     } else {
       tolerance.amount
     }
+}
+
+// Whether a ruler that's set exactly crosses where the computed answer belongs. The tolerance is
+// mostly for a shaky hand, so it would let a scale be well out of place.
+pub fn is_in_place(formula: Formula, chart: Chart, values: [F64]) -> Bool {
+  computed = formula.answer_for(values) else return false
+  strokes = ruler.follow_exactly(chart, formula.by_name(values))
+  miss = strokes[strokes.size - 1].crossing.y - ruler.exact_height(chart.answer_scale(), computed)
+  miss.abs() <= max_misplacement_mm
 }

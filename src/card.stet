@@ -27,7 +27,8 @@ pub type Card {
 }
 
 pub fn make(description: Description) -> Card {
-  // No card is made unless its sample lines hit their answers within the tolerance that it states.
+  // No card is made unless its sample lines hit their answers within the tolerance that it states,
+  // and all but exactly when the ruler is set exactly.
   claim if succeeds {
     samples_hit(description.formula, result.chart, result.accuracy)
   }
@@ -44,8 +45,10 @@ pub fn make(description: Description) -> Card {
     fail refuse("a card of this size holds only {best}, so use a larger card or narrower ranges")
   }
 
+  // Short of a bug, this takes a formula such as (a^1e-14)^1e14, which can't be computed as
+  // written.
   if not samples_hit(description.formula, card.chart, card.accuracy) {
-    panic("a sample line missed its answer")
+    fail refuse("a sample line missed its answer, so write the formula with less extreme numbers")
   }
 
   card
@@ -55,6 +58,7 @@ pub fn samples_hit(formula: Formula, drawn: Chart, stated: Accuracy) -> Bool {
   samples = accuracy.samples(formula)
   samples.size > 0
     and samples.all(values => accuracy.hits(formula, drawn, stated.tolerance, values))
+    and samples.all(values => accuracy.is_in_place(formula, drawn, values))
 }
 
 // The chart gets the height that the text leaves, but the text depends on the chart. So this starts

@@ -1,6 +1,6 @@
 import ./description { parse }
 import ./problem { Problem }
-import ./samples { fahrenheit, five_factors, rotor }
+import ./samples { fahrenheit, five_factors, rotor, three_terms }
 
 fn refusal(text: Str) -> Text {
   _ = make(parse(text)) catch Problem(problem) { return problem.message.replace("\u{a0}", " ") }
@@ -42,4 +42,34 @@ test "a curve that's nearly a step gets an honest tolerance" {
 test "a pole is off the scale, even if the scale ends very near it" {
   card = make(parse("formula: 1/y = a^3\na: 0 to 1\ny: 0 to 1e40"))
   expect card.footer.any(row => row.text().starts_with("If the ruler misses"))
+}
+
+test "the check on a card notices any line that's slightly out of place, whatever the tolerance" {
+  described = parse("{three_terms}\ntolerance: 1000")
+  card = make(described)
+  expect samples_hit(described.formula, card.chart, card.accuracy)
+
+  // The last two move by 0.5 mm sideways, and the others move the crossing by 0.07 mm.
+  var drawn = card.chart
+  answer_mm = drawn.answer_scale().mm_per_level
+  match each(0..6) {
+    4 => drawn.turning_lines[0].x += 0.5
+    5 => drawn.scales[3].x += 0.5
+    index => {
+      edit scale = drawn.scales[index]
+      shift = each(-0.07, 0.07) * scale.mm_per_level / answer_mm
+      for edit mark in scale.marks { mark.y += shift }
+    }
+  }
+
+  expect not samples_hit(described.formula, drawn, card.accuracy)
+}
+
+test "a formula whose computed answers are rounding noise is refused" {
+  text = each(
+    "y = (a^1e-14)^1e14 * b\na: 1 to 2",
+    "y^1e-14 = a^1e-14 * b^1e-14\na: 1 to 2",
+    "y = 1e-300 * a * b * 1e300\na: 1e-23 to 2e-23",
+  )
+  expect refusal("formula: {text}\nb: 1 to 2").starts_with("a sample line missed its answer")
 }

@@ -1,6 +1,7 @@
 // The steps that a reader takes, and a ruler that takes them. The card's instructions are worded
-// from the same steps. The ruler sees only what's printed, and nothing of the formula.
-import ./chart { Chart, Scale }
+// from the same steps. The ruler takes its heights from the printed ticks, and never computes
+// the formula.
+import ./chart { Chart, Mark, Scale }
 
 // Each holds a position in the chart's list of them.
 pub type Stop = scale(Size) | turning_line(Size)
@@ -69,12 +70,28 @@ pub data Reading { strokes: List<Stroke>, answer: F64 }
 
 // Follows the steps with a steady hand, given each input's value by its name.
 pub fn follow(chart: Chart, values: Map<Text, F64>) -> Reading {
-  var strokes = List<Stroke>(), point = locate(chart.scales[0], values)
-  for step in steps(chart.scales.size - 1) {
+  strokes = lay(chart, values, (scale, value) => judged_height(scale, value))
+  Reading { strokes, answer: read_off(chart.answer_scale(), strokes[strokes.size - 1].crossing.y) }
+}
+
+// The same steps, with each value set just where it belongs between its ticks.
+pub fn follow_exactly(chart: Chart, values: Map<Text, F64>) -> List<Stroke> {
+  lay(chart, values, (scale, value) => exact_height(scale, value))
+}
+
+fn lay(chart: Chart, values: Map<Text, F64>, height_of: fn(Scale, F64) -> F64) -> List<Stroke> {
+  settings = chart.scales[..chart.scales.size - 1].map(scale => {
+    value = values.get(scale.quantity.name) else panic("every input has a value")
+    if not scale.quantity.axis.range.has(value) { panic("the value is in its range") }
+    Point { x: scale.x, y: height_of(scale, value) }
+  })
+
+  var strokes = List<Stroke>(), point = settings[0]
+  for step in steps(settings.size) {
     match step {
       :read_across => strokes.push(Stroke { from: point, to: point, crossing: point })
       :lay(_, to_scale, stop) => {
-        to = locate(chart.scales[to_scale], values)
+        to = settings[to_scale]
         x = match stop {
           :scale(index) => chart.scales[index].x
           :turning_line(index) => chart.turning_lines[index].x
@@ -87,20 +104,29 @@ pub fn follow(chart: Chart, values: Map<Text, F64>) -> Reading {
     }
   }
 
-  Reading { strokes, answer: read_off(chart.answer_scale(), point.y) }
+  strokes
 }
 
 // People place a value between two ticks in proportion, whatever the scale's curve.
-fn locate(scale: Scale, values: Map<Text, F64>) -> Point {
-  value = values.get(scale.quantity.name) else panic("every input has a value")
+fn judged_height(scale: Scale, value: F64) -> F64 {
+  (below, above) = marks_around(scale, value)
+  interpolate(value, (below.tick.value, below.y), (above.tick.value, above.y))
+}
+
+pub fn exact_height(scale: Scale, value: F64) -> F64 {
+  (below, above) = marks_around(scale, value)
+  curve = scale.quantity.axis.curve
+  interpolate(
+    curve.level(value),
+    (curve.level(below.tick.value), below.y),
+    (curve.level(above.tick.value), above.y),
+  )
+}
+
+fn marks_around(scale: Scale, value: F64) -> (Mark, Mark) {
   marks = scale.marks
-  at = marks[1..].find_where(mark => value <= mark.tick.value)
-    else panic("the value is in its range")
-  (below, above) = (marks[at], marks[at + 1])
-  Point {
-    x: scale.x,
-    y: interpolate(value, (below.tick.value, below.y), (above.tick.value, above.y)),
-  }
+  at = marks[1..marks.size - 1].partition_point(mark => mark.tick.value < value)
+  (marks[at], marks[at + 1])
 }
 
 // The answer's scale grows upward. A crossing beyond an end reads as that end.
