@@ -128,7 +128,6 @@ pub fn hits(formula: Formula, chart: Chart, tolerance: Margin, values: [F64]) ->
 // mostly for a shaky hand, so it would let a scale be well out of place.
 pub fn is_in_place(formula: Formula, chart: Chart, values: [F64]) -> Bool {
   computed = formula.answer_for(values) else return false
-  strokes = ruler.follow_exactly(chart, formula.by_name(values))
-  miss = strokes[strokes.size - 1].crossing.y - ruler.exact_height(chart.answer_scale(), computed)
-  miss.abs() <= max_misplacement_mm
+  crossing = ruler.follow_exactly(chart, formula.by_name(values)).last_crossing()
+  (crossing.y - ruler.exact_height(chart.answer_scale(), computed)).abs() <= max_misplacement_mm
 }

@@ -91,7 +91,7 @@ fn fit(description: Description) -> Card {
     closing = [wording.example(formula, drawn, values)] + wording.errors(formula, stated)
     footer = paragraph.wrap(wording.instructions(drawn) + closing, width)
     if height_of(footer) <= footer_height {
-      worked = ruler.follow(drawn, formula.by_name(values))
+      worked = ruler.follow_exactly(drawn, formula.by_name(values))
       return Card {
         paper,
         header,

@@ -22,6 +22,17 @@ pub data Invented {
   paper: Text = "A5",
 }
 
+// Most of k's range is crowded into the last few millimeters of its scale.
+pub const crowded = Invented {
+  answer_power: 2.0,
+  variables: [
+    Variable { name: "k", coefficient: -2.0, power: -2.0, low: 0.33, high: 9.9 },
+    Variable { name: "T", coefficient: 0.48, power: 2.0, low: 0.321, high: 3.21 },
+  ],
+  constant: 0.6,
+  answer_range: (1.4, 2.31),
+}
+
 pub const seeds = 160
 
 // The first 40 have only positive ranges, and none of a description's optional lines.

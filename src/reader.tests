@@ -35,9 +35,7 @@ pub data Sheet { scales: List<Line>, settings: List<Line>, crossings: List<Line>
 pub fn Sheet.new(picture: Str) -> Sheet {
   scales = scale_groups(picture).map(group => line_of(group, "name"))
   turning_lines = turning_groups(picture).map(group => line_of(group, "strong"))
-  footer = sections(sections(picture, `<g class="footer">`, "</g>")[0], "<text", "</text>")
-    .map(row => content(row))
-    .join(" ")
+  footer = footer_of(picture)
 
   var settings = List<Line>(), crossings = List<Line>()
   words = footer.cut_text("Example").0.words().list()
@@ -59,6 +57,12 @@ pub fn Sheet.new(picture: Str) -> Sheet {
 
   expect crossings.size == max(settings.size - 1, 1)
   Sheet { scales, settings, crossings, footer }
+}
+
+fn footer_of(picture: Str) -> Text {
+  sections(sections(picture, `<g class="footer">`, "</g>")[0], "<text", "</text>")
+    .map(row => content(row))
+    .join(" ")
 }
 
 pub fn scale_groups(picture: Str) -> List<Str> {
@@ -150,4 +154,35 @@ pub fn Sheet.margin(self, title: Str) -> Margin {
 
 pub fn Margin.around(self, answer: F64) -> F64 {
   if @is_percent { @amount / 100.0 * answer.abs() } else { @amount }
+}
+
+// The worked example: what its sentence says, its dashed lines, and the dots on them.
+pub data Example { values: Values, answer: F64, lines: List<(Point, Point)>, dots: List<Point> }
+
+pub fn Example.new(picture: Str) -> Example {
+  sentence = sections(footer_of(picture), "Example (dashed): ", ". Expected")[0]
+  (known, some(result)) = sentence.cut_text(" gives y ≈ ") else panic("no answer")
+  values = Map.of_pairs(known.split_text(", ").map(part => {
+    [name, "=", value, ..] = part.words().list() else panic("no value")
+    ("{name}", printed_number(value))
+  }))
+
+  drawing = sections(picture, `<g class="example"`, "\n</g>")[0].replace("'", "\"")
+  lines = sections(drawing, "<g stroke-dasharray", "</g>")
+  Example {
+    values,
+    answer: printed_number(result),
+    lines: lines.map(line => (point_of(line, "x1", "y1"), point_of(line, "x2", "y2"))),
+    dots: sections(drawing, "<circle", "/>").map(dot => point_of(dot, "cx", "cy")),
+  }
+}
+
+fn point_of(element: Str, x: Str, y: Str) -> Point {
+  Point { x: attribute(element, x), y: attribute(element, y) }
+}
+
+// What a 1 in the answer's last digit is worth. A zero in second place counts as a digit.
+pub fn Example.last_place(self) -> F64 {
+  (digits, exponent) = @answer.decimal_digits() else panic("it's finite")
+  F64.from_decimal(1, if digits.abs() < 10 { exponent - 1 } else { exponent })
 }

@@ -68,18 +68,17 @@ pub data Stroke { from: Point, to: Point, crossing: Point }
 
 pub data Reading { strokes: List<Stroke>, answer: F64 }
 
+pub fn Reading.last_crossing(self) -> Point { @strokes[@strokes.size - 1].crossing }
+
 // Follows the steps with a steady hand, given each input's value by its name.
-pub fn follow(chart: Chart, values: Map<Text, F64>) -> Reading {
-  strokes = lay(chart, values, (scale, value) => judged_height(scale, value))
-  Reading { strokes, answer: read_off(chart.answer_scale(), strokes[strokes.size - 1].crossing.y) }
+pub fn follow(chart: Chart, values: Map<Text, F64>) -> Reading { lay(chart, values, judged_height) }
+
+// The same, with each value set just where it belongs between its ticks.
+pub fn follow_exactly(chart: Chart, values: Map<Text, F64>) -> Reading {
+  lay(chart, values, exact_height)
 }
 
-// The same steps, with each value set just where it belongs between its ticks.
-pub fn follow_exactly(chart: Chart, values: Map<Text, F64>) -> List<Stroke> {
-  lay(chart, values, (scale, value) => exact_height(scale, value))
-}
-
-fn lay(chart: Chart, values: Map<Text, F64>, height_of: fn(Scale, F64) -> F64) -> List<Stroke> {
+fn lay(chart: Chart, values: Map<Text, F64>, height_of: fn(Scale, F64) -> F64) -> Reading {
   settings = chart.scales[..chart.scales.size - 1].map(scale => {
     value = values.get(scale.quantity.name) else panic("every input has a value")
     if not scale.quantity.axis.range.has(value) { panic("the value is in its range") }
@@ -104,7 +103,7 @@ fn lay(chart: Chart, values: Map<Text, F64>, height_of: fn(Scale, F64) -> F64) -
     }
   }
 
-  strokes
+  Reading { strokes, answer: read_off(chart.answer_scale(), point.y) }
 }
 
 // People place a value between two ticks in proportion, whatever the scale's curve.

@@ -38,6 +38,11 @@ test "the example's answer has the digits that can be read" {
     == "Example (dashed): C = 37 gives F ≈ 98.6."
 }
 
+test "an example whose terms cancel gives zero" {
+  text = "formula: y = a - b - c\na: 0 to 1\nb: 0 to 1\nc: 0 to 1"
+  expect plain(example(formula_of(text), chart_of(text), [0.3, 0.1, 0.2])).ends_with("y ≈ 0.")
+}
+
 test "the errors say where they vary, and where the ruler can miss" {
   expect errors_of(rotor)
     == "Expected reading error ±2.1 %, for a hand that's off by 0.2 mm. Tolerance ±6.8 %."
