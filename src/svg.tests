@@ -11,6 +11,10 @@ test "a reader can rely on the card of any description" {
   expect_reliable(invent(each(0..invented.seeds)))
 }
 
+test "a reader can rely on a card with a crowded scale" {
+  expect_reliable(Invented { ..crowded, paper: each("A4", "A5", "A6") })
+}
+
 fn expect_reliable(described: Invented) {
   picture = described.picture()
   sheet = Sheet.new(picture)

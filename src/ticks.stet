@@ -2,7 +2,7 @@
 //
 // Round numbers called *posts* are placed first, and get the labels. The gap between two posts is
 // then divided evenly, so that a reader can count the ticks that have no label.
-import ./axis { Axis }
+import ./axis { Axis, Range }
 import ./numbers
 
 pub type Rank = minor | medium | major
@@ -13,6 +13,9 @@ pub data Tick { value: F64, rank: Rank, is_labeled: Bool = false }
 pub const label_gap = 3.2
 const post_gap = 5.5
 const tick_gap = 0.8
+
+// A stretch that's longer than this has room for a label, so it's never left without a tick.
+const widest_gap = 7.0
 
 // A scale of some length.
 data Rule { axis: Axis, mm_per_level: F64 }
@@ -107,9 +110,50 @@ fn Rule.add_posts(self, edit posts: List<F64>, next: F64) {
       for value in division.values()[1..] { @add_posts(edit posts, value) }
       return
     }
+
+    if @has_bare_stretch(last, next) and @round_middle(last, next) is some(middle) {
+      @add_posts(edit posts, middle)
+      @add_posts(edit posts, next)
+      return
+    }
   }
 
   posts.push(next)
+}
+
+// On a steep curve, even steps are too close together at one end of a gap to be drawn, or else too
+// far apart at the other.
+fn Rule.has_bare_stretch(self, low: F64, high: F64) -> Bool {
+  shown = @shown_part(low, high)
+  if @distance(shown.low, shown.high) <= widest_gap { return false }
+
+  var last = shown.low
+  for tick in @ticks_between(low, high) {
+    if not shown.has(tick.value) { continue }
+    if @distance(last, tick.value) > widest_gap { return true }
+    last = tick.value
+  }
+
+  @distance(last, shown.high) > widest_gap
+}
+
+// The roundest number near the middle of a gap that leaves room for the labels at its ends.
+fn Rule.round_middle(self, low: F64, high: F64) -> F64? {
+  shown = @shown_part(low, high)
+  middle = Axis { ..@axis, range: shown }.value_along(0.5)
+  for digits in 0..=15 {
+    for direction in [numbers.Direction.nearest, :down, :up] {
+      value = numbers.round(middle, numbers.decade(middle) + 1 - digits, direction)
+      room = min(@distance(shown.low, value), @distance(value, shown.high))
+      if shown.has(value) and room >= label_gap { return value }
+    }
+  }
+
+  none
+}
+
+fn Rule.shown_part(self, low: F64, high: F64) -> Range {
+  Range { low: max(low, @axis.range.low), high: min(high, @axis.range.high) }
 }
 
 fn Rule.ticks_between(self, low: F64, high: F64) -> List<Tick> {

@@ -1,4 +1,4 @@
-import ./axis { Curve, Range }
+import ./axis { Curve }
 
 const linear = Curve.power(1.0, 1.0)
 const logarithmic = Curve.logarithm(1.0)
@@ -36,6 +36,11 @@ test "an uneven scale has as many labels as it has room for" {
     == "0 3 .:. 5 .... 6 .... 7 .... 8 .... 9 .... 10"
 }
 
+test "a steep scale gets more labels where even steps don't fit" {
+  expect sketch(:power(1.0, -2.0), 0.7, 9.9, 30.0) == "0.7 .... 0.8 .... 0.9 . 1 ... 1.4 9.9"
+  expect sketch(:power(1.0, 25.0), 1.0, 2.0, 30.0) == "1 1.85 1.9 .... 1.95 .:.:.:.:. 2"
+}
+
 test "a scale with no room still shows its ends" {
   expect sketch(logarithmic, 18.0, 25.0, 0.01) == "18 25"
 }
@@ -44,10 +49,13 @@ table Shape  | curve: Curve      | allows_zero: Bool {
   straight   | :power(-3.0, 1.0) | true
   cubic      | :power(1.0, 3.0)  | true
   reciprocal | :power(1.0, -1.0) | false
+  crowded    | :power(1.0, -2.0) | false
+  steep      | :power(1.0, 9.0)  | true
+  root       | :power(1.0, 0.1)  | false
   log        | :logarithm(-0.5)  | false
 }
 
-test "ticks are in order, apart, and evenly stepped between posts" (
+test "ticks are in order, apart but never far apart, and evenly stepped between posts" (
   shape: Shape,
   start: i16,
   width: u16,
@@ -69,8 +77,10 @@ test "ticks are in order, apart, and evenly stepped between posts" (
   expect ticks[0].value == range.low and ticks[ticks.size - 1].value == range.high
   for i in 1..ticks.size {
     expect ticks[i - 1].value < ticks[i].value
-    expect (shape.curve.level(ticks[i].value) - shape.curve.level(ticks[i - 1].value)).abs() * apart
-      > 0.79
+    gap = (shape.curve.level(ticks[i].value) - shape.curve.level(ticks[i - 1].value)).abs() * apart
+
+    // A tick that's within 0.8 mm of an end is left out.
+    expect 0.79 < gap < if i == 1 or i == ticks.size - 1 { 8.61 } else { 7.01 }
   }
 
   labels = ticks.filter(tick => tick.is_labeled).map(tick => shape.curve.level(tick.value) * apart)
