@@ -1,8 +1,9 @@
 // The reading error and the tolerance that a card states, and the sample lines that check them.
-import ./axis { Axis, Curve, Range }
+import ./axis { Axis, Curve }
 import ./chart { Chart, Scale }
 import ./description { Margin }
 import ./formula { Formula }
+import ./judging
 import ./numbers
 import ./problem { refuse }
 import ./ruler
@@ -56,30 +57,7 @@ pub fn show(margin: Margin, unit: Str) -> Text {
 
 // The most that the level is off when a value is placed between two ticks in proportion.
 fn interpolation_error(scale: Scale) -> F64 {
-  var worst = 0.0
-  for index in 1..scale.marks.size {
-    gap = Range { low: scale.marks[index - 1].tick.value, high: scale.marks[index].tick.value }
-    worst = max(worst, deepest_bow(scale.quantity.axis.curve, gap))
-  }
-
-  worst
-}
-
-// A curve bends one way between two ticks, so a ternary search finds where it's furthest from its
-// chord. On a steep curve that's very near one end, where even steps would miss it.
-fn deepest_bow(curve: Curve, gap: Range) -> F64 {
-  var part = Range { low: 0.0, high: 1.0 }
-  for _ in 0..40 {
-    (a, b) = (part.at(1.0 / 3.0), part.at(2.0 / 3.0))
-    if bow(curve, gap, a) < bow(curve, gap, b) { part.low = a } else { part.high = b }
-  }
-
-  bow(curve, gap, part.at(0.5))
-}
-
-fn bow(curve: Curve, gap: Range, along: F64) -> F64 {
-  chord = curve.level(gap.low) + along * (curve.level(gap.high) - curve.level(gap.low))
-  (curve.level(gap.at(along)) - chord).abs()
+  judging.worst_error(scale.quantity.axis.curve, scale.marks.map(mark => mark.tick))
 }
 
 // The most that the answer changes when its level slips by this much, rounded up to two digits.

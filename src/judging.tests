@@ -1,0 +1,42 @@
+// Tries fractions of the gap that are even, and others that crowd toward each end.
+fn deepest_by_trial(curve: Curve, gap: Range) -> F64 {
+  (start, end) = (curve.level(gap.low), curve.level(gap.high))
+  var deepest = 0.0
+  for step in 1..400 {
+    tiny = F64(0.9).powi(step)
+    for along in [F64(step) / 400.0, tiny, 1.0 - tiny] {
+      deepest = max(deepest, (curve.level(gap.at(along)) - start - along * (end - start)).abs())
+    }
+  }
+
+  deepest
+}
+
+fn expect_deepest(curve: Curve, low: F64, high: F64) {
+  gap = Range { low, high }
+  wanted = deepest_by_trial(curve, gap)
+  rise = (curve.level(high) - curve.level(low)).abs()
+  expect deepest_bow(curve, gap).is_near(wanted, 0.002 * wanted + 1e-9 * rise)
+}
+
+test "the deepest bow is the one that trying many values finds" {
+  (low, high) = each((1.0, 2.0), (0.01, 900.0), (5.0, 5.05), (1e-12, 1.0))
+  whole = each(
+    Curve.logarithm(-2.0),
+    :power(0.5, 1.0),
+    :power(-3.0, 2.0),
+    :power(2.0, -1.0),
+    :power(1.0, 25.0),
+  )
+  expect_deepest(whole, low, high)
+  expect_deepest(whole, -high, -low)
+}
+
+test "so it is for a root, or a power that's nearly 0 or 1" {
+  (low, high) = each((0.0, 10.0), (1.0, 2.0), (1e-12, 1.0))
+  expect_deepest(:power(2.0, each(0.5, 0.1, 1e-5, 1.0001, 1.0 + 1e-15)), low, high)
+}
+
+test "and for an odd power that bows both ways between two ticks" {
+  expect_deepest(:power(1.0, each(3.0, 7.0)), F64(each(-12..0)), F64(each(1..13)))
+}
