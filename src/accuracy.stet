@@ -10,9 +10,14 @@ import ./ruler
 
 // The margins are for the worst part of the answer's scale. The tolerance is the one that the card
 // states, which is the attainable one unless the engineer gave another.
-pub data Accuracy { expected: Margin, attainable: Margin, tolerance: Margin }
+pub data Accuracy {
+  expected: Margin,
+  attainable: Margin,
+  tolerance: Margin,
+  has_sparse_ticks: Bool,  // Whether judging between ticks adds much to the expected error.
+}
 
-// A tolerance allows for this many times the expected error.
+// A tolerance allows for this many times the error of a shaky hand.
 const errors_tolerated = 3.0
 
 // Rounding the printed heights moves a crossing by up to 0.01 mm. The rest is for floating point,
@@ -33,14 +38,15 @@ pub fn assess(formula: Formula, chart: Chart, wanted: Margin?) -> Accuracy {
     fail refuse("{answer.name} can be zero, so its tolerance can't be a percentage")
   }
 
-  slip = errors_tolerated * chart.error + chart.scales.sum(scale => interpolation_error(scale))
+  slip = errors_tolerated * chart.hand_error + chart.scales.sum(scale => interpolation_error(scale))
   if slip >= answer.axis.levels().width() {
     fail refuse("the range of {answer.name} is too narrow to read beside the other ranges")
   }
 
   attainable = margin_for(answer.axis, slip, is_percent)
   expected = margin_for(answer.axis, chart.error, is_percent)
-  Accuracy { expected, attainable, tolerance: wanted else attainable }
+  has_sparse_ticks = chart.error > 1.25 * chart.hand_error
+  Accuracy { expected, attainable, tolerance: wanted else attainable, has_sparse_ticks }
 }
 
 // Whether a percentage varies less along the scale than an amount does.

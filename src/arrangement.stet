@@ -9,6 +9,7 @@
 // heights that it joins, so each line has an *influence*: how far the answer moves when the ruler
 // moves 1 mm on that line. A line's magnification has to be the answer's divided by its influence,
 // and the longest line then sets the size of them all.
+import ./ladder { Ladder }
 
 // How far a hand is typically off, across the ruler's edge, each time it sets, marks or reads it.
 pub const hand_error_mm = 0.2
@@ -18,16 +19,19 @@ pub data Demand {
   input_shares: List<F64>,
   answer_share: F64,  // What's needed to show the answer's scale, with the inputs centered.
   height: F64,
+  input_ladders: List<Ladder>,
+  answer_ladder: Ladder,
 }
 
-// The standard deviation of a reading, as a share.
+// How far a reading is typically off, as a share.
 pub type ReadingError = F64 where it >= 0.0
 
 pub data Arrangement {
   order: List<Size>,        // The inputs, in the order of use.
   xs: List<F64>,            // For each line, in millimeters.
   mm_per_share: List<F64>,  // For each line.
-  error: ReadingError,
+  hand_error: F64,          // The standard deviation that a shaky hand causes.
+  error: ReadingError,      // That, and misjudging each scale where its ticks are worst.
 }
 
 pub fn line_count(inputs: Int) -> Int { 2 * inputs - 1 }
@@ -50,8 +54,13 @@ pub fn Arrangement.new(demand: Demand, take order: List<Size>, take xs: List<F64
     demand.input_shares[order[place]] * mm_per_share[input_line(place)]
   })
 
-  error = hand_error_mm * hand_errors_squared(xs, influences, lengths).sqrt() / answer_mm
-  Arrangement { order, xs, mm_per_share, error }
+  hand_error = hand_error_mm * hand_errors_squared(xs, influences, lengths).sqrt() / answer_mm
+  var squares = hand_error.powi(2) + demand.answer_ladder.judging_error(answer_mm).powi(2)
+  for place, input in order {
+    squares += demand.input_ladders[input].judging_error(mm_per_share[input_line(place)]).powi(2)
+  }
+
+  Arrangement { order, xs, mm_per_share, hand_error, error: squares.sqrt() }
 }
 
 fn influences_of(xs: [F64]) -> List<F64> {

@@ -1,7 +1,8 @@
 import random
+import ./samples { even_demand }
 
 test "the textbook chart for a + b has its answer midway, at half size" {
-  demand = Demand { input_shares: [0.5, 0.5], answer_share: 1.0, height: 100.0 }
+  demand = even_demand([0.5, 0.5], 100.0)
   chart = Arrangement.new(demand, [0, 1], [0.0, 1e6, 5e5])
   expect chart.mm_per_share == [200.0, 200.0, 100.0]
 
@@ -10,14 +11,14 @@ test "the textbook chart for a + b has its answer midway, at half size" {
 }
 
 test "a narrow chart reads worse than a wide one" {
-  demand = Demand { input_shares: [0.5, 0.5], answer_share: 1.0, height: 100.0 }
+  demand = even_demand([0.5, 0.5], 100.0)
   expect Arrangement.new(demand, [0, 1], [0.0, 30.0, 15.0]).error
     > 1.5 * Arrangement.new(demand, [0, 1], [0.0, 200.0, 100.0]).error
 }
 
 test "the predicted error is what a shaky hand makes" {
   shares: List<F64> = [0.1, 0.4, 0.2, 0.3]
-  demand = Demand { input_shares: shares, answer_share: 1.0, height: 150.0 }
+  demand = even_demand(shares, 150.0)
   xs: List<F64> = [0.0, 60.0, 35.0, 120.0, 80.0, 10.0, 50.0]
   chart = Arrangement.new(demand, [2, 0, 3, 1], xs)
 

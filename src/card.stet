@@ -4,7 +4,6 @@ import ./chart { Chart }
 import ./description { Description, Paper }
 import ./example
 import ./formula { Formula }
-import ./lettering { Style }
 import ./paragraph { Paragraph, Row, height_of, words }
 import ./problem { refuse }
 import ./ruler { Reading }
@@ -78,7 +77,7 @@ fn fit(description: Description) -> Card {
   )
   chart_top = margin + height_of(header) + above_chart
 
-  var footer_height = F64(formula.inputs.size + 1) * Style.body.size
+  var footer_height = height_of(paragraph.wrap(wording.least_text(formula), width))
   loop {
     height = paper.height - margin - footer_height - below_chart - chart_top
     if height < min_chart_side {

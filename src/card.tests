@@ -34,9 +34,11 @@ test "a card that's too small is refused" {
   expect refusal("{rotor}\ncard: 100 x 60").ends_with("use a taller card")
 }
 
-test "a curve that's nearly a step gets an honest tolerance" {
+test "a curve that's nearly a step gets an honest error and tolerance" {
   card = make(parse("formula: y = a^{each(0.1, 0.01, 1e-9)} + b\na: 0 to 10\nb: 0 to 1"))
-  expect card.accuracy.tolerance.amount > 4.0 * card.accuracy.expected.amount
+  expect card.accuracy.tolerance.amount
+    >= card.accuracy.expected.amount
+    > 4.0 * card.chart.hand_error
 }
 
 test "a pole is off the scale, even if the scale ends very near it" {

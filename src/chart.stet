@@ -2,6 +2,7 @@
 // top left corner, and are already rounded as they will be in the file.
 import ./arrangement { Demand, input_line }
 import ./formula { Formula, Quantity }
+import ./ladder { Ladder }
 import ./lettering { Style }
 import ./numbers
 import ./problem { refuse }
@@ -26,7 +27,8 @@ pub data TurningLine { x: F64, top: F64, bottom: F64 }
 pub data Chart {
   scales: List<Scale>,  // In the order of use, so the answer's is last.
   turning_lines: List<TurningLine>,
-  error: F64,  // The standard deviation of the level that's read.
+  hand_error: F64,  // These are the arrangement's, as levels.
+  error: F64,
   arrangements_tried: Size,
 }
 
@@ -51,23 +53,33 @@ pub fn lay_out(formula: Formula, width: F64, height: F64) -> Chart {
     x: best.xs[line],
     is_rightmost: best.xs.all(x => x <= best.xs[line]),
     middle_y: height / 2.0,
+    mm_per_share: best.mm_per_share[line],
     y_per_level: upward * best.mm_per_share[line] / span,
   })
 
   var scales = List<Scale>(), turning_lines = List<TurningLine>(), span_so_far = 0.0
   for place, index in best.order {
     input = formula.inputs[index]
-    scales.push(lines[input_line(place)].scale(input, input.axis.levels().at(0.5)))
+    middle = input.axis.levels().at(0.5)
+    scales.push(lines[input_line(place)].scale(input, demand.input_ladders[index], middle))
     span_so_far += input.axis.levels().width()
     if 0 < place < best.order.size - 1 { turning_lines.push(lines[2 * place].blank(span_so_far)) }
   }
 
   // A lone input is back to back with its answer.
   if scales.size == 1 { scales[0].faces_right = false }
-  scales.push(lines[lines.size - 1].scale(formula.answer, middle_answer_level(formula)))
+  scales.push(
+    lines[lines.size - 1].scale(formula.answer, demand.answer_ladder, middle_answer_level(formula))
+  )
 
   if not has_one_scale_each(formula, scales) { panic("an order has each input once") }
-  Chart { scales, turning_lines, error: best.error * span, arrangements_tried: trials.errors.size }
+  Chart {
+    scales,
+    turning_lines,
+    hand_error: best.hand_error * span,
+    error: best.error * span,
+    arrangements_tried: trials.errors.size,
+  }
 }
 
 // Every quantity has exactly one scale, with labels on it, and there are no other scales.
@@ -89,6 +101,8 @@ fn demand_of(formula: Formula, span: F64, height: F64) -> Demand {
     input_shares: formula.inputs.map(input => input.axis.levels().width() / span),
     answer_share: 2.0 * max(levels.high - middle, middle - levels.low) / span,
     height,
+    input_ladders: formula.inputs.map(input => Ladder.new(input.axis, span, height)),
+    answer_ladder: Ladder.new(formula.answer.axis, span, height),
   }
 }
 
@@ -106,12 +120,12 @@ fn room_for(quantity: Quantity, height: F64) -> Room {
 }
 
 // One of the winning arrangement's lines, before anything is drawn on it.
-data Line { x: F64, is_rightmost: Bool, middle_y: F64, y_per_level: F64 }
+data Line { x: F64, is_rightmost: Bool, middle_y: F64, mm_per_share: F64, y_per_level: F64 }
 
-fn Line.scale(self, quantity: Quantity, middle_level: F64) -> Scale {
+fn Line.scale(self, quantity: Quantity, ladder: Ladder, middle_level: F64) -> Scale {
   axis = quantity.axis
   mm_per_level = @y_per_level.abs()
-  marks = ticks.graduate(axis, mm_per_level * axis.levels().width()).map(tick => Mark {
+  marks = ladder.graduation(@mm_per_share).map(tick => Mark {
     tick,
     y: (@middle_y + @y_per_level * (axis.curve.level(tick.value) - middle_level)).round_to(2),
   })

@@ -107,25 +107,34 @@ pub fn Line.reaches(self, y: F64, extra_mm: F64 = 0.0) -> Bool {
 // Between two ticks, a person judges in proportion.
 pub fn Line.height_of(self, value: F64) -> F64 { look_up(@ticks, value) }
 
+// This is for the answer's scale, which grows up the card.
 pub fn Line.value_at(self, y: F64) -> F64 {
-  look_up(@ticks.map(((value, height)) => (height, value)).sorted_by(pair => pair.0), y)
+  expect @ticks[0].1 > @ticks[@ticks.size - 1].1
+  at = @ticks.partition_point(tick => tick.1 > y).clamp(1, @ticks.size - 1)
+  look_up([(@ticks[at].1, @ticks[at].0), (@ticks[at - 1].1, @ticks[at - 1].0)], y)
 }
 
 pub fn Sheet.answer(self) -> read Line { @crossings[@crossings.size - 1] }
 
 // Lays the ruler at a height on each of the settings, and returns a height on each of the
 // crossings.
-pub fn Sheet.cross(self, heights: [F64]) -> List<F64> {
+pub fn Sheet.cross(self, heights: [F64]) -> List<F64> { @cross_with_slips(heights, () => 0.0) }
+
+// Each setting, mark and reading is off by a new `slip`, measured across the ruler's edge.
+pub fn Sheet.cross_with_slips(self, heights: [F64], slip: fn() -> F64) -> List<F64> {
   var from = Point { x: @settings[0].x, y: heights[0] }, found = List<F64>()
   if heights.size == 1 {
     expect @answer().x == from.x
-    return [from.y]
+    return [from.y + slip() + slip()]
   }
 
   for step, crossed in @crossings {
-    slope = (heights[step + 1] - from.y) / (@settings[step + 1].x - from.x)
-    from = Point { x: crossed.x, y: from.y + slope * (crossed.x - from.x) }
-    found.push(from.y)
+    run = @settings[step + 1].x - from.x
+    slant = ((heights[step + 1] - from.y) / run).hypot(1.0)
+    (start, end) = (from.y + slant * slip(), heights[step + 1] + slant * slip())
+    y = start + (end - start) * (crossed.x - from.x) / run + slant * slip()
+    from = Point { x: crossed.x, y }
+    found.push(y)
   }
 
   found
@@ -135,10 +144,13 @@ pub type Values = Map<Text, F64>
 
 pub fn value_of(name: Str, values: Values) -> F64 { values.get(name) else panic("no value") }
 
+pub fn Sheet.judge(self, values: Values) -> List<F64> {
+  @settings.map(scale => scale.height_of(value_of(scale.name, values)))
+}
+
 // Does what the instructions say, and returns what's read.
 pub fn Sheet.obey(self, values: Values) -> F64 {
-  heights = @settings.map(scale => scale.height_of(value_of(scale.name, values)))
-  @answer().value_at(@cross(heights)[@crossings.size - 1])
+  @answer().value_at(@cross(@judge(values))[@crossings.size - 1])
 }
 
 pub data Margin { amount: F64, is_percent: Bool }
@@ -154,6 +166,20 @@ pub fn Sheet.margin(self, title: Str) -> Margin {
 
 pub fn Margin.around(self, answer: F64) -> F64 {
   if @is_percent { @amount / 100.0 * answer.abs() } else { @amount }
+}
+
+// Moves a value by the margin, but no further than `toward`. A percentage is of the smaller one.
+pub fn Margin.step_from(self, value: F64, toward: F64) -> F64 {
+  factor = 1.0 + @amount / 100.0
+  moved = if not @is_percent {
+    value + @amount.copysign(toward - value)
+  } else if toward.abs() > value.abs() {
+    value * factor
+  } else {
+    value / factor
+  }
+
+  moved.clamp(min(value, toward), max(value, toward))
 }
 
 // The worked example: what its sentence says, its dashed lines, and the dots on them.

@@ -1,6 +1,9 @@
 // Descriptions that several modules' tests share.
+import ./arrangement { Demand }
+import ./axis { Axis, Range }
 import ./description
 import ./formula { Formula }
+import ./ladder { Ladder }
 
 pub const rotor = """
   formula: RCF = 1.118e-5 * r * N^2
@@ -31,3 +34,19 @@ pub const fahrenheit = """
   """
 
 pub fn formula_of(text: Str) -> Formula { description.parse(text).formula }
+
+// What a sum of evenly divided scales asks for.
+pub fn even_demand(shares: [F64], height: F64) -> Demand {
+  input_ladders = shares.map(share => even_ladder(share, height))
+  Demand {
+    input_shares: shares,
+    answer_share: 1.0,
+    height,
+    input_ladders,
+    answer_ladder: even_ladder(1.0, height),
+  }
+}
+
+fn even_ladder(share: F64, height: F64) -> Ladder {
+  Ladder.new(Axis { curve: :power(1.0, 1.0), range: Range { low: 0.0, high: share } }, 1.0, height)
+}

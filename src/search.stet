@@ -117,7 +117,7 @@ fn Layout.positions(self, space: Space) -> List<F64>? {
 
 // A line's magnification depends on where it stands, so that's rounded before anything is worked
 // out.
-fn as_printed(x: F64) -> F64 { (100.0 * x).round() / 100.0 }
+fn as_printed(x: F64) -> F64 { (100.0 * x + 0.5).floor() / 100.0 }
 
 fn Layout.room_of(self, line: Size, space: Space) -> Room {
   if line == @sequence.size - 1 { return space.answer }
@@ -133,15 +133,17 @@ fn refine(edit trials: Trials, demand: Demand, space: Space, start: Layout, star
       for to in 0..start.slack.size {
         if from == to or layout.slack[from] == 0.0 { continue }
 
-        var moved = layout
-        part = min(amount, layout.slack[from])
-        moved.slack[from] -= part
-        moved.slack[to] += part
-        xs = moved.positions(space) else panic("moving slack keeps the width")
-        moved_error = trials.try_out(demand, moved.order, xs)
+        (from_slack, to_slack) = (layout.slack[from], layout.slack[to])
+        part = min(amount, from_slack)
+        layout.slack[from] -= part
+        layout.slack[to] += part
+        xs = layout.positions(space) else panic("moving slack keeps the width")
+        moved_error = trials.try_out(demand, layout.order, xs)
         if moved_error < error {
-          layout = moved
           error = moved_error
+        } else {
+          layout.slack[from] = from_slack
+          layout.slack[to] = to_slack
         }
       }
     }

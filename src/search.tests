@@ -1,10 +1,9 @@
 import ./arrangement { Arrangement }
+import ./samples { even_demand }
 
 const room = Room { labels: 9.0, heading: 3.0 }
 
-fn demand_for(spans: [F64]) -> Demand {
-  Demand { input_shares: spans.map(span => span / spans.sum()), answer_share: 1.0, height: 130.0 }
-}
+fn demand_for(spans: [F64]) -> Demand { even_demand(spans.map(span => span / spans.sum()), 130.0) }
 
 fn space_for(count: Size, width: F64 = 132.0) -> Space {
   Space { width, inputs: List.filled(count, room), answer: room }

@@ -23,6 +23,7 @@ fn expect_reliable(described: Invented) {
   expect_ticks_in_place(described, sheet)
   expect_lines_in_place(described, sheet)
   expect_example_as_worded(described, sheet, Example.new(picture))
+  expect_error_as_printed(described, sheet)
   expect_legible(picture)
 }
 
@@ -144,6 +145,69 @@ test "an example that's far from any tick still ends at its answer" {
   described = Invented { ..crowded, example: Map.of_pairs([("k", 5.0), ("T", 2.5)]) }
   picture = described.picture()
   expect_example_as_worded(described, Sheet.new(picture), Example.new(picture))
+}
+
+// A shaky hand on the printed ticks does no worse than the card says. Nor does the card overstate
+// it, given that it allows for the worst place on each scale.
+fn expect_error_as_printed(described: Invented, sheet: Sheet) {
+  printed = sheet.margin("Expected reading error")
+  most = length_mm(described, sheet, printed)
+  expect typical_miss_mm(described, sheet, judges: true) < 1.25 * most
+
+  // Rounding up to two digits adds at most a tenth.
+  least = length_mm(described, sheet, reader.Margin { ..printed, amount: printed.amount / 1.1 })
+  shake = typical_miss_mm(described, sheet, judges: false)
+  misjudged = sheet.scales.sum(scale => worst_misjudgment_mm(described, sheet, scale).powi(2))
+  expect 0.8 * least < (shake.powi(2) + misjudged).sqrt() < 1.25 * most
+}
+
+// A margin as a length on the answer's scale, at the end where that's shortest.
+fn length_mm(described: Invented, sheet: Sheet, printed: reader.Margin) -> F64 {
+  scale = sheet.answer()
+  (low, high) = scale.ends()
+  lengths = [(low, high), (high, low)].map(((end, other_end)) => {
+    moved = printed.step_from(end, toward: other_end)
+    (true_height(described, scale, moved) - true_height(described, scale, end)).abs()
+  })
+
+  min(lengths[0], lengths[1])
+}
+
+// The root mean square of a shaky hand's misses on the answer's scale. A reader who doesn't judge
+// between ticks knows just where each value belongs.
+fn typical_miss_mm(described: Invented, sheet: Sheet, judges: Bool) -> F64 {
+  hand_mm = printed_number(sections(sheet.footer, "off by ", " mm")[0])
+  scale = sheet.answer()
+  var rng = random.new(3), squares = 0.0
+  for _ in 0..600 {
+    values = described.draw_values(edit rng)
+    answer = described.answer(values) else panic("drawn values have an answer")
+    settings = if judges { sheet.judge(values) } else { true_settings(described, sheet, values) }
+    heights = sheet.cross_with_slips(settings, () => hand_mm * rng.normal())
+
+    // Beyond an end there are no ticks to misjudge.
+    var y = heights[heights.size - 1]
+    if judges and scale.reaches(y) { y = true_height(described, scale, scale.value_at(y)) }
+    squares += (y - true_height(described, scale, answer)).powi(2)
+  }
+
+  (squares / 600.0).sqrt()
+}
+
+// The most that judging between one scale's ticks moves the crossing on the answer's.
+fn worst_misjudgment_mm(described: Invented, sheet: Sheet, scale: Line) -> F64 {
+  var worst = 0.0
+  for index in 1..scale.ticks.size {
+    (low, high) = (scale.ticks[index - 1].0, scale.ticks[index].0)
+    for along in [0.02, 0.1, 0.25, 0.5, 0.75, 0.9, 0.98] {
+      value = low + along * (high - low)
+      worst = max(worst, (scale.height_of(value) - true_height(described, scale, value)).abs())
+    }
+  }
+
+  if scale.name == "y" { return worst }
+  moved = sheet.cross(sheet.settings.map(each => if each.name == scale.name { worst } else { 0.0 }))
+  moved[moved.size - 1]
 }
 
 data Frame { text: Text, left: F64, right: F64, top: F64, bottom: F64 }

@@ -54,9 +54,12 @@ fn Rule.distance(self, a: F64, b: F64) -> F64 {
 
 // Whether those of these rising values that are on the scale are far enough apart.
 fn Rule.has_room(self, values: [F64], gap: F64) -> Bool {
-  shown = values.filter(value => @axis.range.has(value))
-  for index in 1..shown.size {
-    if @distance(shown[index - 1], shown[index]) < gap { return false }
+  var last: F64? = none
+  for value in values {
+    if not @axis.range.has(value) { continue }
+    level = @axis.curve.level(value)
+    if last is some(before) and (before - level).abs() * @mm_per_level < gap { return false }
+    last = level
   }
 
   true

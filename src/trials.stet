@@ -14,7 +14,12 @@ pub type Trials {
 pub fn Trials.new() -> Trials { Trials {} }
 
 // Works out an arrangement's error. It takes the lead only by beating the best so far.
-pub fn Trials.try_out(edit self, demand: Demand, order: [Size], xs: [F64]) -> ReadingError {
+pub fn Trials.try_out(
+  edit self,
+  demand: Demand,
+  order: [Size],
+  take xs: List<F64>,
+) -> ReadingError {
   claim identical(@errors, old @errors + [result])
   claim identical(@best, old @best) or (@best is some(winner) and winner.error == result)
 

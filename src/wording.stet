@@ -61,14 +61,15 @@ fn statement(quantity: Quantity, sign: Str, value: F64) -> Text {
   "{quantity.name}\u{a0}{sign}\u{a0}{numbers.with_unit(value, quantity.unit)}"
 }
 
-// Drops the digits that are finer than the reading error at this answer.
+// Drops the digits that are finer than a shaky hand's error at this answer.
 fn to_readable_digits(formula: Formula, chart: Chart, answer: F64) -> F64 {
   axis = formula.answer.axis
   level = axis.curve.level(answer)
-  error = (axis.value_at(level + chart.error) - axis.value_at(level - chart.error)).abs() / 2.0
+  error =
+    (axis.value_at(level + chart.hand_error) - axis.value_at(level - chart.hand_error)).abs() / 2.0
 
   // Terms that cancel, such as 0.3 - 0.1 - 0.2, leave only noise.
-  if axis.range.has(0.0) and answer.abs() < error / 1000.0 { return 0.0 }
+  if axis.range.has(0.0) and answer.abs() < 1e-6 * error { return 0.0 }
   numbers.round(answer, min(numbers.decade(error), numbers.decade(answer) - 1), :nearest)
 }
 
@@ -81,7 +82,14 @@ pub fn errors(formula: Formula, stated: Accuracy) -> List<Paragraph> {
     formula.answer.axis.curve.is_linear()
   }
 
-  place = if is_even { "" } else { " at the scale's worst end" }
+  place = if stated.has_sparse_ticks {
+    " where the scales are hardest to read"
+  } else if is_even {
+    ""
+  } else {
+    " at the scale's worst end"
+  }
+
   expected = "{accuracy.show(stated.expected, unit)}{place}, for a hand that's off by {hand_error_mm}\u{a0}mm."
 
   var paragraphs: List<Paragraph> = [
@@ -96,4 +104,9 @@ pub fn errors(formula: Formula, stated: Accuracy) -> List<Paragraph> {
   }
 
   paragraphs
+}
+
+// No card for this formula has less: a row for each step, one for the example, and two for errors.
+pub fn least_text(formula: Formula) -> List<Paragraph> {
+  List.filled(ruler.steps(formula.inputs.size).size + 3, Paragraph { words: words(".") })
 }

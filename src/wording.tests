@@ -41,11 +41,15 @@ test "the example's answer has the digits that can be read" {
 test "an example whose terms cancel gives zero" {
   text = "formula: y = a - b - c\na: 0 to 1\nb: 0 to 1\nc: 0 to 1"
   expect plain(example(formula_of(text), chart_of(text), [0.3, 0.1, 0.2])).ends_with("y ≈ 0.")
+  expect plain(example(formula_of(text), chart_of(text), [0.300001, 0.1, 0.2])).ends_with("10⁻⁶.")
 }
 
 test "the errors say where they vary, and where the ruler can miss" {
   expect errors_of(rotor)
     == "Expected reading error ±2.1 %, for a hand that's off by 0.2 mm. Tolerance ±6.8 %."
+
+  expect errors_of("formula: y = a + 1 / b^2\na: 0 to 9\nb: 0.3 to 10")
+    .contains(" where the scales are hardest to read, for a hand")
 
   lens = errors_of("formula: 1/v = 1/f - 1/u\nf: 5 to 20\nu: 10 to 100\nv: 5 to 50 cm")
   expect lens.contains(" % at the scale's worst end")
