@@ -32,6 +32,10 @@ pub fn assess(formula: Formula, chart: Chart, wanted: Margin?) -> Accuracy {
   // The engineer's tolerance is never swapped for a looser one.
   claim if succeeds and wanted is some(margin) { identical(result.tolerance, margin) }
 
+  // The expected error is the chart's, and all three margins can be compared.
+  claim if succeeds { states_error_of(formula, chart, result) }
+  claim if succeeds { result.attainable.is_percent == result.tolerance.is_percent }
+
   answer = formula.answer
   is_percent = wanted?.is_percent else suits_percent(answer.axis.curve)
   if is_percent and answer.axis.range.has(0.0) {
@@ -47,6 +51,13 @@ pub fn assess(formula: Formula, chart: Chart, wanted: Margin?) -> Accuracy {
   expected = margin_for(answer.axis, chart.error, is_percent)
   has_sparse_ticks = chart.error > 1.25 * chart.hand_error
   Accuracy { expected, attainable, tolerance: wanted else attainable, has_sparse_ticks }
+}
+
+pub spec fn states_error_of(formula: Formula, chart: Chart, stated: Accuracy) -> Bool {
+  identical(
+    stated.expected,
+    margin_for(formula.answer.axis, chart.error, stated.tolerance.is_percent),
+  )
 }
 
 // Whether a percentage varies less along the scale than an amount does.

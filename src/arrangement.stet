@@ -26,13 +26,15 @@ pub data Demand {
 // How far a reading is typically off, as a share.
 pub type ReadingError = F64 where it >= 0.0
 
-pub data Arrangement {
-  order: List<Size>,        // The inputs, in the order of use.
-  xs: List<F64>,            // For each line, in millimeters.
-  mm_per_share: List<F64>,  // For each line.
-  hand_error: F64,          // The standard deviation that a shaky hand causes.
-  error: ReadingError,      // That, and misjudging each scale where its ticks are worst.
+// Only `new` makes one, so its error is always that of its own order and positions.
+pub type Arrangement {
+  pub readonly order: List<Size>,  // The inputs, in the order of use.
+  pub readonly xs: List<F64>,  // For each line, in millimeters.
+  pub readonly mm_per_share: List<F64>,  // For each line.
+  pub readonly hand_error: F64,  // The standard deviation that a shaky hand causes.
+  pub readonly error: ReadingError,  // That, and misjudging each scale where its ticks are worst.
 }
+  claim @xs.size == 2 * @order.size - 1 and @mm_per_share.size == @xs.size
 
 pub fn line_count(inputs: Int) -> Int { 2 * inputs - 1 }
 

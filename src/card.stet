@@ -21,6 +21,7 @@ pub type Card {
   pub readonly chart: Chart,
   pub readonly chart_top: F64,
   pub readonly footer: List<Row>,
+  pub readonly example_values: List<F64>,
   pub readonly example: Reading,
   pub readonly accuracy: Accuracy,
 }
@@ -35,6 +36,38 @@ pub fn make(description: Description) -> Card {
   // That's the engineer's own tolerance, if there is one.
   claim if succeeds and description.tolerance is some(wanted) {
     identical(result.accuracy.tolerance, wanted)
+  }
+
+  // The chart is the winning arrangement, and the expected error is the winner's.
+  claim if succeeds {
+    chart.shows_winner(description.formula, result.chart)
+      and accuracy.states_error_of(description.formula, result.chart, result.accuracy)
+  }
+
+  // Its quantities have one scale each, and it's never held to a tolerance that it can't attain.
+  claim if succeeds {
+    chart.has_one_scale_each(description.formula, result.chart.scales)
+  }
+
+  claim if succeeds {
+    not (result.accuracy.tolerance.amount < result.accuracy.attainable.amount)
+  }
+
+  // The text and the dashed lines are those of this chart, and of the same example.
+  claim if succeeds {
+    identical(
+      result.footer,
+      footer_for(description, result.chart, result.accuracy, result.example_values),
+    )
+      and identical(
+        result.example,
+        ruler.follow_exactly(result.chart, description.formula.by_name(result.example_values)),
+      )
+  }
+
+  // That's the engineer's own example, if there is one.
+  claim if succeeds and description.example is some(values) {
+    identical(result.example_values, values)
   }
 
   card = fit(description)
@@ -87,8 +120,7 @@ fn fit(description: Description) -> Card {
     drawn = chart.lay_out(formula, width, height)
     stated = accuracy.assess(formula, drawn, description.tolerance)
     values = description.example else example.choose(formula, drawn)
-    closing = [wording.example(formula, drawn, values)] + wording.errors(formula, stated)
-    footer = paragraph.wrap(wording.instructions(drawn) + closing, width)
+    footer = footer_for(description, drawn, stated, values)
     if height_of(footer) <= footer_height {
       worked = ruler.follow_exactly(drawn, formula.by_name(values))
       return Card {
@@ -97,6 +129,7 @@ fn fit(description: Description) -> Card {
         chart: drawn,
         chart_top,
         footer,
+        example_values: values,
         example: worked,
         accuracy: stated,
       }
@@ -104,4 +137,15 @@ fn fit(description: Description) -> Card {
 
     footer_height = height_of(footer)
   }
+}
+
+fn footer_for(
+  description: Description,
+  drawn: Chart,
+  stated: Accuracy,
+  values: [F64],
+) -> List<Row> {
+  formula = description.formula
+  closing = [wording.example(formula, drawn, values)] + wording.errors(formula, stated)
+  paragraph.wrap(wording.instructions(drawn) + closing, description.paper.width - 2.0 * margin)
 }

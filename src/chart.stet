@@ -1,6 +1,6 @@
 // The scales and turning lines as they're printed. Positions are in millimeters from the chart's
 // top left corner, and are already rounded as they will be in the file.
-import ./arrangement { Demand, input_line }
+import ./arrangement { Arrangement, Demand, input_line }
 import ./formula { Formula, Quantity }
 import ./ladder { Ladder }
 import ./lettering { Style }
@@ -8,6 +8,7 @@ import ./numbers
 import ./problem { refuse }
 import ./search { Room, Space }
 import ./ticks { Tick }
+import ./trials { Trials }
 
 // A label starts this far from its scale's line.
 pub const label_offset = 3.4
@@ -27,15 +28,22 @@ pub data TurningLine { x: F64, top: F64, bottom: F64 }
 pub data Chart {
   scales: List<Scale>,  // In the order of use, so the answer's is last.
   turning_lines: List<TurningLine>,
-  hand_error: F64,  // These are the arrangement's, as levels.
+  hand_error: F64,  // These are the winning arrangement's, as levels.
   error: F64,
-  arrangements_tried: Size,
+  trials: Trials,
 }
 
 pub fn Chart.answer_scale(self) -> read Scale { @scales[@scales.size - 1] }
 
 pub fn lay_out(formula: Formula, width: F64, height: F64) -> Chart {
   claim if succeeds { has_one_scale_each(formula, result.scales) }
+  claim if succeeds { shows_winner(formula, result) }
+
+  // The winner is that of the whole search.
+  claim search.search.calls.size <= 1
+  claim if succeeds {
+    any search.search(_, _) returned trials { identical(result.trials, trials) }
+  }
 
   span = formula.span()
   demand = demand_of(formula, span, height)
@@ -48,17 +56,26 @@ pub fn lay_out(formula: Formula, width: F64, height: F64) -> Chart {
   best = trials.best else fail refuse("the scales don't fit side by side, so use a wider card")
 
   // The middle levels all stand at half height, and the answer grows up the card.
-  upward = if formula.answer.axis.rises() { -1.0 } else { 1.0 }
   lines = List.filled_by(best.xs.size, line => Line {
     x: best.xs[line],
     is_rightmost: best.xs.all(x => x <= best.xs[line]),
     middle_y: height / 2.0,
     mm_per_share: best.mm_per_share[line],
-    y_per_level: upward * best.mm_per_share[line] / span,
+    mm_per_level: best.mm_per_share[line] / span,
+    upward: if formula.answer.axis.rises() { -1.0 } else { 1.0 },
   })
 
   var scales = List<Scale>(), turning_lines = List<TurningLine>(), span_so_far = 0.0
   for place, index in best.order {
+    invariant scales.size == place
+      and turning_lines.size == max(min(place, best.order.size - 1) - 1, 0)
+    invariant every k in 0..place {
+      best.order[k] < formula.inputs.size
+        and is_drawn_on(scales[k], formula.inputs[best.order[k]], best, max(2 * k - 1, 0), span)
+    }
+
+    invariant every k, line in turning_lines { identical(line.x, best.xs[2 * k + 2]) }
+
     input = formula.inputs[index]
     middle = input.axis.levels().at(0.5)
     scales.push(lines[input_line(place)].scale(input, demand.input_ladders[index], middle))
@@ -78,8 +95,45 @@ pub fn lay_out(formula: Formula, width: F64, height: F64) -> Chart {
     turning_lines,
     hand_error: best.hand_error * span,
     error: best.error * span,
-    arrangements_tried: trials.errors.size,
+    trials,
   }
+}
+
+// The chart is the arrangement that has the smallest error of those tried, and has its error.
+pub spec fn shows_winner(formula: Formula, chart: Chart) -> Bool {
+  winner = chart.trials.best else return false
+  inputs = winner.order.size
+  (every error in chart.trials.errors { winner.error <= error })
+    and identical(chart.error, winner.error * formula.span())
+    and identical(chart.hand_error, winner.hand_error * formula.span())
+    and chart.scales.size == inputs + 1
+    and (every place, input in winner.order {
+      input < formula.inputs.size
+        and is_drawn_on(
+          chart.scales[place],
+          formula.inputs[input],
+          winner,
+          max(2 * place - 1, 0),
+          formula.span(),
+        )
+    })
+    and is_drawn_on(chart.scales[inputs], formula.answer, winner, 2 * inputs - 2, formula.span())
+    and chart.turning_lines.size == max(inputs - 2, 0)
+    and every index, line in chart.turning_lines { identical(line.x, winner.xs[2 * index + 2]) }
+}
+
+// The scale is this quantity's, and has the position and the magnification of this line.
+spec fn is_drawn_on(
+  scale: Scale,
+  quantity: Quantity,
+  winner: Arrangement,
+  line: Int,
+  span: F64,
+) -> Bool {
+  0 <= line < winner.xs.size
+    and identical(scale.quantity, quantity)
+    and identical(scale.x, winner.xs[line])
+    and identical(scale.mm_per_level, winner.mm_per_share[line] / span)
 }
 
 // Every quantity has exactly one scale, with labels on it, and there are no other scales.
@@ -120,21 +174,31 @@ fn room_for(quantity: Quantity, height: F64) -> Room {
 }
 
 // One of the winning arrangement's lines, before anything is drawn on it.
-data Line { x: F64, is_rightmost: Bool, middle_y: F64, mm_per_share: F64, y_per_level: F64 }
+data Line {
+  x: F64,
+  is_rightmost: Bool,
+  middle_y: F64,
+  mm_per_share: F64,
+  mm_per_level: F64,
+  upward: F64,
+}
 
 fn Line.scale(self, quantity: Quantity, ladder: Ladder, middle_level: F64) -> Scale {
+  claim identical(result.quantity, quantity) and identical(result.x, @x)
+  claim identical(result.mm_per_level, @mm_per_level)
+
   axis = quantity.axis
-  mm_per_level = @y_per_level.abs()
+  y_per_level = @upward * @mm_per_level
   marks = ladder.graduation(@mm_per_share).map(tick => Mark {
     tick,
-    y: (@middle_y + @y_per_level * (axis.curve.level(tick.value) - middle_level)).round_to(2),
+    y: (@middle_y + y_per_level * (axis.curve.level(tick.value) - middle_level)).round_to(2),
   })
 
-  Scale { quantity, x: @x, faces_right: @is_rightmost, mm_per_level, marks }
+  Scale { quantity, x: @x, faces_right: @is_rightmost, mm_per_level: @mm_per_level, marks }
 }
 
 // It runs a little beyond the furthest crossing.
 fn Line.blank(self, span: F64) -> TurningLine {
-  reach = @y_per_level.abs() * span / 2.0 + 2.0
+  reach = @mm_per_level * span / 2.0 + 2.0
   TurningLine { x: @x, top: @middle_y - reach, bottom: @middle_y + reach }
 }

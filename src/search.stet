@@ -23,6 +23,10 @@ data Layout { order: List<Size>, sequence: List<Size>, slack: List<F64> }
 
 // There's no winner if nothing fits the space.
 pub fn search(demand: Demand, space: Space) -> Trials {
+  // Every arrangement whose error is worked out goes into the record.
+  claim result.errors.size == Trials.try_out.calls.size
+  claim never uses arrangement.Arrangement.new except [Trials.try_out]
+
   var trials = Trials.new()
   count = demand.input_shares.size
   if count == 1 {

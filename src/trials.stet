@@ -22,6 +22,9 @@ pub fn Trials.try_out(
 ) -> ReadingError {
   claim identical(@errors, old @errors + [result])
   claim identical(@best, old @best) or (@best is some(winner) and winner.error == result)
+  claim identical(result, Arrangement.new(demand, order, old xs).error)
+  claim identical(@best, old @best)
+    or identical(@best, some(Arrangement.new(demand, order, old xs)))
 
   candidate = Arrangement.new(demand, order, xs)
   error = candidate.error
