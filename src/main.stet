@@ -17,6 +17,11 @@ Options is cli.Cli { file as "FILE", out as "-o --out CARD" }
 
 type Failure = refused(Text) | read_failed(Text) | write_failed(Text)
 
+// Nothing is written unless a card was made, and no other card is drawn.
+claim before io.save_or_print(_, _) { card.make returned _ and svg.draw returned _ }
+claim before svg.draw(drawn) { last card.make returned made and identical(made, drawn) }
+claim never uses files except [files.read, io.save_or_print]
+
 fn read_description(options: Options) -> Text {
   if options.file is some(file) and options.out is some(out) {
     if io.is_same_file(file.path(), out.path()) {
@@ -29,9 +34,10 @@ fn read_description(options: Options) -> Text {
 }
 
 fn run(options: Options) {
-  // Nothing is written unless a card was made.
-  claim before io.save_or_print(_, _) { card.make returned _ }
-  claim never uses files except [files.read, io.save_or_print]
+  // The card isn't saved over its description.
+  claim before io.save_or_print(_, _) {
+    options.file is none or options.out is none or io.is_same_file returned false
+  }
 
   text = read_description(options) catch io.Error(e) { fail Failure.read_failed("{e}") }
   made = card.make(description.parse(text)) catch Problem(e) { fail Failure.refused(e.message) }
