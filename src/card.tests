@@ -41,6 +41,11 @@ test "a curve that's nearly a step gets an honest error and tolerance" {
     > 4.0 * card.chart.hand_error
 }
 
+test "such a curve's ticks stop short of where floating point gives out" {
+  expect refusal("formula: y = 2.5 * r - q^1e-5\nq: 0 to 1\nr: 1 to 10\ncard: 2000 x 2000")
+    == "accepted"
+}
+
 test "a pole is off the scale, even if the scale ends very near it" {
   card = make(parse("formula: 1/y = a^3\na: 0 to 1\ny: 0 to 1e40"))
   expect card.footer.any(row => row.text().starts_with("If the ruler misses"))

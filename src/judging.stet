@@ -23,7 +23,9 @@ fn deepest_bow(curve: Curve, gap: Range) -> F64 {
   parallel = match curve {
     :logarithm(power) => (power * gap.width() / rise).abs()
     :power(coefficient, power) => {
-      (rise / (coefficient * power) / gap.width()).abs().pow(1.0 / (power - 1.0))
+      // The slope itself can be too large for floating point.
+      log_slope = rise.abs().ln() - gap.width().ln()
+      ((log_slope - coefficient.abs().ln() - power.abs().ln()) / (power - 1.0)).exp()
     }
   }
 

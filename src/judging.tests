@@ -40,3 +40,7 @@ test "so it is for a root, or a power that's nearly 0 or 1" {
 test "and for an odd power that bows both ways between two ticks" {
   expect_deepest(:power(1.0, each(3.0, 7.0)), F64(each(-12..0)), F64(each(1..13)))
 }
+
+test "and for a slope that's beyond floating point" {
+  expect_deepest(:power(1e-99, -1.0), 1e-190, 5e-190)
+}

@@ -17,6 +17,9 @@ const tick_gap = 0.8
 // A stretch that's longer than this has room for a label, so it's never left without a tick.
 const widest_gap = 7.0
 
+// A curve that's nearly a step would otherwise get labels down where floating point gives out.
+const smallest_label = 1e-100
+
 // A scale of some length.
 data Rule { axis: Axis, mm_per_level: F64 }
 
@@ -90,11 +93,15 @@ fn Rule.one_digit_posts(self) -> List<F64> {
   }
 
   var posts: List<F64> = if range.has(0.0) { [0.0] } else { [] }
+  var levels = posts.map(post => @axis.curve.level(post))
   for digit in [1, 5, 2, 3, 7, 4, 6, 8, 9] {
     for exponent in reverse smallest..largest + 1 {
       for value in [F64.from_decimal(digit, exponent), F64.from_decimal(-digit, exponent)] {
-        if range.has(value) and posts.all(post => @distance(post, value) >= label_gap) {
+        if not range.has(value) { continue }
+        level = @axis.curve.level(value)
+        if levels.all(other => (other - level).abs() * @mm_per_level >= label_gap) {
           posts.push(value)
+          levels.push(level)
         }
       }
     }
@@ -144,6 +151,8 @@ fn Rule.has_bare_stretch(self, low: F64, high: F64) -> Bool {
 fn Rule.round_middle(self, low: F64, high: F64) -> F64? {
   shown = @shown_part(low, high)
   middle = Axis { ..@axis, range: shown }.value_along(0.5)
+  if middle.abs() < smallest_label { return none }
+
   for digits in 0..=15 {
     for direction in [numbers.Direction.nearest, :down, :up] {
       value = numbers.round(middle, numbers.decade(middle) + 1 - digits, direction)
