@@ -228,6 +228,23 @@ pub fn Invented.draw_values(self, edit rng: random.Rng) -> Values {
   }
 }
 
+// A description that strains floating point. Most are refused.
+pub fn extreme(seed: Int) -> Text {
+  var rng = random.new(seed), terms = List<Text>(), ranges = ""
+  powers = [1.0, 1.0, 1.0, 2.0, -1.0, 0.5, 3.0, -2.0, 1e-9, 1e-5, -0.01, 1.0000001, 25.0, -30.0]
+  for name in ["a", "b", "c"][..seed % 3 + 1] {
+    coefficient = pick(edit rng, [1.0, 1.0, 2.5, -1.0, 0.1, 1e-9, -1e9, 1e50])
+    terms.push("{coefficient} * {name}^{pick(edit rng, powers)}")
+    low = pick(edit rng, [1.0, 0.3, 20.0, 0.0, -5.0, 1e-90, 1e12, 123456.789])
+    width = pick(edit rng, [1.0, 1.0, 9.0, 100.0, 1e40, 2e-10 * low.abs(), 1e-5 * low.abs()])
+    ranges += "{name}: {low} to {low + width}\n"
+  }
+
+  if rng.chance(0.3) { ranges += "y: 0 to {pick(edit rng, [10.0, 1e40])}" }
+  left = if rng.chance(0.3) { "y^{pick(edit rng, powers)}" } else { "y" }
+  "formula: {left} = {terms.join(if rng.chance(0.5) { " * " } else { " + " })}\n{ranges}"
+}
+
 test "the descriptions have every kind of range and every optional line" {
   set_time_limit(120s)
   all = List.filled_by(seeds, seed => invent(seed))

@@ -2,6 +2,7 @@
 // arithmetic of their own.
 import random
 import ./invented { Invented, crowded, invent, picture_of }
+import ./problem
 import ./ticks
 import ./reader { Example, Line, Sheet, Values, attribute, content, printed_number, sections }
 
@@ -277,6 +278,22 @@ test "awkward cards are still legible" {
       )
     )
   )
+}
+
+test "an extreme formula gets a legible card or a reason, and its sample lines never miss" {
+  set_time_limit(120s)
+  var made = 0
+  for seed in 0..600 {
+    picture = picture_of(invented.extreme(seed)) catch problem.Problem(refusal) {
+      expect not refusal.message.contains("sample line")
+      continue
+    }
+
+    expect_legible(picture)
+    made += 1
+  }
+
+  expect made >= 100
 }
 
 test "a short scale's end labels stay apart, whether or not there are ticks between them" {
