@@ -3,6 +3,7 @@
 import random
 import ./invented { Invented, crowded, invent, picture_of }
 import ./problem
+import ./samples
 import ./ticks
 import ./reader { Example, Line, Sheet, Values, attribute, content, printed_number, sections }
 
@@ -300,6 +301,21 @@ test "a short scale's end labels stay apart, whether or not there are ticks betw
   marks = [9.0, 10.0, 11.0].map(y => Mark { tick: ticks.Tick { value: y, rank: :major }, y })
   expect label_heights(marks) == [8.4, 10.0, 11.6]
   expect_legible(picture_of("formula: y = a + b\na: 0 to {each(30..60) * 20}\nb: 1 to 3"))
+}
+
+test "the card has its title, its formula and each scale's own unit, and prints at its true size" {
+  picture = picture_of("title: Rotor\n{samples.rotor}\ncard: 90 x 140")
+  header = sections(sections(picture, `<g class="header">`, "</g>")[0], "<text", "</text>")
+  expect header.map(row => content(row)) == ["Rotor", "RCF = 1.118e-5 × r × N²"]
+
+  headings = reader.scale_groups(picture).map(group => {
+    sections(group, "<text", "</text>")[..2].map(element => content(element)).join(" in ")
+  })
+
+  expect headings == ["r in cm", "N in rpm", "RCF in × g"]
+
+  // The errors are worked out in millimeters, so the picture's units have to be those.
+  expect picture.contains(` width="90mm" height="140mm" viewBox="0 0 90 140" `)
 }
 
 test "the engineer's words can't break the picture" {
