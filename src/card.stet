@@ -44,6 +44,10 @@ pub fn make(description: Description) -> Card {
       and accuracy.states_error_of(description.formula, result.chart, result.accuracy)
   }
 
+  claim if succeeds {
+    last chart.lay_out returned drawn and identical(result.chart, drawn)
+  }
+
   // Its quantities have one scale each, and it's never held to a tolerance that it can't attain.
   claim if succeeds {
     chart.has_one_scale_each(description.formula, result.chart.scales)
