@@ -5,6 +5,9 @@
   known quantities, and the answer besides. That serves both readings.
 - **Who states "the stated tolerance"?** Either may. The card always states one. If the engineer
   gives one, the card states that, and no card is made if it can't be held.
+- **Is the "expected reading error" for a typical value or the worst?** Taken as the worst place on
+  each scale, since nothing says which values are used most. Where a scale is crowded, typical
+  values can read several times better than the card says.
 
 ## Rules that must always hold
 1. A ruler laid as the card says gives the formula's answer, within the tolerance on the card.
@@ -13,13 +16,18 @@
 4. No arrangement that was tried has a smaller reading error than the one that's printed.
 5. The card can be read: no label covers another or falls off the edge.
 6. A formula that can't be charted is refused with the reason, and no file is written or harmed.
+7. The expected error is the winning arrangement's, and doesn't understate what a hand that's off by
+   0.2 mm does on the printed ticks.
+8. The example's dashed lines pass through the values in its sentence, and end at its answer.
 
 ## Other rules
 - A formula with one known quantity needs no ruler: its two scales are back to back on one line.
-- A quantity with almost no effect still gets its scale, which may be a point with both ends labeled.
+- A quantity with almost no effect still gets its scale, which may be a point with both ends
+  labeled.
 - The answer grows up the card. Its scale covers just the answers that can occur, even if a wider
   range is given, and each end is rounded outward by at most 2% of the length.
-- If the answer's range leaves out some results, the card says that a ruler that misses has no answer.
+- If the answer's range leaves out some results, the card says that a ruler that misses has no
+  answer.
 - An answer that has a power is taken to be positive. If some values give no positive answer, it
   needs a range.
 - A range can't include zero in a product or a divisor, cross zero under an even power, or be
@@ -27,10 +35,16 @@
 - Errors are percentages for a product or a negative power of the answer, and otherwise amounts,
   unless the tolerance is given the other way. They're for the worst end of the answer's scale, and
   are rounded up to two digits.
+- If judging between ticks adds more than a quarter to the expected error, the card says that the
+  figure is for where the scales are hardest to read.
+- Where an uneven scale would have more than 7 mm between ticks, it gets another label, though none
+  below 1e-100. Next to an end, the gap can be up to 1.6 mm more.
+- An example between two ticks is drawn where its value belongs, and not in proportion.
 - An answer whose whole range is narrower than the tolerance that it could hold is refused.
 - Numbers use a decimal point, and a comma inside one is refused.
 - A quantity can't be named title, formula, example, tolerance, card, pi or sqrt.
 - A card's side is at most 2000 mm, and the chart on it is at least 25 mm each way.
 - To stay within floating point, a quantity's largest size is between 1e-100 and 1e100, as is its
-  term's, and it varies by more than one part in 1e10. A formula nests at most 64 deep.
+  term's, and it varies by more than one part in 1e10. A formula nests at most 64 deep. One that
+  loses its digits when it's computed as written, such as `(a^1e-14)^1e14`, is refused.
 - The card is never saved over the file that's named as its description.

@@ -38,31 +38,56 @@ a comment. examples/ has more.
 Every order of the quantities is tried, with every left-to-right sequence of the lines that fits and
 has each crossing between the ruler's two points. The best 500 then have their spacing tuned.
 
-The *expected reading error* is the standard deviation of the answer when each setting, mark and
-reading is off by 0.2 mm, allowing for the ruler's slant. The *tolerance* that a card can hold is
-three times that, plus the most that's lost by judging a value between two ticks in proportion. Both
-are for a card that's printed at full size.
+The *expected reading error* has two parts, which are added as independent errors are. One is the
+standard deviation of the answer when each setting, mark and reading is off by 0.2 mm, allowing for
+the ruler's average slant. The other is the most that's lost on each scale by judging a value
+between two ticks in proportion. So a card with a crowded scale reads better than it says in most
+places. The search ranks arrangements by this same figure.
+
+The *tolerance* that a card can hold is three times the hand's part, plus all the losses between
+ticks. Both figures are for a card that's printed at full size.
 
 ## What's proved, checked and tested
 
-**Proved**
-- The search keeps an arrangement whose error is no larger than that of any other that it tried.
-  Working out those errors, and drawing the winner, are only tested.
+**Proved,** for every card that's made
+- The chart is the arrangement with the smallest error of all that the search tried for its space.
+  Its scales are in the winner's order, at its positions and magnifications, and its turning lines
+  are at its positions. The proof stops short of the ticks, and doesn't say that the errors are
+  worked out rightly.
+- The expected error that the card holds is the winner's. Converting it to the answer's unit, and
+  putting it into words, are only tested.
+- The instructions, the errors and the example's sentence and lines are all made from that chart,
+  and the example has the engineer's values if there are any.
+- If the engineer gives a tolerance, that's the one that the card holds and the sample lines are
+  checked against. No card has a tighter tolerance than the one worked out for it.
 - The ruler's steps take in every scale once, in the chart's order with the answer last, and each
   step starts where the one before it crossed. Putting those steps into words is only tested.
-- If the engineer gives a tolerance, that's the one that the sample lines are checked against.
-- No file is saved unless a card has been made and has passed its checks.
+- Nothing is saved until a card has passed its checks and been drawn, and no other card is drawn.
+  What's in the SVG and the saved file is only tested.
+
+No proof says that a good description gets a card. The tests do.
 
 **Checked on every run,** which stops with no card if a check fails
 - Every quantity has exactly one scale, with at least two labels.
 - Lines through a grid of sample values, five for each quantity, hit the computed answer within the
   tolerance, wherever that answer is on its scale. They use only the positions of the ticks and
   lines, and the answers come from the formula as it was written.
+- The same lines, with each value set just where it belongs between its ticks, cross within 0.05 mm
+  of the answer.
 
 **Only tested**
-- Reading the description, and the reasons for refusing one.
-- The predicted error, against a simulated shaky hand.
-- The SVG. A test reads the cards of 40 random formulas from their text alone, obeys their
-  instructions, and compares the results with its own arithmetic.
+- Reading the description, the reasons for refusing one, and that a refusal harms no file.
+- The SVG. A test reads 160 random cards from their text alone, and compares them with its own
+  arithmetic. They have ranges of either sign and through zero, several sizes, and every optional
+  line.
+  - Every tick is within 0.01 mm of its place, and so is the crossing of a ruler that's set exactly.
+  - A reader who obeys the instructions gets the answer within the tolerance. Where there's no
+    answer, the ruler misses the scale, and the card warns of that.
+  - The dashed lines pass through the values in the example's sentence, and end at its answer.
+  - A simulated shaky hand on the printed ticks is off by less than 1.25 times the expected error.
+    With each scale's worst misjudgment counted, it's off by at least 0.7 times.
 - That turning lines are blank, and that no text overlaps or leaves the card. Text widths are
   estimated for Helvetica or Arial, so a much wider font could break this.
+
+**Not tested:** real hands on paper. The simulated reader also knows the value of every tick, where
+a person has to count from the nearest labels.
