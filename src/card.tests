@@ -80,3 +80,18 @@ test "a formula whose computed answers are rounding noise is refused" {
   )
   expect refusal("formula: {text}\nb: 1 to 2").starts_with("a sample line missed its answer")
 }
+
+test "the errors aren't those of answers that can't occur" {
+  // R is at most 110, where these scales are good to about 90%.
+  parallel = make(parse("formula: 1/R = 1/a + 1/b\na: 4 to 220\nb: 4 to 220"))
+  expect parallel.accuracy.expected.amount < 100.0
+
+  // c is at least 9.9, where they're good to about 1.
+  sides = "formula: c^2 = a^2 + b^2\na: 7 to 70\nb: 7 to 70"
+  expect make(parse(sides)).accuracy.expected.amount < 1.2
+}
+
+test "an answer that's never zero can have a percentage for its tolerance" {
+  text = each("c^2 = a^2 + b^2\na: 7 to 70\nb: 7 to 70", "c = a + b\na: 1 to 100\nb: 1 to 100")
+  expect refusal("formula: {text}\ntolerance: 80%") == "accepted"
+}
