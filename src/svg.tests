@@ -1,7 +1,7 @@
 // These tests use a card as a person would, from the SVG text alone, and work out its answers with
 // arithmetic of their own.
 import random
-import ./invented { Invented, crowded, invent, picture_of }
+import ./invented { Invented, Variable, crowded, invent, picture_of }
 import ./problem
 import ./samples
 import ./ticks
@@ -26,6 +26,7 @@ fn expect_reliable(described: Invented) {
   expect_lines_in_place(described, sheet)
   expect_example_as_worded(described, sheet, Example.new(picture))
   expect_error_as_printed(described, sheet)
+  expect_error_of_possible_answers(described, sheet)
   expect_legible(picture)
 }
 
@@ -153,20 +154,45 @@ test "an example that's far from any tick still ends at its answer" {
 // it, given that it allows for the worst place on each scale.
 fn expect_error_as_printed(described: Invented, sheet: Sheet) {
   printed = sheet.margin("Expected reading error")
-  most = length_mm(described, sheet, printed)
+  most = length_mm(described, sheet, printed, sheet.answer().ends())
   expect typical_miss_mm(described, sheet, judges: true) < 1.25 * most
 
   // Rounding up to two digits adds at most a tenth.
-  least = length_mm(described, sheet, reader.Margin { ..printed, amount: printed.amount / 1.1 })
+  unrounded = reader.Margin { ..printed, amount: printed.amount / 1.1 }
+  least = length_mm(described, sheet, unrounded, sheet.answer().ends())
   shake = typical_miss_mm(described, sheet, judges: false)
   misjudged = sheet.scales.sum(scale => worst_misjudgment_mm(described, sheet, scale).powi(2))
   expect 0.8 * least < (shake.powi(2) + misjudged).sqrt() < 1.25 * most
 }
 
-// A margin as a length on the answer's scale, at the end where that's shortest.
-fn length_mm(described: Invented, sheet: Sheet, printed: reader.Margin) -> F64 {
+// The errors are for the worst end of the answer's scale, so that end can't be much harder to read
+// than the answers that can occur.
+fn expect_error_of_possible_answers(described: Invented, sheet: Sheet) {
+  if described.answer_range is not none { return }
+
+  answers = described.corners().filter_map(values => described.answer(values)).sorted_by(y => y)
+  printed = sheet.margin("Expected reading error")
+  smaller = reader.Margin { ..printed, amount: printed.amount / 1.2 }
+  expect length_mm(described, sheet, smaller, (answers[0], answers[answers.size - 1]))
+    < length_mm(described, sheet, printed, sheet.answer().ends())
+}
+
+test "a crowded end of the answer's scale isn't rounded far beyond the answers that can occur" {
+  power = each(1.0, 2.0, 3.0, 0.5, -1.0, -2.0)
+  (low, high) = each((1.0, 3.0), (7.0, 70.0), (4.0, 220.0), (0.23, 13.0), (31.0, 1700.0))
+  described = Invented {
+    answer_power: power,
+    variables: ["a", "b"].map(name => Variable { name, coefficient: 1.0, power, low, high }),
+    tolerance: reader.Margin { amount: 1e9, is_percent: each(false, true) },
+  }
+
+  expect_error_of_possible_answers(described, Sheet.new(described.picture()))
+}
+
+// A margin as a length on the answer's scale, at whichever of these ends that's shortest.
+fn length_mm(described: Invented, sheet: Sheet, printed: reader.Margin, ends: (F64, F64)) -> F64 {
   scale = sheet.answer()
-  (low, high) = scale.ends()
+  (low, high) = ends
   lengths = [(low, high), (high, low)].map(((end, other_end)) => {
     moved = printed.step_from(end, toward: other_end)
     (true_height(described, scale, moved) - true_height(described, scale, end)).abs()
