@@ -25,7 +25,7 @@
 - A quantity with almost no effect still gets its scale, which may be a point with both ends
   labeled.
 - The answer grows up the card. Its scale covers just the answers that can occur, even if a wider
-  range is given, and each end is rounded outward by at most 2% of the length.
+  range is given, and each end is rounded outward by at most 2% of the length and 5% of its value.
 - If the answer's range leaves out some results, the card says that a ruler that misses has no
   answer.
 - An answer that has a power is taken to be positive. If some values give no positive answer, it

@@ -10,6 +10,10 @@ import ./numbers
 const float_noise = 1e-9
 const max_growth = 0.02
 
+// As a fraction of the end's own value. Where a scale is crowded, a little more length would add
+// values that are far harder to read, and a card's errors are for the worst end.
+const max_end_change = 0.05
+
 pub data Range { low: F64, high: F64 }
 
 pub fn Range.between(a: F64, b: F64) -> Range { Range { low: min(a, b), high: max(a, b) } }
@@ -90,7 +94,9 @@ fn Axis.round_end(self, end: F64, other_end: F64, outward: numbers.Direction) ->
     for direction in [numbers.Direction.nearest, outward] {
       rounded = numbers.round(end, place, direction)
       growth = (@curve.level(rounded) - @curve.level(end)) / length
-      if -float_noise <= growth <= max_growth { return rounded }
+      is_near = (rounded - end).abs() <= max_end_change * end.abs()
+      is_noise = rounded == 0.0 and growth <= float_noise
+      if -float_noise <= growth <= max_growth and (is_near or is_noise) { return rounded }
     }
 
     place -= 1
@@ -102,7 +108,7 @@ test "ends are rounded outward, but not for floating-point noise" {
   expect linear.with_round_ends().range == Range { low: 0.0, high: 10.0 }
 
   wide = Axis { curve: :logarithm(1.0), range: Range { low: 0.04472, high: 3174.0 } }
-  expect wide.with_round_ends().range == Range { low: 0.04, high: 3200.0 }
+  expect wide.with_round_ends().range == Range { low: 0.044, high: 3200.0 }
 }
 
 test "a level leads back to its value" {
