@@ -59,3 +59,14 @@ test "a damaged description doesn't crash the reader" (position: u16, c: Char) {
   at = Int(position) % rotor.size
   _ = refusal("{rotor[..at]}{c}{rotor[at + 1..]}")
 }
+
+test "the rest of a number isn't taken for a unit" {
+  line = each(
+    "F: 10 to 15 000 g",
+    "F: 1 to 5 × 10^3 g",
+    "F: 0.25 to 1 1/2 oz",
+    "F: from 2 to 10 g",
+    "F: +2 - 10 g",
+  )
+  expect refusal_of_line(line) != "accepted"
+}
