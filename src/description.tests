@@ -70,3 +70,53 @@ test "the rest of a number isn't taken for a unit" {
   )
   expect refusal_of_line(line) != "accepted"
 }
+
+// Ways that people write a number, each with what they mean by it.
+fn spellings(digit: Int) -> List<(Text, F64)> {
+  value = F64(digit)
+  var found: List<(Text, F64)> = [("{digit}", value)]
+  for gap in ["", " ", "  ", "\t", "\u{a0}", "\u{2009}"] {
+    for separator in [gap, ",", "'", "_"] { found.push(("{digit}{separator}000", 1000.0 * value)) }
+
+    for power in ["e3", "E+3", "e{gap}3"] { found.push(("{digit}{gap}{power}", 1000.0 * value)) }
+    for times in ["×", "x", "X", "*", "·"] {
+      for power in ["10^3", "10³", "1000"] {
+        found.push(("{digit}{gap}{times}{gap}{power}", 1000.0 * value))
+      }
+    }
+
+    found.append([
+      ("{digit}{gap}.5", value + 0.5),
+      ("{digit}.250{gap}5", value + 0.2505),
+      ("{digit}{gap}½", value + 0.5),
+      ("{digit} {gap}1/2", value + 0.5),
+      ("{digit}{gap}/{gap}2", value / 2.0),
+      ("{digit}{gap}^{gap}2", value * value),
+      ("{digit}{gap}+{gap}1", value + 1.0),
+      ("{digit}{gap}e−1", value / 10.0),
+    ])
+  }
+
+  found
+}
+
+test "however a range's end is written, it's read as it's meant or else refused" {
+  (name, other) = each(("a", "y"), ("y", "a"))
+  unit = each("", " rpm", " 1/s")
+  for (spelling, meant) in spellings(each(2, 15)) {
+    text = "formula: y = a\n{other}: 0 to 1e6\n{name}: 0.1 to {spelling}{unit}, speed"
+    read = parse(text) catch Problem(_) {
+      expect spelling.size > 2
+      continue
+    }
+
+    quantity = if name == "y" { read.formula.answer } else { read.formula.inputs[0] }
+    expect quantity.axis.range.high.is_near(meant, 1e-9) and quantity.unit == unit.trim()
+  }
+}
+
+test "a unit can have numbers of its own, with or without a range" {
+  unit = each("1/s", "m3", "× g", "mg/100 mL", "per 100 g", "10^9/L", "10⁹/L", "(× 10^9/L)", "eV")
+  read = parse("formula: y = a\na: 1 to 2 {unit}\ny: {unit}")
+  expect read.formula.inputs[0].unit == unit and read.formula.answer.unit == unit
+}
