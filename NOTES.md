@@ -42,6 +42,9 @@
 - An example between two ticks is drawn where its value belongs, and not in proportion.
 - An answer whose whole range is narrower than the tolerance that it could hold is refused.
 - Numbers use a decimal point, and a comma inside one is refused.
+- A unit that looks like more of the range, as in `10 to 15 000 rpm` or `1 to 5 × 10^3 rpm`, is
+  refused. `1/s` and `10^9/L` are units, and so is `(× 10^9/L)` in parentheses. The formula is always
+  given the numbers on the scale, whatever their unit.
 - A quantity can't be named title, formula, example, tolerance, card, pi or sqrt.
 - A card's side is at most 2000 mm, and the chart on it is at least 25 mm each way.
 - To stay within floating point, a quantity's largest size is between 1e-100 and 1e100, as is its

@@ -1,4 +1,5 @@
 // Reads the engineer's description of a card, which is lines of "key: value".
+import scan
 import ./axis { Range }
 import ./expression { Equation, parse_equation }
 import ./formula { Entry, Formula }
@@ -82,15 +83,56 @@ fn parse_entry(name: Str, text: Str) -> Entry {
   if words is [low, "to", high, ..] {
     range = Range { low: parse_number(low), high: parse_number(high) }
     if range.low >= range.high { fail refuse("a range has to go from low to high") }
-    return Entry { name, range, unit: words[3..].join(" "), description }
+
+    unit = words[3..].join(" ")
+    if continues_number(unit) or has_range_end(words[3..]) {
+      fail refuse(
+        "'{unit}' looks like more of the range, so write a number as 15000 or 1.5e4, or put a unit in parentheses"
+      )
+    }
+
+    return Entry { name, range, unit, description }
   }
 
   // A mistyped range mustn't end up on the card as a unit.
-  if head.chars.first() is some('0'..='9' | '.' | '-' | '−') and not head.starts_with("1/") {
+  has_sign = head.chars.first() is some(first) and signs.contains("{first}")
+  if has_sign or starts_with_number(head) or has_range_end(words) {
     fail refuse("expected a range such as '1 to 10'")
   }
 
   Entry { name, range: none, unit: head.trim(), description }
+}
+
+// What can come before a number's first digit, and what can join more digits to a number.
+const signs = ".+-−–±~<>≤≥"
+const joiners = "{signs}×xX*·/^eE"
+
+// As "000 rpm" and "× 10^3 rpm" do after 15.
+fn continues_number(text: Str) -> Bool {
+  var input = scan.new(text)
+  joiner = input.eat_chars_while(c => c.is_space() or joiners.contains("{c}"))
+  if joiner.is_empty() {
+    starts_with_number(text)
+  } else {
+    input.peek() is some(c) and is_numeral(c)
+  }
+}
+
+// Units such as 1/s and 10^9/L don't count.
+fn starts_with_number(text: Str) -> Bool {
+  match text.char_list() {
+    ['1', '/', next, ..] => is_numeral(next)
+    ['1', '0', '^' | '²' | '³' | '¹' | '⁰'..='⁻', ..] => false
+    [first, ..] => is_numeral(first)
+    [] => false
+  }
+}
+
+fn is_numeral(c: Char) -> Bool { c is '0'..='9' | '¼'..='¾' | '⅐'..='⅞' }
+
+// As in "from 2 to 10" or "up to 10".
+fn has_range_end(words: [Str]) -> Bool {
+  words.find("to") is some(at) and words.get(at + 1) is some(next) and continues_number(next)
 }
 
 fn parse_number(text: Str) -> F64 {
