@@ -55,3 +55,11 @@ test "the errors say where they vary, and where the ruler can miss" {
   expect lens.contains(" % at the scale's worst end")
   expect lens.ends_with("If the ruler misses the v scale, this card has no answer.")
 }
+
+test "an answer in percent has errors that say which kind of percentage they are" {
+  moisture = "formula: H = 100 * m / M\nm: 1 to 9 g\nM: 10 to 40 g\nH: %"
+  expect errors_of(moisture).count(" % of the reading") == 2
+
+  humidity = "formula: H = R + 0.1 * T\nR: 10 to 90 %\nT: 0 to 40\nH: %"
+  expect errors_of(humidity).count(" percentage points") == 2
+}
