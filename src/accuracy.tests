@@ -47,3 +47,15 @@ test "the samples notice a scale that's out of place by a little more than the t
 
   expect not samples(formula).all(values => hits(formula, chart, tolerance, values))
 }
+
+test "a percentage and an amount can't be taken for each other, whatever the answer's unit" {
+  unit = each("", "g/L", "‰", "%", "% RH", "%vol", "wt%", "(%)", "percent", "Per cent")
+  [relative, amount] = [true, false].map(is_percent => {
+    show(Margin { amount: 2.0, is_percent }, unit).replace("\u{a0}", " ")
+  }) else panic("two margins")
+
+  // A bare percentage is only plain where the scale isn't in percent itself.
+  expect relative == if ["", "g/L", "‰"].has(unit) { "±2 %" } else { "±2 % of the reading" }
+  expect not relative.starts_with(amount) or unit == ""
+  expect amount == "±2 {unit}".trim() or amount == "±2 percentage points"
+}
