@@ -35,6 +35,8 @@
 - Errors are percentages for a product or a negative power of the answer, and otherwise amounts,
   unless the tolerance is given the other way. They're for the worst end of the answer's scale, and
   are rounded up to two digits.
+- If the answer's own unit is percent, the card says "% of the reading" or "percentage points".
+  `tolerance: 2%` is always the first, and `tolerance: 2` the second.
 - If judging between ticks adds more than a quarter to the expected error, the card says that the
   figure is for where the scales are hardest to read.
 - Where an uneven scale would have more than 7 mm between ticks, it gets another label, though none

@@ -68,8 +68,16 @@ fn suits_percent(curve: Curve) -> Bool {
   }
 }
 
+// If the answer is itself in percent, "±2 %" could be either kind of margin.
 pub fn show(margin: Margin, unit: Str) -> Text {
-  "±" + numbers.with_unit(margin.amount, if margin.is_percent { "%" } else { unit })
+  is_in_percent = ["%", "percent", "per cent"].any(word => unit.lower_ascii().contains(word))
+  measure = if margin.is_percent {
+    if is_in_percent { "% of the reading" } else { "%" }
+  } else {
+    if unit == "%" { "percentage points" } else { unit }
+  }
+
+  "±" + numbers.with_unit(margin.amount, measure)
 }
 
 // The most that the level is off when a value is placed between two ticks in proportion.
