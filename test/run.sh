@@ -26,6 +26,8 @@ expect_text out 'Tolerance'
 
 expect_exit 2 "$PROGRAM" in -o in
 expect_text in 'formula'
+expect_exit 2 "$PROGRAM" -o in < in
+expect_text in 'formula:'
 
 expect_exit 2 "$PROGRAM" missing
 expect_text err 'no such file or folder'
