@@ -48,3 +48,24 @@ test "files that can't be used have their own exit codes" with scenarios {
 test "whatever fails, the saved card is the old one or the new one" with scenarios {
   with_tool(() => check_all_or_nothing("rotor.txt -o old.svg"))
 }
+
+test "however a description is given, the file that holds it is never replaced" with scenarios {
+  with_tool(() => {
+    source = each("rotor.txt", "./rotor.txt", "")
+    expect run_command("{source} -o {each("rotor.txt", "./rotor.txt")}".trim(), input: rotor)
+      == CommandResult {
+        exit_code: 2,
+        stderr: "nomogram: the card would replace its description\n",
+      }
+
+    expect read_file("rotor.txt") == rotor
+  })
+}
+
+test "any other file is replaced, even one of the description's size" with scenarios {
+  with_tool(() => {
+    write_file("old.svg", "x".repeat(rotor.size))
+    expect run_command("-o old.svg", input: rotor) == CommandResult {}
+    expect read_file("old.svg") == run_command("rotor.txt").stdout
+  })
+}
