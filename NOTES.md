@@ -52,4 +52,5 @@
 - To stay within floating point, a quantity's largest size is between 1e-100 and 1e100, as is its
   term's, and it varies by more than one part in 1e10. A formula nests at most 64 deep. One that
   loses its digits when it's computed as written, such as `(a^1e-14)^1e14`, is refused.
-- The card is never saved over the file that's named as its description.
+- The card is never saved over its description. If that comes from standard input, the card isn't
+  saved over any file that holds the same text.

@@ -23,14 +23,23 @@ claim before svg.draw(drawn) { last card.make returned made and identical(made, 
 claim never uses files except [files.read, io.save_or_print]
 
 fn read_description(options: Options) -> Text {
-  if options.file is some(file) and options.out is some(out) {
-    if io.is_same_file(file.path(), out.path()) {
-      fail Failure.read_failed("the card would replace its description")
-    }
+  input = io.reader_or_stdin(options.file?.path()).read_all()
+  if would_replace(options, input) {
+    fail Failure.read_failed("the card would replace its description")
   }
 
-  input = io.reader_or_stdin(options.file?.path()).read_all()
   input.into_text() else fail Failure.read_failed("the description isn't UTF-8 text")
+}
+
+fn would_replace(options: Options, input: [u8]) -> Bool {
+  out = options.out else return false
+  if options.file is some(file) { return io.is_same_file(file.path(), out.path()) }
+
+  // Standard input has no name to compare, so this goes by what the file holds.
+  io.stat(out.path()) is some(stat)
+    and stat.kind is :file
+    and stat.size == input.size
+    and io.read(out.path()) == input
 }
 
 fn run(options: Options) {
@@ -38,6 +47,8 @@ fn run(options: Options) {
   claim before io.save_or_print(_, _) {
     options.file is none or options.out is none or io.is_same_file returned false
   }
+
+  claim before io.save_or_print(_, _) { would_replace returned false }
 
   text = read_description(options) catch io.Error(e) { fail Failure.read_failed("{e}") }
   made = card.make(description.parse(text)) catch Problem(e) { fail Failure.refused(e.message) }
