@@ -28,6 +28,11 @@ test "an end keeps its label, and a post that's too near gives way" {
   expect sketch(linear, 7.0, 22.0, 15.0) == "7 ..|....:....|. 22"
 }
 
+test "a post near an end keeps its label if the step changes there" {
+  // The ticks are 0.28, 0.3, 0.35, 0.4 and 0.45.
+  expect sketch(logarithmic, 0.25, 0.5, 9.3) == "0.25 . 0.3 .:. 0.5"
+}
+
 test "an uneven scale has as many labels as it has room for" {
   expect sketch(logarithmic, 1.0, 10.0, 30.0) == "1 .... 2 .... 3 .:. 5 .:. 7 .. 10"
   expect sketch(logarithmic, 1.0, 1000.0, 25.0) == "1 . 3 10 . 30 100 . 300 1000"
