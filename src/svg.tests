@@ -28,6 +28,7 @@ fn expect_reliable(described: Invented) {
   expect_error_as_printed(described, sheet)
   expect_error_of_possible_answers(described, sheet)
   expect_legible(picture)
+  expect_countable(picture)
 }
 
 // Each quantity has one scale, which the instructions name once. A known one's spans just its
@@ -294,6 +295,21 @@ fn expect_legible(picture: Str) {
   }
 }
 
+// A person finds a tick's value by counting from a label, so the step can only change at a label.
+// The step onto an end is left out, since an end needn't be round.
+fn expect_countable(picture: Str) {
+  for group in reader.scale_groups(picture) {
+    values = reader.tick_elements(group).map(tick => attribute(tick, "value"))
+    labels =
+      sections(group, `<text class="label"`, "</text>").map(label => printed_number(content(label)))
+    for index in 2..values.size - 2 {
+      if labels.has(values[index]) { continue }
+      step = values[index] - values[index - 1]
+      expect (values[index + 1] - values[index]).is_near(step, 1e-3 * step)
+    }
+  }
+}
+
 test "awkward cards are still legible" {
   expect_legible(
     picture_of(
@@ -317,6 +333,7 @@ test "an extreme formula gets a legible card or a reason, and its sample lines n
     }
 
     expect_legible(picture)
+    expect_countable(picture)
     made += 1
   }
 

@@ -60,7 +60,7 @@ table Shape  | curve: Curve      | allows_zero: Bool {
   log        | :logarithm(-0.5)  | false
 }
 
-test "ticks are in order, apart but never far apart, and evenly stepped between posts" (
+test "ticks are in order, apart but never far apart, and evenly stepped between labels" (
   shape: Shape,
   start: i16,
   width: u16,
@@ -92,8 +92,14 @@ test "ticks are in order, apart but never far apart, and evenly stepped between 
   for i in 1..labels.size { expect (labels[i] - labels[i - 1]).abs() > 3.19 }
 
   for i in 2..ticks.size - 2 {
-    if ticks[i].rank is :major { continue }
+    if ticks[i].is_labeled { continue }
     step = ticks[i].value - ticks[i - 1].value
     expect (ticks[i + 1].value - ticks[i].value).is_near(step, step * 1e-6)
+  }
+
+  // One step alone doesn't show what a post without a label is.
+  inner = ticks[1..ticks.size - 1]
+  if inner.size < 3 {
+    expect inner.all(tick => tick.is_labeled or tick.rank is not :major)
   }
 }
