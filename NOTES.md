@@ -41,6 +41,8 @@
   figure is for where the scales are hardest to read.
 - Where an uneven scale would have more than 7 mm between ticks, it gets another label, though none
   below 1e-100. Next to an end, the gap can be up to 1.6 mm more.
+- The step between ticks changes only at a label, or onto an end. If that label is close to an end,
+  the end's own label is moved outward, and its tick slants to meet it.
 - An example between two ticks is drawn where its value belongs, and not in proportion.
 - An answer whose whole range is narrower than the tolerance that it could hold is refused.
 - Numbers use a decimal point, and a comma inside one is refused.

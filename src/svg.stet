@@ -165,16 +165,20 @@ fn top_of(scale: Scale) -> F64 {
   label_heights(scale.marks).min() else panic("a scale has ends")
 }
 
-// A label is level with its tick. But on a scale that's too short for even its ends' labels, those
-// are moved apart, and their ticks slant to meet them.
+// A label is level with its tick. But an end's label is moved outward if it's too close to the next
+// one, and its tick slants to meet it.
 fn label_heights(marks: [Mark]) -> List<F64> {
   var heights = marks.map(mark => mark.y)
   (first, last) = (heights[0], heights[heights.size - 1])
-  if (last - first).abs() < label_gap {
+  gap = label_gap.copysign(last - first)
+  inner = marks[1..marks.size - 1].filter(mark => mark.tick.is_labeled).map(mark => mark.y)
+  if inner.first() is some(second) and inner.last() is some(next_to_last) {
+    if (second - first).abs() < label_gap { heights[0] = second - gap }
+    if (last - next_to_last).abs() < label_gap { heights[heights.size - 1] = next_to_last + gap }
+  } else if (last - first).abs() < label_gap {
     middle = (first + last) / 2.0
-    half = (label_gap / 2.0).copysign(last - first)
-    heights[0] = middle - half
-    heights[heights.size - 1] = middle + half
+    heights[0] = middle - gap / 2.0
+    heights[heights.size - 1] = middle + gap / 2.0
   }
 
   heights

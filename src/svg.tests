@@ -346,6 +346,16 @@ test "a short scale's end labels stay apart, whether or not there are ticks betw
   expect_legible(picture_of("formula: y = a + b\na: 0 to {each(30..60) * 20}\nb: 1 to 3"))
 }
 
+test "an end's label is moved clear of a post's, and no other is" {
+  sign = each(1.0, -1.0)
+  marks = [9.0, 10.0, 20.0, 22.0].map(y => Mark {
+    tick: ticks.Tick { value: y, rank: :major, is_labeled: true },
+    y: sign * y,
+  })
+
+  expect label_heights(marks) == [6.8, 10.0, 20.0, 23.2].map(y => sign * y)
+}
+
 test "the card has its title, its formula and each scale's own unit, and prints at its true size" {
   picture = picture_of("title: Rotor\n{samples.rotor}\ncard: 90 x 140")
   header = sections(sections(picture, `<g class="header">`, "</g>")[0], "<text", "</text>")

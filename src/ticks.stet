@@ -23,7 +23,8 @@ const smallest_label = 1e-100
 // A scale of some length.
 data Rule { axis: Axis, mm_per_level: F64 }
 
-// The ticks run from the lowest value to the highest, and both ends are labeled.
+// The ticks run from the lowest value to the highest, and both ends are labeled. An end's label may
+// have to be moved outward, to clear the next.
 pub fn graduate(axis: Axis, length: F64) -> List<Tick> {
   rule = Rule { axis, mm_per_level: length / axis.levels().width() }
   first_posts = if axis.curve.is_linear() { rule.enclosing_posts() } else { rule.one_digit_posts() }
@@ -37,18 +38,32 @@ pub fn graduate(axis: Axis, length: F64) -> List<Tick> {
     inner.push(Tick { value: posts[index], rank: :major })
   }
 
+  inner.retain(tick => axis.range.has(tick.value) and rule.room_at(tick.value) >= tick_gap)
+
+  // A post that's close to an end's label does without its own, if a reader can count to it.
   var ticks: List<Tick> = [Tick { value: axis.range.low, rank: :major, is_labeled: true }]
-  for tick in inner {
-    if not axis.range.has(tick.value) { continue }
-    room =
-      min(rule.distance(tick.value, axis.range.low), rule.distance(tick.value, axis.range.high))
-    if room >= tick_gap {
-      ticks.push(Tick { ..tick, is_labeled: tick.rank is :major and room >= label_gap })
-    }
+  for index, tick in inner {
+    is_labeled = tick.rank is :major
+      and (rule.room_at(tick.value) >= label_gap or not is_in_even_run(inner, index))
+    ticks.push(Tick { ..tick, is_labeled })
   }
 
   ticks.push(Tick { value: axis.range.high, rank: :major, is_labeled: true })
   ticks
+}
+
+// Whether there's the same step on each side of this tick, or twice over if it's the first or last.
+fn is_in_even_run(ticks: [Tick], index: Size) -> Bool {
+  if ticks.size < 3 { return false }
+
+  middle = index.clamp(1, ticks.size - 2)
+  step = ticks[middle].value - ticks[middle - 1].value
+  (ticks[middle + 1].value - ticks[middle].value).is_near(step, 0.01 * step)
+}
+
+// The distance to the nearer end.
+fn Rule.room_at(self, value: F64) -> F64 {
+  min(@distance(value, @axis.range.low), @distance(value, @axis.range.high))
 }
 
 fn Rule.distance(self, a: F64, b: F64) -> F64 {

@@ -36,7 +36,7 @@ test "a post near an end keeps its label if the step changes there" {
 test "an uneven scale has as many labels as it has room for" {
   expect sketch(logarithmic, 1.0, 10.0, 30.0) == "1 .... 2 .... 3 .:. 5 .:. 7 .. 10"
   expect sketch(logarithmic, 1.0, 1000.0, 25.0) == "1 . 3 10 . 30 100 . 300 1000"
-  expect sketch(logarithmic, 1.0, 1e9, 25.0) == "1 | 1000 100000 10⁷ 10⁹"
+  expect sketch(logarithmic, 1.0, 1e9, 25.0) == "1 10 1000 100000 10⁷ 10⁹"
   expect sketch(:power(1.0, 2.0), 0.0, 10.0, 40.0)
     == "0 3 .:. 5 .... 6 .... 7 .... 8 .... 9 .... 10"
 }
@@ -88,7 +88,9 @@ test "ticks are in order, apart but never far apart, and evenly stepped between 
     expect 0.79 < gap < if i == 1 or i == ticks.size - 1 { 8.61 } else { 7.01 }
   }
 
-  labels = ticks.filter(tick => tick.is_labeled).map(tick => shape.curve.level(tick.value) * apart)
+  // The ends' labels are moved clear when they're drawn.
+  inner = ticks[1..ticks.size - 1]
+  labels = inner.filter(tick => tick.is_labeled).map(tick => shape.curve.level(tick.value) * apart)
   for i in 1..labels.size { expect (labels[i] - labels[i - 1]).abs() > 3.19 }
 
   for i in 2..ticks.size - 2 {
@@ -98,7 +100,6 @@ test "ticks are in order, apart but never far apart, and evenly stepped between 
   }
 
   // One step alone doesn't show what a post without a label is.
-  inner = ticks[1..ticks.size - 1]
   if inner.size < 3 {
     expect inner.all(tick => tick.is_labeled or tick.rank is not :major)
   }
