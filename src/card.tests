@@ -95,3 +95,11 @@ test "an answer that's never zero can have a percentage for its tolerance" {
   text = each("c^2 = a^2 + b^2\na: 7 to 70\nb: 7 to 70", "c = a + b\na: 1 to 100\nb: 1 to 100")
   expect refusal("formula: {text}\ntolerance: 80%") == "accepted"
 }
+
+test "numbers that floating point can't hold are refused, and don't crash the command" {
+  // The first has an a^3 that's computed as zero, and the second an error of over 1e308 percent.
+  expect refusal("formula: y^-30 = (a^3)^0.5\na: 1e-300 to 1\ny: 273.15 to 1e99")
+    .ends_with("less extreme numbers")
+  expect refusal("formula: y = a\na: 0 to 1e12\ny: 1e-300 to 1e12\ntolerance: 1%")
+    == "y gets too near zero for its tolerance to be a percentage"
+}
