@@ -340,6 +340,17 @@ test "an extreme formula gets a legible card or a reason, and its sample lines n
   expect made >= 100
 }
 
+test "a range that reaches the limits of floating point gets a legible card or a reason" {
+  set_time_limit(120s)
+  left = each("y", "-y", "y^3", "1/y", "y^-30", "y^25")
+  right = each("a", "(a^3)^0.5", "(a^2)^1e-5", "(a^-3)^25", "(a^2)^0.5 + 1")
+  known = each("0 to 1e12", "1e-300 to 20", "2 to 1e12")
+  answer = each("", "5e-324 to 1", "1e-90 to 1e-5", "2 to 1e99")
+  tolerance = each("", "tolerance: 1e99%", "tolerance: 1e99")
+  text = "formula: {left} = {right}\na: {known}\ny: {answer}\n{tolerance}\ncard: A6"
+  expect_legible(picture_of(text) catch problem.Problem(_) { return })
+}
+
 test "a short scale's end labels stay apart, whether or not there are ticks between them" {
   marks = [9.0, 10.0, 11.0].map(y => Mark { tick: ticks.Tick { value: y, rank: :major }, y })
   expect label_heights(marks) == [8.4, 10.0, 11.6]
