@@ -47,6 +47,10 @@ pub fn assess(formula: Formula, chart: Chart, wanted: Margin?) -> Accuracy {
     fail refuse("the range of {answer.name} is too narrow to read beside the other ranges")
   }
 
+  if not largest_change(answer.axis, slip, is_percent).is_finite() {
+    fail refuse("{answer.name} gets too near zero for its tolerance to be a percentage")
+  }
+
   attainable = margin_for(answer.axis, slip, is_percent)
   expected = margin_for(answer.axis, chart.error, is_percent)
   has_sparse_ticks = chart.error > 1.25 * chart.hand_error
@@ -85,9 +89,15 @@ fn interpolation_error(scale: Scale) -> F64 {
   judging.worst_error(scale.quantity.axis.curve, scale.marks.map(mark => mark.tick))
 }
 
-// The most that the answer changes when its level slips by this much, rounded up to two digits.
-// An answer's curve bends only one way, so that's at one of its ends.
+// It's rounded up to two digits.
 fn margin_for(axis: Axis, slip: F64, is_percent: Bool) -> Margin {
+  change = largest_change(axis, slip, is_percent)
+  Margin { amount: numbers.round(change, numbers.decade(change) - 1, :up), is_percent }
+}
+
+// The most that the answer changes when its level slips by this much. An answer's curve bends only
+// one way, so that's at one of its ends.
+fn largest_change(axis: Axis, slip: F64, is_percent: Bool) -> F64 {
   levels = axis.levels()
   var worst = 0.0
   for level in [levels.low, levels.high - slip] {
@@ -96,7 +106,7 @@ fn margin_for(axis: Axis, slip: F64, is_percent: Bool) -> Margin {
     worst = max(worst, if is_percent { 100.0 * change / min(a.abs(), b.abs()) } else { change })
   }
 
-  Margin { amount: numbers.round(worst, numbers.decade(worst) - 1, :up), is_percent }
+  worst
 }
 
 // A grid over all the inputs, and lines aimed along the answer's scale in case that's a small part

@@ -2,6 +2,7 @@
 import ./chart { Chart, Scale }
 import ./formula { Formula }
 import ./numbers
+import ./problem { refuse }
 
 // The inputs are set alternately high and low, by this part of their scales, so that the example's
 // lines slant and can be told apart. It's only scaled down to keep the answer on its scale.
@@ -9,7 +10,7 @@ const offsets = [0.22, -0.14, 0.3, -0.3, 0.2]
 
 // Returns a value for each of the formula's inputs. They're at labels wherever that can be.
 pub fn choose(formula: Formula, chart: Chart) -> List<F64> {
-  claim formula.answer_for(result) is not none
+  claim if succeeds { formula.answer_for(result) is not none }
 
   middle = formula.input_fraction(0.5)
   for spread in [1.0, 0.5, 0.0] {
@@ -34,7 +35,8 @@ pub fn choose(formula: Formula, chart: Chart) -> List<F64> {
     if formula.answer_for(values) is not none { return values }
   }
 
-  panic("the middle of the answer's scale can be reached")
+  // The middle of the scale can always be reached, unless the formula can't be computed as written.
+  fail refuse("no example has an answer, so write the formula with less extreme numbers")
 }
 
 fn nearest_label(scale: Scale, fraction: F64) -> F64 {
