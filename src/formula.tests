@@ -68,3 +68,14 @@ test "a range that no scale can show is refused" {
   expect refusal("y = a + b + 1e15 - 1e15") == "y varies too little to compute with"
   expect refusal("y = a + b + 1e20") == "y varies too little to compute with"
 }
+
+test "an answer under a root is positive, even if the powers cancel" {
+  ranges = [("a", 0.0, 2.0), ("b", 0.0, 2.0), ("y", -2.0, 2.0)]
+  expect formula_of("sqrt(y^2) = a - b", ranges).answer_for([0.0, 1.0]) is none
+}
+
+test "a negative range for an answer that has a power is refused for the true reason" {
+  // f = 20 and u = 10 give v = -20, so it isn't that the formula never gives such an answer.
+  expect refusal("1/v = 1/f - 1/u", [("f", 10.0, 20.0), ("u", 2.0, 30.0), ("v", -50.0, -5.0)])
+    == "v has a power, so it's taken to be positive, and its range has to reach above zero"
+}
