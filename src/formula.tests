@@ -79,3 +79,34 @@ test "a negative range for an answer that has a power is refused for the true re
   expect refusal("1/v = 1/f - 1/u", [("f", 10.0, 20.0), ("u", 2.0, 30.0), ("v", -50.0, -5.0)])
     == "v has a power, so it's taken to be positive, and its range has to reach above zero"
 }
+
+const left_sides: List<Text> = [
+  "y", "-2 * y", "1/y", "-1/y", "y^2", "y^3", "(-y)^3", "sqrt(y)", "sqrt(y^2)", "sqrt(y)^2",
+]
+
+fn side_at(text: Str, a: F64, b: F64, y: F64) -> F64 {
+  parse_equation("y = {text}").right.evaluate(Map.of_pairs([("a", a), ("b", b), ("y", y)]))
+}
+
+test "every answer solves the equation as it's written, on both sides" {
+  (left, right) = (each(left_sides), each("a - b", "a * b", "-a / b"))
+  ranges = [("a", 1.0, 4.0), ("b", 1.0, 4.0), ("y", -30.0, 30.0)]
+  formula = formula_of("{left} = {right}", ranges) catch Problem(problem) {
+    expect problem.message == "y has a power, so the formula has to make it positive"
+    return
+  }
+
+  (a, b) = (each(1.0, 2.5, 4.0), each(1.0, 3.0))
+  if formula.answer_for([a, b]) is some(y) {
+    expect side_at(left, a, b, y).is_near(side_at(right, a, b, y), 1e-9)
+  }
+}
+
+test "a range that holds a solution is never called impossible" {
+  (left, y) = (each(left_sides), each(-2.0, 2.0))
+  side = side_at(left, 0.0, 0.0, y)
+  if side.is_nan() { return }
+
+  ranges = [("a", side - 1.0, side + 1.0), ("b", 0.0, 1.0), ("y", y - 1.0, y + 1.0)]
+  expect not refusal("{left} = a + b", ranges).contains("never gives")
+}
