@@ -23,8 +23,9 @@ pub type Formula {
   left: LeftSide,
 }
 
-// The left side of the equation is coefficient × answer^power.
-data LeftSide { name: Text, coefficient: F64, power: F64 }
+// The left side of the equation is coefficient × answer^power. `has_power` is true of sqrt(y^2)
+// too, though its power comes to 1.
+data LeftSide { name: Text, coefficient: F64, power: F64, has_power: Bool }
 
 pub fn Formula.new(equation: Equation, entries: [Entry]) -> Formula {
   check_names(equation, entries)
@@ -70,7 +71,7 @@ pub fn Formula.new(equation: Equation, entries: [Entry]) -> Formula {
 // if the answer isn't on its scale.
 pub fn Formula.answer_for(self, values: [F64]) -> F64? {
   side = right_side(@equation, @left, @inputs, values)
-  if @left.power != 1.0 and side < 0.0 { return none }
+  if @left.has_power and side < 0.0 { return none }
 
   answer = side.pow(1.0 / @left.power)
   if @answer.axis.nearly_has(answer) { answer } else { none }
@@ -127,7 +128,12 @@ fn left_side(equation: Equation) -> LeftSide {
   left = terms.expand(equation.left)
   if left is [term] and term.factors is [factor] {
     check_term(term)
-    return LeftSide { name: factor.name, coefficient: term.coefficient, power: factor.power }
+    return LeftSide {
+      name: factor.name,
+      coefficient: term.coefficient,
+      power: factor.power,
+      has_power: factor.power != 1.0 or factor.is_under_root,
+    }
   }
 
   fail refuse("the left side has to be the answer or a power of it, such as R, 1/R or c^2")
@@ -192,9 +198,15 @@ fn possible_answers(equation: Equation, left: LeftSide, inputs: [Quantity], entr
   if not bottom.is_finite() or not top.is_finite() { fail beyond_arithmetic(left.name) }
 
   side = Range.between(bottom, top)
-  if left.power == 1.0 { return side }
+  if not left.has_power { return side }
   if side.high <= 0.0 {
     fail refuse("{left.name} has a power, so the formula has to make it positive")
+  }
+
+  if entry.range is some(wanted) and wanted.high <= 0.0 {
+    fail refuse(
+      "{left.name} has a power, so it's taken to be positive, and its range has to reach above zero"
+    )
   }
 
   if entry.range is none and (side.low < 0.0 or (side.low == 0.0 and left.power < 0.0)) {
