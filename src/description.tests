@@ -120,3 +120,10 @@ test "a unit can have numbers of its own, with or without a range" {
   read = parse("formula: y = a\na: 1 to 2 {unit}\ny: {unit}")
   expect read.formula.inputs[0].unit == unit and read.formula.answer.unit == unit
 }
+
+test "a quantity can't have the name of another kind of line" {
+  name = each("title", "formula", "example", "tolerance", "card")
+  equation = each("{name} = a * b", "b = a * {name}")
+  expect refusal("formula: {equation}\na: 1 to 2\nb: 1 to 3\n{name}: 1 to 5 mg")
+    == "line 1: {name} starts a line of its own, so a quantity needs another name"
+}
