@@ -59,15 +59,29 @@ pub fn parse(text: Str) -> Description {
   }
 }
 
+// Any other key is the name of a quantity.
+type Keyword = title | formula | example | tolerance | card
+
 fn Draft.read(edit self, key: Str, value: Str) {
-  match key {
-    "title" => @title = value
-    "formula" => @equation = parse_equation(value)
-    "example" => @example = parse_example(value)
-    "tolerance" => @tolerance = parse_margin(value)
-    "card" => @paper = parse_paper(value)
-    else => @entries.push(parse_entry(key, value))
+  keyword = Keyword.from_name(key) else return @entries.push(parse_entry(key, value))
+  match keyword {
+    :title => @title = value
+    :formula => @equation = parse_formula(value)
+    :example => @example = parse_example(value)
+    :tolerance => @tolerance = parse_margin(value)
+    :card => @paper = parse_paper(value)
   }
+}
+
+fn parse_formula(text: Str) -> Equation {
+  equation = parse_equation(text)
+  for name in equation.left.names() + equation.right.names() {
+    if Keyword.from_name(name) is not none {
+      fail refuse("{name} starts a line of its own, so a quantity needs another name")
+    }
+  }
+
+  equation
 }
 
 // Reads "4 to 20 cm, rotor radius". Each of the three parts may be missing.
