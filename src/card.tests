@@ -103,3 +103,10 @@ test "numbers that floating point can't hold are refused, and don't crash the co
   expect refusal("formula: y = a\na: 0 to 1e12\ny: 1e-300 to 1e12\ntolerance: 1%")
     == "y gets too near zero for its tolerance to be a percentage"
 }
+
+test "a * b reads as well as b * a" {
+  ranges = "a: 0.088 to 0.228\nb: 0.481 to 380\ncard: 70 x 180"
+  first = make(parse("formula: y^2 = 27 * a * b^4\n{ranges}")).accuracy
+  second = make(parse("formula: y^2 = 27 * b^4 * a\n{ranges}")).accuracy
+  expect first.expected == second.expected
+}
