@@ -1,3 +1,4 @@
+import ./invented { Invented }
 import ./problem { Problem }
 import ./samples { fahrenheit, five_factors, formula_of, rotor, three_terms }
 
@@ -33,4 +34,15 @@ test "the check on scales notices one that's missing, doubled or bare" {
 
 test "a chart that's too narrow is refused" {
   expect lay_out(formula_of(five_factors), 60.0, 120.0) fails Problem { .. }
+}
+
+test "the error doesn't depend on the order in which the formula is written" {
+  set_time_limit(120s)
+  described = invented.invent(each(0..40))
+  errors = [described.variables, described.variables.reversed()].map(variables => {
+    lay_out(formula_of(Invented { ..described, variables }.text()), 130.0, 160.0).error
+  })
+
+  // Arrangements that start out tied are tuned in the order in which they were found.
+  expect errors[0].is_near(errors[1], 0.01 * errors[0])
 }
