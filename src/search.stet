@@ -59,7 +59,8 @@ pub fn search(demand: Demand, space: Space) -> Trials {
   trials
 }
 
-// Every order of the inputs, except that swapping the first two would only mirror the chart.
+// Every order of the inputs. Swapping the first two mirrors the chart, but the labels stay on the
+// left, so the lines can stand at other distances.
 fn orders(count: Int) -> List<List<Size>> {
   var found: List<List<Size>> = [[]]
   for input in 0..count {
@@ -67,7 +68,7 @@ fn orders(count: Int) -> List<List<Size>> {
       found.flat_map(order => List.filled_by(order.size + 1, at => inserted(order, at, input)))
   }
 
-  found.filter(order => order[0] < order[1])
+  found
 }
 
 // Every sequence in which line 0 is left of line 1, and each crossed line is between its two.

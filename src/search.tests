@@ -13,9 +13,9 @@ fn winner(spans: [F64]) -> Arrangement {
   search(demand_for(spans), space_for(spans.size)).best else panic("it fits")
 }
 
-test "every order is tried once, apart from mirror images" {
-  expect orders(3).sorted() == [[0, 1, 2], [0, 2, 1], [1, 2, 0]]
-  expect Set.of(orders(5)).size == 60 and orders(5).size == 60
+test "every order is tried once" {
+  expect orders(3).sorted() == [[0, 1, 2], [0, 2, 1], [1, 0, 2], [1, 2, 0], [2, 0, 1], [2, 1, 0]]
+  expect Set.of(orders(5)).size == 120 and orders(5).size == 120
   expect orders(5).all(order => order.sorted() == [0, 1, 2, 3, 4])
 }
 
