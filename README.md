@@ -42,7 +42,8 @@ The *expected reading error* has two parts, which are added as independent error
 standard deviation of the answer when each setting, mark and reading is off by 0.2 mm, allowing for
 the ruler's average slant. The other is the most that's lost on each scale by judging a value
 between two ticks in proportion. So a card with a crowded scale reads better than it says in most
-places. The search ranks arrangements by this same figure.
+places, and any card reads worse where the ruler is steepest: about twice as badly on a tall, narrow
+one. The search ranks arrangements by this same figure.
 
 The *tolerance* that a card can hold is three times the hand's part, plus all the losses between
 ticks. Both figures are for a card that's printed at full size.
@@ -76,7 +77,9 @@ No proof says that a good description gets a card. The tests do.
   of the answer.
 
 **Only tested**
-- Reading the description, the reasons for refusing one, and that a refusal harms no file.
+- Reading the description, the reasons for refusing one, that a refusal harms no file, and that the
+  card isn't saved over its description.
+- That the search tries every order, and so does as well however the formula is written.
 - The SVG. A test reads 160 random cards from their text alone, and compares them with its own
   arithmetic. They have ranges of either sign and through zero, several sizes, and every optional
   line.
@@ -84,10 +87,12 @@ No proof says that a good description gets a card. The tests do.
   - A reader who obeys the instructions gets the answer within the tolerance. Where there's no
     answer, the ruler misses the scale, and the card warns of that.
   - The dashed lines pass through the values in the example's sentence, and end at its answer.
-  - A simulated shaky hand on the printed ticks is off by less than 1.25 times the expected error.
-    With each scale's worst misjudgment counted, it's off by at least 0.7 times.
+  - The step between ticks changes only at a label or onto an end, so that they can be counted.
+  - A simulated shaky hand on the printed ticks is off, on average, by less than 1.25 times the
+    expected error. With each scale's worst misjudgment counted, it's off by at least 0.7 times.
+  - Rounding the ends of the answer's scale adds less than a fifth to the expected error.
 - That turning lines are blank, and that no text overlaps or leaves the card. Text widths are
   estimated for Helvetica or Arial, so a much wider font could break this.
 
 **Not tested:** real hands on paper. The simulated reader also knows the value of every tick, where
-a person has to count from the nearest labels.
+a person has to work out the step from the nearest labels.
