@@ -10,8 +10,8 @@
   values can read far better than the card says: `1/R = 1/a + 1/b`, for 4 to 220, says ±89%, and is
   good to about 0.4% at R = 4.
 - **Should the errors allow for the ruler's steepest slant?** They allow for its average slant, over
-  the inputs' whole ranges. For `a + b`, a shaky hand at the steepest setting is off by 1.4 times the
-  expected error on A5, and 1.9 times on 70 x 180 mm. There, 2% and 10% of its readings miss the
+  the inputs' whole ranges. For `a + b`, a shaky hand at the steepest setting is off by 1.4 times
+  the expected error on A5, and 1.9 times on 70 x 180 mm. There, 2% and 10% of its readings miss the
   tolerance. An answer range that keeps only steep settings raises the average too, by 1.3 times on
   60 x 250 mm. Allowing for the worst would loosen nearly every card's figures by those factors.
 - **May an answer that has a power be negative?** Taken as no. So a lens's virtual images get no
@@ -37,8 +37,8 @@
   range is given, and each end is rounded outward by at most 2% of the length and 5% of its value.
 - If the answer's range leaves out some results, the card says that a ruler that misses has no
   answer.
-- An answer that has a power or a root is taken to be positive. If some values give no positive answer, it
-  needs a range.
+- An answer that has a power or a root is taken to be positive. If some values give no positive
+  answer, it needs a range.
 - A range can't include zero in a product or a divisor, cross zero under an even power, or be
   negative under a fractional one.
 - Errors are percentages for a product or a negative power of the answer, and otherwise amounts,
@@ -56,8 +56,8 @@
 - An answer whose whole range is narrower than the tolerance that it could hold is refused.
 - Numbers use a decimal point, and a comma inside one is refused.
 - A unit that looks like more of the range, as in `10 to 15 000 rpm` or `1 to 5 × 10^3 rpm`, is
-  refused. `1/s` and `10^9/L` are units, and so is `(× 10^9/L)` in parentheses. The formula is always
-  given the numbers on the scale, whatever their unit.
+  refused. `1/s` and `10^9/L` are units, and so is `(× 10^9/L)` in parentheses. The formula is
+  always given the numbers on the scale, whatever their unit.
 - A quantity can't be named title, formula, example, tolerance, card, pi or sqrt.
 - A card's side is at most 2000 mm, and the chart on it is at least 25 mm each way.
 - To stay within floating point, a quantity's largest size is between 1e-100 and 1e100, as is its
