@@ -33,6 +33,22 @@ pub const fahrenheit = """
   C: -20 to 100
   """
 
+pub const plain_sum = """
+  formula: y = a + b
+  a: 0 to 10
+  b: 0 to 10
+  """
+
+pub const hydrometer = """
+  title: Hydrometer correction
+  formula: C = R + 0.36 * (T - 20) - B + m
+  R: 0 to 60 g/L, reading
+  T: 10 to 35 °C, temperature
+  B: 0 to 8 g/L, blank
+  m: 0.5 to 1.5 g/L, meniscus
+  C: 0 to 60 g/L, corrected reading
+  """
+
 pub fn formula_of(text: Str) -> Formula { description.parse(text).formula }
 
 // What a sum of evenly divided scales asks for.

@@ -151,6 +151,32 @@ test "an example that's far from any tick still ends at its answer" {
   expect_example_as_worded(described, Sheet.new(picture), Example.new(picture))
 }
 
+// Reads one setting many times with a shaky hand.
+fn expect_true_of_setting(text: Str, setting: [(Text, F64)], answer: F64) {
+  sheet = Sheet.new(picture_of(text))
+  heights = sheet.judge(Map.of_pairs(setting))
+  var rng = random.new(4)
+  misses = List.filled_by(10_000, _ => {
+    crossed = sheet.cross_with_slips(heights, () => 0.2 * rng.normal())
+    (sheet.answer().value_at(crossed[crossed.size - 1]) - answer).abs()
+  })
+
+  typical = (misses.sum(miss => miss * miss) / 10_000.0).sqrt()
+  expect typical <= sheet.margin("Expected reading error").around(answer)
+
+  // About 27 in 10,000 are beyond three standard deviations.
+  tolerance = sheet.margin("Tolerance").around(answer)
+  expect misses.count(miss => miss > tolerance) <= 45
+}
+
+test "a steep ruler reads no worse than the card says" {
+  expect_true_of_setting("{samples.plain_sum}\ncard: 70 x 180 mm", [("a", 0.0), ("b", 10.0)], 10.0)
+}
+
+test "so does one that takes several steps" {
+  expect_true_of_setting(samples.hydrometer, [("R", 0.0), ("T", 35.0), ("B", 0.0), ("m", 1.5)], 6.9)
+}
+
 // A shaky hand on the printed ticks does no worse than the card says. Nor does the card overstate
 // it, given that it allows for the worst place on each scale.
 fn expect_error_as_printed(described: Invented, sheet: Sheet) {
