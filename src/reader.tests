@@ -140,6 +140,28 @@ pub fn Sheet.cross_with_slips(self, heights: [F64], slip: fn() -> F64) -> List<F
   found
 }
 
+// The standard deviation of a shaky hand's last crossing, at one setting. Its slips are
+// independent, so this makes them one at a time.
+pub fn Sheet.shake_mm(self, heights: [F64]) -> F64 {
+  hand_mm = @hand_mm()
+  last = @crossings.size - 1
+  steady = @cross(heights)[last]
+  var squares = 0.0
+  for slipping in 1..=3 * @crossings.size {
+    var turn = 0
+    crossed = @cross_with_slips(heights, () => {
+      turn += 1
+      if turn == slipping { hand_mm } else { 0.0 }
+    })
+
+    squares += (crossed[last] - steady).powi(2)
+  }
+
+  squares.sqrt()
+}
+
+pub fn Sheet.hand_mm(self) -> F64 { printed_number(sections(@footer, "off by ", " mm")[0]) }
+
 pub type Values = Map<Text, F64>
 
 pub fn value_of(name: Str, values: Values) -> F64 { values.get(name) else panic("no value") }

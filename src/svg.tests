@@ -1,6 +1,7 @@
 // These tests use a card as a person would, from the SVG text alone, and work out its answers with
 // arithmetic of their own.
 import random
+import ./axis { Range }
 import ./invented { Invented, Variable, crowded, invent, picture_of }
 import ./problem
 import ./samples
@@ -177,19 +178,48 @@ test "so does one that takes several steps" {
   expect_true_of_setting(samples.hydrometer, [("R", 0.0), ("T", 35.0), ("B", 0.0), ("m", 1.5)], 6.9)
 }
 
-// A shaky hand on the printed ticks does no worse than the card says. Nor does the card overstate
-// it, given that it allows for the worst place on each scale.
-fn expect_error_as_printed(described: Invented, sheet: Sheet) {
-  printed = sheet.margin("Expected reading error")
-  most = length_mm(described, sheet, printed, sheet.answer().ends())
-  expect typical_miss_mm(described, sheet, judges: true) < 1.25 * most
+test "the errors hold on a tall card, whose ruler is steep at every step" {
+  variables = [("a", 10.0), ("b", each(10.0, 3.0)), ("c", 7.0), ("d", 1.0), ("e", 12.0)].map(
+    ((name, high)) => Variable { name, coefficient: 1.0, power: 1.0, low: 0.0, high }
+  )
+  expect_reliable(Invented { variables: variables[..each(1..=5)], paper: "140 x 500" })
+}
 
-  // Rounding up to two digits adds at most a tenth.
+// At no setting does a shaky hand do worse than the card says. Nor does the card overstate it,
+// given that it allows for the worst place on each scale.
+fn expect_error_as_printed(described: Invented, sheet: Sheet) {
+  printed = printed_length_mm(described, sheet, "Expected reading error")
+  expect typical_miss_mm(described, sheet) < 1.25 * printed.high
+
+  shake = worst_shake_mm(described, sheet)
+  misjudged = sheet.scales.map(scale => worst_misjudgment_mm(described, sheet, scale))
+  expect_within(printed, (shake.powi(2) + misjudged.sum(each => each * each)).sqrt())
+  expect_within(printed_length_mm(described, sheet, "Tolerance"), 3.0 * shake + misjudged.sum())
+}
+
+// What a figure can have been before it was rounded up to two digits, as a length on the answer's
+// scale.
+fn printed_length_mm(described: Invented, sheet: Sheet, title: Str) -> Range {
+  printed = sheet.margin(title)
   unrounded = reader.Margin { ..printed, amount: printed.amount / 1.1 }
-  least = length_mm(described, sheet, unrounded, sheet.answer().ends())
-  shake = typical_miss_mm(described, sheet, judges: false)
-  misjudged = sheet.scales.sum(scale => worst_misjudgment_mm(described, sheet, scale).powi(2))
-  expect 0.8 * least < (shake.powi(2) + misjudged).sqrt() < 1.25 * most
+  ends = sheet.answer().ends()
+  Range {
+    low: length_mm(described, sheet, unrounded, ends),
+    high: length_mm(described, sheet, printed, ends),
+  }
+}
+
+// What's measured has the rounding of the printed heights in it, and only samples each gap.
+fn expect_within(printed: Range, measured: F64) {
+  expect 0.97 * printed.low <= measured <= printed.high + 2.0 * rounding_mm
+}
+
+// It tries settings inside the ranges too, and so doesn't take the worst to be at their ends.
+fn worst_shake_mm(described: Invented, sheet: Sheet) -> F64 {
+  var rng = random.new(5)
+  settings = described.corners() + List.filled_by(20, _ => described.draw_values(edit rng))
+  settings.map(values => sheet.shake_mm(true_settings(described, sheet, values))).max()
+    else panic("there are settings")
 }
 
 // The errors are for the worst end of the answer's scale, so that end can't be much harder to read
@@ -228,21 +258,19 @@ fn length_mm(described: Invented, sheet: Sheet, printed: reader.Margin, ends: (F
   min(lengths[0], lengths[1])
 }
 
-// The root mean square of a shaky hand's misses on the answer's scale. A reader who doesn't judge
-// between ticks knows just where each value belongs.
-fn typical_miss_mm(described: Invented, sheet: Sheet, judges: Bool) -> F64 {
-  hand_mm = printed_number(sections(sheet.footer, "off by ", " mm")[0])
+// The root mean square of a shaky hand's misses on the answer's scale, over many settings.
+fn typical_miss_mm(described: Invented, sheet: Sheet) -> F64 {
+  hand_mm = sheet.hand_mm()
   scale = sheet.answer()
   var rng = random.new(3), squares = 0.0
   for _ in 0..600 {
     values = described.draw_values(edit rng)
     answer = described.answer(values) else panic("drawn values have an answer")
-    settings = if judges { sheet.judge(values) } else { true_settings(described, sheet, values) }
-    heights = sheet.cross_with_slips(settings, () => hand_mm * rng.normal())
+    heights = sheet.cross_with_slips(sheet.judge(values), () => hand_mm * rng.normal())
 
     // Beyond an end there are no ticks to misjudge.
     var y = heights[heights.size - 1]
-    if judges and scale.reaches(y) { y = true_height(described, scale, scale.value_at(y)) }
+    if scale.reaches(y) { y = true_height(described, scale, scale.value_at(y)) }
     squares += (y - true_height(described, scale, answer)).powi(2)
   }
 
