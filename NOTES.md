@@ -9,11 +9,6 @@
   each scale, since nothing says which values are used most. Where a scale is crowded, typical
   values can read far better than the card says: `1/R = 1/a + 1/b`, for 4 to 220, says ±89%, and is
   good to about 0.4% at R = 4.
-- **Should the errors allow for the ruler's steepest slant?** They allow for its average slant, over
-  the inputs' whole ranges. For `a + b`, a shaky hand at the steepest setting is off by 1.4 times
-  the expected error on A5, and 1.9 times on 70 x 180 mm. There, 2% and 10% of its readings miss the
-  tolerance. An answer range that keeps only steep settings raises the average too, by 1.3 times on
-  60 x 250 mm. Allowing for the worst would loosen nearly every card's figures by those factors.
 - **May an answer that has a power be negative?** Taken as no. So a lens's virtual images get no
   card, and `y^3 = a + b` with `y: -2 to 2` gets a scale from 0 to 2, with the warning that a ruler
   may miss. An odd power could be charted through zero, and 1/v on one side of it.
@@ -26,7 +21,7 @@
 5. The card can be read: no label covers another or falls off the edge.
 6. A formula that can't be charted is refused with the reason, and no file is written or harmed.
 7. The expected error is the winning arrangement's, and doesn't understate what a hand that's off by
-   0.2 mm does on the printed ticks, on average over the inputs' ranges.
+   0.2 mm does on the printed ticks, at any setting in the known quantities' ranges.
 8. The example's dashed lines pass through the values in its sentence, and end at its answer.
 
 ## Other rules

@@ -19,7 +19,7 @@ can't be written.
     N: 1000 to 15000 rpm, speed
     RCF: × g, relative force
     example: r = 10, N = 3000
-    tolerance: 10%
+    tolerance: 12%
     card: A6
 
 Only the formula and the ranges of the known quantities are required. A line that starts with `#` is
@@ -39,11 +39,11 @@ Every order of the quantities is tried, with every left-to-right sequence of the
 has each crossing between the ruler's two points. The best 500 then have their spacing tuned.
 
 The *expected reading error* has two parts, which are added as independent errors are. One is the
-standard deviation of the answer when each setting, mark and reading is off by 0.2 mm, allowing for
-the ruler's average slant. The other is the most that's lost on each scale by judging a value
-between two ticks in proportion. So a card with a crowded scale reads better than it says in most
-places, and any card reads worse where the ruler is steepest: about twice as badly on a tall, narrow
-one. The search ranks arrangements by this same figure.
+standard deviation of the answer when each setting, mark and reading is off by 0.2 mm. A slanting
+ruler stretches those slips, so this is for the worst setting in the known quantities' ranges,
+through all of the ruler's steps, even if its answer is off the scale. The other is the most that's
+lost on each scale by judging a value between two ticks in proportion. So most settings read better
+than the card says. The search ranks arrangements by this same figure.
 
 The *tolerance* that a card can hold is three times the hand's part, plus all the losses between
 ticks. Both figures are for a card that's printed at full size.
@@ -88,8 +88,9 @@ No proof says that a good description gets a card. The tests do.
     answer, the ruler misses the scale, and the card warns of that.
   - The dashed lines pass through the values in the example's sentence, and end at its answer.
   - The step between ticks changes only at a label or onto an end, so that they can be counted.
-  - A simulated shaky hand on the printed ticks is off, on average, by less than 1.25 times the
-    expected error. With each scale's worst misjudgment counted, it's off by at least 0.7 times.
+  - The expected error and the tolerance are what a shaky hand does on the printed lines at the
+    worst setting, with each scale's worst misjudgment counted, and no looser but for rounding. The
+    settings tried are every combination of the ranges' ends, and 20 more.
   - Rounding the ends of the answer's scale adds less than a fifth to the expected error.
 - That turning lines are blank, and that no text overlaps or leaves the card. Text widths are
   estimated for Helvetica or Arial, so a much wider font could break this.

@@ -15,8 +15,8 @@ test "a sum's error is an amount, and a product's is a percentage" {
   // Two hand errors of 0.2 mm make 0.283 mm. The scale has 216 degrees in 120 mm.
   expect stated(fahrenheit) == "±0.51 ±1.6"
 
-  // RCF spans 8.4 in natural logarithms, and three errors on a slanting ruler make about 0.29 mm.
-  expect stated(rotor) == "±2.1 % ±6.8 %"
+  // RCF spans 8.4 in natural logarithms, and three errors on the steepest ruler make about 0.37 mm.
+  expect stated(rotor) == "±2.7 % ±8.8 %"
 }
 
 test "the engineer's tolerance is the one that's stated" {

@@ -31,7 +31,7 @@ pub type Arrangement {
   pub readonly order: List<Size>,  // The inputs, in the order of use.
   pub readonly xs: List<F64>,  // For each line, in millimeters.
   pub readonly mm_per_share: List<F64>,  // For each line.
-  pub readonly hand_error: F64,  // The standard deviation that a shaky hand causes.
+  pub readonly hand_error: F64,  // The standard deviation that a shaky hand causes, at worst.
   pub readonly error: ReadingError,  // That, and misjudging each scale where its ticks are worst.
 }
   claim @xs.size == 2 * @order.size - 1 and @mm_per_share.size == @xs.size
@@ -81,21 +81,34 @@ fn crossing_fraction(xs: [F64], step: Int) -> F64 {
   (xs[2 * step + 2] - xs[2 * step]) / (xs[2 * step + 1] - xs[2 * step])
 }
 
-// The variance of the answer's height, in units of one hand error's. A step has three independent
-// errors, and each is stretched by the slant at which the ruler meets the lines. The slant is
-// averaged over settings that are spread evenly along the input scales, whose `lengths` are given.
+// The variance of the answer's height at the worst setting, in units of one hand error's. The input
+// scales have these `lengths`, and their middles are level.
 fn hand_errors_squared(xs: [F64], influences: [F64], lengths: [F64]) -> F64 {
   if lengths.size == 1 { return 2.0 }
 
-  var total = 0.0, first_variance = lengths[0].powi(2) / 12.0
-  for step in 0..lengths.size - 1 {
-    second_variance = lengths[step + 1].powi(2) / 12.0
-    slope_squared = (first_variance + second_variance) / (xs[2 * step + 1] - xs[2 * step]).powi(2)
-    total += (1.0 + slope_squared) * influences[2 * step..2 * step + 3].sum(each => each * each)
+  // A setting is as steep upside down, so one end of the first scale will do.
+  worst_steps(xs, influences, lengths, 0, lengths[0] / 2.0)
+}
 
-    along = crossing_fraction(xs, step)
-    first_variance = (1.0 - along).powi(2) * first_variance + along.powi(2) * second_variance
+// The most variance that this step and the later ones add, when the ruler starts at this height. A
+// step has three independent errors, and each is stretched by the slant at which the ruler meets
+// the lines. The total is convex in each setting, so it's largest at an end of each scale. Both
+// ends are tried, since the one that's steeper now may leave the later steps flatter.
+fn worst_steps(xs: [F64], influences: [F64], lengths: [F64], step: Size, start: F64) -> F64 {
+  run = xs[2 * step + 1] - xs[2 * step]
+  along = crossing_fraction(xs, step)
+  when_level = influences[2 * step..2 * step + 3].sum(each => each * each)
+
+  var worst = 0.0
+  for end in [-0.5, 0.5] {
+    rise = end * lengths[step + 1] - start
+    var variance = (1.0 + (rise / run).powi(2)) * when_level
+    if step + 2 < lengths.size {
+      variance += worst_steps(xs, influences, lengths, step + 1, start + along * rise)
+    }
+
+    worst = max(worst, variance)
   }
 
-  total
+  worst
 }

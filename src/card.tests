@@ -1,6 +1,8 @@
 import ./description { parse }
 import ./problem { Problem }
-import ./samples { fahrenheit, five_factors, rotor, three_terms }
+import ./samples {
+  centrifuge, fahrenheit, five_factors, plain_sum, rotor, thermometer, three_terms,
+}
 
 fn refusal(text: Str) -> Text {
   _ = make(parse(text)) catch Problem(problem) { return problem.message.replace("\u{a0}", " ") }
@@ -26,6 +28,28 @@ test "a tolerance that can't be held is refused, and the one that's offered inst
     == "a card of this size holds only ±{offered}, so use a larger card or narrower ranges"
   expect refusal("{fahrenheit}\ntolerance: {offered}") == "accepted"
   expect refusal("{fahrenheit}\ntolerance: {offered - 0.1}\ncard: A4") == "accepted"
+}
+
+test "the tolerance that a card holds is for its steepest ruler" {
+  expect refusal("{plain_sum}\ntolerance: 0.13").contains("holds only ±0.16,")
+  expect refusal("{plain_sum}\ncard: 210 x 148 mm\ntolerance: 0.2") == "accepted"
+
+  narrow = "{plain_sum}\ncard: 70 x 180 mm"
+  expect refusal("{narrow}\ntolerance: 0.25").contains("holds only ±0.37,")
+  expect make(parse("{narrow}\ntolerance: 0.4")).accuracy.expected.amount == 0.13
+
+  expect refusal("{centrifuge}\ntolerance: 10%").contains("holds only ±12 %,")
+  expect refusal("{centrifuge}\ntolerance: 12%") == "accepted"
+}
+
+test "an answer's range that only a level ruler could read is refused" {
+  expect refusal("formula: y = a + b\na: 0 to 100\nb: 0 to 100\ny: 0 to 5\ncard: 60 x 130")
+    == "the range of y is too narrow to read beside the other ranges"
+}
+
+test "a card with one known quantity has no ruler, and no allowance for its slant" {
+  stated = make(parse("{thermometer}\ntolerance: 1.2")).accuracy
+  expect stated.expected.amount == 0.39 and stated.attainable.amount == 1.2
 }
 
 test "a card that's too small is refused" {
@@ -86,9 +110,9 @@ test "the errors aren't those of answers that can't occur" {
   parallel = make(parse("formula: 1/R = 1/a + 1/b\na: 4 to 220\nb: 4 to 220"))
   expect parallel.accuracy.expected.amount < 100.0
 
-  // c is at least 9.9, where they're good to about 1.
+  // c is at least 9.9, where they're good to about 1.3.
   sides = "formula: c^2 = a^2 + b^2\na: 7 to 70\nb: 7 to 70"
-  expect make(parse(sides)).accuracy.expected.amount < 1.2
+  expect make(parse(sides)).accuracy.expected.amount <= 1.3
 }
 
 test "an answer that's never zero can have a percentage for its tolerance" {

@@ -39,6 +39,24 @@ pub const plain_sum = """
   b: 0 to 10
   """
 
+pub const centrifuge = """
+  title: Centrifugal force
+  formula: RCF = 1.118e-5 * r * N^2
+  r: 5 to 20 cm, rotor radius
+  N: 1000 to 15000 rpm, speed
+  RCF: × g, relative force
+  example: r = 10, N = 3000
+  card: A6
+  """
+
+pub const thermometer = """
+  title: Thermometer correction
+  formula: T = 1.012 * R - 0.8
+  R: -10 to 110 °C, reading
+  T: °C, true temperature
+  card: 70 x 180 mm
+  """
+
 pub const hydrometer = """
   title: Hydrometer correction
   formula: C = R + 0.36 * (T - 20) - B + m

@@ -371,7 +371,7 @@ test "awkward cards are still legible" {
         "formula: y = a + b / 1e6\na: 0 to 100\nb: 18 to 25",
         "formula: y = a * b\na: 1e-12 to 1e12\nb: 1.33301 to 1.33309",
         "formula: conductivity = a\na: 1 to 2 microsiemens per cm\ntitle: {"W".repeat(70)}",
-        "formula: y = a + b\na: 0 to 100\nb: 0 to 100\ny: 0 to 5\ncard: 60 x 130",
+        "formula: y = a + b\na: 0 to 100\nb: 0 to 100\ny: 0 to 6\ncard: 60 x 130",
       )
     )
   )

@@ -15,7 +15,7 @@ fn errors_of(text: Str) -> Text {
 
 test "one or two inputs take one instruction" {
   expect instructions(chart_of(rotor)).map(plain)
-    == ["Lay a ruler from r (rotor radius) to N and read RCF (centrifugal force) where it crosses."]
+    == ["Lay a ruler from N to r (rotor radius) and read RCF (centrifugal force) where it crosses."]
   expect instructions(chart_of(fahrenheit)).map(plain)
     == ["Find C on the left of the line and read F opposite it."]
 }
@@ -33,7 +33,7 @@ test "the instructions name the scales in the chart's order" {
 
 test "the example's answer has the digits that can be read" {
   expect plain(example(formula_of(rotor), chart_of(rotor), [10.0, 3000.0]))
-    == "Example (dashed): r = 10 cm, N = 3000 rpm gives RCF ≈ 1010 × g."
+    == "Example (dashed): N = 3000 rpm, r = 10 cm gives RCF ≈ 1010 × g."
   expect plain(example(formula_of(fahrenheit), chart_of(fahrenheit), [37.0]))
     == "Example (dashed): C = 37 gives F ≈ 98.6."
 }
@@ -46,7 +46,7 @@ test "an example whose terms cancel gives zero" {
 
 test "the errors say where they vary, and where the ruler can miss" {
   expect errors_of(rotor)
-    == "Expected reading error ±2.1 %, for a hand that's off by 0.2 mm. Tolerance ±6.8 %."
+    == "Expected reading error ±2.7 %, for a hand that's off by 0.2 mm. Tolerance ±8.8 %."
 
   expect errors_of("formula: y = a + 1 / b^2\na: 0 to 9\nb: 0.3 to 10")
     .contains(" where the scales are hardest to read, for a hand")
