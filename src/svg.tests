@@ -178,6 +178,11 @@ test "so does one that takes several steps" {
   expect_true_of_setting(samples.hydrometer, [("R", 0.0), ("T", 35.0), ("B", 0.0), ("m", 1.5)], 6.9)
 }
 
+test "so does one that's set between far-apart ticks on both scales" {
+  text = "formula: y = 1/a + 1/b\na: 4 to 220\nb: 4 to 220"
+  expect_true_of_setting(text, [("a", 70.0), ("b", 70.0)], 2.0 / 70.0)
+}
+
 test "the errors hold on a tall card, whose ruler is steep at every step" {
   variables = [("a", 10.0), ("b", each(10.0, 3.0)), ("c", 7.0), ("d", 1.0), ("e", 12.0)].map(
     ((name, high)) => Variable { name, coefficient: 1.0, power: 1.0, low: 0.0, high }
