@@ -175,6 +175,24 @@ pub fn Sheet.obey(self, values: Values) -> F64 {
   @answer().value_at(@cross(@judge(values))[@crossings.size - 1])
 }
 
+// The root mean square of what a shaky hand misses the answer by, at one setting. A crossing beyond
+// an end reads as that end.
+pub fn Sheet.typical_miss(self, values: Values, answer: F64) -> F64 {
+  heights = @judge(values)
+  (steady, shake) = (@cross(heights)[@crossings.size - 1], @shake_mm(heights))
+  scale = @answer()
+  var squares = 0.0, weights = 0.0
+  for step in -16..=16 {
+    deviations = F64(step) / 4.0
+    weight = (-0.5 * deviations * deviations).exp()
+    reading = scale.value_at((steady + deviations * shake).clamp(scale.top, scale.bottom))
+    squares += weight * (reading - answer).powi(2)
+    weights += weight
+  }
+
+  (squares / weights).sqrt()
+}
+
 pub data Margin { amount: F64, is_percent: Bool }
 
 // The margin that follows these words in the footer.

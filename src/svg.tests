@@ -27,6 +27,7 @@ fn expect_reliable(described: Invented) {
   expect_lines_in_place(described, sheet)
   expect_example_as_worded(described, sheet, Example.new(picture))
   expect_error_as_printed(described, sheet)
+  expect_error_at_each_setting(described, sheet)
   expect_error_of_possible_answers(described, sheet)
   expect_legible(picture)
   expect_countable(picture)
@@ -190,6 +191,16 @@ test "the errors hold on a tall card, whose ruler is steep at every step" {
   expect_reliable(Invented { variables: variables[..each(1..=5)], paper: "140 x 500" })
 }
 
+test "the errors hold where several scales are misjudged at once, the same way or not" {
+  set_time_limit(120s)
+  (power, low, high) =
+    each((0.5, 0.0, 100.0), (2.0, 0.0, 10.0), (-1.0, 4.0, 220.0), (3.0, -1.0, 9.0))
+  variables = [("a", 1.0), ("b", each(1.0, -1.0)), ("c", 2.5), ("d", 1.0)].map(
+    ((name, coefficient)) => Variable { name, coefficient, power, low, high }
+  )
+  expect_reliable(Invented { variables: variables[..each(2, 4)] })
+}
+
 // At no setting does a shaky hand do worse than the card says. Nor does the card overstate it,
 // given that it allows for the worst place on each scale.
 fn expect_error_as_printed(described: Invented, sheet: Sheet) {
@@ -198,7 +209,12 @@ fn expect_error_as_printed(described: Invented, sheet: Sheet) {
 
   shake = worst_shake_mm(described, sheet)
   misjudged = sheet.scales.map(scale => worst_misjudgment_mm(described, sheet, scale))
-  expect_within(printed, (shake.powi(2) + misjudged.sum(each => each * each)).sqrt())
+  together = [-1.0, 1.0].map(way => {
+    sheet.settings.sum(scale => most_misjudged(described, sheet, scale, way).mm)
+  })
+
+  squares = max(misjudged.sum(each => each * each), max(together[0], together[1]).powi(2))
+  expect_within(printed, (shake.powi(2) + squares).sqrt())
   expect_within(printed_length_mm(described, sheet, "Tolerance"), 3.0 * shake + misjudged.sum())
 }
 
@@ -219,12 +235,38 @@ fn expect_within(printed: Range, measured: F64) {
   expect 0.97 * printed.low <= measured <= printed.high + 2.0 * rounding_mm
 }
 
-// It tries settings inside the ranges too, and so doesn't take the worst to be at their ends.
-fn worst_shake_mm(described: Invented, sheet: Sheet) -> F64 {
+// The ranges' ends, the values that are most misjudged each way, and others in case those aren't
+// the worst.
+fn settings_to_try(described: Invented, sheet: Sheet) -> List<Values> {
+  misjudged = [-1.0, 1.0].map(way => {
+    Map.of(
+      sheet.settings,
+      scale => (scale.name, most_misjudged(described, sheet, scale, way).value),
+    )
+  })
+
   var rng = random.new(5)
-  settings = described.corners() + List.filled_by(20, _ => described.draw_values(edit rng))
+  described.corners() + misjudged + List.filled_by(20, _ => described.draw_values(edit rng))
+}
+
+fn worst_shake_mm(described: Invented, sheet: Sheet) -> F64 {
+  settings = settings_to_try(described, sheet)
   settings.map(values => sheet.shake_mm(true_settings(described, sheet, values))).max()
     else panic("there are settings")
+}
+
+// What the figure means to someone who reads one setting, however the card works it out.
+fn expect_error_at_each_setting(described: Invented, sheet: Sheet) {
+  for values in settings_to_try(described, sheet) {
+    answer = described.answer(values) else continue
+    expect_true_of(sheet.margin("Expected reading error"), sheet, values, answer)
+  }
+}
+
+// The rounding of the printed heights can add 1% to a miss. So can a logarithmic answer's own
+// ticks, whose loss the card counts as independent of the others.
+fn expect_true_of(figure: reader.Margin, sheet: Sheet, values: Values, answer: F64) {
+  expect sheet.typical_miss(values, answer) <= 1.03 * figure.around(answer)
 }
 
 // The errors are for the worst end of the answer's scale, so that end can't be much harder to read
@@ -284,18 +326,30 @@ fn typical_miss_mm(described: Invented, sheet: Sheet) -> F64 {
 
 // The most that judging between one scale's ticks moves the crossing on the answer's.
 fn worst_misjudgment_mm(described: Invented, sheet: Sheet, scale: Line) -> F64 {
-  var worst = 0.0
+  max(
+    most_misjudged(described, sheet, scale, -1.0).mm,
+    most_misjudged(described, sheet, scale, 1.0).mm,
+  )
+}
+
+data Misjudgment { value: F64, mm: F64 }
+
+// The same in one direction, which is down the card if `way` is 1, and up it if it's -1.
+fn most_misjudged(described: Invented, sheet: Sheet, scale: Line, way: F64) -> Misjudgment {
+  var worst = Misjudgment { value: scale.ends().0, mm: 0.0 }
   for index in 1..scale.ticks.size {
     (low, high) = (scale.ticks[index - 1].0, scale.ticks[index].0)
     for along in [0.02, 0.1, 0.25, 0.5, 0.75, 0.9, 0.98] {
       value = low + along * (high - low)
-      worst = max(worst, (scale.height_of(value) - true_height(described, scale, value)).abs())
+      mm = way * (scale.height_of(value) - true_height(described, scale, value))
+      if mm > worst.mm { worst = Misjudgment { value, mm } }
     }
   }
 
   if scale.name == "y" { return worst }
-  moved = sheet.cross(sheet.settings.map(each => if each.name == scale.name { worst } else { 0.0 }))
-  moved[moved.size - 1]
+  moved =
+    sheet.cross(sheet.settings.map(each => if each.name == scale.name { worst.mm } else { 0.0 }))
+  Misjudgment { ..worst, mm: moved[moved.size - 1] }
 }
 
 data Frame { text: Text, left: F64, right: F64, top: F64, bottom: F64 }
