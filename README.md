@@ -42,8 +42,9 @@ The *expected reading error* has two parts, which are added as independent error
 standard deviation of the answer when each setting, mark and reading is off by 0.2 mm. A slanting
 ruler stretches those slips, so this is for the worst setting in the known quantities' ranges,
 through all of the ruler's steps, even if its answer is off the scale. The other is the most that's
-lost on each scale by judging a value between two ticks in proportion. So most settings read better
-than the card says. The search ranks arrangements by this same figure.
+lost on each scale by judging a value between two ticks in proportion. Those losses count as
+independent too, unless more is lost where the known quantities are all misjudged the same way. So
+most settings read better than the card says. The search ranks arrangements by this same figure.
 
 The *tolerance* that a card can hold is three times the hand's part, plus all the losses between
 ticks. Both figures are for a card that's printed at full size.
@@ -89,8 +90,11 @@ No proof says that a good description gets a card. The tests do.
   - The dashed lines pass through the values in the example's sentence, and end at its answer.
   - The step between ticks changes only at a label or onto an end, so that they can be counted.
   - The expected error and the tolerance are what a shaky hand does on the printed lines at the
-    worst setting, with each scale's worst misjudgment counted, and no looser but for rounding. The
-    settings tried are every combination of the ranges' ends, and 20 more.
+    worst setting, with the losses between ticks counted, and no looser but for rounding. The
+    settings tried are every combination of the ranges' ends, the two where the known quantities are
+    most misjudged the same way, and 20 more.
+  - At each of those that has an answer, a shaky hand's miss is at most 1.03 times the expected
+    error. That's for the rounding of the printed heights, and the ticks of a logarithmic answer.
   - Rounding the ends of the answer's scale adds less than a fifth to the expected error.
 - That turning lines are blank, and that no text overlaps or leaves the card. Text widths are
   estimated for Helvetica or Arial, so a much wider font could break this.

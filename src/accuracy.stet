@@ -86,7 +86,7 @@ pub fn show(margin: Margin, unit: Str) -> Text {
 
 // The most that the level is off when a value is placed between two ticks in proportion.
 fn interpolation_error(scale: Scale) -> F64 {
-  judging.worst_error(scale.quantity.axis.curve, scale.marks.map(mark => mark.tick))
+  judging.errors(scale.quantity.axis.curve, scale.marks.map(mark => mark.tick)).magnitude()
 }
 
 // It's rounded up to two digits.

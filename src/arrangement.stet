@@ -32,7 +32,7 @@ pub type Arrangement {
   pub readonly xs: List<F64>,  // For each line, in millimeters.
   pub readonly mm_per_share: List<F64>,  // For each line.
   pub readonly hand_error: F64,  // The standard deviation that a shaky hand causes, at worst.
-  pub readonly error: ReadingError,  // That, and misjudging each scale where its ticks are worst.
+  pub readonly error: ReadingError,  // That, and misjudging the scales where their ticks are worst.
 }
   claim @xs.size == 2 * @order.size - 1 and @mm_per_share.size == @xs.size
 
@@ -57,12 +57,23 @@ pub fn Arrangement.new(demand: Demand, take order: List<Size>, take xs: List<F64
   })
 
   hand_error = hand_error_mm * hand_errors_squared(xs, influences, lengths).sqrt() / answer_mm
-  var squares = hand_error.powi(2) + demand.answer_ladder.judging_error(answer_mm).powi(2)
+  squares = hand_error.powi(2) + judging_errors_squared(demand, order, mm_per_share)
+  Arrangement { order, xs, mm_per_share, hand_error, error: squares.sqrt() }
+}
+
+// What's lost between the scales' ticks counts at least as independent errors do. But one setting
+// can have every input at its worst place, and then those that err the same way add up in full.
+fn judging_errors_squared(demand: Demand, order: [Size], mm_per_share: [F64]) -> F64 {
+  reading = demand.answer_ladder.judging_errors(mm_per_share[mm_per_share.size - 1])
+  var squares = reading.magnitude().powi(2), too_low = 0.0, too_high = 0.0
   for place, input in order {
-    squares += demand.input_ladders[input].judging_error(mm_per_share[input_line(place)]).powi(2)
+    errors = demand.input_ladders[input].judging_errors(mm_per_share[input_line(place)])
+    squares += errors.magnitude().powi(2)
+    too_low -= errors.low
+    too_high += errors.high
   }
 
-  Arrangement { order, xs, mm_per_share, hand_error, error: squares.sqrt() }
+  max(squares, max(too_low, too_high).powi(2))
 }
 
 fn influences_of(xs: [F64]) -> List<F64> {

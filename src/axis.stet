@@ -22,6 +22,10 @@ pub fn Range.width(self) -> F64 { @high - @low }
 pub fn Range.magnitude(self) -> F64 { max(@low.abs(), @high.abs()) }
 pub fn Range.at(self, fraction: F64) -> F64 { @low * (1.0 - fraction) + @high * fraction }
 
+pub fn Range.including(self, value: F64) -> Range {
+  Range { low: min(@low, value), high: max(@high, value) }
+}
+
 // A factor of a product is logarithmic, and a term of a sum is a power.
 pub type Curve = logarithm(power: F64) | power(coefficient: F64, power: F64)
 

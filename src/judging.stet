@@ -2,21 +2,24 @@
 import ./axis { Curve, Range }
 import ./ticks { Tick }
 
-// The most that the level is off, anywhere on a scale with these ticks.
-pub fn worst_error(curve: Curve, graduation: [Tick]) -> F64 {
-  var worst = 0.0
+pub const no_error = Range { low: 0.0, high: 0.0 }
+
+// How far too low and too high the level is set, anywhere on a scale with these ticks.
+pub fn errors(curve: Curve, graduation: [Tick]) -> Range {
+  var found = no_error
   for index in 1..graduation.size {
     gap = Range { low: graduation[index - 1].value, high: graduation[index].value }
-    worst = max(worst, deepest_bow(curve, gap))
+    bow = bows(curve, gap)
+    found = found.including(bow.low).including(bow.high)
   }
 
-  worst
+  found
 }
 
 // A curve is furthest from its chord where it's parallel to it. An odd power can be so on each side
 // of zero.
-fn deepest_bow(curve: Curve, gap: Range) -> F64 {
-  if curve.is_linear() { return 0.0 }
+fn bows(curve: Curve, gap: Range) -> Range {
+  if curve.is_linear() { return no_error }
 
   start = curve.level(gap.low)
   rise = curve.level(gap.high) - start
@@ -29,12 +32,12 @@ fn deepest_bow(curve: Curve, gap: Range) -> F64 {
     }
   }
 
-  var deepest = 0.0
+  var found = no_error
   for value in [parallel, -parallel] {
     if not gap.has(value) { continue }
     chord = start + rise * ((value - gap.low) / gap.width())
-    deepest = max(deepest, (curve.level(value) - chord).abs())
+    found = found.including(chord - curve.level(value))
   }
 
-  deepest
+  found
 }

@@ -1,25 +1,27 @@
 // Tries fractions of the gap that are even, and others that crowd toward each end.
-fn deepest_by_trial(curve: Curve, gap: Range) -> F64 {
+fn bows_by_trial(curve: Curve, gap: Range) -> Range {
   (start, end) = (curve.level(gap.low), curve.level(gap.high))
-  var deepest = 0.0
+  var low = 0.0, high = 0.0
   for step in 1..400 {
     tiny = F64(0.9).powi(step)
     for along in [F64(step) / 400.0, tiny, 1.0 - tiny] {
-      deepest = max(deepest, (curve.level(gap.at(along)) - start - along * (end - start)).abs())
+      error = start + along * (end - start) - curve.level(gap.at(along))
+      (low, high) = (min(low, error), max(high, error))
     }
   }
 
-  deepest
+  Range { low, high }
 }
 
 fn expect_deepest(curve: Curve, low: F64, high: F64) {
   gap = Range { low, high }
-  wanted = deepest_by_trial(curve, gap)
+  (found, wanted) = (bows(curve, gap), bows_by_trial(curve, gap))
   rise = (curve.level(high) - curve.level(low)).abs()
-  expect deepest_bow(curve, gap).is_near(wanted, 0.002 * wanted + 1e-9 * rise)
+  slack = 0.002 * wanted.magnitude() + 1e-9 * rise
+  expect found.low.is_near(wanted.low, slack) and found.high.is_near(wanted.high, slack)
 }
 
-test "the deepest bow is the one that trying many values finds" {
+test "the deepest bow each way is the one that trying many values finds" {
   (low, high) = each((1.0, 2.0), (0.01, 900.0), (5.0, 5.05), (1e-12, 1.0))
   whole = each(
     Curve.logarithm(-2.0),

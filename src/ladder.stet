@@ -3,7 +3,7 @@
 // That loss is part of an arrangement's error, but there are too many arrangements to draw ticks
 // for each. So an uneven scale has its ticks chosen for a few dozen lengths, the *rungs*, and takes
 // those of the longest rung that it reaches.
-import ./axis { Axis }
+import ./axis { Axis, Range }
 import ./judging
 import ./ticks { Tick }
 
@@ -17,7 +17,7 @@ const shortest_mm = 1.5
 // Errors are shares, as they are in an arrangement. An even scale loses nothing, and has no rungs.
 pub type Ladder { axis: Axis, share: F64, rungs: List<Rung> }
 
-data Rung { length: F64, error: F64 }
+data Rung { length: F64, errors: Range }
 
 // `span` is the width of the levels that make a whole share.
 pub fn Ladder.new(axis: Axis, span: F64, max_length: F64) -> Ladder {
@@ -36,12 +36,14 @@ pub fn Ladder.new(axis: Axis, span: F64, max_length: F64) -> Ladder {
 }
 
 fn rung_at(axis: Axis, span: F64, length: F64) -> Rung {
-  Rung { length, error: judging.worst_error(axis.curve, ticks.graduate(axis, length)) / span }
+  levels = judging.errors(axis.curve, ticks.graduate(axis, length))
+  Rung { length, errors: Range { low: levels.low / span, high: levels.high / span } }
 }
 
 fn Ladder.extend_to(edit self, lower: Rung, span: F64) {
   upper = @rungs[@rungs.size - 1]
-  if lower.error > 1.2 * upper.error and lower.length < closest_ratio * upper.length {
+  is_much_worse = lower.errors.magnitude() > 1.2 * upper.errors.magnitude()
+  if is_much_worse and lower.length < closest_ratio * upper.length {
     @extend_to(rung_at(@axis, span, (lower.length + upper.length) / 2.0), span)
     @extend_to(lower, span)
   } else {
@@ -53,8 +55,10 @@ pub fn Ladder.graduation(self, mm_per_share: F64) -> List<Tick> {
   ticks.graduate(@axis, @rung(mm_per_share)?.length else @share * mm_per_share)
 }
 
-// The most that a value is misjudged by, between any two of those ticks.
-pub fn Ladder.judging_error(self, mm_per_share: F64) -> F64 { @rung(mm_per_share)?.error else 0.0 }
+// The most that a value is misjudged by each way, between any two of those ticks.
+pub fn Ladder.judging_errors(self, mm_per_share: F64) -> Range {
+  @rung(mm_per_share)?.errors else judging.no_error
+}
 
 fn Ladder.rung(self, mm_per_share: F64) -> Rung? {
   length = @share * mm_per_share
