@@ -1,18 +1,5 @@
 # Notes
 
-## Open questions about the spec
-- **Does "up to five quantities" count the answer?** Taken as no: a formula may have one to five
-  known quantities, and the answer besides. That serves both readings.
-- **Who states "the stated tolerance"?** Either may. The card always states one. If the engineer
-  gives one, the card states that, and no card is made if it can't be held.
-- **Is the "expected reading error" for a typical value or the worst?** Taken as the worst place on
-  each scale, since nothing says which values are used most. Where a scale is crowded, typical
-  values can read far better than the card says: `1/R = 1/a + 1/b`, for 4 to 220, says ±89%, and is
-  good to about 0.4% at R = 4.
-- **May an answer that has a power be negative?** Taken as no. So a lens's virtual images get no
-  card, and `y^3 = a + b` with `y: -2 to 2` gets a scale from 0 to 2, with the warning that a ruler
-  may miss. An odd power could be charted through zero, and 1/v on one side of it.
-
 ## Rules that must always hold
 1. A ruler laid as the card says gives the formula's answer, within the tolerance on the card.
 2. Every quantity has exactly one labeled scale, and turning lines are blank.
@@ -23,6 +10,7 @@
 7. The expected error is the winning arrangement's, and doesn't understate what a hand that's off by
    0.2 mm does on the printed ticks, at any setting in the known quantities' ranges.
 8. The example's dashed lines pass through the values in its sentence, and end at its answer.
+9. No other error on a card understates what that hand does, at any setting that it speaks of.
 
 ## Other rules
 - A formula with one known quantity needs no ruler: its two scales are back to back on one line.
@@ -32,13 +20,19 @@
   range is given, and each end is rounded outward by at most 2% of the length and 5% of its value.
 - If the answer's range leaves out some results, the card says that a ruler that misses has no
   answer.
-- An answer that has a power or a root is taken to be positive. If some values give no positive
-  answer, it needs a range.
+- If an answer has a power or a root, and some values don't make it positive, it needs a range.
 - A range can't include zero in a product or a divisor, cross zero under an even power, or be
   negative under a fractional one.
 - Errors are percentages for a product or a negative power of the answer, and otherwise amounts,
   unless the tolerance is given the other way. They're for the worst end of the answer's scale, and
   are rounded up to two digits.
+- A card also gives the error at the better end of the answer's scale, and at the label nearest the
+  middle of its length, if the middle's figure, as printed, is at most half of the main one. Of two
+  labels that are equally near, it takes the lower value. The lower value comes first, and if the
+  two are the same, it's given once.
+- The error at a value is the most that the answer changes there, up or down the scale, for the slip
+  that gives the main figure. It's the same kind of margin, worded and rounded in the same way. The
+  tolerance is one figure for the whole card.
 - If the answer's own unit is percent, the card says "% of the reading" or "percentage points".
   `tolerance: 2%` is always the first, and `tolerance: 2` the second.
 - If judging between ticks adds more than a quarter to the expected error, the card says that the

@@ -27,7 +27,7 @@ a comment. examples/ has more.
 
 | Line | What it takes |
 |-|-|
-| `formula` | On the right, a product of powers such as `2 * a * sqrt(b) / c^2`, or a sum of powers such as `a + 0.4 * (b - 20) - 3 / c`. It has one to five quantities, each written once, and may use `pi`. On the left, the answer or a power of it, such as `1/R` or `c^2`. |
+| `formula` | On the right, a product of powers such as `2 * a * sqrt(b) / c^2`, or a sum of powers such as `a + 0.4 * (b - 20) - 3 / c`. It has one to five known quantities, each written once, and may use `pi`. On the left, the answer or a power of it, such as `1/R` or `c^2`. An answer that has a power or a root is positive, so a card never shows its negative values, such as a lens's virtual images. |
 | a quantity's name | `LOW to HIGH`, then a unit, then a comma and a description. The answer needs no range, and if it has one, its scale stops there. |
 | `example` | A value for each known quantity. Without it, round values are chosen. |
 | `tolerance` | A percentage, or an amount in the answer's unit. No card is made unless it can hold this. Without it, the card states what it can hold. |

@@ -52,6 +52,11 @@ test "a card with one known quantity has no ruler, and no allowance for its slan
   expect stated.expected.amount == 0.39 and stated.attainable.amount == 1.2
 }
 
+test "an answer that has a power is positive, so a lens's virtual images get no card" {
+  expect refusal("formula: 1/v = 1/f - 1/u\nf: 10 to 20\nu: 2 to 8\nv: -50 to -5")
+    == "v has a power, so the formula has to make it positive"
+}
+
 test "a card that's too small is refused" {
   expect refusal("{rotor}\ncard: 10 x 200") == "the card is too narrow for a chart"
   expect refusal("{rotor}\ncard: 45 x 200").ends_with("use a wider card")
