@@ -46,8 +46,12 @@ lost on each scale by judging a value between two ticks in proportion. Those los
 independent too, unless more is lost where the known quantities are all misjudged the same way. So
 most settings read better than the card says. The search ranks arrangements by this same figure.
 
+On an uneven scale, that figure is for the worst end. If the middle is at least twice as good, the
+card also gives the error there and at the better end: "It is ±1.7 % at R = 2 Ω and ±3.4 % at
+R = 4 Ω."
+
 The *tolerance* that a card can hold is three times the hand's part, plus all the losses between
-ticks. Both figures are for a card that's printed at full size.
+ticks. All the figures are for a card that's printed at full size.
 
 ## What's proved, checked and tested
 

@@ -8,14 +8,18 @@ import ./numbers
 import ./problem { refuse }
 import ./ruler
 
-// The margins are for the worst part of the answer's scale. The tolerance is the one that the card
-// states, which is the attainable one unless the engineer gave another.
+// The three margins are for the worst part of the answer's scale. The tolerance is the one that the
+// card states, which is the attainable one unless the engineer gave another.
 pub data Accuracy {
   expected: Margin,
   attainable: Margin,
   tolerance: Margin,
   has_sparse_ticks: Bool,  // Whether judging between ticks adds much to the expected error.
+  good_spots: List<Spot>,  // From the lowest value, and empty unless the scale is very uneven.
 }
+
+// The expected error at one labeled value of the answer.
+pub data Spot { value: F64, error: Margin }
 
 // A tolerance allows for this many times the error of a shaky hand.
 const errors_tolerated = 3.0
@@ -23,6 +27,10 @@ const errors_tolerated = 3.0
 // Rounding the printed heights moves a crossing by up to 0.01 mm. The rest is for floating point,
 // on a quantity that barely varies.
 const max_misplacement_mm = 0.05
+
+// Labels whose distances differ by less than this part of their scale are equally near, but for
+// floating point.
+const tie_fraction = 1e-9
 
 // The inputs' fractions are uneven, so that samples fall between ticks as well as at the ends.
 const sample_fractions = [0.0, 0.23, 0.5, 0.81, 1.0]
@@ -54,7 +62,8 @@ pub fn assess(formula: Formula, chart: Chart, wanted: Margin?) -> Accuracy {
   attainable = margin_for(answer.axis, slip, is_percent)
   expected = margin_for(answer.axis, chart.error, is_percent)
   has_sparse_ticks = chart.error > 1.25 * chart.hand_error
-  Accuracy { expected, attainable, tolerance: wanted else attainable, has_sparse_ticks }
+  good_spots = good_spots_on(answer.axis, chart.answer_scale().labels(), chart.error, expected)
+  Accuracy { expected, attainable, tolerance: wanted else attainable, has_sparse_ticks, good_spots }
 }
 
 pub spec fn states_error_of(formula: Formula, chart: Chart, stated: Accuracy) -> Bool {
@@ -62,6 +71,47 @@ pub spec fn states_error_of(formula: Formula, chart: Chart, stated: Accuracy) ->
     stated.expected,
     margin_for(formula.answer.axis, chart.error, stated.tolerance.is_percent),
   )
+    and identical(
+      stated.good_spots,
+      good_spots_on(
+        formula.answer.axis,
+        chart.answer_scale().labels(),
+        chart.error,
+        stated.expected,
+      ),
+    )
+}
+
+// The scale's better end and its middle label, if the middle has at most half of the `worst` error.
+fn good_spots_on(axis: Axis, labels: [F64], slip: F64, worst: Margin) -> List<Spot> {
+  claim every spot in result { spot.error.is_percent == worst.is_percent }
+
+  middle = spot_at(axis, middle_label(axis, labels), slip, worst.is_percent)
+  if 2.0 * middle.error.amount > worst.amount { return [] }
+
+  [low, high] = [axis.range.low, axis.range.high].map(
+    end => spot_at(axis, end, slip, worst.is_percent)
+  ) else panic("two ends")
+  better_end = if low.error.amount <= high.error.amount { low } else { high }
+  if better_end.value == middle.value { return [middle] }
+  if better_end.value < middle.value { [better_end, middle] } else { [middle, better_end] }
+}
+
+// The labels rise, so a tie goes to the lower value.
+fn middle_label(axis: Axis, labels: [F64]) -> F64 {
+  levels = axis.levels()
+  distances = labels.map(value => (axis.curve.level(value) - levels.at(0.5)).abs() / levels.width())
+  least = distances.min() else panic("the ends are labeled")
+  labels[
+    distances.find_where(distance => distance <= least + tie_fraction) else panic("one is least")
+  ]
+}
+
+fn spot_at(axis: Axis, value: F64, slip: F64, is_percent: Bool) -> Spot {
+  level = axis.curve.level(value)
+  down = change(value, axis.value_at(level - slip), is_percent)
+  up = change(value, axis.value_at(level + slip), is_percent)
+  Spot { value, error: rounded_up(max(down, up), is_percent) }
 }
 
 // Whether a percentage varies less along the scale than an amount does.
@@ -89,10 +139,13 @@ fn interpolation_error(scale: Scale) -> F64 {
   judging.errors(scale.quantity.axis.curve, scale.marks.map(mark => mark.tick)).magnitude()
 }
 
-// It's rounded up to two digits.
 fn margin_for(axis: Axis, slip: F64, is_percent: Bool) -> Margin {
-  change = largest_change(axis, slip, is_percent)
-  Margin { amount: numbers.round(change, numbers.decade(change) - 1, :up), is_percent }
+  rounded_up(largest_change(axis, slip, is_percent), is_percent)
+}
+
+// A margin has two digits.
+fn rounded_up(amount: F64, is_percent: Bool) -> Margin {
+  Margin { amount: numbers.round(amount, numbers.decade(amount) - 1, :up), is_percent }
 }
 
 // The most that the answer changes when its level slips by this much. An answer's curve bends only
@@ -101,12 +154,16 @@ fn largest_change(axis: Axis, slip: F64, is_percent: Bool) -> F64 {
   levels = axis.levels()
   var worst = 0.0
   for level in [levels.low, levels.high - slip] {
-    (a, b) = (axis.value_at(level), axis.value_at(level + slip))
-    change = (a - b).abs()
-    worst = max(worst, if is_percent { 100.0 * change / min(a.abs(), b.abs()) } else { change })
+    worst = max(worst, change(axis.value_at(level), axis.value_at(level + slip), is_percent))
   }
 
   worst
+}
+
+// A percentage is of the smaller answer.
+fn change(a: F64, b: F64, is_percent: Bool) -> F64 {
+  amount = (a - b).abs()
+  if is_percent { 100.0 * amount / min(a.abs(), b.abs()) } else { amount }
 }
 
 // A grid over all the inputs, and lines aimed along the answer's scale in case that's a small part

@@ -1,3 +1,4 @@
+import ./axis { Range }
 import ./chart { lay_out }
 import ./problem { Problem }
 import ./samples as described { fahrenheit, five_factors, formula_of, rotor, three_terms }
@@ -58,4 +59,49 @@ test "a percentage and an amount can't be taken for each other, whatever the ans
   expect relative == if ["", "g/L", "‰"].has(unit) { "±2 %" } else { "±2 % of the reading" }
   expect not relative.starts_with(amount) or unit == ""
   expect amount == "±2 {unit}".trim() or amount == "±2 percentage points"
+}
+
+fn spots(curve: Curve, labels: [F64], slip: F64, worst: Margin) -> List<(F64, F64)> {
+  axis = Axis { curve, range: Range { low: labels[0], high: labels[labels.size - 1] } }
+  good_spots_on(axis, labels, slip, worst).map(spot => (spot.value, spot.error.amount))
+}
+
+fn percent(amount: F64) -> Margin { Margin { amount, is_percent: true } }
+
+test "a good spot's error is the larger change, up or down, and the lower value is first" {
+  // 1/4 - 0.01 is 1/4.167, and 1/4 + 0.01 is 1/3.846.
+  expect spots(:power(each(1.0, -1.0), -1.0), [2.0, 3.0, 4.0, 10.0, 100.0], 0.01, percent(100.0))
+    == [(2.0, 2.1), (4.0, 4.2)]
+
+  // 7² - 1 is 6.928², and 7² + 1 is 7.071².
+  expect spots(:power(1.0, 2.0), [0.0, 5.0, 7.0, 10.0], 1.0, Margin {
+    amount: 1.0,
+    is_percent: false,
+  }) == [(7.0, 0.072), (10.0, 0.051)]
+
+  expect spots(:power(1.0, 1.0), [-10.0, -5.0, -1.0], 0.1, percent(10.0))
+    == [(-10.0, 1.1), (-5.0, 2.1)]
+}
+
+test "there are good spots only if the middle's printed error is at most half of the worst" {
+  labels = [2.0, 4.0, 100.0]
+  expect spots(:power(1.0, -1.0), labels, 0.01, percent(8.4)).size == 2
+
+  // The middle's is 4.17 before it's rounded.
+  expect spots(:power(1.0, -1.0), labels, 0.01, percent(8.39)) == []
+}
+
+test "a middle label that's the better end is given once" {
+  expect spots(:power(1.0, -1.0), [2.0, 100.0], 0.01, percent(100.0)) == [(2.0, 2.1)]
+}
+
+test "of two labels that are equally near the middle, the lower value is taken" {
+  size = each(1.0, 0.1, 0.7, 1e-5, 3e8)
+  (curve, ends, near) = each(
+    (Curve.logarithm(each(1.0, -2.0)), (1.0, 6.0), (2.0, 3.0)),
+    (Curve.power(each(1.0, -0.3), 1.0), (1.0, 10.0), (5.0, 6.0)),
+  )
+  labels = [ends.0, near.0, near.1, ends.1].map(label => label * size)
+  expect middle_label(Axis { curve, range: Range { low: labels[0], high: labels[3] } }, labels)
+    == labels[1]
 }

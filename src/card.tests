@@ -1,7 +1,7 @@
 import ./description { parse }
 import ./problem { Problem }
 import ./samples {
-  centrifuge, fahrenheit, five_factors, plain_sum, rotor, thermometer, three_terms,
+  centrifuge, fahrenheit, five_factors, plain_sum, resistors, rotor, thermometer, three_terms,
 }
 
 fn refusal(text: Str) -> Text {
@@ -50,6 +50,27 @@ test "an answer's range that only a level ruler could read is refused" {
 test "a card with one known quantity has no ruler, and no allowance for its slant" {
   stated = make(parse("{thermometer}\ntolerance: 1.2")).accuracy
   expect stated.expected.amount == 0.39 and stated.attainable.amount == 1.2
+}
+
+fn footer_of(text: Str) -> Text {
+  make(parse(text)).footer.map(row => row.text()).join(" ").replace("\u{a0}", " ")
+}
+
+test "a card with an uneven scale says where it's good" {
+  expect footer_of(resistors).ends_with(
+    "Expected reading error ±90 % where the scales are hardest to read, for a hand that's off by 0.2 mm."
+      + " It is ±1.7 % at R = 2 Ω and ±3.4 % at R = 4 Ω. Tolerance ±170 %."
+  )
+}
+
+test "a card with an even scale doesn't" {
+  text = each(
+    "{plain_sum}\ncard: 70 x 180 mm\ntolerance: 0.4",
+    "{plain_sum}\ncard: 210 x 148 mm\ntolerance: 0.2",
+    "{thermometer}\ntolerance: 1.2",
+    centrifuge,
+  )
+  expect footer_of(text).contains("off by 0.2 mm. Tolerance")
 }
 
 test "an answer that has a power is positive, so a lens's virtual images get no card" {

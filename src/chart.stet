@@ -23,6 +23,10 @@ pub data Scale {
   marks: List<Mark>,  // From the lowest value to the highest.
 }
 
+pub fn Scale.labels(self) -> List<F64> {
+  @marks.filter(mark => mark.tick.is_labeled).map(mark => mark.tick.value)
+}
+
 pub data TurningLine { x: F64, top: F64, bottom: F64 }
 
 pub data Chart {

@@ -42,6 +42,6 @@ pub fn choose(formula: Formula, chart: Chart) -> List<F64> {
 fn nearest_label(scale: Scale, fraction: F64) -> F64 {
   axis = scale.quantity.axis
   level = axis.levels().at(fraction)
-  labels = scale.marks.filter(mark => mark.tick.is_labeled).map(mark => mark.tick.value)
-  labels.min_by(value => (axis.curve.level(value) - level).abs()) else panic("the ends are labeled")
+  scale.labels().min_by(value => (axis.curve.level(value) - level).abs())
+    else panic("the ends are labeled")
 }

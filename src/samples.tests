@@ -57,6 +57,13 @@ pub const thermometer = """
   card: 70 x 180 mm
   """
 
+pub const resistors = """
+  formula: 1/R = 1/a + 1/b
+  a: 4 to 220 Ω
+  b: 4 to 220 Ω
+  R: Ω
+  """
+
 pub const hydrometer = """
   title: Hydrometer correction
   formula: C = R + 0.36 * (T - 20) - B + m

@@ -90,7 +90,12 @@ pub fn errors(formula: Formula, stated: Accuracy) -> List<Paragraph> {
     " at the scale's worst end"
   }
 
-  expected = "{accuracy.show(stated.expected, unit)}{place}, for a hand that's off by {hand_error_mm}\u{a0}mm."
+  var expected = "{accuracy.show(stated.expected, unit)}{place}, for a hand that's off by {hand_error_mm}\u{a0}mm."
+  spots = stated.good_spots.map(spot => {
+    "{accuracy.show(spot.error, unit)} at {statement(formula.answer, "=", spot.value)}"
+  })
+
+  if not spots.is_empty() { expected += " It is {spots.join(" and ")}." }
 
   var paragraphs: List<Paragraph> = [
     Paragraph { words: words("Expected reading error", :strong) + words(expected) },

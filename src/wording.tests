@@ -1,4 +1,5 @@
 import ./chart { lay_out }
+import ./description { Margin }
 import ./samples { fahrenheit, five_factors, formula_of, rotor }
 
 fn plain(text: Paragraph) -> Text {
@@ -54,6 +55,17 @@ test "the errors say where they vary, and where the ruler can miss" {
   lens = errors_of("formula: 1/v = 1/f - 1/u\nf: 5 to 20\nu: 10 to 100\nv: 5 to 50 cm")
   expect lens.contains(" % at the scale's worst end")
   expect lens.ends_with("If the ruler misses the v scale, this card has no answer.")
+}
+
+test "a good spot's error is worded as the main one is, and a lone one has no 'and'" {
+  text = "formula: H = R + 0.1 * T\nR: 10 to 90 %\nT: 0 to 40\nH: %"
+  (is_percent, measure) = each((true, "% of the reading"), (false, "percentage points"))
+  good_spots: List<accuracy.Spot> = [
+    accuracy.Spot { value: 50.0, error: Margin { amount: 0.4, is_percent } },
+  ]
+  stated = Accuracy { ..accuracy.assess(formula_of(text), chart_of(text), none), good_spots }
+  expect plain(errors(formula_of(text), stated)[0])
+    .ends_with(" mm. It is ±0.4 {measure} at H = 50 %.")
 }
 
 test "an answer in percent has errors that say which kind of percentage they are" {
