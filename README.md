@@ -60,7 +60,8 @@ ticks. All the figures are for a card that's printed at full size.
   Its scales are in the winner's order, at its positions and magnifications, and its turning lines
   are at its positions. The proof stops short of the ticks, and doesn't say that the errors are
   worked out rightly.
-- The expected error that the card holds is the winner's. Converting it to the answer's unit, and
+- The expected error that the card holds is the winner's, and any figures for where the card is good
+  come from that same error. Choosing those places, converting the error to the answer's unit, and
   putting it into words, are only tested.
 - The instructions, the errors and the example's sentence and lines are all made from that chart,
   and the example has the engineer's values if there are any.
@@ -99,6 +100,8 @@ No proof says that a good description gets a card. The tests do.
     most misjudged the same way, and 20 more.
   - At each of those that has an answer, a shaky hand's miss is at most 1.03 times the expected
     error. That's for the rounding of the printed heights, and the ticks of a logarithmic answer.
+  - The sentence on where a card is good is there when it should be, and names the right two
+    values. Its figures meet the same two tests, at settings that give those answers.
   - Rounding the ends of the answer's scale adds less than a fifth to the expected error.
 - That turning lines are blank, and that no text overlaps or leaves the card. Text widths are
   estimated for Helvetica or Arial, so a much wider font could break this.

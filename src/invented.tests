@@ -118,7 +118,7 @@ fn shortened(end: F64, width: F64) -> F64 {
 }
 
 // A refusal names the tightest tolerance that the card can hold, so this asks for just that.
-fn Invented.ask_for_best_tolerance(edit self, is_percent: Bool) {
+pub fn Invented.ask_for_best_tolerance(edit self, is_percent: Bool) {
   @tolerance = Margin { amount: 1e-200, is_percent }
   reason = { @picture() } catch Problem(problem) { problem.message }
   if is_percent and reason.starts_with("y can be zero") {
@@ -226,6 +226,23 @@ pub fn Invented.draw_values(self, edit rng: random.Rng) -> Values {
 
     if @answer(values) is not none { return values }
   }
+}
+
+// Moves a setting toward one end of every range until it gives this answer, if it ever does.
+pub fn Invented.values_giving(self, answer: F64, start: Values) -> Values? {
+  wanted = answer.pow(@answer_power)
+  way = if @side(start) < wanted { 1.0 } else { -1.0 }
+  end = try @corners().max_by(values => way * @side(values))
+  if way * @side(end) < way * wanted { return none }
+
+  var short = start, past = end
+  for _ in 0..50 {
+    middle =
+      Map.of(@variables, v => (v.name, (value_of(v.name, short) + value_of(v.name, past)) / 2.0))
+    if way * @side(middle) < way * wanted { short = middle } else { past = middle }
+  }
+
+  past
 }
 
 // A description that strains floating point. Most are refused.

@@ -27,7 +27,14 @@ pub fn printed_number(text: Str) -> F64 {
 pub data Point { x: F64, y: F64 }
 
 // A scale or a turning line. Each tick is a value and a height, and the lowest value is first.
-pub data Line { name: Text, x: F64, top: F64, bottom: F64, ticks: List<(F64, F64)> }
+pub data Line {
+  name: Text,
+  x: F64,
+  top: F64,
+  bottom: F64,
+  ticks: List<(F64, F64)>,
+  labels: List<F64>,
+}
 
 // The instructions set the ruler on each of `settings` in turn, and cross each of `crossings`.
 pub data Sheet { scales: List<Line>, settings: List<Line>, crossings: List<Line>, footer: Text }
@@ -88,6 +95,8 @@ fn line_of(group: Str, name_class: Str) -> Line {
     top: min(ends.0, ends.1),
     bottom: max(ends.0, ends.1),
     ticks: ticks.map(tick => (attribute(tick, "value"), attribute(tick, "y1"))),
+    labels: sections(group, `<text class="label"`, "</text>")
+      .map(label => printed_number(content(label))),
   }
 }
 
@@ -197,7 +206,19 @@ pub data Margin { amount: F64, is_percent: Bool }
 
 // The margin that follows these words in the footer.
 pub fn Sheet.margin(self, title: Str) -> Margin {
-  words = (@footer.cut_text("{title} ±").1 else panic("no {title}")).words().list()
+  margin_in(@footer.cut_text("{title} ±").1 else panic("no {title}"))
+}
+
+// Each value of y at which the footer gives the error, with that error.
+pub fn Sheet.spots(self) -> List<(F64, Margin)> {
+  sentence = sections(@footer, " mm. It is ±", ". Tolerance").first() else return []
+  sentence.split_text(" and ±").map(part => {
+    (printed_number(part.cut_text(" at y = ").1 else panic("no value")), margin_in(part))
+  })
+}
+
+fn margin_in(text: Str) -> Margin {
+  words = text.words().list()
   Margin {
     amount: printed_number(words[0].trim_chars(ascii_set(".,"))),
     is_percent: words.size > 1 and words[1].starts_with("%"),
@@ -207,6 +228,9 @@ pub fn Sheet.margin(self, title: Str) -> Margin {
 pub fn Margin.around(self, answer: F64) -> F64 {
   if @is_percent { @amount / 100.0 * answer.abs() } else { @amount }
 }
+
+// The least that it can have been, since rounding up to two digits adds at most a tenth.
+pub fn Margin.unrounded(self) -> Margin { Margin { ..self, amount: @amount / 1.1 } }
 
 // Moves a value by the margin, but no further than `toward`. A percentage is of the smaller one.
 pub fn Margin.step_from(self, value: F64, toward: F64) -> F64 {

@@ -214,18 +214,101 @@ fn expect_error_as_printed(described: Invented, sheet: Sheet) {
   })
 
   squares = max(misjudged.sum(each => each * each), max(together[0], together[1]).powi(2))
-  expect_within(printed, (shake.powi(2) + squares).sqrt())
+  slip = (shake.powi(2) + squares).sqrt()
+  expect_within(printed, slip)
+  expect_good_spots(described, sheet, slip)
   expect_within(printed_length_mm(described, sheet, "Tolerance"), 3.0 * shake + misjudged.sum())
+}
+
+// The card gives the error at its scale's better end and its middle label, for this same slip,
+// unless that's more than half of the main figure at the middle.
+fn expect_good_spots(described: Invented, sheet: Sheet, slip_mm: F64) {
+  scale = sheet.answer()
+  main = sheet.margin("Expected reading error")
+  halfway = (scale.top + scale.bottom) / 2.0
+  nearest = scale.labels.sorted_by(value => (true_height(described, scale, value) - halfway).abs())
+  distances = nearest.map(value => (true_height(described, scale, value) - halfway).abs())
+  middle = if distances[1] - distances[0] < 1e-6 { min(nearest[0], nearest[1]) } else { nearest[0] }
+
+  spots = sheet.spots()
+  if spots.is_empty() {
+    half = reader.Margin { ..main, amount: main.amount / 2.0 }
+    expect 0.97 * length_at(described, sheet, half.unrounded(), middle) <= slip_mm
+    return
+  }
+
+  (low, high) = scale.ends()
+  better_end =
+    [low, high].max_by(end => length_at(described, sheet, main, end)) else panic("two ends")
+  var wanted = [middle, better_end].sorted_by(value => value)
+  wanted.dedup()
+  expect spots.map(spot => spot.0) == wanted
+
+  for (value, figure) in spots {
+    expect figure.is_percent == main.is_percent and figure.amount <= main.amount / 2.0
+    expect_within(
+      Range {
+        low: length_at(described, sheet, figure.unrounded(), value),
+        high: length_at(described, sheet, figure, value),
+      },
+      slip_mm,
+    )
+
+    for start in settings_to_try(described, sheet) {
+      expect_true_of(figure, sheet, described.values_giving(value, start) else continue, value)
+    }
+  }
+}
+
+// A margin as a length on the answer's scale, up or down from this value, whichever is shorter. A
+// way in which the scale ends first doesn't count.
+fn length_at(described: Invented, sheet: Sheet, printed: reader.Margin, value: F64) -> F64 {
+  scale = sheet.answer()
+  var shortest = F64.infinity()
+  for end in [scale.ends().0, scale.ends().1] {
+    moved = printed.step_from(value, toward: end)
+    if moved == end { continue }
+    length = (true_height(described, scale, moved) - true_height(described, scale, value)).abs()
+    shortest = min(shortest, length)
+  }
+
+  shortest
+}
+
+test "an uneven scale of any kind says where it's good" {
+  (power, is_product, is_percent) = each(
+    (-1.0, false, true),
+    (-2.0, false, false),
+    (2.0, false, false),
+    (3.0, false, true),
+    (1.0, false, true),
+    (1.0, true, false),
+  )
+  var described = Invented {
+    is_product,
+    answer_power: power,
+    variables: ["a", "b"][..each(1, 2)].map(name => Variable {
+      name,
+      coefficient: 1.0,
+      power,
+      low: 4.0,
+      high: 90.0,
+    }),
+    constant: if is_product { 0.0 } else { 1e-5 },
+  }
+
+  described.ask_for_best_tolerance(is_percent)
+  expect_reliable(described)
+  expect Sheet.new(described.picture()).spots().size == 2
 }
 
 // What a figure can have been before it was rounded up to two digits, as a length on the answer's
 // scale.
 fn printed_length_mm(described: Invented, sheet: Sheet, title: Str) -> Range {
   printed = sheet.margin(title)
-  unrounded = reader.Margin { ..printed, amount: printed.amount / 1.1 }
   ends = sheet.answer().ends()
   Range {
-    low: length_mm(described, sheet, unrounded, ends),
+    low: length_mm(described, sheet, printed.unrounded(), ends),
     high: length_mm(described, sheet, printed, ends),
   }
 }
