@@ -184,6 +184,26 @@ test "so does one that's set between far-apart ticks on both scales" {
   expect_true_of_setting(text, [("a", 70.0), ("b", 70.0)], 2.0 / 70.0)
 }
 
+test "the error holds where the answer is misjudged the same way as the inputs" {
+  described = each(invent(418), Invented {
+    answer_power: -1.0,
+    variables: [
+      Variable { name: "a", coefficient: 0.111, power: 0.3, low: 0.0, high: 150.0 },
+      Variable { name: "b", coefficient: 0.165, power: 0.5, low: 1.0, high: 50.0 },
+    ],
+    constant: 0.210196,
+    paper: "200 x 100",
+  })
+
+  expect_error_at_each_setting(described, Sheet.new(described.picture()))
+}
+
+test "so it does with one known quantity" {
+  a = Variable { name: "a", coefficient: 1.0, power: 2.0, low: 0.5, high: 5e11 }
+  described = Invented { is_product: true, answer_power: -1.0, variables: [a], paper: "A6" }
+  expect_error_at_each_setting(described, Sheet.new(described.picture()))
+}
+
 test "the errors hold on a tall card, whose ruler is steep at every step" {
   variables = [("a", 10.0), ("b", each(10.0, 3.0)), ("c", 7.0), ("d", 1.0), ("e", 12.0)].map(
     ((name, high)) => Variable { name, coefficient: 1.0, power: 1.0, low: 0.0, high }
