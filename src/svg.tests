@@ -221,6 +221,27 @@ test "the errors hold where several scales are misjudged at once, the same way o
   expect_reliable(Invented { variables: variables[..each(2, 4)] })
 }
 
+test "and where the answer's scale is one of them" {
+  (is_product, answer_power) =
+    each((true, 1.0), (true, -1.0), (false, -1.0), (false, -0.1), (false, 2.0))
+  variables = [("a", 1e6), ("b", 50.0)].map(((name, high)) => Variable {
+    name,
+    coefficient: 1.0,
+    power: 0.3,
+    low: 0.5,
+    high,
+  })
+
+  constant = if is_product { 0.0 } else { 20.0 }
+  expect_reliable(Invented {
+    is_product,
+    answer_power,
+    variables: variables[..each(1, 2)],
+    constant,
+    paper: "A6",
+  })
+}
+
 // At no setting does a shaky hand do worse than the card says. Nor does the card overstate it,
 // given that it allows for the worst place on each scale.
 fn expect_error_as_printed(described: Invented, sheet: Sheet) {
@@ -230,7 +251,9 @@ fn expect_error_as_printed(described: Invented, sheet: Sheet) {
   shake = worst_shake_mm(described, sheet)
   misjudged = sheet.scales.map(scale => worst_misjudgment_mm(described, sheet, scale))
   together = [-1.0, 1.0].map(way => {
+    // A value that's placed too high on the answer's scale is one that's read too low.
     sheet.settings.sum(scale => most_misjudged(described, sheet, scale, way).mm)
+      + most_misjudged(described, sheet, sheet.answer(), -way).mm
   })
 
   squares = max(misjudged.sum(each => each * each), max(together[0], together[1]).powi(2))
@@ -366,10 +389,9 @@ fn expect_error_at_each_setting(described: Invented, sheet: Sheet) {
   }
 }
 
-// The rounding of the printed heights can add 1% to a miss. So can a logarithmic answer's own
-// ticks, whose loss the card counts as independent of the others.
+// The printed ticks are rounded, and the steps on either side of one differ a little.
 fn expect_true_of(figure: reader.Margin, sheet: Sheet, values: Values, answer: F64) {
-  expect sheet.typical_miss(values, answer) <= 1.03 * figure.around(answer)
+  expect sheet.typical_miss(values, answer) <= 1.02 * figure.around(answer)
 }
 
 // The errors are for the worst end of the answer's scale, so that end can't be much harder to read
@@ -437,12 +459,18 @@ fn worst_misjudgment_mm(described: Invented, sheet: Sheet, scale: Line) -> F64 {
 
 data Misjudgment { value: F64, mm: F64 }
 
+const gap_fractions = [0.02, 0.05, 0.1, 0.17, 0.25, 0.37, 0.5, 0.63, 0.75, 0.83, 0.9, 0.95, 0.98]
+
 // The same in one direction, which is down the card if `way` is 1, and up it if it's -1.
 fn most_misjudged(described: Invented, sheet: Sheet, scale: Line, way: F64) -> Misjudgment {
   var worst = Misjudgment { value: scale.ends().0, mm: 0.0 }
   for index in 1..scale.ticks.size {
     (low, high) = (scale.ticks[index - 1].0, scale.ticks[index].0)
-    for along in [0.02, 0.1, 0.25, 0.5, 0.75, 0.9, 0.98] {
+
+    // Most gaps are too even to be worth searching.
+    halfway = (low + high) / 2.0
+    is_even = scale.height_of(halfway).is_near(true_height(described, scale, halfway), rounding_mm)
+    for along in if is_even { [0.5][..] } else { gap_fractions[..] } {
       value = low + along * (high - low)
       mm = way * (scale.height_of(value) - true_height(described, scale, value))
       if mm > worst.mm { worst = Misjudgment { value, mm } }
