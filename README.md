@@ -43,8 +43,8 @@ standard deviation of the answer when each setting, mark and reading is off by 0
 ruler stretches those slips, so this is for the worst setting in the known quantities' ranges,
 through all of the ruler's steps, even if its answer is off the scale. The other is the most that's
 lost on each scale by judging a value between two ticks in proportion. Those losses count as
-independent too, unless more is lost where the known quantities are all misjudged the same way. So
-most settings read better than the card says. The search ranks arrangements by this same figure.
+independent too, unless those that push the answer the same way add up to more. So most settings
+read better than the card says. The search ranks arrangements by this same figure.
 
 On an uneven scale, that figure is for the worst end. If the middle is at least twice as good, the
 card also gives the error there and at the better end: "It is ±1.7 % at R = 2 Ω and ±3.4 % at
@@ -98,8 +98,8 @@ No proof says that a good description gets a card. The tests do.
     worst setting, with the losses between ticks counted, and no looser but for rounding. The
     settings tried are every combination of the ranges' ends, the two where the known quantities are
     most misjudged the same way, and 20 more.
-  - At each of those that has an answer, a shaky hand's miss is at most 1.03 times the expected
-    error. That's for the rounding of the printed heights, and the ticks of a logarithmic answer.
+  - At each of those that has an answer, a shaky hand's miss is at most 1.02 times the expected
+    error. The printed ticks are rounded, and the steps on either side of one differ a little.
   - The sentence on where a card is good is there when it should be, and names the right two
     values. Its figures meet the same two tests, at settings that give those answers.
   - Rounding the ends of the answer's scale adds less than a fifth to the expected error.

@@ -62,10 +62,11 @@ pub fn Arrangement.new(demand: Demand, take order: List<Size>, take xs: List<F64
 }
 
 // What's lost between the scales' ticks counts at least as independent errors do. But one setting
-// can have every input at its worst place, and then those that err the same way add up in full.
+// can be at the worst place on every scale, and then those that err the same way add up in full.
 fn judging_errors_squared(demand: Demand, order: [Size], mm_per_share: [F64]) -> F64 {
+  // Where a value would be set too high, the answer is read too low.
   reading = demand.answer_ladder.judging_errors(mm_per_share[mm_per_share.size - 1])
-  var squares = reading.magnitude().powi(2), too_low = 0.0, too_high = 0.0
+  var squares = reading.magnitude().powi(2), too_low = reading.high, too_high = -reading.low
   for place, input in order {
     errors = demand.input_ladders[input].judging_errors(mm_per_share[input_line(place)])
     squares += errors.magnitude().powi(2)
