@@ -35,6 +35,8 @@
   tolerance is one figure for the whole card.
 - If the answer's own unit is percent, the card says "% of the reading" or "percentage points".
   `tolerance: 2%` is always the first, and `tolerance: 2` the second.
+- Losses between ticks that push the answer the same way are added in full, as if one setting were
+  at the worst place on every scale. Back-to-back scales add only those that face each other.
 - If judging between ticks adds more than a quarter to the expected error, the card says that the
   figure is for where the scales are hardest to read.
 - Where an uneven scale would have more than 7 mm between ticks, it gets another label, though none

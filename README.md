@@ -96,7 +96,7 @@ No proof says that a good description gets a card. The tests do.
   - The step between ticks changes only at a label or onto an end, so that they can be counted.
   - The expected error and the tolerance are what a shaky hand does on the printed lines at the
     worst setting, with the losses between ticks counted, and no looser but for rounding. The
-    settings tried are every combination of the ranges' ends, the two where the known quantities are
+    settings tried are every combination of the ranges' ends, those where the known quantities are
     most misjudged the same way, and 20 more.
   - At each of those that has an answer, a shaky hand's miss is at most 1.02 times the expected
     error. The printed ticks are rounded, and the steps on either side of one differ a little.

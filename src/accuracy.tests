@@ -30,6 +30,14 @@ test "an answer's range that's narrower than the tolerance is refused" {
   expect stated(rotor.replace("RCF: ", "RCF: 1000 to 1001 ")).contains("too narrow to read")
 }
 
+test "back-to-back scales that are crowded at opposite ends don't have their losses added" {
+  text =
+    each("y^2 = 100 - a^2\na: 0 to 10", "1/y = 0.2 - 1/a\na: {each("6 to 100", "5.5 to 1000")}")
+  chart = lay_out(formula_of("formula: {text}"), 130.0, 120.0)
+  squares = chart.hand_error.powi(2) + chart.scales.sum(scale => interpolation_error(scale).powi(2))
+  expect chart.error.is_near(squares.sqrt(), 0.005 * chart.error)
+}
+
 test "every sample line hits" {
   formula = formula_of(each(fahrenheit, rotor, three_terms, five_factors))
   chart = lay_out(formula, 130.0, 120.0)

@@ -21,6 +21,7 @@ pub data Demand {
   height: F64,
   input_ladders: List<Ladder>,
   answer_ladder: Ladder,
+  constant: F64,  // The answer's level is this plus the sum of the inputs' levels.
 }
 
 // How far a reading is typically off, as a share.
@@ -74,7 +75,14 @@ fn judging_errors_squared(demand: Demand, order: [Size], mm_per_share: [F64]) ->
     too_high += errors.high
   }
 
-  max(squares, max(too_low, too_high).powi(2))
+  // Back-to-back scales are used at one place, which needn't be the worst on both.
+  together = if order.size == 1 {
+    demand.input_ladders[0].error_across(demand.answer_ladder, demand.constant, mm_per_share[0])
+  } else {
+    max(too_low, too_high)
+  }
+
+  max(squares, together.powi(2))
 }
 
 fn influences_of(xs: [F64]) -> List<F64> {

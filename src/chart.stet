@@ -161,6 +161,7 @@ fn demand_of(formula: Formula, span: F64, height: F64) -> Demand {
     height,
     input_ladders: formula.inputs.map(input => Ladder.new(input.axis, span, height)),
     answer_ladder: Ladder.new(formula.answer.axis, span, height),
+    constant: formula.constant,
   }
 }
 

@@ -1,19 +1,43 @@
 // What's lost when a value is judged in proportion between two ticks, though the scale is uneven.
-import ./axis { Curve, Range }
+import ./axis { Axis, Curve, Range }
 import ./ticks { Tick }
 
 pub const no_error = Range { low: 0.0, high: 0.0 }
 
+// The levels between two neighboring ticks, and how far too low and too high one is set there.
+pub data Gap { levels: Range, errors: Range }
+
+pub fn gaps(curve: Curve, graduation: [Tick]) -> List<Gap> {
+  List.filled_by(graduation.size - 1, index => {
+    values = Range { low: graduation[index].value, high: graduation[index + 1].value }
+    Gap { levels: Axis { curve, range: values }.levels(), errors: bows(curve, values) }
+  })
+}
+
 // How far too low and too high the level is set, anywhere on a scale with these ticks.
 pub fn errors(curve: Curve, graduation: [Tick]) -> Range {
   var found = no_error
-  for index in 1..graduation.size {
-    gap = Range { low: graduation[index - 1].value, high: graduation[index].value }
-    bow = bows(curve, gap)
-    found = found.including(bow.low).including(bow.high)
+  for gap in gaps(curve, graduation) {
+    found = found.including(gap.errors.low).including(gap.errors.high)
   }
 
   found
+}
+
+// The most that the level is off when it's set on one scale and read on another that's back to back
+// with it, whose levels are higher by `constant`.
+pub fn worst_across(input: [Gap], answer: [Gap], constant: F64) -> F64 {
+  var worst = 0.0
+  for set in input {
+    (low, high) = (set.levels.low + constant, set.levels.high + constant)
+    for facing in answer {
+      if facing.levels.high < low or high < facing.levels.low { continue }
+      worst =
+        max(worst, max(set.errors.high - facing.errors.low, facing.errors.high - set.errors.low))
+    }
+  }
+
+  worst
 }
 
 // A curve is furthest from its chord where it's parallel to it. An odd power can be so on each side

@@ -60,6 +60,16 @@ pub fn Ladder.judging_errors(self, mm_per_share: F64) -> Range {
   @rung(mm_per_share)?.errors else judging.no_error
 }
 
+// The most that's lost by setting a value on this scale and reading the answer opposite it.
+pub fn Ladder.error_across(self, answer: Ladder, constant: F64, mm_per_share: F64) -> F64 {
+  span = @axis.levels().width() / @share
+  judging.worst_across(@gaps(mm_per_share), answer.gaps(mm_per_share), constant) / span
+}
+
+fn Ladder.gaps(self, mm_per_share: F64) -> List<judging.Gap> {
+  judging.gaps(@axis.curve, @graduation(mm_per_share))
+}
+
 fn Ladder.rung(self, mm_per_share: F64) -> Rung? {
   length = @share * mm_per_share
   @rungs.get(@rungs.partition_point(rung => rung.length > length)) else @rungs.last()

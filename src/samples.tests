@@ -85,6 +85,7 @@ pub fn even_demand(shares: [F64], height: F64) -> Demand {
     height,
     input_ladders,
     answer_ladder: even_ladder(1.0, height),
+    constant: 0.0,
   }
 }
 

@@ -250,17 +250,48 @@ fn expect_error_as_printed(described: Invented, sheet: Sheet) {
 
   shake = worst_shake_mm(described, sheet)
   misjudged = sheet.scales.map(scale => worst_misjudgment_mm(described, sheet, scale))
-  together = [-1.0, 1.0].map(way => {
-    // A value that's placed too high on the answer's scale is one that's read too low.
-    sheet.settings.sum(scale => most_misjudged(described, sheet, scale, way).mm)
-      + most_misjudged(described, sheet, sheet.answer(), -way).mm
-  })
+  together = [-1.0, 1.0]
+      .flat_map(way => {
+        places(sheet).map(place => misjudged_together_mm(described, place, way))
+      })
+      .max()
+    else panic("a scale has a gap")
 
-  squares = max(misjudged.sum(each => each * each), max(together[0], together[1]).powi(2))
+  squares = max(misjudged.sum(each => each * each), together.powi(2))
   slip = (shake.powi(2) + squares).sqrt()
   expect_within(printed, slip)
   expect_good_spots(described, sheet, slip)
   expect_within(printed_length_mm(described, sheet, "Tolerance"), 3.0 * shake + misjudged.sum())
+}
+
+// The parts of the scales that one setting can use. Back-to-back scales are used at one height, so
+// each of the input's gaps is a place, with the answer's gaps that face it.
+fn places(sheet: Sheet) -> List<Sheet> {
+  [input] = sheet.settings else return [sheet]
+  answer = sheet.answer()
+  var found = List<Sheet>()
+  for index in 1..input.ticks.size {
+    ticks = input.ticks[index - 1..=index]
+    heights = Range.between(ticks[0].1, ticks[1].1)
+    first = max(answer.ticks.partition_point(tick => tick.1 > heights.high) - 1, 0)
+    last = min(answer.ticks.partition_point(tick => tick.1 >= heights.low), answer.ticks.size - 1)
+    if first >= last { continue }
+
+    found.push(Sheet {
+      scales: [],
+      settings: [Line { ..input, ticks }],
+      crossings: [Line { ..answer, ticks: answer.ticks[first..=last] }],
+      footer: "",
+    })
+  }
+
+  found
+}
+
+// A value that's placed too high on the answer's scale is one that's read too low.
+fn misjudged_together_mm(described: Invented, sheet: Sheet, way: F64) -> F64 {
+  sheet.settings.sum(scale => most_misjudged(described, sheet, scale, way).mm)
+    + most_misjudged(described, sheet, sheet.answer(), -way).mm
 }
 
 // The card gives the error at its scale's better end and its middle label, for this same slip,
@@ -364,12 +395,12 @@ fn expect_within(printed: Range, measured: F64) {
 // The ranges' ends, the values that are most misjudged each way, and others in case those aren't
 // the worst.
 fn settings_to_try(described: Invented, sheet: Sheet) -> List<Values> {
-  misjudged = [-1.0, 1.0].map(way => {
+  misjudged = [-1.0, 1.0].flat_map(way => places(sheet).map(place => {
     Map.of(
-      sheet.settings,
-      scale => (scale.name, most_misjudged(described, sheet, scale, way).value),
+      place.settings,
+      scale => (scale.name, most_misjudged(described, place, scale, way).value),
     )
-  })
+  }))
 
   var rng = random.new(5)
   described.corners() + misjudged + List.filled_by(20, _ => described.draw_values(edit rng))
