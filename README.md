@@ -46,6 +46,9 @@ lost on each scale by judging a value between two ticks in proportion. Those los
 independent too, unless those that push the answer the same way add up to more. So most settings
 read better than the card says. The search ranks arrangements by this same figure.
 
+The figure is the most that a slip of that size changes the answer. On a logarithmic scale, the
+root mean square of a reader's misses can be about 2% more, and well more if the figure nears 100%.
+
 On an uneven scale, that figure is for the worst end. If the middle is at least twice as good, the
 card also gives the error there and at the better end: "It is ±1.7 % at R = 2 Ω and ±3.4 % at
 R = 4 Ω."
@@ -99,7 +102,7 @@ No proof says that a good description gets a card. The tests do.
     settings tried are every combination of the ranges' ends, those where the known quantities are
     most misjudged the same way, and 20 more.
   - At each of those that has an answer, a shaky hand's miss is at most 1.02 times the expected
-    error. The printed ticks are rounded, and the steps on either side of one differ a little.
+    error, since the printed ticks are rounded, and are read in proportion.
   - The sentence on where a card is good is there when it should be, and names the right two
     values. Its figures meet the same two tests, at settings that give those answers.
   - Rounding the ends of the answer's scale adds less than a fifth to the expected error.

@@ -21,7 +21,7 @@ pub data Demand {
   height: F64,
   input_ladders: List<Ladder>,
   answer_ladder: Ladder,
-  constant: F64,  // The answer's level is this plus the sum of the inputs' levels.
+  constant: F64,  // The formula's, which is a level and not a share.
 }
 
 // How far a reading is typically off, as a share.

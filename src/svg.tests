@@ -420,7 +420,7 @@ fn expect_error_at_each_setting(described: Invented, sheet: Sheet) {
   }
 }
 
-// The printed ticks are rounded, and the steps on either side of one differ a little.
+// The printed ticks are rounded, and reading in proportion stretches a slip in part of each gap.
 fn expect_true_of(figure: reader.Margin, sheet: Sheet, values: Values, answer: F64) {
   expect sheet.typical_miss(values, answer) <= 1.02 * figure.around(answer)
 }
