@@ -1,7 +1,12 @@
 # Notes
 
+## Open questions
+- Is `t = ln(2) / k` a "new formula with one known quantity", and so a sum? It's taken as a constant
+  times a plain power, which makes it a product, just as `t = 0.693 / k` is.
+
 ## Rules that must always hold
-1. A ruler laid as the card says gives the formula's answer, within the tolerance on the card.
+1. A ruler laid as the card says gives the answer of the formula as it was written, within the
+   tolerance on the card.
 2. Every quantity has exactly one labeled scale, and turning lines are blank.
 3. The instructions name the scales in the order in which they're used.
 4. No arrangement that was tried has a smaller reading error than the one that's printed.
@@ -11,6 +16,7 @@
    0.2 mm does on the printed ticks, at any setting in the known quantities' ranges.
 8. The example's dashed lines pass through the values in its sentence, and end at its answer.
 9. No other error on a card understates what that hand does, at any setting that it speaks of.
+10. No scale doubles back or has a hole: each place on it stands for just one value in its range.
 
 ## Other rules
 - A formula with one known quantity needs no ruler: its two scales are back to back on one line.
@@ -21,8 +27,18 @@
 - If the answer's range leaves out some results, the card says that a ruler that misses has no
   answer.
 - If an answer has a power or a root, and some values don't make it positive, it needs a range.
-- A range can't include zero in a product or a divisor, cross zero under an even power, or be
-  negative under a fractional one.
+- A plain power's range can't include zero in a product or a divisor, cross zero under an even
+  power, or be negative under a fractional one. It's refused in those words, whatever the other
+  parts are. A quantity that's written twice, as in `T * T`, isn't a plain power.
+- Any other part is refused if it "has no value", "turns back" or, in a product, "reaches zero". The
+  reason names the quantity and a value where that happens, to three digits. Dividing by zero is
+  "has no value", and so is 0 to a power that varies and is 0 there.
+- A part may level off at a point, but one that stays level for a stretch is refused.
+- A root or a logarithm of a product is taken of each quantity's part, so none can be negative, even
+  if two are. A minus sign in the product goes to the part that needs it.
+- `exp(a + b)` and `2^(a + b)` are mixtures, and are refused. `exp(a) * exp(b)` is a product.
+- With one known quantity, a constant times one `exp`, or one power with the quantity in its
+  exponent, is a product, even if that divides or has a constant power. Any other part is a sum.
 - Errors are percentages for a product or a negative power of the answer, and otherwise amounts,
   unless the tolerance is given the other way. They're for the worst end of the answer's scale, and
   are rounded up to two digits.
@@ -53,6 +69,7 @@
 - A card's side is at most 2000 mm, and the chart on it is at least 25 mm each way.
 - To stay within floating point, a quantity's largest size is between 1e-100 and 1e100, as is its
   term's, and it varies by more than one part in 1e10. A formula nests at most 64 deep. One that
-  loses its digits when it's computed as written, such as `(a^1e-14)^1e14`, is refused.
+  loses its digits when it's computed as written, such as `(a^1e-14)^1e14`, is refused, and so is
+  a part that does.
 - The card is never saved over its description. If that comes from standard input, the card isn't
   saved over any file that holds the same text.
