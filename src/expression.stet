@@ -11,11 +11,22 @@ pub type Expression =
   | name(Text)
   | group(Expression)
   | square_root(Expression)
+  | call(Function, Expression)
   | negated(Expression)
   | inverted(Expression)
   | power(base: Expression, exponent: Expression)
   | sum(List<Expression>)
   | product(List<Expression>)
+
+pub type Function = ln | log | exp
+
+pub fn Function.of(self, value: F64) -> F64 {
+  match self {
+    :ln => value.ln()
+    :log => value.log10()
+    :exp => value.exp()
+  }
+}
 
 pub data Equation { left: Expression, right: Expression }
 
@@ -83,6 +94,12 @@ fn parse_atom(edit input: scan.Scanner) -> Expression {
   }
 
   word = input.eat_chars_while(c => unicode.is_letter(c) or c.is_digit() or c == '_')
+
+  // Without a parenthesis, a function's name is a quantity's.
+  if Function.from_name(word) is some(function) and input.eat_token("(") {
+    return :call(function, parse_until_closed(edit input))
+  }
+
   match word {
     "" => fail input.error("expected a number or a name")
     "pi" | "π" => :number(math.pi, "π")
@@ -121,6 +138,7 @@ pub fn Expression.names(self) -> List<Text> {
     :number(_, _) => []
     :name(name) => [name]
     :group(inner) | :square_root(inner) | :negated(inner) | :inverted(inner) => inner.names()
+    :call(_, inner) => inner.names()
     :power(base, exponent) => base.names() + exponent.names()
     :sum(parts) | :product(parts) => parts.flat_map(part => part.names())
   }
@@ -132,6 +150,7 @@ pub fn Expression.evaluate(self, values: Map<Text, F64>) -> F64 {
     :name(name) => values.get(name) else panic("every name has a value")
     :group(inner) => inner.evaluate(values)
     :square_root(inner) => inner.evaluate(values).sqrt()
+    :call(function, inner) => function.of(inner.evaluate(values))
     :negated(inner) => -inner.evaluate(values)
     :inverted(inner) => 1.0 / inner.evaluate(values)
     :power(base, exponent) => base.evaluate(values).pow(exponent.evaluate(values))
@@ -153,6 +172,7 @@ fn Expression.typeset(self) -> Text {
     :group(inner) => "({inner.typeset()})"
     :square_root(:name(name)) => "√{name}"
     :square_root(inner) => "√({inner.typeset()})"
+    :call(function, inner) => "{function.name}({inner.typeset()})"
     :negated(inner) => "−{inner.typeset()}"
     :inverted(inner) => "/ {inner.typeset()}"
     :power(base, exponent) => {

@@ -21,6 +21,13 @@ test "operators bind as they do in mathematics" {
   expect value_of("pi").is_near(3.14159, 0.00001)
 }
 
+test "ln, log and exp are functions before a parenthesis, and otherwise names" {
+  expect value_of("log(50 * a)") == 2.0
+  expect value_of("ln (exp(a))^2").is_near(4.0, 1e-12)
+  expect parse_equation("ln = log * exp(exp) + log(ln2)").right.names() == ["log", "exp", "ln2"]
+  expect refusal("y = lg(a)") == "expected +, -, *, / or ^ at '(a)'"
+}
+
 test "names are listed from left to right" {
   expect parse_equation("y = b * sqrt(a) / (pi * b^c)").right.names() == ["b", "a", "b", "c"]
 }
@@ -28,6 +35,8 @@ test "names are listed from left to right" {
 test "an equation is typeset" {
   expect parse_equation("1/f=2*pi*a^-2/sqrt(b)-(c*d)^0.8+sqrt(3*e)").typeset()
     == "1 / f = 2 × π × a⁻² / √b − (c × d)^0.8 + √(3 × e)"
+  expect parse_equation("y=ln(a)^2*exp(-b/2)+log(a/c)*1.024^(20-T)").typeset()
+    == "y = ln(a)² × exp(−b / 2) + log(a / c) × 1.024^(20 − T)"
 }
 
 test "a mistake is reported with its place" {

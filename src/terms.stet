@@ -16,6 +16,7 @@ pub fn expand(expression: Expression) -> List<Term> {
     :group(inner) => expand(inner)
     :negated(inner) => multiply(constant(-1.0), expand(inner))
     :square_root(inner) => raise(expand(inner), 0.5)
+    :call(function, _) => fail refuse("{function.name} can only be taken of a constant")
     :inverted(inner) => raise(expand(inner), -1.0)
     :power(base, exponent) => {
       if exponent.names() is [name, ..] { fail refuse("{name} can't be in an exponent") }
