@@ -132,6 +132,16 @@ fn parse_number(edit input: scan.Scanner) -> Expression {
 
 fn eat_minus(edit input: scan.Scanner) -> Bool { input.eat_token("-") or input.eat_token("−") }
 
+pub fn Expression.operands(self) -> List<Expression> {
+  match self {
+    :number(_, _) | :name(_) => []
+    :group(inner) | :square_root(inner) | :negated(inner) | :inverted(inner) => [inner]
+    :call(_, inner) => [inner]
+    :power(base, exponent) => [base, exponent]
+    :sum(parts) | :product(parts) => parts
+  }
+}
+
 // The names from left to right, with any repeats.
 pub fn Expression.names(self) -> List<Text> {
   match self {
