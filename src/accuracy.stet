@@ -119,6 +119,7 @@ fn suits_percent(curve: Curve) -> Bool {
   match curve {
     :logarithm(_) => true
     :power(_, power) => power < 0.0
+    :part(_) => panic("the answer is a plain power")
   }
 }
 

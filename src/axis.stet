@@ -5,6 +5,7 @@
 // which is the one thing that parallel scales can compute.
 
 import ./numbers
+import ./parts { Part }
 
 // Both are fractions of a scale's length.
 const float_noise = 1e-9
@@ -26,13 +27,15 @@ pub fn Range.including(self, value: F64) -> Range {
   Range { low: min(@low, value), high: max(@high, value) }
 }
 
-// A factor of a product is logarithmic, and a term of a sum is a power.
-pub type Curve = logarithm(power: F64) | power(coefficient: F64, power: F64)
+// A plain power is logarithmic as a factor of a product, and a power as a term of a sum. The answer
+// is always one of those.
+pub type Curve = logarithm(power: F64) | power(coefficient: F64, power: F64) | part(Frozen<Part>)
 
 pub fn Curve.level(self, value: F64) -> F64 {
   match self {
     :logarithm(power) => power * value.abs().ln()
     :power(coefficient, power) => coefficient * value.pow(power)
+    :part(part) => part.level(value)
   }
 }
 

@@ -155,19 +155,34 @@ pub fn Expression.names(self) -> List<Text> {
 }
 
 pub fn Expression.evaluate(self, values: Map<Text, F64>) -> F64 {
+  @compute(-F64.infinity(), name => values.get(name) else panic("every name has a value"))
+}
+
+// For values in ranges over which the expression is known to have a value. Then only rounding can
+// put a negative number under a root, as it does in sqrt(0.01 - T^2) at 0.1, so that counts as
+// zero.
+pub fn Expression.evaluate_charted(self, value_of: fn(Str) -> F64) -> F64 {
+  @compute(0.0, value_of)
+}
+
+// `floor` is the least that can be under a root.
+fn Expression.compute(self, floor: F64, value_of: fn(Str) -> F64) -> F64 {
   match self {
     :number(value, _) => value
-    :name(name) => values.get(name) else panic("every name has a value")
-    :group(inner) => inner.evaluate(values)
-    :square_root(inner) => inner.evaluate(values).sqrt()
-    :call(function, inner) => function.of(inner.evaluate(values))
-    :negated(inner) => -inner.evaluate(values)
-    :inverted(inner) => 1.0 / inner.evaluate(values)
-    :power(base, exponent) => base.evaluate(values).pow(exponent.evaluate(values))
-    :sum(terms) => terms.sum(term => term.evaluate(values))
+    :name(name) => value_of(name)
+    :group(inner) => inner.compute(floor, value_of)
+    :square_root(inner) => max(inner.compute(floor, value_of), floor).sqrt()
+    :call(function, inner) => function.of(inner.compute(floor, value_of))
+    :negated(inner) => -inner.compute(floor, value_of)
+    :inverted(inner) => 1.0 / inner.compute(floor, value_of)
+    :power(base, exponent) => {
+      (raised, power) = (base.compute(floor, value_of), exponent.compute(floor, value_of))
+      if power == power.round() { raised.pow(power) } else { max(raised, floor).pow(power) }
+    }
+    :sum(terms) => terms.sum(term => term.compute(floor, value_of))
     :product(factors) => {
       var result = 1.0
-      for factor in factors { result *= factor.evaluate(values) }
+      for factor in factors { result *= factor.compute(floor, value_of) }
       result
     }
   }

@@ -1,7 +1,7 @@
 // A formula that parallel scales can solve, with an axis for each of its quantities.
 import ./axis { Axis, Curve, Range }
 import ./expression { Equation }
-import ./problem { refuse }
+import ./problem { beyond_arithmetic, refuse, too_little_variation }
 import ./terms { Factor, Term }
 
 pub const max_inputs = 5
@@ -250,12 +250,4 @@ fn check_cancellation(name: Str, right: [Term], inputs: [Quantity]) {
   constants = right.filter(term => term.factors.is_empty()).sum(term => term.coefficient.abs())
   magnitude = constants + inputs.sum(input => input.axis.levels().magnitude())
   if span_of(inputs) <= min_variation * magnitude { fail too_little_variation(name) }
-}
-
-fn too_little_variation(name: Str) -> problem.Problem {
-  refuse("{name} varies too little to compute with")
-}
-
-fn beyond_arithmetic(name: Str) -> problem.Problem {
-  refuse("{name} gets too large or too small to compute with")
 }

@@ -40,14 +40,26 @@ pub fn worst_across(input: [Gap], answer: [Gap], constant: F64) -> F64 {
   worst
 }
 
-// A curve is furthest from its chord where it's parallel to it. An odd power can be so on each side
-// of zero.
 fn bows(curve: Curve, gap: Range) -> Range {
   if curve.is_linear() { return no_error }
 
   start = curve.level(gap.low)
   rise = curve.level(gap.high) - start
+  var found = no_error
+  for value in deepest_places(curve, gap, rise) {
+    if not gap.has(value) { continue }
+    chord = start + rise * ((value - gap.low) / gap.width())
+    found = found.including(chord - curve.level(value))
+  }
+
+  found
+}
+
+// A curve is furthest from its chord where it's parallel to it. An odd power can be so on each side
+// of zero, and a part any number of times, so all of its knots are tried.
+fn deepest_places(curve: Curve, gap: Range, rise: F64) -> List<F64> {
   parallel = match curve {
+    :part(part) => return part.knots_in(gap)
     :logarithm(power) => (power * gap.width() / rise).abs()
     :power(coefficient, power) => {
       // The slope itself can be too large for floating point.
@@ -56,12 +68,5 @@ fn bows(curve: Curve, gap: Range) -> Range {
     }
   }
 
-  var found = no_error
-  for value in [parallel, -parallel] {
-    if not gap.has(value) { continue }
-    chord = start + rise * ((value - gap.low) / gap.width())
-    found = found.including(chord - curve.level(value))
-  }
-
-  found
+  [parallel, -parallel]
 }

@@ -1,3 +1,5 @@
+import ./samples { part_axis }
+
 // Tries fractions of the gap that are even, and others that crowd toward each end.
 fn bows_by_trial(curve: Curve, gap: Range) -> Range {
   (start, end) = (curve.level(gap.low), curve.level(gap.high))
@@ -45,4 +47,32 @@ test "and for an odd power that bows both ways between two ticks" {
 
 test "and for a slope that's beyond floating point" {
   expect_deepest(:power(1e-99, -1.0), 1e-190, 5e-190)
+}
+
+test "and for a part, wherever it's crowded and however often it bends" {
+  axis = part_axis(
+    each(
+      "ln(T + 273.15)",
+      "exp(T / 2)",
+      "(T - 17.3)^3",
+      "sqrt(T - 10)",
+      "1 / (1 + exp(20 - T))",
+      "T + 1 / (1 + exp(9 * (12.2 - T))) + 2 / (1 + exp(5 * (21 - T)))",
+    ),
+    10.0,
+    30.0,
+  )
+
+  // Knots trace a curve to within a few parts in 100,000 of its length.
+  slack = 3e-5 * axis.levels().width()
+  (low, high) = each((10.0, 30.0), (10.0, 11.0), (12.0, 12.5), (15.0, 25.0), (17.0, 18.0))
+  gap = Range { low, high }
+  (found, wanted) = (bows(axis.curve, gap), bows_by_trial(axis.curve, gap))
+  expect found.low.is_near(wanted.low, slack) and found.high.is_near(wanted.high, slack)
+}
+
+test "a step that's too short for trials to find still counts in full" {
+  axis = part_axis("T + 0.05 / (1 + exp(1e9 * (17.3 - T)))", 10.0, 30.0)
+  found = bows(axis.curve, Range { low: 17.0, high: 18.0 })
+  expect found.high.is_near(0.3 * 0.05, 3e-4) and found.low.is_near(-0.7 * 0.05, 3e-4)
 }

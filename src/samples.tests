@@ -1,6 +1,8 @@
 // Descriptions that several modules' tests share.
 import ./arrangement { Demand }
 import ./axis { Axis, Range }
+import ./expression { parse_equation }
+import ./parts { Part }
 import ./description
 import ./formula { Formula }
 import ./ladder { Ladder }
@@ -75,6 +77,13 @@ pub const hydrometer = """
   """
 
 pub fn formula_of(text: Str) -> Formula { description.parse(text).formula }
+
+// The axis of a term in T.
+pub fn part_axis(text: Str, low: F64, high: F64) -> Axis {
+  range = Range { low, high }
+  part = Part.new("T", parse_equation("y = {text}").right, range, is_factor: false)
+  Axis { curve: :part(Frozen.of(part)), range }
+}
 
 // What a sum of evenly divided scales asks for.
 pub fn even_demand(shares: [F64], height: F64) -> Demand {
