@@ -142,6 +142,15 @@ pub fn Expression.operands(self) -> List<Expression> {
   }
 }
 
+// A long product stays flat, so that it doesn't nest more deeply than it was written.
+pub fn Expression.multiply_by(edit self, factor: Expression) {
+  if edit self is :product(factors) {
+    factors.push(factor)
+  } else {
+    self = :product([self, factor])
+  }
+}
+
 // The names from left to right, with any repeats.
 pub fn Expression.names(self) -> List<Text> {
   match self {

@@ -1,6 +1,7 @@
 // A formula that parallel scales can solve, with an axis for each of its quantities.
 import ./axis { Axis, Curve, Range }
 import ./expression { Equation }
+import ./parts { Part }
 import ./problem { beyond_arithmetic, refuse, too_little_variation }
 import ./terms { Factor, Term }
 
@@ -30,20 +31,16 @@ data LeftSide { name: Text, coefficient: F64, power: F64, has_power: Bool }
 pub fn Formula.new(equation: Equation, entries: [Entry]) -> Formula {
   check_names(equation, entries)
   left = left_side(equation)
-  right = terms.expand(equation.right)
-  for term in right { check_term(term) }
+  expanded = terms.expand(equation.right, typical_values(entries))
+  for term in expanded { check_constants(term) }
+  right = terms.gather(expanded)
+  for term in right { check_effect(term) }
 
   var inputs = List<Quantity>()
-  is_product = is_product_of_powers(right, entries)
+  is_product = is_product_of_parts(right, entries)
   for term in right {
     for factor in term.factors {
-      curve: Curve = if is_product {
-        :logarithm(factor.power)
-      } else {
-        :power(term.coefficient, factor.power)
-      }
-
-      inputs.push(input_quantity(entry_for(factor.name, entries), factor, curve))
+      inputs.push(input_quantity(entry_for(factor.name, entries), term, factor, is_product))
     }
   }
 
@@ -101,17 +98,19 @@ fn name_values(inputs: [Quantity], values: [F64]) -> Map<Text, F64> {
 
 // The value of answer^power.
 fn right_side(equation: Equation, left: LeftSide, inputs: [Quantity], values: [F64]) -> F64 {
-  equation.right.evaluate(name_values(inputs, values)) / left.coefficient
+  by_name = name_values(inputs, values)
+  equation.right.evaluate_charted(name => by_name.get(name) else panic("every input has a value"))
+    / left.coefficient
 }
 
 fn check_names(equation: Equation, entries: [Entry]) {
-  known = equation.right.names().size
-  if not (1 <= known <= max_inputs) {
-    fail refuse("the right side needs 1 to {max_inputs} quantities, and has {known}")
+  known = Set.of(equation.right.names())
+  if not (1 <= known.size <= max_inputs) {
+    fail refuse("the right side needs 1 to {max_inputs} quantities, and has {known.size}")
   }
 
   var names = Set<Text>()
-  for name in equation.left.names() + equation.right.names() {
+  for name in equation.left.names() + known.keys() {
     if names.has(name) {
       fail refuse("{name} has one scale, so it can be in the formula only once")
     }
@@ -124,38 +123,52 @@ fn check_names(equation: Equation, entries: [Entry]) {
   }
 }
 
+fn typical_values(entries: [Entry]) -> Map<Text, F64> {
+  Map.of_pairs(entries.filter_map(entry => entry.range.map(range => (entry.name, range.at(0.5)))))
+}
+
 fn left_side(equation: Equation) -> LeftSide {
-  left = terms.expand(equation.left)
-  if left is [term] and term.factors is [factor] {
-    check_term(term)
+  left = terms.expand(equation.left, Map())
+  if left is [term] and term.factors is [factor] and factor.form is :plain(power, is_under_root) {
+    check_constants(term)
+    check_effect(term)
     return LeftSide {
       name: factor.name,
       coefficient: term.coefficient,
-      power: factor.power,
-      has_power: factor.power != 1.0 or factor.is_under_root,
+      power,
+      has_power: power != 1.0 or is_under_root,
     }
   }
 
   fail refuse("the left side has to be the answer or a power of it, such as R, 1/R or c^2")
 }
 
-fn check_term(term: Term) {
-  if not term.coefficient.is_finite() or term.factors.any(factor => not factor.power.is_finite()) {
+fn check_constants(term: Term) {
+  has_endless_power =
+    term.factors.any(factor => factor.form is :plain(power, _) and not power.is_finite())
+  if has_endless_power or not term.coefficient.is_finite() {
     fail refuse("a constant in the formula isn't a finite number")
   }
+}
 
+fn check_effect(term: Term) {
   for factor in term.factors {
-    if term.coefficient == 0.0 or factor.power == 0.0 {
+    if term.coefficient == 0.0 or (factor.form is :plain(power, _) and power == 0.0) {
       fail refuse("{factor.name} has no effect in the formula")
     }
   }
 }
 
-// A power of one quantity is both a sum and a product. It's a product unless its range has zero.
-fn is_product_of_powers(right: [Term], entries: [Entry]) -> Bool {
+// One part alone is both a sum and a product. It's a product if it's an exponential, or a plain
+// power whose range doesn't have zero.
+fn is_product_of_parts(right: [Term], entries: [Entry]) -> Bool {
   if right is [term] {
     [factor] = term.factors else return true
-    return not (entry_for(factor.name, entries).range is some(range) and range.has(0.0))
+    return match factor.form {
+      :plain(_, _) => not (entry_for(factor.name, entries).range is some(range) and range.has(0.0))
+      :exponential => true
+      :other => false
+    }
   }
 
   if right.any(term => term.factors.size > 1) {
@@ -171,24 +184,37 @@ fn entry_for(name: Str, entries: [Entry]) -> Entry {
   entries.first_where(entry => entry.name == name) else Entry { name, range: none }
 }
 
-fn input_quantity(entry: Entry, factor: Factor, curve: Curve) -> Quantity {
+fn input_quantity(entry: Entry, term: Term, factor: Factor, is_product: Bool) -> Quantity {
   name = entry.name
   range = entry.range else fail refuse("{name} needs a range, as in '{name}: 1 to 10'")
-  if range.has(0.0) and (curve is :logarithm(_) or factor.power < 0.0) {
-    fail refuse("{name} multiplies or divides, so its range can't include zero")
-  }
-
-  if range.low < 0.0 and factor.is_under_root {
-    fail refuse("{name} has a fractional power, so its range can't be negative")
-  }
-
-  if range.low < 0.0 < range.high and factor.power.floor_mod(2.0) == 0.0 {
-    fail refuse("{name} has an even power, so its range can't cross zero")
+  curve: Curve = match factor.form {
+    :plain(power, is_under_root) => {
+      check_plain_range(name, range, power, is_under_root, is_product)
+      if is_product { :logarithm(power) } else { :power(term.coefficient, power) }
+    }
+    :exponential | :other => {
+      part = if is_product { factor.expression } else { term.expression() }
+      :part(Frozen.of(Part.new(name, part, range, is_factor: is_product)))
+    }
   }
 
   axis = Axis { curve, range }
   check_precision(name, axis)
   Quantity { name, unit: entry.unit, description: entry.description, axis }
+}
+
+fn check_plain_range(name: Str, range: Range, power: F64, is_under_root: Bool, is_factor: Bool) {
+  if range.has(0.0) and (is_factor or power < 0.0) {
+    fail refuse("{name} multiplies or divides, so its range can't include zero")
+  }
+
+  if range.low < 0.0 and is_under_root {
+    fail refuse("{name} has a fractional power, so its range can't be negative")
+  }
+
+  if range.low < 0.0 < range.high and power.floor_mod(2.0) == 0.0 {
+    fail refuse("{name} has an even power, so its range can't cross zero")
+  }
 }
 
 // An answer that has a power is taken to be positive. The range is infinite at a pole.

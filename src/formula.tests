@@ -12,7 +12,15 @@ fn refusal(text: Str, ranges: [(Str, F64, F64)] = [("a", 1.0, 2.0), ("b", 3.0, 4
 }
 
 test "the levels add up to the answer's" {
-  text = each("y = 3 * a^2 / b", "2 * y^2 = a * b", "y = -a * b", "1/y = 1/a + 2 * sqrt(b) + 7")
+  text = each(
+    "y = 3 * a^2 / b",
+    "2 * y^2 = a * b",
+    "y = -a * b",
+    "1/y = 1/a + 2 * sqrt(b) + 7",
+    "y = 3 * (a - 9) / (2 * b + 1)^2 * exp(-a)",
+    "-2 * y = 0.1 * a - 4 * (ln(b) - 3) + 0 * a^3 + 2^a",
+    "y^2 = sqrt(-2 * b * ln(a / 6))",
+  )
   formula = formula_of(text, [("a", 1.0, 5.0), ("b", 2.0, 9.0)])
   answer = formula.answer_for([2.0, 3.0]) else panic("it's in range")
   total = formula.inputs[0].axis.curve.level(2.0) + formula.inputs[1].axis.curve.level(3.0)
@@ -43,12 +51,18 @@ test "a range for the answer cuts off a pole, and what has no root" {
 test "a formula of the wrong shape is refused" {
   expect refusal("y = 3") == "the right side needs 1 to 5 quantities, and has 0"
   expect refusal("y = a*b*c*d*e*f") == "the right side needs 1 to 5 quantities, and has 6"
-  expect refusal("y = a * b / a") == "a has one scale, so it can be in the formula only once"
+  expect refusal("y * y = a * b") == "y has one scale, so it can be in the formula only once"
   expect refusal("a = a * b") == "a has one scale, so it can be in the formula only once"
   expect refusal("y = a") == "b isn't in the formula"
   expect refusal("y = a * b * c") == "c needs a range, as in 'c: 1 to 10'"
-  expect refusal("y = a * b + 1").starts_with("the formula mixes a sum with a product")
-  expect refusal("y + 1 = a + b").starts_with("the left side has to be the answer")
+  for right in ["a * b + 1", "a * (a + b)", "a * b + a", "a * (b + 1) + ln(b)"] {
+    expect refusal("y = {right}").starts_with("the formula mixes a sum with a product")
+  }
+
+  for left in ["y + 1", "ln(y)", "2^y", "1 / (y + 1)"] {
+    expect refusal("{left} = a + b").starts_with("the left side has to be the answer")
+  }
+
   expect refusal("y = a + 0 * b") == "b has no effect in the formula"
   expect refusal("y = a + b / 0") == "a constant in the formula isn't a finite number"
 }
@@ -67,6 +81,43 @@ test "a range that no scale can show is refused" {
   expect refusal("y = a^2000 * b") == "y gets too large or too small to compute with"
   expect refusal("y = a + b + 1e15 - 1e15") == "y varies too little to compute with"
   expect refusal("y = a + b + 1e20") == "y varies too little to compute with"
+}
+
+test "a plain power's range is refused in its own words, and any other part's with a place" {
+  around_zero = [("a", -1.0, 2.0), ("b", 3.0, 4.0)]
+  expect refusal("y = a / (b + 1)", around_zero).ends_with("can't include zero")
+  expect refusal("y = a^2 + ln(b)", around_zero).ends_with("can't cross zero")
+  expect refusal("y = a * a + b", around_zero).contains("a turns back at a ≈ 0,")
+  expect refusal("y = b * (a - 1)", around_zero).contains("reaches zero at a ≈ 1,")
+  expect refusal("y = b / (a - 1)", around_zero).contains("a has no value at a ≈ 1,")
+  expect refusal("y = b * (a + 2)", around_zero) == "accepted"
+}
+
+test "multiplying out hides no place where the formula has no value" {
+  right = each("a * b / a", "b + a + 1/a - 1/a", "b + 1 / (1 / (a + 0))", "b + a + sqrt(a)^2")
+  expect refusal("y = {right}", [("a", -1.0, 2.0), ("b", 3.0, 4.0)]).contains("a has no value")
+}
+
+test "a quantity that's repeated counts once, and has to have an effect in all" {
+  expect refusal("y = a + a^2 + a^3 + a^4 + a^5 + a^6 + b") == "accepted"
+  expect refusal(each("y = a * b / a", "y = a + b - a")) == "a varies too little to compute with"
+}
+
+test "one known quantity makes a product if it's in an exponential, and otherwise a sum" {
+  for right in [
+    "exp(a)",
+    "-3 * exp(1 / a) / 2",
+    "5 * 10^(2 - 1 / a)",
+    "a^a",
+    "5 / 2^a",
+    "ln(2) / a",
+  ] {
+    expect formula_of("y = {right}", [("a", 1.0, 2.0)]).is_product
+  }
+
+  for right in ["exp(a) + 1", "a * exp(a)", "1 / (a + 1)", "(a + 1)^2", "a * a", "ln(a)"] {
+    expect not formula_of("y = {right}", [("a", 1.0, 2.0)]).is_product
+  }
 }
 
 test "an answer under a root is positive, even if the powers cancel" {

@@ -69,3 +69,28 @@ test "any other file is replaced, even one of the description's size" with scena
     expect read_file("old.svg") == run_command("rotor.txt").stdout
   })
 }
+
+test "a scale that would double back or have a hole is refused, with the place" with scenarios {
+  (input, trouble) = each(
+    (
+      "formula: rho = 1000 * (1 - (T + 288.9414) / (508929.2 * (T + 68.12963)) * (T - 3.9863)^2)\nT: 0 to 40 °C\nrho: kg/m³\n",
+      "turns back at T ≈ 3.99",
+    ),
+    (
+      "formula: y = a + T + 0.01 * exp(-(1000 * (T - 17.3))^2)\na: 0 to 10\nT: 5 to 40\n",
+      "turns back at T ≈ 17.3",
+    ),
+    (
+      "formula: k25 = k / (1 + 0.02 * (T - 25))\nk: 50 to 2000 µS/cm\nT: -30 to 40 °C\n",
+      "has no value at T ≈ −25",
+    ),
+  )
+  with_tool(() => {
+    expect run_command("-o old.svg", input: input) == CommandResult {
+      exit_code: 1,
+      stderr: "nomogram: the part with T {trouble}, so T needs another range\n",
+    }
+
+    expect read_file("old.svg") == "old"
+  })
+}

@@ -76,6 +76,44 @@ pub const hydrometer = """
   C: 0 to 60 g/L, corrected reading
   """
 
+pub const gas_volume = """
+  title: Gas volume at 0 °C and 1 atm
+  formula: V0 = V * P / 101.325 * 273.15 / (t + 273.15)
+  V: 10 to 50 mL, burette
+  P: 90 to 105 kPa, pressure
+  t: 0 to 40 °C, temperature
+  V0: mL
+  example: V = 25, P = 98, t = 22
+  tolerance: 2.5%
+  """
+
+pub const aeration = """
+  formula: K20 = K * 1.024^(20 - T)
+  K: 1 to 10 1/h
+  T: 5 to 35 °C
+  K20: 1/h
+  example: K = 4, T = 12
+  tolerance: 4%
+  """
+
+pub const brix = """
+  formula: C = 0.01 * T + R + 0.002 * T^2
+  R: 0 to 30 °Bx
+  T: 0 to 35 °C
+  C: °Bx
+  example: R = 12, T = 30
+  tolerance: 0.4
+  """
+
+pub const vapor_pressure = """
+  title: Vapor pressure of water
+  formula: P = 10^(8.07131 - 1730.63 / (233.426 + T))
+  T: 1 to 100 °C
+  P: mmHg
+  example: T = 60
+  tolerance: 5%
+  """
+
 pub fn formula_of(text: Str) -> Formula { description.parse(text).formula }
 
 // The axis of a term in T.

@@ -2,6 +2,7 @@
 // arithmetic of their own.
 import random
 import ./axis { Range }
+import ./description
 import ./invented { Invented, Variable, crowded, invent, picture_of }
 import ./problem
 import ./samples
@@ -661,4 +662,32 @@ test "the engineer's words can't break the picture" {
   picture = picture_of("title: <script>&\u{1}\nformula: y = a\na: 1 to 2 \"/><b>, <i>")
   expect picture.contains("&lt;script&gt;&amp;")
   expect not ["<script", "<b>", "<i>", "\u{1}"].any(text => picture.contains(text))
+}
+
+test "a handbook's correction has its formula as written, and a reader gets its example's answer" {
+  (text, heading, answer) = each(
+    (samples.gas_volume, "V0 = V × P / 101.325 × 273.15 / (t + 273.15)", 22.377),
+    (samples.aeration, "K20 = K × 1.024^(20 − T)", 4.8357),
+    (samples.brix, "C = 0.01 × T + R + 0.002 × T²", 14.1),
+    (samples.vapor_pressure, "P = 10^(8.07131 − 1730.63 / (233.426 + T))", 149.04),
+  )
+  picture = picture_of(text)
+  expect sections(picture, `<text class="formula"`, "</text>").map(content) == [heading]
+
+  described = description.parse(text)
+  values = described.example else panic("each has an example")
+  expect described.formula.answer_for(values) is some(found)
+    and found.is_near(answer, 5e-5 * answer)
+
+  sheet = Sheet.new(picture)
+  expect sheet.obey(described.formula.by_name(values)).is_near(answer, 0.001 * answer)
+  expect sheet.margin("Tolerance").amount == described.tolerance?.amount
+  expect_legible(picture)
+  expect_countable(picture)
+}
+
+test "a part's scale is labeled in round values of its own quantity" {
+  scale = Sheet.new(picture_of(samples.gas_volume)).scales.first_where(each => each.name == "t")
+    else panic("t has a scale")
+  expect [0.0, 10.0, 20.0, 30.0].all(value => scale.labels.has(value))
 }
