@@ -34,8 +34,8 @@
   reason names the quantity and a value where that happens, to three digits. Dividing by zero is
   "has no value", and so is 0 to a power that varies and is 0 there.
 - A part may level off at a point, but one that stays level for a stretch is refused.
-- A root or a logarithm of a product is taken of each quantity's part, so none can be negative, even
-  if two are. A minus sign in the product goes to the part that needs it.
+- A root or a logarithm of a product is taken of each quantity's part, so it's refused if two
+  are negative. A minus sign in the product goes to the part that needs it.
 - `exp(a + b)` and `2^(a + b)` are mixtures, and are refused. `exp(a) * exp(b)` is a product.
 - With one known quantity, a constant times one `exp`, or one power with the quantity in its
   exponent, is a product, even if that divides or has a constant power. Any other part is a sum.

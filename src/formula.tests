@@ -19,6 +19,7 @@ test "the levels add up to the answer's" {
     "1/y = 1/a + 2 * sqrt(b) + 7",
     "y = 3 * (a - 9) / (2 * b + 1)^2 * exp(-a)",
     "-2 * y = 0.1 * a - 4 * (ln(b) - 3) + 0 * a^3 + 2^a",
+    "y = a - 20 * log(3 * a^2 / (b + 1))",
     "y^2 = sqrt(-2 * b * ln(a / 6))",
   )
   formula = formula_of(text, [("a", 1.0, 5.0), ("b", 2.0, 9.0)])
@@ -55,7 +56,7 @@ test "a formula of the wrong shape is refused" {
   expect refusal("a = a * b") == "a has one scale, so it can be in the formula only once"
   expect refusal("y = a") == "b isn't in the formula"
   expect refusal("y = a * b * c") == "c needs a range, as in 'c: 1 to 10'"
-  for right in ["a * b + 1", "a * (a + b)", "a * b + a", "a * (b + 1) + ln(b)"] {
+  for right in ["a * b + 1", "a * (a + b)", "a * b + a", "a * (b + 1) + ln(b)", "a * ln(a * b)"] {
     expect refusal("y = {right}").starts_with("the formula mixes a sum with a product")
   }
 
@@ -96,6 +97,14 @@ test "a plain power's range is refused in its own words, and any other part's wi
 test "multiplying out hides no place where the formula has no value" {
   right = each("a * b / a", "b + a + 1/a - 1/a", "b + 1 / (1 / (a + 0))", "b + a + sqrt(a)^2")
   expect refusal("y = {right}", [("a", -1.0, 2.0), ("b", 3.0, 4.0)]).contains("a has no value")
+}
+
+test "each part of a product has to be positive under a logarithm" {
+  expect refusal("y = log(a / b)", [("a", 1.0, 2.0), ("b", 0.0, 4.0)])
+    .contains("b has no value at b ≈ 0,")
+  expect refusal("y = log(a / b)", [("a", -2.0, -1.0), ("b", -4.0, -3.0)])
+    .contains("a has no value")
+  expect refusal("y = log(b * a^2)", [("a", -2.0, -1.0), ("b", 3.0, 4.0)]) == "accepted"
 }
 
 test "a quantity that's repeated counts once, and has to have an effect in all" {

@@ -105,6 +105,15 @@ pub const brix = """
   tolerance: 0.4
   """
 
+pub const buffer = """
+  formula: pH = pKa + log(A / HA)
+  pKa: 3 to 10
+  A: 0.01 to 1 M
+  HA: 0.01 to 1 M
+  example: pKa = 4.76, A = 0.2, HA = 0.05
+  tolerance: 0.16
+  """
+
 pub const vapor_pressure = """
   title: Vapor pressure of water
   formula: P = 10^(8.07131 - 1730.63 / (233.426 + T))

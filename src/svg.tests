@@ -669,6 +669,7 @@ test "a handbook's correction has its formula as written, and a reader gets its 
     (samples.gas_volume, "V0 = V × P / 101.325 × 273.15 / (t + 273.15)", 22.377),
     (samples.aeration, "K20 = K × 1.024^(20 − T)", 4.8357),
     (samples.brix, "C = 0.01 × T + R + 0.002 × T²", 14.1),
+    (samples.buffer, "pH = pKa + log(A / HA)", 5.3621),
     (samples.vapor_pressure, "P = 10^(8.07131 − 1730.63 / (233.426 + T))", 149.04),
   )
   picture = picture_of(text)
@@ -690,4 +691,15 @@ test "a part's scale is labeled in round values of its own quantity" {
   scale = Sheet.new(picture_of(samples.gas_volume)).scales.first_where(each => each.name == "t")
     else panic("t has a scale")
   expect [0.0, 10.0, 20.0, 30.0].all(value => scale.labels.has(value))
+}
+
+test "a sum with a logarithm in it has an even scale for its answer" {
+  scale = Sheet.new(picture_of(samples.buffer)).answer()
+  (low, high) = scale.ends()
+  for (value, y) in scale.ticks {
+    expect y.is_near(
+      scale.bottom + (scale.top - scale.bottom) * (value - low) / (high - low),
+      rounding_mm,
+    )
+  }
 }

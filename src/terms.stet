@@ -1,6 +1,6 @@
 // Multiplies an expression out into a sum of terms, each of which is a product of factors. What's
 // in one quantity and doesn't multiply out becomes a factor as it stands.
-import ./expression { Expression }
+import ./expression { Expression, Function }
 import ./problem { refuse }
 
 pub type Form =
@@ -35,13 +35,8 @@ pub fn expand(expression: Expression, typical: Map<Text, F64>) -> List<Term> {
 
       whole(expression, :exponential)
     }
-    :call(:ln | :log, _) => {
-      if not is_in_one_quantity(expression) {
-        fail refuse("a logarithm can have only one quantity")
-      }
-
-      whole(expression, :other)
-    }
+    :call(_, _) if is_in_one_quantity(expression) => whole(expression, :other)
+    :call(logarithm, inner) => split_logarithm(logarithm, inner, typical)
     :sum(parts) => parts.flat_map(part => expand(part, typical))
     :product(parts) => {
       // Only constants are multiplied into a sum in one quantity.
@@ -137,8 +132,19 @@ fn raise(base: Expression, exponent: Expression, typical: Map<Text, F64>) -> Lis
   [Term { coefficient: raised.coefficient.pow(power), factors }]
 }
 
-// A negative coefficient has no root, so its sign goes to a factor that's negative too, as ln(p) is
-// in sqrt(-2 * T * ln(p)). If there's none, the first factor is left with no value.
+// The logarithm of a product is the sum of its factors' logarithms.
+fn split_logarithm(logarithm: Function, inner: Expression, typical: Map<Text, F64>) -> List<Term> {
+  [term] = expand(inner, typical)
+    else fail refuse("a logarithm of several quantities has to be of their product or quotient")
+
+  positive = term.with_sign_in_factor(typical)
+  constant(logarithm.of(positive.coefficient))
+    + positive.factors.flat_map(factor => whole(:call(logarithm, factor.expression), :other))
+}
+
+// A negative coefficient has no root or logarithm, so its sign goes to a factor that's negative
+// too, as ln(p) is in sqrt(-2 * T * ln(p)). If there's none, the first factor is left with no
+// value.
 fn Term.with_sign_in_factor(self, typical: Map<Text, F64>) -> Term {
   if not (@coefficient < 0.0) { return self }
 

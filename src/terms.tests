@@ -53,8 +53,15 @@ test "an exponential stays one under constants and constant powers" {
   expect expanded("a * 3^a") == "1 a→18"
 }
 
-test "a minus sign under a root goes to the factor that's negative" {
+test "the logarithm of a product or a quotient is a sum" {
+  expect expanded("c + log(100 * a / (b + 8))") == "1 c^1, 2, 1 a→0.301, 1 b→-1"
+  expect expanded("a + 3 * ln(sqrt(a^2 * exp(b)))") == "1 a→4.079, 0, 3 b→1"
+  expect expanded("ln((a - 3) * b * (a - 3))") == "0, 1 a→0, 1 b→0.693"
+}
+
+test "a minus sign under a root or a logarithm goes to the factor that's negative" {
   expect expanded("sqrt(-4 * a * (b - 11))") == "2 a^0.5 b→3"
+  expect expanded("log(a * -10 * (b - 102))") == "1, 1 a→0.301, 1 b→2"
 }
 
 test "what has no such form is refused" {
@@ -62,5 +69,7 @@ test "what has no such form is refused" {
     == "a can't be in an exponent of a power with another quantity"
   expect expanded("(a + b) * (b + c)") == "two sums can't be multiplied on one chart"
   expect expanded("sqrt(a + b)").starts_with("a sum can't be raised")
+  expect expanded("ln(a + b)").starts_with("a logarithm of several quantities")
+  expect expanded("ln(a * b)^2").starts_with("a sum can't be raised")
   expect expanded("a / (b + c)").starts_with("a sum can't be raised")
 }
