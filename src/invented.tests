@@ -7,7 +7,52 @@ import ./problem { Problem }
 import ./reader { Margin, Values, printed_number, value_of }
 import ./svg
 
-pub data Variable { name: Text, coefficient: F64, power: F64, low: F64, high: F64 }
+// Its term is the coefficient times a power of its value, or of its bend if it has one.
+pub data Variable {
+  name: Text,
+  coefficient: F64,
+  power: F64,
+  low: F64,
+  high: F64,
+  bend: Bend? = none,
+}
+
+// Each is positive from -10 to 40, and only rises or only falls. `#` stands for the variable.
+pub table Bend   | spelling: Str {
+  kelvin         | "# + 273.15"
+  quadratic      | "0.01 * # + 1 + 0.002 * #^2 + 0.03 * #"
+  logarithm      | "log(# + 11.5)"
+  growth         | "1.24^(20 - #)"
+  arrhenius      | "exp(-90 / (# + 25))"
+  saturating     | "(# + 11) / (# + 13)"
+  root           | "1 + sqrt(# + 10)"
+  crowded_middle | "21 + (# - 17.3)^3 / 1000"
+  steep_middle   | "0.2 + 1 / (1 + exp(0.8 * (12 - #)))"
+  two_steps      | "30 + # + 9 / (1 + exp(7 * (3.3 - #))) + 20 / (1 + exp(2 * (26 - #)))"
+}
+
+fn Bend.of(self, x: F64) -> F64 {
+  match self {
+    :kelvin => x + 273.15
+    :quadratic => 1.0 + x * (0.04 + 0.002 * x)
+    :logarithm => (x + 11.5).log10()
+    :growth => F64(1.24).pow(20.0 - x)
+    :arrhenius => (-90.0 / (x + 25.0)).exp()
+    :saturating => 1.0 - 2.0 / (x + 13.0)
+    :root => 1.0 + (x + 10.0).sqrt()
+    :crowded_middle => 21.0 + (x - 17.3).powi(3) / 1000.0
+    :steep_middle => 0.7 + 0.5 * (0.4 * (x - 12.0)).tanh()
+    :two_steps => 44.5 + x + 4.5 * (3.5 * (x - 3.3)).tanh() + 10.0 * (x - 26.0).tanh()
+  }
+}
+
+fn Variable.base(self, value: F64) -> F64 { @bend?.of(value) else value }
+
+fn Variable.text(self) -> Text {
+  bend = @bend else return "{@coefficient} * {@name}^{@power}"
+  "{@coefficient} * ({bend.spelling.replace("#", @name)})"
+    + if @power == 1.0 { "" } else { "^{@power}" }
+}
 
 // The answer, y, raised to `answer_power`, is the product of the variables' terms, or else their
 // sum plus the constant.
@@ -51,6 +96,26 @@ pub fn invent(seed: Int) -> Invented {
   invented.paper = rng.choice(["A4", "A5", small, "160 x 400", "300 x 120 mm"]) else "A5"
   if rng.chance(0.4) { invented.example = invented.draw_values(edit rng) }
   if rng.chance(0.4) { invented.ask_for_best_tolerance(is_percent: rng.chance(0.5)) }
+  invented
+}
+
+pub const bent_seeds = 80
+
+// At least one variable has a bend, and the others may be plain powers.
+pub fn invent_bent(seed: Int) -> Invented {
+  var rng = random.new(seed)
+  var invented = plain(edit rng, seed)
+  for index, edit v in invented.variables {
+    if index > 0 and rng.chance(0.3) { continue }
+    v.bend = Bend.all[if index == 0 { seed / 5 % Bend.all.size } else { rng.below(Bend.all.size) }]
+    v.low = pick(edit rng, [-10.0, -10.0, 0.0, 0.0, 2.5])
+    v.high = pick(edit rng, [18.0, 30.0, 33.3, 40.0])
+  }
+
+  if rng.chance(0.3) { invented.limit_answer(edit rng) }
+  invented.paper = rng.choice(["A4", "A5", "160 x 400", "300 x 120 mm"]) else "A5"
+  if rng.chance(0.3) { invented.example = invented.draw_values(edit rng) }
+  if rng.chance(0.3) { invented.ask_for_best_tolerance(is_percent: rng.chance(0.5)) }
   invented
 }
 
@@ -133,9 +198,7 @@ pub fn Invented.ask_for_best_tolerance(edit self, is_percent: Bool) {
 }
 
 pub fn Invented.text(self) -> Text {
-  var right = @variables
-    .map(v => "{v.coefficient} * {v.name}^{v.power}")
-    .join(if @is_product { " * " } else { " + " })
+  var right = @variables.map(v => v.text()).join(if @is_product { " * " } else { " + " })
   if @constant != 0.0 { right += " + {@constant}" }
 
   var lines: List<Text> = ["title: Test", "formula: y^{@answer_power} = {right}", "card: {@paper}"]
@@ -159,7 +222,7 @@ pub fn picture_of(text: Str) -> Text { svg.draw(card.make(description.parse(text
 fn Invented.side(self, values: Values) -> F64 {
   var total = if @is_product { 1.0 } else { @constant }
   for v in @variables {
-    term = v.coefficient * value_of(v.name, values).pow(v.power)
+    term = v.coefficient * v.base(value_of(v.name, values)).pow(v.power)
     total = if @is_product { total * term } else { total + term }
   }
 
@@ -175,20 +238,41 @@ pub fn Invented.answer(self, values: Values) -> F64? {
   if @answer_range is some((low, high)) and not (low <= answer <= high) { none } else { answer }
 }
 
-// One power of one quantity counts as a product, unless its range has zero.
+// One variable alone counts as a product if it's an exponential, or a power whose range lacks zero.
 fn Invented.is_logarithmic(self) -> Bool {
-  (@is_product or @variables.size == 1 and @constant == 0.0)
-    and not @variables.any(v => v.low <= 0.0 <= v.high)
+  [v] = @variables else return @is_product
+  @constant == 0.0
+    and if v.bend is some(bend) {
+      bend is :growth | :arrhenius
+    } else {
+      not (v.low <= 0.0 <= v.high)
+    }
 }
 
 // What distance along this quantity's scale has to be in proportion to.
 pub fn Invented.spacing(self, name: Str, value: F64) -> F64 {
-  if @is_logarithmic() { return value.abs().ln() }
-  value.pow(@variables.first_where(v => v.name == name)?.power else @answer_power)
+  variable = @variables.first_where(v => v.name == name)
+  base = variable?.base(value) else value
+  if @is_logarithmic() { base.abs().ln() } else { base.pow(variable?.power else @answer_power) }
 }
 
 // The value that's this far along the variable's scale.
 fn Invented.value_along(self, v: Variable, fraction: F64) -> F64 {
+  if v.bend is not none {
+    (start, end) = (@spacing(v.name, v.low), @spacing(v.name, v.high))
+    var low = v.low, high = v.high
+    for _ in 0..30 {
+      middle = (low + high) / 2.0
+      if (@spacing(v.name, middle) - start) / (end - start) < fraction {
+        low = middle
+      } else {
+        high = middle
+      }
+    }
+
+    return low
+  }
+
   if @is_logarithmic() {
     return (v.low * (v.high / v.low).pow(fraction)).clamp(v.low, v.high)
   }

@@ -3,7 +3,7 @@
 import random
 import ./axis { Range }
 import ./description
-import ./invented { Invented, Variable, crowded, invent, picture_of }
+import ./invented { Bend, Invented, Variable, crowded, invent, picture_of }
 import ./problem
 import ./samples
 import ./ticks
@@ -13,6 +13,25 @@ import ./reader { Example, Line, Sheet, Values, attribute, content, printed_numb
 test "a reader can rely on the card of any description" {
   set_time_limit(120s)
   expect_reliable(invent(each(0..invented.seeds)))
+}
+
+test "a reader can rely on the card of any parts" {
+  set_time_limit(120s)
+  expect_reliable(invented.invent_bent(each(0..invented.bent_seeds)))
+}
+
+test "a reader can rely on a small card whose scales are crowded in the middle or bend both ways" {
+  set_time_limit(120s)
+  bend = each(Bend.crowded_middle, :steep_middle, :two_steps)
+  variables = [("a", 1.0), ("b", each(1.0, -0.2))].map(((name, coefficient)) => {
+    Variable { name, coefficient, power: 1.0, low: -10.0, high: 40.0, bend }
+  })
+
+  expect_reliable(Invented {
+    is_product: each(false, true),
+    variables: variables[..each(1, 2)],
+    paper: each("A6", "90 x 140"),
+  })
 }
 
 test "a reader can rely on a card with a crowded scale" {
@@ -499,9 +518,12 @@ fn most_misjudged(described: Invented, sheet: Sheet, scale: Line, way: F64) -> M
   for index in 1..scale.ticks.size {
     (low, high) = (scale.ticks[index - 1].0, scale.ticks[index].0)
 
-    // Most gaps are too even to be worth searching.
-    halfway = (low + high) / 2.0
-    is_even = scale.height_of(halfway).is_near(true_height(described, scale, halfway), rounding_mm)
+    // Most gaps are too even to be worth searching. One that bends both ways can be right halfway.
+    is_even = [0.25, 0.5].all(along => {
+      value = low + along * (high - low)
+      scale.height_of(value).is_near(true_height(described, scale, value), rounding_mm)
+    })
+
     for along in if is_even { [0.5][..] } else { gap_fractions[..] } {
       value = low + along * (high - low)
       mm = way * (scale.height_of(value) - true_height(described, scale, value))
