@@ -510,7 +510,7 @@ fn worst_misjudgment_mm(described: Invented, sheet: Sheet, scale: Line) -> F64 {
 
 data Misjudgment { value: F64, mm: F64 }
 
-const gap_fractions = [0.02, 0.05, 0.1, 0.17, 0.25, 0.37, 0.5, 0.63, 0.75, 0.83, 0.9, 0.95, 0.98]
+const gap_fractions = List.filled_by(49, index => F64(index + 1) / 50.0)
 
 // The same in one direction, which is down the card if `way` is 1, and up it if it's -1.
 fn most_misjudged(described: Invented, sheet: Sheet, scale: Line, way: F64) -> Misjudgment {

@@ -20,6 +20,9 @@ const widest_gap = 7.0
 // A curve that's nearly a step would otherwise get labels down where floating point gives out.
 const smallest_label = 1e-100
 
+// As a fraction of a scale's length.
+const max_even_bow = 0.1
+
 // A scale of some length.
 data Rule { axis: Axis, mm_per_level: F64 }
 
@@ -27,7 +30,7 @@ data Rule { axis: Axis, mm_per_level: F64 }
 // have to be moved outward, to clear the next.
 pub fn graduate(axis: Axis, length: F64) -> List<Tick> {
   rule = Rule { axis, mm_per_level: length / axis.levels().width() }
-  first_posts = if axis.curve.is_linear() { rule.enclosing_posts() } else { rule.one_digit_posts() }
+  first_posts = if takes_even_steps(axis) { rule.enclosing_posts() } else { rule.one_digit_posts() }
 
   var posts: List<F64> = [first_posts[0]]
   for next in first_posts[1..] { rule.add_posts(edit posts, next) }
@@ -50,6 +53,16 @@ pub fn graduate(axis: Axis, length: F64) -> List<Tick> {
 
   ticks.push(Tick { value: axis.range.high, rank: :major, is_labeled: true })
   ticks
+}
+
+// A part such as T + 273.15 in a product is nearly straight, and is easiest to read in even steps.
+fn takes_even_steps(axis: Axis) -> Bool {
+  if axis.curve is not :part(_) { return axis.curve.is_linear() }
+
+  (start, end) = (axis.curve.level(axis.range.low), axis.curve.level(axis.range.high))
+  [0.25, 0.5, 0.75].all(along => {
+    ((axis.curve.level(axis.range.at(along)) - start) / (end - start)).is_near(along, max_even_bow)
+  })
 }
 
 // Whether there's the same step on each side of this tick, or twice over if it's the first or last.

@@ -1,4 +1,5 @@
 import ./axis { Curve }
+import ./samples { part_axis }
 
 const linear = Curve.power(1.0, 1.0)
 const logarithmic = Curve.logarithm(1.0)
@@ -46,6 +47,17 @@ test "a steep scale gets more labels where even steps don't fit" {
   expect sketch(:power(1.0, 25.0), 1.0, 2.0, 30.0) == "1 1.85 1.9 .... 1.95 .:.:.:.:. 2"
 }
 
+test "a part that's nearly straight is evenly divided, and any other like an uneven scale" {
+  kelvin = part_axis("ln(T + 273.15)", 0.0, 40.0).curve
+  expect sketch(kelvin, 0.0, 40.0, 40.0) == "0 ....:.... 10 ....:.... 20 ....:.... 30 ....:.... 40"
+  expect graduate(Axis { curve: kelvin, range: Range { low: 0.0, high: 40.0 } }, 70.0)
+      .filter(tick => tick.is_labeled)
+      .map(tick => tick.value)
+    == List.filled_by(9, index => 5.0 * F64(index))
+  expect sketch(part_axis("log(T)", 1.0, 1000.0).curve, 1.0, 1000.0, 25.0)
+    == sketch(logarithmic, 1.0, 1000.0, 25.0)
+}
+
 test "a scale with no room still shows its ends" {
   expect sketch(logarithmic, 18.0, 25.0, 0.01) == "18 25"
 }
@@ -74,15 +86,31 @@ test "ticks are in order, apart but never far apart, and evenly stepped between 
     high: F64.from_decimal(first + Int(width) + 1, place),
   }
 
-  axis = Axis { curve: shape.curve, range }
-  mm = F64(length) + 4.0
+  expect_readable(Axis { curve: shape.curve, range }, F64(length) + 4.0)
+}
+
+test "so they are on a part's scale, wherever it's crowded" (start: u8, width: u8, length: u8) {
+  text = each(
+    "ln(T + 273.15)",
+    "log(T + 10.01)",
+    "(T - 17.3)^3",
+    "sqrt(T + 10)",
+    "exp(T / 3)",
+    "1 / (1 + exp(-T / 2))",
+    "T + 9 / (1 + exp(20 * (3.3 - T))) + 20 / (1 + exp(2 * (26 - T)))",
+  )
+  low = F64(start / 8) - 10.0
+  expect_readable(part_axis(text, low, low + F64(width / 4) + 1.0), F64(length) + 4.0)
+}
+
+fn expect_readable(axis: Axis, mm: F64) {
   ticks = graduate(axis, mm)
   apart = mm / axis.levels().width()
 
-  expect ticks[0].value == range.low and ticks[ticks.size - 1].value == range.high
+  expect ticks[0].value == axis.range.low and ticks[ticks.size - 1].value == axis.range.high
   for i in 1..ticks.size {
     expect ticks[i - 1].value < ticks[i].value
-    gap = (shape.curve.level(ticks[i].value) - shape.curve.level(ticks[i - 1].value)).abs() * apart
+    gap = (axis.curve.level(ticks[i].value) - axis.curve.level(ticks[i - 1].value)).abs() * apart
 
     // A tick that's within 0.8 mm of an end is left out.
     expect 0.79 < gap < if i == 1 or i == ticks.size - 1 { 8.61 } else { 7.01 }
@@ -90,7 +118,7 @@ test "ticks are in order, apart but never far apart, and evenly stepped between 
 
   // The ends' labels are moved clear when they're drawn.
   inner = ticks[1..ticks.size - 1]
-  labels = inner.filter(tick => tick.is_labeled).map(tick => shape.curve.level(tick.value) * apart)
+  labels = inner.filter(tick => tick.is_labeled).map(tick => axis.curve.level(tick.value) * apart)
   for i in 1..labels.size { expect (labels[i] - labels[i - 1]).abs() > 3.19 }
 
   for i in 2..ticks.size - 2 {
