@@ -33,6 +33,11 @@ pub fn make(description: Description) -> Card {
     samples_hit(description.formula, result.chart, result.accuracy)
   }
 
+  // No two of a scale's ticks are out of order or in one place, unless it has only its ends.
+  claim if succeeds {
+    every scale in result.chart.scales { scale.runs_one_way() }
+  }
+
   // That's the engineer's own tolerance, if there is one.
   claim if succeeds and description.tolerance is some(wanted) {
     identical(result.accuracy.tolerance, wanted)
@@ -85,6 +90,10 @@ pub fn make(description: Description) -> Card {
   // written.
   if not samples_hit(description.formula, card.chart, card.accuracy) {
     fail refuse("a sample line missed its answer, so write the formula with less extreme numbers")
+  }
+
+  if not card.chart.scales.all(scale => scale.runs_one_way()) {
+    fail refuse("a scale's ticks are out of order, so write the formula with less extreme numbers")
   }
 
   card

@@ -27,6 +27,21 @@ pub fn Scale.labels(self) -> List<F64> {
   @marks.filter(mark => mark.tick.is_labeled).map(mark => mark.tick.value)
 }
 
+// Whether each tick has a higher value than the last, and is further along. A scale that has only
+// its ends may be a point.
+pub fn Scale.runs_one_way(self) -> Bool {
+  if @marks.size <= 2 { return true }
+
+  is_downward = @marks[0].y < @marks[1].y
+  for index in 1..@marks.size {
+    (last, next) = (@marks[index - 1], @marks[index])
+    is_further = if is_downward { last.y < next.y } else { last.y > next.y }
+    if not (is_further and last.tick.value < next.tick.value) { return false }
+  }
+
+  true
+}
+
 pub data TurningLine { x: F64, top: F64, bottom: F64 }
 
 pub data Chart {

@@ -32,6 +32,20 @@ test "the check on scales notices one that's missing, doubled or bare" {
   expect not has_one_scale_each(formula, [a, Scale { ..b, marks: [] }, c])
 }
 
+test "the check on a scale notices ticks that double back or share a place" {
+  var scale = copy lay_out(formula_of(five_factors), 130.0, 120.0).scales[each(0..6)]
+  expect scale.runs_one_way()
+
+  at = each(1, 2, scale.marks.size - 1)
+  (last, next) = (scale.marks[at - 1], scale.marks[at])
+  scale.marks[at] = each(
+    Mark { ..next, y: last.y },
+    Mark { ..next, y: 2.0 * last.y - next.y },
+    Mark { ..next, tick: last.tick },
+  )
+  expect not scale.runs_one_way()
+}
+
 test "a chart that's too narrow is refused" {
   expect lay_out(formula_of(five_factors), 60.0, 120.0) fails Problem { .. }
 }
