@@ -13,6 +13,9 @@ pub data Flaw { kind: Kind, at: F64 }
 // Rounding can only stand in for zero if it's less than this part of the usual size.
 const negligible = 1e-6
 
+// A fraction of the way along a range.
+const off_center = 0.382
+
 // Fails with a flaw, unless the part has a value all through the range and only rises or falls.
 pub fn check(part: Expression, range: Range, is_factor: Bool) {
   corners = check_values(part, range)
@@ -43,10 +46,11 @@ fn check_power(base: Expression, exponent: Expression, range: Range) -> List<Ran
   if exponent.names().is_empty() {
     power = exponent.evaluate(Map())
     if power < 0.0 { check_nonzero(base, range, :no_value) }
-    if power == power.round() { return [] }
+    return if power == power.round() { [] } else { check_not_negative(base, range) }
   }
 
-  zeros = check_not_negative(base, range)
+  // A negative number has whole powers, so a round value mightn't show what's wrong.
+  zeros = zeros_of(base, range, negative => negative.at(off_center))
   for zero in zeros {
     if enclose(exponent, zero).value().bounds.low <= 0.0 {
       fail Flaw { kind: :no_value, at: place_in(zero, range) }
@@ -58,12 +62,17 @@ fn check_power(base: Expression, exponent: Expression, range: Range) -> List<Ran
 
 // Returns the stretches where it's zero.
 fn check_not_negative(expression: Expression, range: Range) -> List<Range> {
+  zeros_of(expression, range, negative => place_in(negative, range))
+}
+
+// The same, given the value to name in a stretch where it's negative.
+fn zeros_of(expression: Expression, range: Range, place: fn(Range) -> F64) -> List<Range> {
   stretches = signs_of(expression, range)
   if stretches.first_where(stretch => stretch.sign is :negative) is some(negative) {
-    fail Flaw { kind: :no_value, at: place_in(negative.range, range) }
+    fail Flaw { kind: :no_value, at: place(negative.range) }
   }
 
-  check_settled(stretches)
+  check_settled(stretches, range)
   stretches.filter(stretch => stretch.sign is :zero).map(stretch => stretch.range)
 }
 
@@ -82,7 +91,7 @@ fn check_nonzero(expression: Expression, range: Range, kind: Kind) {
         fail Flaw { kind, at: place_in(zero.range, range) }
       }
 
-      check_settled(stretches)
+      check_settled(stretches, range)
     }
   }
 }
@@ -124,7 +133,7 @@ fn check_direction(part: Expression, range: Range, corners: [Range]) {
     fail Flaw { kind: :no_variation, at: range.low }
   }
 
-  check_settled(stretches)
+  check_settled(stretches, range)
 }
 
 // Beside a corner, a root changes too much from one floating-point number to the next to be
@@ -159,7 +168,7 @@ fn is_lost_in_rounding(estimate: Estimate, stretch: Range, usual: F64) -> Bool {
 
 // The middle one is off center, so that it differs from the ends of a symmetrical part.
 fn samples(expression: Expression, range: Range) -> List<Interval> {
-  [range.low, range.at(0.382), range.high].map(
+  [range.low, range.at(off_center), range.high].map(
     value => enclose(expression, Range { low: value, high: value }).value().bounds
   )
 }
@@ -180,9 +189,9 @@ fn check_one_sign(stretches: [Stretch], range: Range, kind: Kind) {
   fail Flaw { kind: if is_found { kind } else { :unsettled }, at: place_in(change, range) }
 }
 
-fn check_settled(stretches: [Stretch]) {
+fn check_settled(stretches: [Stretch], range: Range) {
   if stretches.first_where(stretch => stretch.sign is :unknown) is some(unknown) {
-    fail Flaw { kind: :unsettled, at: unknown.range.at(0.5) }
+    fail Flaw { kind: :unsettled, at: place_in(unknown.range, range) }
   }
 }
 

@@ -36,7 +36,7 @@ test "a logarithm needs a positive number, and a root one that isn't negative" {
   expect verdict("(10 - T)^1.5", 0.0, 11.0) == "no_value 11"
   expect verdict("T + sqrt((T - 17.3)^2 - 1e-20)", 5.0, 40.0) == "no_value 17.3"
   expect verdict("(T - 5)^-0.5", 5.0, 40.0) == "no_value 5"
-  expect verdict("(T - 5)^T", 4.5, 40.0) == "no_value 4.5"
+  expect verdict("(T - 5)^T", 1.0, 4.0) == "no_value 2.15"
   expect verdict("T^T", 0.0, 0.2) == "no_value 0"
 }
 

@@ -21,7 +21,8 @@ test "a refusal names the quantity, the trouble and its place" {
     == "the part with T turns back at T ≈ 3.99, so T needs another range"
   expect reason("T - 1234.5", 0.0, 4000.0, is_factor: true)
     == "the part with T is a factor, and reaches zero at T ≈ 1230, so T needs another range"
-  expect reason("sqrt((T - 5)^2) + T", 0.0, 10.0).contains("T can't be settled either way at T ≈ ")
+  expect reason("sqrt((T - 5)^2) + T", 0.0, 10.0)
+    .contains("T can't be settled either way at T ≈ 0,")
 }
 
 test "a root that starts from zero has a value there, in spite of rounding" {
