@@ -1,4 +1,6 @@
+import random
 import ./expression { parse_equation }
+import ./invented
 import ./numbers
 
 fn verdict(text: Str, low: F64, high: F64, is_factor: Bool = false) -> Text {
@@ -116,4 +118,47 @@ test "but it can't stay level" {
 test "what happens between neighboring floating-point numbers is never passed over" {
   expect verdict("T + 1e-20 * exp(-(1e30 * (T / 3 - 5.1))^2)", 5.0, 40.0) == "unsettled"
   expect verdict("T + sqrt(1 - 2 * exp(-(1e30 * (T - 17.3))^2))", 5.0, 40.0) == "unsettled"
+}
+
+test "a cubic that's multiplied out turns back just if a turn is inside its range" {
+  (first, second) = (F64(each(-3..=6)) * 1.1, each(0.0, 0.001, 2.2) + 3.3)
+  text = "T^3 - 1.5 * ({first} + {second}) * T^2 + 3 * {first} * {second} * T"
+  turns = if first.is_near(second, 1e-9) {
+    []
+  } else {
+    [first, second].filter(turn => 0.0 < turn < 5.0)
+  }
+
+  found = verdict(text, 0.0, 5.0)
+  if turns.is_empty() {
+    expect found == "fine"
+  } else {
+    expect turns.any(turn => found == "turns_back {turn.round_to(2)}")
+  }
+}
+
+test "no expression is passed that has a hole or a turn among many values" {
+  set_time_limit(120s)
+  var rng = random.new(1), passed = 0
+  for _ in 0..400 {
+    text = invented.tangle(edit rng, 4)
+    low = [0.0, 0.1, 1.0, -5.0][rng.below(4)]
+    range = Range { low, high: low + [0.5, 3.0, 9.0][rng.below(3)] }
+    if verdict(text, range.low, range.high) != "fine" { continue }
+
+    part = parse_equation("y = {text}").right
+    values =
+      List.filled_by(201, step => part.evaluate(Map.of_pairs([("T", range.at(F64(step) / 200.0))])))
+
+    // What overflows is refused later.
+    if values.any(value => value.abs() > 1e100) { continue }
+    way = (values[200] - values[0]).sign()
+    for step in 1..values.size {
+      expect way * (values[step] - values[step - 1]) >= -1e-12 * values[step].abs()
+    }
+
+    passed += 1
+  }
+
+  expect passed >= 200
 }

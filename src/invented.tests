@@ -346,6 +346,23 @@ pub fn extreme(seed: Int) -> Text {
   "formula: {left} = {terms.join(if rng.chance(0.5) { " * " } else { " + " })}\n{ranges}"
 }
 
+// Any expression in T, nested up to this deep.
+pub fn tangle(edit rng: random.Rng, depth: Int) -> Text {
+  if depth == 0 { return "T" }
+
+  inner = tangle(edit rng, if rng.chance(0.7) { depth - 1 } else { 0 })
+  constant = pick(edit rng, [0.02, 0.1, 0.7, 1.0, 2.0, 3.0, 4.0, 20.0, 273.15])
+  operator = ["+", "-", "*", "/"][rng.below(4)]
+  match rng.below(10) {
+    0..=2 => "({inner} {operator} {tangle(edit rng, rng.below(depth))})"
+    3 | 4 => "({inner} {operator} {constant})"
+    5 => "({constant} {operator} {inner})"
+    6 => "({inner}^{pick(edit rng, [2.0, 3.0, -1.0, -2.0, 1.5, 0.38])})"
+    7 => "({constant}^{inner})"
+    else => "{["sqrt", "ln", "log", "exp"][rng.below(4)]}({inner})"
+  }
+}
+
 test "the descriptions have every kind of range and every optional line" {
   set_time_limit(120s)
   all = List.filled_by(seeds, seed => invent(seed))

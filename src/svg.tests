@@ -638,6 +638,27 @@ test "an extreme formula gets a legible card or a reason, and its sample lines n
   expect made >= 100
 }
 
+test "so does a tangled part" {
+  set_time_limit(120s)
+  var rng = random.new(2), made = 0
+  for _ in 0..200 {
+    right = invented.tangle(edit rng, 3) + [" + a", " * a", " + 0.1 * T + a"][rng.below(3)]
+    range = ["0 to 1", "1 to 100", "-5 to 4", "1e-9 to 30", "4 to 4.001"][rng.below(5)]
+    picture = picture_of(
+      "formula: y = {right}\nT: {range}\na: 1 to 3"
+    ) catch problem.Problem(refusal) {
+      expect not refusal.message.contains("less extreme numbers")
+      continue
+    }
+
+    expect_legible(picture)
+    expect_countable(picture)
+    made += 1
+  }
+
+  expect made >= 100
+}
+
 test "a range that reaches the limits of floating point gets a legible card or a reason" {
   set_time_limit(120s)
   left = each("y", "-y", "y^3", "1/y", "y^-30", "y^25")

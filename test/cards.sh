@@ -2,8 +2,9 @@
 # Runs the built program, $PROGRAM, on each example and on the largest card that it allows.
 set -eu
 
+# Takes a description, its number of scales, and perhaps a time limit in seconds.
 check_card() {
-  timeout 60 "$PROGRAM" "$1" -o card.svg
+  timeout "${3:-60}" "$PROGRAM" "$1" -o card.svg
   scales=$(grep -c '<g class="scale"' card.svg)
   [ "$scales" = "$2" ] || { echo "$1: expected $2 scales, but got $scales"; exit 1; }
 }
@@ -11,6 +12,7 @@ check_card() {
 examples=$(dirname "$0")/../examples
 check_card "$examples/thermometer.txt" 2
 check_card "$examples/centrifuge.txt" 3
+check_card "$examples/conductivity.txt" 3
 check_card "$examples/hydrometer.txt" 5
 check_card "$examples/viscometer.txt" 6
 
@@ -24,3 +26,15 @@ e: 1e-30 to 1
 card: 2000 x 2000
 END
 check_card largest.txt 6
+
+cat > parts.txt <<END
+formula: y = (a + 273.15) * 1.024^(20 - b) / (1 + 0.02 * (c - 25)) * log(d) * (9 + (e - 2)^3)
+a: 0 to 40
+b: 5 to 35
+c: 0 to 50
+d: 2 to 1e6
+e: 0 to 5
+END
+check_card parts.txt 6 2
+echo 'card: 2000 x 2000' >> parts.txt
+check_card parts.txt 6
