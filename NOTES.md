@@ -33,6 +33,7 @@
 - Any other part is refused if it "has no value", "turns back" or, in a product, "reaches zero". The
   reason names the quantity and a value where that happens, to three digits. Dividing by zero is
   "has no value", and so is 0 to a power that varies and is 0 there.
+- A part that's nearly straight is ticked in even steps, and any other as an uneven scale is.
 - A part may level off at a point, but one that stays level for a stretch is refused.
 - A root or a logarithm of a product is taken of each quantity's part, so it's refused if two
   are negative. A minus sign in the product goes to the part that needs it.

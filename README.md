@@ -27,11 +27,44 @@ a comment. examples/ has more.
 
 | Line | What it takes |
 |-|-|
-| `formula` | On the right, a product of powers such as `2 * a * sqrt(b) / c^2`, or a sum of powers such as `a + 0.4 * (b - 20) - 3 / c`. It has one to five known quantities, each written once, and may use `pi`. On the left, the answer or a power of it, such as `1/R` or `c^2`. An answer that has a power or a root is positive, so a card never shows its negative values, such as a lens's virtual images. |
+| `formula` | On the right, a product of parts such as `2 * a * sqrt(b) / (c + 273.15)`, or a sum of parts such as `a + 0.4 * (b - 20) - 3 * ln(c)`. It has one to five known quantities, and may use `pi`. On the left, the answer or a power of it, such as `1/R` or `c^2`. An answer that has a power or a root is positive, so a card never shows its negative values, such as a lens's virtual images. |
 | a quantity's name | `LOW to HIGH`, then a unit, then a comma and a description. The answer needs no range, and if it has one, its scale stops there. |
 | `example` | A value for each known quantity. Without it, round values are chosen. |
 | `tolerance` | A percentage, or an amount in the answer's unit. No card is made unless it can hold this. Without it, the card states what it can hold. |
 | `card` | `A4`, `A5` (the default), `A6`, or a width and height such as `120 x 180 mm`. |
+
+### Parts
+
+A part is any expression in one quantity. It may repeat the quantity, have it in an exponent, and
+use `sqrt`, `ln`, `log` (base 10) and `exp`. The last three are functions only before a parenthesis.
+
+- A quantity's terms, or its factors, make one part wherever they stand, as in
+  `0.01 * T + R + 0.002 * T^2`.
+- Constants and a product's powers multiply out. The logarithm of a product or quotient of positive
+  parts is a sum, as in `pKa + log(A / HA)`. Other mixtures, such as `a * (a + b)` and `2^(a * b)`,
+  are refused.
+- With one known quantity, a plain power whose range doesn't have zero is a product, and so is a
+  constant times an exponential, such as `10^(8 - 1730 / (233 + T))`. Anything else is a sum. A
+  product's scales are logarithmic, and its errors are percentages.
+
+Over its whole range, a part has to have a value, and only rise or only fall. In a product it can't
+be zero. It may level off, as `(T - 20)^3` does. Otherwise the reason says where the trouble is:
+
+    nomogram: the part with T turns back at T ≈ 3.99, so T needs another range
+
+The command bounds the part and its slope over whole stretches of the range, so it doesn't step over
+a short one. That has two limits.
+
+- **A part that can't be settled either way is refused,** and the reason says so. Each check gives
+  up after 20,000 stretches, or when floating point has no number inside one. That happens to a part
+  that stays level for a stretch, as `sqrt(T^2) + T` does below zero, or whose bump is
+  narrower than its quantity's last digit. It can also happen to a good part that overflows on the
+  way, or whose slope is lost in cancelling terms for a long way, as `exp(T) / (1 + exp(T))`'s is
+  from 40 to 100. `1 / (1 + exp(-T))` is the same part, and is settled at once.
+- **What's lost in rounding counts as zero,** which is about the 15th digit of the terms that make
+  it up. So a slope that small is taken as level, a divisor that small has no value, and
+  `sqrt(0.01 - T^2)` has one at 0.1. Nor is a turn always seen in the last digit or two beside a
+  root's zero.
 
 ## How the arrangement is chosen
 
@@ -44,7 +77,8 @@ ruler stretches those slips, so this is for the worst setting in the known quant
 through all of the ruler's steps, even if its answer is off the scale. The other is the most that's
 lost on each scale by judging a value between two ticks in proportion. Those losses count as
 independent too, unless those that push the answer the same way add up to more. So most settings
-read better than the card says. The search ranks arrangements by this same figure.
+read better than the card says. The search ranks arrangements by this same figure. On a part's
+scale, the loss is found at over 500 places, which are closer wherever the part bends.
 
 The figure is the most that a slip of that size changes the answer. On a logarithmic scale, the
 root mean square of a reader's misses can be about 2% more, and well more if the figure nears 100%.
@@ -72,6 +106,8 @@ ticks. All the figures are for a card that's printed at full size.
   checked against. No card has a tighter tolerance than the one worked out for it.
 - The ruler's steps take in every scale once, in the chart's order with the answer last, and each
   step starts where the one before it crossed. Putting those steps into words is only tested.
+- A part that isn't a plain power gets a curve only after its whole range has passed the search for
+  holes and turns. That the search finds them all is only tested.
 - Nothing is saved until a card has passed its checks and been drawn, and no other card is drawn.
   What's in the SVG and the saved file is only tested.
 
@@ -79,6 +115,7 @@ No proof says that a good description gets a card. The tests do.
 
 **Checked on every run,** which stops with no card if a check fails
 - Every quantity has exactly one scale, with at least two labels.
+- Each scale's ticks run one way, and no two share a place, unless it has only its ends.
 - Lines through a grid of sample values, five for each quantity, hit the computed answer within the
   tolerance, wherever that answer is on its scale. They use only the positions of the ticks and
   lines, and the answers come from the formula as it was written.
@@ -88,10 +125,13 @@ No proof says that a good description gets a card. The tests do.
 **Only tested**
 - Reading the description, the reasons for refusing one, that a refusal harms no file, and that the
   card isn't saved over its description.
+- Splitting a formula into parts, and finding where one has no value, turns back or reaches zero.
+  The tests have turns as short as 1e-12, cubics whose turns are known, and 400 random expressions,
+  of which each that passes is tried at 201 values.
 - That the search tries every order, and so does as well however the formula is written.
-- The SVG. A test reads 160 random cards from their text alone, and compares them with its own
+- The SVG. A test reads 240 random cards from their text alone, and compares them with its own
   arithmetic. They have ranges of either sign and through zero, several sizes, and every optional
-  line.
+  line. 80 have parts that aren't plain powers, some crowded in the middle or bending both ways.
   - Every tick is within 0.01 mm of its place, and so is the crossing of a ruler that's set exactly.
   - A reader who obeys the instructions gets the answer within the tolerance. Where there's no
     answer, the ruler misses the scale, and the card warns of that.
