@@ -2,7 +2,6 @@
 //
 // Plain arithmetic on bounds is far too loose where terms cancel, as in T / (1 + T). So this bounds
 // several derivatives, both over the stretch and at its middle, and each narrows the one before it.
-import arrays
 import ./axis { Range }
 import ./expression { Expression, Function }
 import ./interval { Interval, exactly }
@@ -92,7 +91,11 @@ fn line(value: Interval) -> Series {
   series
 }
 
-fn negated(series: Series) -> Series { arrays.map(series, term => term.negated()) }
+fn negated(series: Series) -> Series {
+  var result = series
+  for edit term in result { term = term.negated() }
+  result
+}
 
 fn plus(a: Series, b: Series) -> Series {
   var sum = a
