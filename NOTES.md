@@ -1,8 +1,9 @@
 # Notes
 
 ## Open questions
-- Is `t = ln(2) / k` a "new formula with one known quantity", and so a sum? It's taken as a constant
-  times a plain power, which makes it a product, just as `t = 0.693 / k` is.
+- What if the marks' names don't fit on the card? The ticket lists no such refusal, but every mark
+  has to be there, whole, and rule 5 has to hold. So it's refused, and the reason asks for a wider or
+  a taller card. Names aren't shrunk, turned or broken into rows.
 
 ## Rules that must always hold
 1. A ruler laid as the card says gives the answer of the formula as it was written, within the
@@ -17,6 +18,11 @@
 8. The example's dashed lines pass through the values in its sentence, and end at its answer.
 9. No other error on a card understates what that hand does, at any setting that it speaks of.
 10. No scale doubles back or has a hole: each place on it stands for just one value in its range.
+11. A pointer's tip is on its own scale, just where its value belongs, so a ruler laid through it
+    gives the answer within the tolerance.
+12. Every mark in the description is on the card, and a reader can tell which pointer a name belongs
+    to.
+13. A description without marks gets the same card as it did before there were marks.
 
 ## Other rules
 - A formula with one known quantity needs no ruler: its two scales are back to back on one line.
@@ -38,6 +44,7 @@
 - A root or a logarithm of a product is taken of each quantity's part, so it's refused if two
   are negative. A minus sign in the product goes to the part that needs it.
 - `exp(a + b)` and `2^(a + b)` are mixtures, and are refused. `exp(a) * exp(b)` is a product.
+- `t = ln(2) / k` is a constant times a plain power, so it's a product, as `t = 0.693 / k` is.
 - With one known quantity, a constant times one `exp`, or one power with the quantity in its
   exponent, is a product, even if that divides or has a constant power. Any other part is a sum.
 - Errors are percentages for a product or a negative power of the answer, and otherwise amounts,
@@ -66,6 +73,17 @@
 - A unit that looks like more of the range, as in `10 to 15 000 rpm` or `1 to 5 × 10^3 rpm`, is
   refused. `1/s` and `10^9/L` are units, and so is `(× 10^9/L)` in parentheses. The formula is
   always given the numbers on the scale, whatever their unit.
+- A mark's value has no unit after it. A comma between two digits is inside a number, so a name that
+  starts with a digit needs a space before it.
+- A mark on the answer goes by the ends of the printed scale, and not by the range that was given.
+- A name's characters are counted as a person sees them. Two names are the same if they differ only
+  in how an accent is encoded, but not if they differ in case. Two names may share a value.
+- A pointer is a solid triangle on the side of the line that has no ticks, and a thin line joins it
+  to its name. Names are level with their pointers, or else are moved apart, in the same order.
+- On back-to-back scales, a pointer is among its own scale's ticks, and its line passes between the
+  labels to a name beyond them. The labels move outward if many lines need the room, and the scales
+  move off center if the names do.
+- Names take up width, so marks can change the arrangement, and with it the errors on the card.
 - A quantity can't be named title, formula, example, tolerance, card, pi or sqrt.
 - A card's side is at most 2000 mm, and the chart on it is at least 25 mm each way.
 - To stay within floating point, a quantity's largest size is between 1e-100 and 1e100, as is its
