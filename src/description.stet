@@ -1,8 +1,9 @@
 // Reads the engineer's description of a card, which is lines of "key: value".
 import scan
+import unicode
 import ./axis { Range }
 import ./expression { Equation, parse_equation }
-import ./formula { Entry, Formula }
+import ./formula { Entry, Formula, NamedValue }
 import ./numbers
 import ./problem { Problem, refuse }
 
@@ -25,6 +26,7 @@ data Draft {
   title: Text = "",
   equation: Equation? = none,
   entries: List<Entry> = [],
+  marks: Map<Text, Map<Text, NamedValue>> = Map(),  // By quantity, and then by name.
   example: Map<Text, F64>? = none,
   tolerance: Margin? = none,
   paper: Paper = Paper { width: 148.0, height: 210.0 },
@@ -33,22 +35,29 @@ data Draft {
 // The number of ticks grows with the card, so it can't be endless.
 const max_side_mm = 2000.0
 
+const max_name_length = 24
+
 pub fn parse(text: Str) -> Description {
   var draft = Draft {}, keys = Set<Text>()
   for index, line in text.trim_prefix("\u{feff}").lines() {
     if line.is_blank() or line.trim().starts_with("#") { continue }
     {
       (key, some(value)) = line.cut(':') else fail refuse("expected a name, a colon and a value")
-      if keys.has(key.trim()) { fail refuse("{key.trim()} is given twice") }
-      keys.add(key.trim())
-      draft.read(key.trim(), value.trim())
+      if marked_quantity(key) is some(quantity) {
+        draft.add_mark(quantity, parse_mark(value))
+      } else {
+        if keys.has(key.trim()) { fail refuse("{key.trim()} is given twice") }
+        keys.add(key.trim())
+        draft.read(key.trim(), value.trim())
+      }
     } catch Problem(problem) {
       fail refuse("line {index + 1}: {problem.message}")
     }
   }
 
   equation = draft.equation else fail refuse("there's no line such as 'formula: y = a * b^2'")
-  parsed = Formula.new(equation, draft.entries)
+  var parsed = Formula.new(equation, draft.entries)
+  for quantity, marks in draft.marks { parsed.set_marks(quantity, marks.values()) }
   example = if draft.example is some(values) { some(example_values(parsed, values)) } else { none }
   Description {
     title: draft.title,
@@ -73,6 +82,36 @@ fn Draft.read(edit self, key: Str, value: Str) {
   }
 }
 
+// The quantity in a key such as "mark pKa". The word alone is a quantity's name.
+fn marked_quantity(key: Str) -> Text? {
+  words = key.words().list()
+  if words is ["mark", _, ..] { words[1..].join(" ") } else { none }
+}
+
+// Reads "4.76, acetate".
+fn parse_mark(text: Str) -> NamedValue {
+  (number, rest) = cut_at_comma(text)
+  name = unicode.trim(rest)
+  if name.is_empty() {
+    fail refuse("a mark needs a name, after its value and a comma")
+  }
+
+  if unicode.grapheme_count(name) > max_name_length {
+    fail refuse("'{name}' is too long, as a mark's name has at most {max_name_length} characters")
+  }
+
+  NamedValue { value: parse_number(number), name }
+}
+
+fn Draft.add_mark(edit self, quantity: Str, mark: NamedValue) {
+  edit marks = @marks.get_or_insert(quantity, Map())
+
+  // An accent looks the same however it's encoded.
+  key = unicode.nfc(mark.name)
+  if marks.has(key) { fail refuse("{quantity} has the mark '{mark.name}' twice") }
+  marks[key] = mark
+}
+
 fn parse_formula(text: Str) -> Equation {
   equation = parse_equation(text)
   for name in equation.left.names() + equation.right.names() {
@@ -86,12 +125,7 @@ fn parse_formula(text: Str) -> Equation {
 
 // Reads "4 to 20 cm, rotor radius". Each of the three parts may be missing.
 fn parse_entry(name: Str, text: Str) -> Entry {
-  (head, tail) = text.cut(',')
-  after_comma = tail else ""
-  if head.bytes.last() is some('0'..='9') and after_comma.get(0) is some('0'..='9') {
-    fail refuse("a number can't have a comma in it")
-  }
-
+  (head, after_comma) = cut_at_comma(text)
   description = after_comma.trim()
   words = head.words().list()
   if words is [low, "to", high, ..] {
@@ -115,6 +149,17 @@ fn parse_entry(name: Str, text: Str) -> Entry {
   }
 
   Entry { name, range: none, unit: head.trim(), description }
+}
+
+// What's before the first comma, and what's after it, if anything.
+fn cut_at_comma(text: Str) -> (Str, Str) {
+  (head, tail) = text.cut(',')
+  after_comma = tail else ""
+  if head.bytes.last() is some('0'..='9') and after_comma.get(0) is some('0'..='9') {
+    fail refuse("a number can't have a comma in it")
+  }
+
+  (head, after_comma)
 }
 
 // What can come before a number's first digit, and what can join more digits to a number.

@@ -127,3 +127,59 @@ test "a quantity can't have the name of another kind of line" {
   expect refusal("formula: {equation}\na: 1 to 2\nb: 1 to 3\n{name}: 1 to 5 mg")
     == "line 1: {name} starts a line of its own, so a quantity needs another name"
 }
+
+fn marks_of(text: Str) -> List<Text> {
+  formula = parse(text).formula
+  (formula.inputs + [formula.answer]).flat_map(quantity => {
+    quantity.named_values.map(mark => "{quantity.name}|{mark.value}|{mark.name}")
+  })
+}
+
+test "marks can be anywhere, and are kept from the lowest value to the highest" {
+  text = "mark r: 20, large\n{rotor}\nmark F: 1e3, pellet\n mark\tr :4,small \nmark r: 4, mini"
+  expect marks_of(text) == ["r|4|mini", "r|4|small", "r|20|large", "F|1000|pellet"]
+}
+
+test "a mark's name is the rest of its line" {
+  name =
+    each("2,4-D", "1:1,  # 2", "<A & B>", "x".repeat(24), "é".repeat(24), "e\u{301}".repeat(24))
+  expect marks_of("{rotor}\nmark r: 8.4, \u{a0}{name}\u{a0} \r\n") == ["r|8.4|{name}"]
+}
+
+test "a quantity can be called mark, and have marks" {
+  expect marks_of("mark mark: −4.25, A\nformula: y = mark + b\nmark : -7 to 7\nb: 0 to 5")
+    == ["mark|-4.25|A"]
+}
+
+test "a mark needs a number and a short name" {
+  expect refusal_of_line("mark r:{each("", " 5", " 5,", " 5, \u{a0}", " 5 small")}")
+    == "line 7: a mark needs a name, after its value and a comma"
+  expect refusal_of_line("mark r: 5, {"x".repeat(25)}")
+    == "line 7: '{"x".repeat(25)}' is too long, as a mark's name has at most 24 characters"
+  expect refusal_of_line("mark r: 5 cm, small") == "line 7: '5 cm' isn't a number"
+  expect refusal_of_line("mark r: nan, small") == "line 7: 'nan' isn't a number"
+  expect refusal_of_line("mark r: 8,4, small") == "line 7: a number can't have a comma in it"
+}
+
+test "a mark is on a quantity of the formula" {
+  name = each("R", "r N", "title", "pi")
+  expect refusal_of_line("mark {name}: 5, small") == "{name} has a mark, but isn't in the formula"
+}
+
+test "a name is on each scale at most once" {
+  expect refusal_of_line("mark r: 5, é\nmark  r: {each(5, 6)}, é")
+    == "line 8: r has the mark 'é' twice"
+  expect refusal_of_line("mark r: 5, é\nmark r: 6, e\u{301}").ends_with("twice")
+  expect refusal_of_line("mark r: 5, CO\nmark r: 6, Co\nmark N: 600, CO") == "accepted"
+}
+
+test "a mark is between its scale's ends, which for the answer needn't be those of its range" {
+  expect refusal_of_line("mark r: {each("3.999999999", "20.000000001")}, odd")
+    == "the mark 'odd' is off the scale of r, which runs from 4 to 20"
+
+  // The answers run from 0.3 to 9.87.
+  sum = "formula: y = a + b\na: 0.1 to 5\nb: 0.2 to 4.87"
+  expect refusal("{sum}\nmark y: 0.3, least\nmark y: 10, most") == "accepted"
+  expect refusal("{sum}\ny: 0 to 100\nmark y: 11, odd").ends_with("runs from 0.3 to 10")
+  expect refusal("{sum}\ny: 2 to 8\nmark y: 9, odd").ends_with("runs from 2 to 8")
+}

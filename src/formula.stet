@@ -1,6 +1,7 @@
 // A formula that parallel scales can solve, with an axis for each of its quantities.
 import ./axis { Axis, Curve, Range }
 import ./expression { Equation }
+import ./numbers
 import ./parts { Part }
 import ./problem { beyond_arithmetic, refuse, too_little_variation }
 import ./terms { Factor, Term }
@@ -11,7 +12,16 @@ const min_variation = 1e-10  // As a fraction of a quantity's size.
 // What the engineer says about a quantity. Only the answer may go without a range.
 pub data Entry { name: Text, range: Range?, unit: Text = "", description: Text = "" }
 
-pub data Quantity { name: Text, unit: Text, description: Text, axis: Axis }
+// One of the description's marks, such as "acetate" at 4.76.
+pub data NamedValue { value: F64, name: Text }
+
+pub data Quantity {
+  name: Text,
+  unit: Text,
+  description: Text,
+  axis: Axis,
+  named_values: List<NamedValue> = [],  // From the lowest value to the highest.
+}
 
 pub type Inputs = List<Quantity> where 1 <= it.size <= max_inputs
 
@@ -62,6 +72,25 @@ pub fn Formula.new(equation: Equation, entries: [Entry]) -> Formula {
   axis = answer_axis(entry, curve, possible_answers(equation, left, inputs, entry))
   answer = Quantity { name: entry.name, unit: entry.unit, description: entry.description, axis }
   Formula { equation, inputs, answer, is_product, constant, left }
+}
+
+// Gives a quantity its marks, which may be in any order.
+pub fn Formula.set_marks(edit self, name: Str, marks: [NamedValue]) {
+  if name == @answer.name { return @answer.set_marks(marks) }
+
+  at = @inputs.find_where(input => input.name == name)
+    else fail refuse("{name} has a mark, but isn't in the formula")
+  @inputs[at].set_marks(marks)
+}
+
+fn Quantity.set_marks(edit self, marks: [NamedValue]) {
+  range = @axis.range
+  if marks.first_where(mark => not range.has(mark.value)) is some(mark) {
+    ends = "{numbers.show(range.low)} to {numbers.show(range.high)}"
+    fail refuse("the mark '{mark.name}' is off the scale of {@name}, which runs from {ends}")
+  }
+
+  @named_values = marks.sorted_by(mark => (mark.value, mark.name[..]))
 }
 
 // Computes the answer from the equation as it was written, given a value for each input. It's none

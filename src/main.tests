@@ -94,3 +94,21 @@ test "a scale that would double back or have a hole is refused, with the place" 
     expect read_file("old.svg") == "old"
   })
 }
+
+test "a mark that can't be put on the card is refused, with the reason" with scenarios {
+  (lines, reason) = each(
+    (
+      "mark pKa: 10.33, carbonate",
+      "the mark 'carbonate' is off the scale of pKa, which runs from 3 to 10",
+    ),
+    ("mark pH: 13, lye", "the mark 'lye' is off the scale of pH, which runs from 1 to 12"),
+    ("mark pka: 4.76, acetate", "pka has a mark, but isn't in the formula"),
+    ("mark pKa: 4.76", "line 5: a mark needs a name, after its value and a comma"),
+    ("mark pKa: 4.76, citrate\nmark pKa: 6.4, citrate", "line 6: pKa has the mark 'citrate' twice"),
+  )
+  with_tool(() => {
+    expect run_command("-o old.svg", input: "{samples.plain_buffer}\n{lines}\n")
+      == CommandResult { exit_code: 1, stderr: "nomogram: {reason}\n" }
+    expect read_file("old.svg") == "old"
+  })
+}

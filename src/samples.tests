@@ -114,6 +114,13 @@ pub const buffer = """
   tolerance: 0.16
   """
 
+pub const plain_buffer = """
+  formula: pH = pKa + log(A / HA)
+  pKa: 3 to 10
+  A: 0.01 to 1 M
+  HA: 0.01 to 1 M
+  """
+
 pub const vapor_pressure = """
   title: Vapor pressure of water
   formula: P = 10^(8.07131 - 1730.63 / (233.426 + T))
