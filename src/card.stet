@@ -5,6 +5,7 @@ import ./description { Description, Paper }
 import ./example
 import ./formula { Formula }
 import ./paragraph { Paragraph, Row, height_of, words }
+import ./pointers { Pointers }
 import ./problem { refuse }
 import ./ruler { Reading }
 import ./wording
@@ -19,6 +20,7 @@ pub type Card {
   pub readonly paper: Paper,
   pub readonly header: List<Row>,
   pub readonly chart: Chart,
+  pub readonly pointers: List<Pointers>,  // For each of the chart's scales.
   pub readonly chart_top: F64,
   pub readonly footer: List<Row>,
   pub readonly example_values: List<F64>,
@@ -107,7 +109,8 @@ pub fn samples_hit(formula: Formula, drawn: Chart, stated: Accuracy) -> Bool {
 }
 
 // The chart gets the height that the text leaves, but the text depends on the chart. So this starts
-// with the least text that there could be, and shortens the chart until both fit.
+// with the least text that there could be, and shortens the chart until both fit. The
+// marks' names depend on the chart too, so they start with no room, and get more until they fit.
 fn fit(description: Description) -> Card {
   formula = description.formula
   paper = description.paper
@@ -124,13 +127,17 @@ fn fit(description: Description) -> Card {
   chart_top = margin + height_of(header) + above_chart
 
   var footer_height = height_of(paragraph.wrap(wording.least_text(formula), width))
+  var name_widths = Map<Text, F64>()
   loop {
     height = paper.height - margin - footer_height - below_chart - chart_top
     if height < min_chart_side {
       fail refuse("the text leaves no room for a chart, so use a taller card")
     }
 
-    drawn = chart.lay_out(formula, width, height)
+    drawn = chart.lay_out(formula, width, height, name_widths)
+    placed = pointers.place(drawn, height)
+    if widen(edit name_widths, drawn, placed) { continue }
+
     stated = accuracy.assess(formula, drawn, description.tolerance)
     values = description.example else example.choose(formula, drawn)
     footer = footer_for(description, drawn, stated, values)
@@ -140,6 +147,7 @@ fn fit(description: Description) -> Card {
         paper,
         header,
         chart: drawn,
+        pointers: placed,
         chart_top,
         footer,
         example_values: values,
@@ -150,6 +158,20 @@ fn fit(description: Description) -> Card {
 
     footer_height = height_of(footer)
   }
+}
+
+// Returns whether any scale's names needed more room. It's given in whole millimeters, so that it
+// can't creep up forever.
+fn widen(edit name_widths: Map<Text, F64>, drawn: Chart, placed: [Pointers]) -> Bool {
+  var has_grown = false
+  for index, scale in drawn.scales {
+    if placed[index].width > (name_widths.get(scale.quantity.name) else 0.0) {
+      name_widths[scale.quantity.name] = placed[index].width.ceil()
+      has_grown = true
+    }
+  }
+
+  has_grown
 }
 
 fn footer_for(

@@ -160,3 +160,14 @@ test "a * b reads as well as b * a" {
   second = make(parse("formula: y^2 = 27 * b^4 * a\n{ranges}")).accuracy
   expect first.expected == second.expected
 }
+
+test "marks that can't all be read are refused, and never left out" {
+  many = List.filled_by(60, index => "mark a: {F64(index) / 6.0}, n{index}").join("\n")
+  expect refusal("{plain_sum}\n{many}") == "the marks on a don't all fit, so use a taller card"
+  expect refusal("{plain_sum}\n{many}\ncard: A4") == "accepted"
+
+  long = ["a", "b", "y"].map(name => "mark {name}: 5, the small swinging rotor").join("\n")
+  expect refusal("{plain_sum}\n{long}\ncard: A6")
+    == "the scales and their marks' names don't fit side by side, so use a wider card"
+  expect refusal("{plain_sum}\n{long}\ncard: A4") == "accepted"
+}

@@ -13,6 +13,7 @@ import ./trials { Trials }
 // A label starts this far from its scale's line.
 pub const label_offset = 3.4
 
+// A tick in its place. The description's marks are its quantities' named values.
 pub data Mark { tick: Tick, y: F64 }
 
 pub data Scale {
@@ -54,7 +55,13 @@ pub data Chart {
 
 pub fn Chart.answer_scale(self) -> read Scale { @scales[@scales.size - 1] }
 
-pub fn lay_out(formula: Formula, width: F64, height: F64) -> Chart {
+// `name_widths` has the room to leave for marks, beside each quantity that has any.
+pub fn lay_out(
+  formula: Formula,
+  width: F64,
+  height: F64,
+  name_widths: Map<Text, F64> = Map(),
+) -> Chart {
   claim if succeeds { has_one_scale_each(formula, result.scales) }
   claim if succeeds { shows_winner(formula, result) }
 
@@ -68,11 +75,14 @@ pub fn lay_out(formula: Formula, width: F64, height: F64) -> Chart {
   demand = demand_of(formula, span, height)
   trials = search.search(demand, Space {
     width,
-    inputs: formula.inputs.map(input => room_for(input, height)),
-    answer: room_for(formula.answer, height),
+    inputs: formula.inputs.map(input => room_for(input, height, name_widths)),
+    answer: room_for(formula.answer, height, name_widths),
   })
 
-  best = trials.best else fail refuse("the scales don't fit side by side, so use a wider card")
+  best = trials.best else {
+    crowd = if name_widths.is_empty() { "the scales" } else { "the scales and their marks' names" }
+    fail refuse("{crowd} don't fit side by side, so use a wider card")
+  }
 
   // The middle levels all stand at half height, and the answer grows up the card.
   lines = List.filled_by(best.xs.size, line => Line {
@@ -181,7 +191,7 @@ fn demand_of(formula: Formula, span: F64, height: F64) -> Demand {
 }
 
 // A scale has its longest labels when it's at full height.
-fn room_for(quantity: Quantity, height: F64) -> Room {
+fn room_for(quantity: Quantity, height: F64, name_widths: Map<Text, F64>) -> Room {
   var widest = 0.0
   for tick in ticks.graduate(quantity.axis, height) {
     if tick.is_labeled {
@@ -190,7 +200,8 @@ fn room_for(quantity: Quantity, height: F64) -> Room {
   }
 
   heading = max(Style.name.width_of(quantity.name), Style.unit.width_of(quantity.unit))
-  Room { labels: label_offset + widest, heading: heading / 2.0 }
+  names = name_widths.get(quantity.name) else 0.0
+  Room { labels: label_offset + widest, heading: heading / 2.0, names }
 }
 
 // One of the winning arrangement's lines, before anything is drawn on it.

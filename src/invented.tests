@@ -54,6 +54,8 @@ fn Variable.text(self) -> Text {
     + if @power == 1.0 { "" } else { "^{@power}" }
 }
 
+pub data Named { quantity: Text, value: F64, name: Text }
+
 // The answer, y, raised to `answer_power`, is the product of the variables' terms, or else their
 // sum plus the constant.
 pub data Invented {
@@ -65,6 +67,7 @@ pub data Invented {
   example: Values? = none,
   tolerance: Margin? = none,
   paper: Text = "A5",
+  marks: List<Named> = [],
 }
 
 // Most of k's range is crowded into the last few millimeters of its scale.
@@ -117,6 +120,36 @@ pub fn invent_bent(seed: Int) -> Invented {
   if rng.chance(0.3) { invented.example = invented.draw_values(edit rng) }
   if rng.chance(0.3) { invented.ask_for_best_tolerance(is_percent: rng.chance(0.5)) }
   invented
+}
+
+const mark_names: List<Text> = ["Tris", "A & B", "20", "the small rotor", "<µ> 'é'", "two  spaces"]
+
+// Marks some of the scales, with values that are scattered, bunched, the same, or at the ends.
+pub fn Invented.add_marks(edit self, seed: Int) {
+  var rng = random.new(seed)
+  quantities = @variables.map(v => v.name) + ["y"]
+  for index, quantity in quantities {
+    if index != seed % quantities.size and rng.chance(0.6) { continue }
+
+    var values = List<F64>()
+    for number in 0..[1, 2, 4, 9][rng.below(4)] {
+      setting = if rng.chance(0.3) { @corners()[0] } else { @draw_values(edit rng) }
+      drawn = if quantity == "y" { @inner_answer(edit rng) } else { value_of(quantity, setting) }
+      last = values.last() else drawn
+      value = last + pick(edit rng, [0.0, 0.01, 0.05, 0.9]) * (drawn - last)
+      values.push(value)
+      name = "{mark_names[rng.below(mark_names.size)]} {number}"
+      @marks.push(Named { quantity, value, name })
+    }
+  }
+
+  rng.shuffle(edit @marks)
+}
+
+// It's between two answers, so that rounding can't take it off the scale.
+fn Invented.inner_answer(self, edit rng: random.Rng) -> F64 {
+  answers = List.filled_by(2, _ => @answer(@draw_values(edit rng)) else panic("it has an answer"))
+  0.99 * answers[0] + 0.01 * answers[1]
 }
 
 fn pick(edit rng: random.Rng, choices: [F64]) -> F64 { choices[rng.below(choices.size)] }
@@ -210,6 +243,10 @@ pub fn Invented.text(self) -> Text {
 
   if @tolerance is some(margin) {
     lines.push("tolerance: {margin.amount}{if margin.is_percent { "%" } else { "" }}")
+  }
+
+  for mark in @marks {
+    lines.push("mark {mark.quantity}: {mark.value}, {mark.name}")
   }
 
   lines.join("\n")

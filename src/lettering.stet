@@ -9,6 +9,7 @@ pub table Style | size: F64 | is_bold: Bool {
   name          | 3.8       | true
   unit          | 2.8       | false
   label         | 2.6       | false
+  mark          | 2.6       | false
   body          | 3.0       | false
   strong        | 3.0       | true
 }

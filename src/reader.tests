@@ -276,3 +276,59 @@ pub fn Example.last_place(self) -> F64 {
   (digits, exponent) = @answer.decimal_digits() else panic("it's finite")
   F64.from_decimal(1, if digits.abs() < 10 { exponent - 1 } else { exponent })
 }
+
+// A mark as it's drawn. The leader starts at the middle of the pointer's base.
+pub data Callout { name: Text, scale: Text, tip: Point, leader: List<Point> }
+
+// Follows the line from each name to a pointer, and finds the scale that its tip is on.
+pub fn callouts(picture: Str) -> List<Callout> {
+  pointers = sections(picture, "<polygon", "/>").map(points_of)
+  leaders = sections(picture, "<polyline", "/>").map(points_of)
+  names = sections(picture, `<text class="mark"`, "</text>")
+  expect pointers.size == names.size and leaders.size == names.size
+
+  names.map(element => {
+    start = Point { x: attribute(element, "x"), y: attribute(element, "y") - 0.9 }
+    [leader] = leaders.filter(each => each[each.size - 1].distance_to(start) < 2.5)
+      else panic("just one line ends by a name")
+    [tip, upper, lower] = pointers.min_by(each => base_of(each).distance_to(leader[0]))
+      else panic("a pointer is a triangle")
+    expect base_of([tip, upper, lower]).distance_to(leader[0]) < 0.011 and lower.y - upper.y > 1.0
+
+    // The name runs away from its pointer.
+    expect element.contains(`"start"`) == (start.x > tip.x)
+    Callout { name: unescaped(content(element)), scale: scale_at(picture, tip, upper), tip, leader }
+  })
+}
+
+fn base_of(triangle: [Point]) -> Point {
+  Point { x: triangle[1].x, y: (triangle[1].y + triangle[2].y) / 2.0 }
+}
+
+// Of back-to-back scales, it's the one whose ticks are on the pointer's side.
+fn scale_at(picture: Str, tip: Point, base: Point) -> Text {
+  groups = scale_groups(picture).filter(group => attribute(tick_elements(group)[0], "x1") == tip.x)
+  [group] = groups.filter(each => {
+    groups.size == 1 or (attribute(tick_elements(each)[0], "x2") > tip.x) == (base.x > tip.x)
+  }) else panic("a tip is on one scale")
+
+  line_of(group, "name").name
+}
+
+fn points_of(element: Str) -> List<Point> {
+  sections(element, ` points="`, `"`)[0].words().map(pair => {
+    (x, some(y)) = pair.cut(',') else panic("{pair}")
+    Point { x: printed_number(x), y: printed_number(y) }
+  })
+}
+
+fn Point.distance_to(self, other: Point) -> F64 { (@x - other.x).hypot(@y - other.y) }
+
+pub fn unescaped(text: Str) -> Text {
+  var plain = text.replace("&#39;", "'")
+  for (entity, letter) in [("&quot;", "\""), ("&lt;", "<"), ("&gt;", ">"), ("&amp;", "&")] {
+    plain = plain.replace(entity, letter)
+  }
+
+  plain
+}

@@ -5,9 +5,9 @@
 import ./arrangement { Demand, line_count }
 import ./trials { Trials }
 
-// What a line needs beside it, in millimeters: for its labels, and for half of its heading. Labels
-// are on the left, except on the rightmost line.
-pub data Room { labels: F64, heading: F64 }
+// What a line needs beside it, in millimeters: for its labels, for half of its heading, and for the
+// names of its marks. Labels are on the left, except on the rightmost line, and names are opposite.
+pub data Room { labels: F64, heading: F64, names: F64 = 0.0 }
 
 pub data Space { width: F64, inputs: List<Room>, answer: Room }
 
@@ -102,9 +102,10 @@ fn Layout.positions(self, space: Space) -> List<F64>? {
   for column, line in @sequence {
     room = @room_of(line, space)
     with_labels = max(room.labels, room.heading)
+    with_names = max(room.names, room.heading)
     is_last = column == @sequence.size - 1
-    xs[line] = edge + clearance + if is_last { room.heading } else { with_labels }
-    edge = xs[line] + if is_last { with_labels } else { room.heading }
+    xs[line] = edge + clearance + if is_last { with_names } else { with_labels }
+    edge = xs[line] + if is_last { with_labels } else { with_names }
   }
 
   spare = space.width - edge

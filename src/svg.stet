@@ -5,6 +5,7 @@ import ./chart { Chart, Mark, Scale, TurningLine, label_offset }
 import ./lettering { Style, font_family }
 import ./numbers
 import ./paragraph { Row, height_of }
+import ./pointers { Pointer, Pointers }
 import ./ruler { Point, Stroke }
 import ./ticks { Rank, label_gap }
 
@@ -12,6 +13,8 @@ const ink = "#111"
 const faint_ink = "#666"
 const answer_ink = "#0b4a8f"
 const example_ink = "#d1491f"
+
+const pointer_width = 1.3
 
 table tick_length(rank: Rank) -> F64 {
   :minor  => 1.2
@@ -31,7 +34,7 @@ pub fn draw(made: Card) -> Text {
     <g class="chart" transform="translate({margin} {mm(made.chart_top)})">
     <g class="example" stroke="{example_ink}" fill="{example_ink}" stroke-width="0.22">
     {made.example.strokes.map(draw_stroke)}</g>
-    {draw_lines(made.chart)}</g>
+    {draw_lines(made.chart, made.pointers)}</g>
     {divider(footer_top - 1.5, width)}
     <g class="footer">{draw_rows(made.footer, footer_top)}</g>
     </svg>
@@ -95,20 +98,20 @@ fn draw_rows(rows: [Row], top: F64) -> List<Html> {
   parts
 }
 
-fn draw_lines(drawn: Chart) -> List<Html> {
+fn draw_lines(drawn: Chart, placed: [Pointers]) -> List<Html> {
   var parts = List<Html>()
   for index, line in drawn.turning_lines { parts.push(draw_turning_line(line, index + 1)) }
 
   // Back-to-back scales have their headings side by side.
   shared_top = if drawn.scales is [left, right] {
-    some(min(top_of(left), top_of(right)))
+    some(min(top_of(left, placed[0]), top_of(right, placed[1])))
   } else {
     none
   }
 
   for index, scale in drawn.scales {
     color = if index == drawn.scales.size - 1 { answer_ink } else { ink }
-    parts.push(draw_scale(scale, color, shared_top))
+    parts.push(draw_scale(scale, placed[index], color, shared_top))
   }
 
   parts
@@ -126,7 +129,7 @@ fn draw_turning_line(line: TurningLine, number: Int) -> Html {
     """
 }
 
-fn draw_scale(scale: Scale, color: Str, shared_top: F64?) -> Html {
+fn draw_scale(scale: Scale, placed: Pointers, color: Str, shared_top: F64?) -> Html {
   (first, last) = (scale.marks[0].y, scale.marks[scale.marks.size - 1].y)
   outward = if scale.faces_right { 1.0 } else { -1.0 }
   anchor: Anchor = if scale.faces_right { :start } else { :end }
@@ -148,21 +151,42 @@ fn draw_scale(scale: Scale, color: Str, shared_top: F64?) -> Html {
   heading = if shared_top is some(top) {
     draw_heading(scale, Point { x: scale.x + outward * 2.0, y: top }, anchor)
   } else {
-    draw_heading(scale, Point { x: scale.x, y: top_of(scale) }, :middle)
+    draw_heading(scale, Point { x: scale.x, y: top_of(scale, placed) }, :middle)
   }
 
+  marks = placed.items.map(pointer => draw_pointer(pointer, placed.are_on_right, color))
   """
     <g class="scale" fill="{color}">
     {heading}<g stroke="{color}" stroke-width="0.3" stroke-linecap="square">{segment(Point { x: scale.x, y: first }, Point { x: scale.x, y: last })}</g>
     <g stroke="{color}" stroke-width="0.16">
     {strokes}</g>
-    {labels}</g>
+    {labels}{marks}</g>
 
     """
 }
 
-fn top_of(scale: Scale) -> F64 {
-  label_heights(scale.marks).min() else panic("a scale has ends")
+// The name is in italics, so that it isn't taken for a label, and it keeps all of its spaces.
+fn draw_pointer(pointer: Pointer, is_on_right: Bool, color: Str) -> Html {
+  base = pointer.leader[0]
+  corners = [-0.5, 0.5].map(side => Point { ..base, y: base.y + side * pointer_width })
+  anchor: Anchor = if is_on_right { :start } else { :end }
+  at = Point { ..pointer.name_at, y: baseline(pointer.name_at.y, :mark) }
+  """
+    <polygon class="pointer" points="{coordinates([pointer.tip] + corners)}"/>
+    <polyline class="leader" points="{coordinates(pointer.leader)}" fill="none" stroke="{color}" stroke-width="0.13"/>
+    <text class="mark" x="{mm(at.x)}" y="{mm(at.y)}" font-size="{Style.mark.size}" font-style="italic" text-anchor="{anchor.name}" xml:space="preserve">{pointer.name}</text>
+
+    """
+}
+
+fn coordinates(points: [Point]) -> Text {
+  points.map(point => "{mm(point.x)},{mm(point.y)}").join(" ")
+}
+
+// The heading stands above this.
+fn top_of(scale: Scale, placed: Pointers) -> F64 {
+  leaders = placed.items.flat_map(pointer => pointer.leader.map(point => point.y))
+  (label_heights(scale.marks) + leaders).min() else panic("a scale has ends")
 }
 
 // A label is level with its tick. But an end's label is moved outward if it's too close to the next

@@ -3,7 +3,7 @@
 import random
 import ./axis { Range }
 import ./description
-import ./invented { Bend, Invented, Variable, crowded, invent, picture_of }
+import ./invented { Bend, Invented, Named, Variable, crowded, invent, picture_of }
 import ./problem
 import ./samples
 import ./ticks
@@ -49,6 +49,7 @@ fn expect_reliable(described: Invented) {
   expect_error_as_printed(described, sheet)
   expect_error_at_each_setting(described, sheet)
   expect_error_of_possible_answers(described, sheet)
+  expect_marks_as_described(described, sheet, picture)
   expect_legible(picture)
   expect_countable(picture)
 }
@@ -537,7 +538,7 @@ fn most_misjudged(described: Invented, sheet: Sheet, scale: Line, way: F64) -> M
   Misjudgment { ..worst, mm: moved[moved.size - 1] }
 }
 
-data Frame { text: Text, left: F64, right: F64, top: F64, bottom: F64 }
+data Frame { text: Text, left: F64, right: F64, top: F64, bottom: F64, is_mark: Bool = false }
 
 fn Frame.meets(self, other: Frame) -> Bool {
   @left <= other.right and other.left <= @right and @top <= other.bottom and other.top <= @bottom
@@ -546,7 +547,7 @@ fn Frame.meets(self, other: Frame) -> Bool {
 fn frames(part: Str, origin: (F64, F64)) -> List<Frame> {
   sections(part, "<text", "</text>").map(element => {
     style = Style.from_name(sections(element, `class="`, `"`)[0]) else panic("no style")
-    width = style.width_of(content(element).replace("&#39;", "'"))
+    width = style.width_of(reader.unescaped(content(element)))
     before = if element.contains(`"end"`) {
       width
     } else if element.contains(`"middle"`) {
@@ -562,6 +563,7 @@ fn frames(part: Str, origin: (F64, F64)) -> List<Frame> {
       right: left + width,
       top: base - 0.75 * style.size,
       bottom: base + 0.2 * style.size,
+      is_mark: style is :mark,
     }
   })
 }
@@ -591,6 +593,58 @@ fn expect_legible(picture: Str) {
     expect a.left > 3.0 and a.top > 3.0 and a.right < size[2] - 3.0 and a.bottom < size[3] - 3.0
     expect all[..index].filter(b => a.meets(b)).map(b => "{a.text} meets {b.text}") == []
   }
+
+  expect_marks_clear(picture, frames(middle, (0.0, 0.0)))
+}
+
+// No name lies across a line of the chart. No leader runs through text, or crosses another.
+fn expect_marks_clear(picture: Str, texts: [Frame]) {
+  found = reader.callouts(picture)
+  if found.is_empty() { return }
+
+  sheet = Sheet.new(picture)
+  for name in texts.filter(text => text.is_mark) {
+    for line in sheet.scales + sheet.crossings {
+      expect line.x < name.left - 2.9 or line.x > name.right + 2.9
+    }
+  }
+
+  // Digits stop at their baseline.
+  inked = texts.map(text => Frame { ..text, bottom: text.bottom - 0.2 * Style.label.size })
+  for index, callout in found {
+    for (x, y) in points_along(callout.leader) {
+      dot = Frame { text: "", left: x - 0.1, right: x + 0.1, top: y - 0.1, bottom: y + 0.1 }
+      expect inked.filter(text => text.meets(dot)).map(text => "{callout.name} meets {text.text}")
+        == []
+    }
+
+    for other in found[..index] {
+      if other.scale == callout.scale { expect_apart(callout.leader, other.leader) }
+    }
+  }
+}
+
+// Every part of a leader is at most 60° from level.
+fn points_along(leader: [reader.Point]) -> List<(F64, F64)> {
+  var points = List<(F64, F64)>()
+  for index in 1..leader.size {
+    (from, to) = (leader[index - 1], leader[index])
+    expect (to.y - from.y).abs() <= 1.73 * (to.x - from.x).abs()
+    for step in 0..=10 {
+      along = F64(step) / 10.0
+      points.push((from.x + along * (to.x - from.x), from.y + along * (to.y - from.y)))
+    }
+  }
+
+  points
+}
+
+// Two leaders bend at the same distances from their scale, and only their starts may be together.
+fn expect_apart(a: [reader.Point], b: [reader.Point]) {
+  expect a.map(point => point.x) == b.map(point => point.x)
+  way = if a[a.size - 1].y > b[b.size - 1].y { 1.0 } else { -1.0 }
+  expect way * (a[0].y - b[0].y) >= 0.0
+  for index in 1..a.size { expect way * (a[index].y - b[index].y) >= 0.5 }
 }
 
 // A person finds a tick's value by counting from a label, so the step can only change at a label.
@@ -745,4 +799,118 @@ test "a sum with a logarithm in it has an even scale for its answer" {
       rounding_mm,
     )
   }
+}
+
+// Each name leads to a pointer whose tip is where its value belongs on its own scale, and a ruler
+// that's laid through the tip gives the answer.
+fn expect_marks_as_described(described: Invented, sheet: Sheet, picture: Str) {
+  found = reader.callouts(picture)
+  expect found.size == described.marks.size
+
+  var rng = random.new(6)
+  for mark in described.marks {
+    [callout] = found.filter(each => each.scale == mark.quantity and each.name == mark.name)
+      else panic("{mark.name} is on its scale once")
+    scale = sheet.scales.first_where(each => each.name == mark.quantity) else panic("no scale")
+    expect callout.tip.y.is_near(true_height(described, scale, mark.value), 1.5 * rounding_mm)
+    expect scale.reaches(callout.tip.y)
+
+    tolerance = sheet.margin("Tolerance")
+    place = sheet.settings.find_where(each => each.name == mark.quantity) else {
+      expect scale.value_at(callout.tip.y).is_near(mark.value, tolerance.around(mark.value))
+      continue
+    }
+
+    var values = described.draw_values(edit rng)
+    values[mark.quantity] = mark.value
+    answer = described.answer(values) else continue
+    var heights = sheet.judge(values)
+    heights[place] = callout.tip.y
+    crossed = sheet.cross(heights)[sheet.crossings.size - 1]
+    expect sheet.answer().value_at(crossed).is_near(answer, tolerance.around(answer))
+  }
+}
+
+test "the usual values are named on their scales" {
+  (text, wanted) = each<(Text, List<(Text, Text, F64)>)>(
+    (
+      "{samples.plain_buffer}\nmark pKa: 7.2, phosphate\nmark pKa: 4.76, acetate\nmark pKa: 9.24, borate\n",
+      [("acetate", "pKa", 4.76), ("borate", "pKa", 9.24), ("phosphate", "pKa", 7.2)],
+    ),
+    (
+      "formula: k25 = k / (1 + 0.02 * (T - 25))\nk: 50 to 2000 µS/cm\nT: 5 to 40 °C\nk25: µS/cm\nmark T: 37, body\nmark k25: 447, standard\ntolerance: 6%\n",
+      [("body", "T", 37.0), ("standard", "k25", 447.0)],
+    ),
+    (
+      "mark mark: 4.25, A & B\nformula: y = mark + b\nmark: 1 to 7\nb: 0 to 5\n",
+      [("A & B", "mark", 4.25)],
+    ),
+  )
+  picture = picture_of(text)
+  expect_legible(picture)
+
+  found = reader.callouts(picture).sorted_by(callout => callout.name[..])
+  expect found.size == wanted.size
+  for index, (name, quantity, value) in wanted {
+    scale =
+      Sheet.new(picture).scales.first_where(each => each.name == quantity) else panic("{quantity}")
+    expect found[index].name == name and found[index].scale == quantity
+    expect found[index].tip.y.is_near(scale.height_of(value), 0.05)
+  }
+}
+
+test "a reader can rely on the marks of any description" {
+  set_time_limit(120s)
+  seed = each(0..60)
+  var described = if seed % 3 == 0 { invented.invent_bent(seed) } else { invent(seed + 30) }
+  if described.variables.size == 1 { return }
+
+  // The names need room, and that changes the tolerance that the card can hold.
+  described.paper = ["A4", "300 x 120 mm"][if described.variables.size > 3 { 1 } else { seed % 2 }]
+  described.tolerance = none
+  described.add_marks(seed)
+  expect_reliable(described)
+}
+
+// There's a mark at each of these values.
+fn with_marks(described: Invented, quantity: Str, values: [F64], name: Str = "name") -> Invented {
+  marks = List.filled_by(values.size, k => Named { quantity, value: values[k], name: "{name}{k}" })
+  Invented { ..described, marks: described.marks + marks }
+}
+
+fn sum_to(highs: [F64]) -> Invented {
+  Invented {
+    variables: List.filled_by(highs.size, index => Variable {
+      name: ["a", "b", "c"][index],
+      coefficient: 1.0,
+      power: 1.0,
+      low: 0.0,
+      high: highs[index],
+    }),
+  }
+}
+
+test "names that are bunched at an end, or on a very short scale, are moved apart" {
+  high = each(10.0, 1.0, 1e-4)
+  (start, step) = each((0.0, 0.0), (0.0, 0.002), (1.0, -0.002), (0.5, 0.01))
+  values = List.filled_by(12, index => high * (start + step * F64(index)))
+  expect_reliable(with_marks(sum_to([10.0, high]), "b", values))
+}
+
+test "the longest names are printed whole, beside any scale" {
+  (quantity, high) = each(("a", 10.0), ("b", 4.0), ("y", 14.0))
+  (name, paper) = each(("W".repeat(23), "A5"), ("small swinging rotor no", "A6"))
+  plain = Invented { ..sum_to([10.0, 4.0]), paper }
+  expect_reliable(with_marks(plain, quantity, [0.0, high], name))
+}
+
+test "a mark's name can't break the picture" {
+  picture = picture_of("{samples.plain_sum}\nmark a: 1, </text><b>\u{1}\"")
+  expect picture.contains("&lt;/text&gt;&lt;b&gt;") and not picture.contains("\u{1}")
+}
+
+test "the order of the marks' lines doesn't change the card" {
+  described = with_marks(sum_to([10.0, 4.0]), "a", [3.0, 3.0, 1.0, 3.01])
+  expect Invented { ..described, marks: described.marks.reversed() }.picture()
+    == described.picture()
 }
