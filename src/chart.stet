@@ -7,7 +7,7 @@ import ./lettering { Style }
 import ./numbers
 import ./problem { refuse }
 import ./search { Room, Space }
-import ./ticks { Tick }
+import ./ticks { Tick, label_gap }
 import ./trials { Trials }
 
 // A label starts this far from its scale's line.
@@ -41,6 +41,25 @@ pub fn Scale.runs_one_way(self) -> Bool {
   }
 
   true
+}
+
+// A label is level with its tick. But an end's label is moved outward if it's too close to the next
+// one, and its tick slants to meet it.
+pub fn label_heights(marks: [Mark]) -> List<F64> {
+  var heights = marks.map(mark => mark.y)
+  (first, last) = (heights[0], heights[heights.size - 1])
+  gap = label_gap.copysign(last - first)
+  inner = marks[1..marks.size - 1].filter(mark => mark.tick.is_labeled).map(mark => mark.y)
+  if inner.first() is some(second) and inner.last() is some(next_to_last) {
+    if (second - first).abs() < label_gap { heights[0] = second - gap }
+    if (last - next_to_last).abs() < label_gap { heights[heights.size - 1] = next_to_last + gap }
+  } else if (last - first).abs() < label_gap {
+    middle = (first + last) / 2.0
+    heights[0] = middle - gap / 2.0
+    heights[heights.size - 1] = middle + gap / 2.0
+  }
+
+  heights
 }
 
 pub data TurningLine { x: F64, top: F64, bottom: F64 }

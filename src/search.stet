@@ -7,6 +7,7 @@ import ./trials { Trials }
 
 // What a line needs beside it, in millimeters: for its labels, for half of its heading, and for the
 // names of its marks. Labels are on the left, except on the rightmost line, and names are opposite.
+// On back-to-back scales, names are beyond the labels.
 pub data Room { labels: F64, heading: F64, names: F64 = 0.0 }
 
 pub data Space { width: F64, inputs: List<Room>, answer: Room }
@@ -31,8 +32,13 @@ pub fn search(demand: Demand, space: Space) -> Trials {
   count = demand.input_shares.size
   if count == 1 {
     widest = [space.inputs[0], space.answer].map(room => max(room.labels, 2.0 * room.heading))
-    if widest.all(width => width + clearance <= space.width / 2.0) {
-      _ = trials.try_out(demand, [0], [as_printed(space.width / 2.0)])
+
+    // The line is in the middle, or as near it as the names allow.
+    left = max(widest[0] + clearance, space.inputs[0].names)
+    right = max(widest[1] + clearance, space.answer.names)
+    if widest.all(width => width + clearance <= space.width / 2.0) and left + right <= space.width {
+      x = max(left, min(space.width / 2.0, space.width - right))
+      _ = trials.try_out(demand, [0], [as_printed(x)])
     }
 
     return trials

@@ -1,13 +1,13 @@
 // Draws a card as an SVG picture, whose units are millimeters.
 import markup
 import ./card { Card, margin }
-import ./chart { Chart, Mark, Scale, TurningLine, label_offset }
+import ./chart { Chart, Scale, TurningLine, label_heights, label_offset }
 import ./lettering { Style, font_family }
 import ./numbers
 import ./paragraph { Row, height_of }
 import ./pointers { Pointer, Pointers }
 import ./ruler { Point, Stroke }
-import ./ticks { Rank, label_gap }
+import ./ticks { Rank }
 
 const ink = "#111"
 const faint_ink = "#666"
@@ -137,13 +137,14 @@ fn draw_scale(scale: Scale, placed: Pointers, color: Str, shared_top: F64?) -> H
   var strokes = List<Html>(), labels = List<Html>()
   label_ys = label_heights(scale.marks)
   for index, mark in scale.marks {
-    tip = Point { x: scale.x + outward * tick_length(mark.tick.rank), y: label_ys[index] }
+    shift = if mark.tick.is_labeled { placed.label_shift } else { 0.0 }
+    tip = Point { x: scale.x + outward * (tick_length(mark.tick.rank) + shift), y: label_ys[index] }
     strokes.push("""
       <line data-value="{mark.tick.value}" x1="{mm(scale.x)}" y1="{mm(mark.y)}" x2="{mm(tip.x)}" y2="{mm(tip.y)}"/>
 
       """)
     if mark.tick.is_labeled {
-      at = Point { x: scale.x + outward * label_offset, y: baseline(tip.y, :label) }
+      at = Point { x: scale.x + outward * (label_offset + shift), y: baseline(tip.y, :label) }
       labels.push(letter("{numbers.show(mark.tick.value)}", :label, at, anchor))
     }
   }
@@ -187,25 +188,6 @@ fn coordinates(points: [Point]) -> Text {
 fn top_of(scale: Scale, placed: Pointers) -> F64 {
   leaders = placed.items.flat_map(pointer => pointer.leader.map(point => point.y))
   (label_heights(scale.marks) + leaders).min() else panic("a scale has ends")
-}
-
-// A label is level with its tick. But an end's label is moved outward if it's too close to the next
-// one, and its tick slants to meet it.
-fn label_heights(marks: [Mark]) -> List<F64> {
-  var heights = marks.map(mark => mark.y)
-  (first, last) = (heights[0], heights[heights.size - 1])
-  gap = label_gap.copysign(last - first)
-  inner = marks[1..marks.size - 1].filter(mark => mark.tick.is_labeled).map(mark => mark.y)
-  if inner.first() is some(second) and inner.last() is some(next_to_last) {
-    if (second - first).abs() < label_gap { heights[0] = second - gap }
-    if (last - next_to_last).abs() < label_gap { heights[heights.size - 1] = next_to_last + gap }
-  } else if (last - first).abs() < label_gap {
-    middle = (first + last) / 2.0
-    heights[0] = middle - gap / 2.0
-    heights[heights.size - 1] = middle + gap / 2.0
-  }
-
-  heights
 }
 
 fn draw_heading(scale: Scale, top: Point, anchor: Anchor) -> Html {

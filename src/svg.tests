@@ -2,6 +2,7 @@
 // arithmetic of their own.
 import random
 import ./axis { Range }
+import ./chart { Mark }
 import ./description
 import ./invented { Bend, Invented, Named, Variable, crowded, invent, picture_of }
 import ./problem
@@ -863,7 +864,6 @@ test "a reader can rely on the marks of any description" {
   set_time_limit(120s)
   seed = each(0..60)
   var described = if seed % 3 == 0 { invented.invent_bent(seed) } else { invent(seed + 30) }
-  if described.variables.size == 1 { return }
 
   // The names need room, and that changes the tolerance that the card can hold.
   described.paper = ["A4", "300 x 120 mm"][if described.variables.size > 3 { 1 } else { seed % 2 }]
@@ -913,4 +913,22 @@ test "the order of the marks' lines doesn't change the card" {
   described = with_marks(sum_to([10.0, 4.0]), "a", [3.0, 3.0, 1.0, 3.01])
   expect Invented { ..described, marks: described.marks.reversed() }.picture()
     == described.picture()
+}
+
+test "on back-to-back scales, leaders pass between the labels, however those are crowded" {
+  (is_product, power) = each((false, 1.0), (true, 1.0), (true, -1.0))
+  a = Variable { name: "a", coefficient: 1.0, power, low: 1.0, high: 1000.0 }
+  plain = Invented { is_product, variables: [a], constant: if is_product { 0.0 } else { 7.0 } }
+  (start, step) = each((1.0, 0.0), (100.0, 0.0), (1000.0, -9.0), (100.0, 100.0), (2.0, 0.1))
+  values = List.filled_by(each(1, 2, 10), index => start + step * F64(index))
+  answers = values.map(value => value.pow(power) + plain.constant)
+  expect_reliable(with_marks(with_marks(plain, "a", values), "y", answers))
+}
+
+test "back-to-back scales move off center to make room for a long name" {
+  quantity = each("a", "y")
+  plain = Invented { ..sum_to([100.0]), paper: "70 x 180" }
+  described = with_marks(plain, quantity, [37.0], "normal body temperature")
+  expect_reliable(described)
+  expect (Sheet.new(described.picture()).answer().x > 28.0) == (quantity == "a")
 }
