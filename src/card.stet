@@ -64,6 +64,9 @@ pub fn make(description: Description) -> Card {
     not (result.accuracy.tolerance.amount < result.accuracy.attainable.amount)
   }
 
+  // Every mark of a scale's quantity has its pointer on that scale.
+  claim if succeeds { pointers.show_every_mark(result.chart, result.pointers) }
+
   // The text and the dashed lines are those of this chart, and of the same example.
   claim if succeeds {
     identical(

@@ -37,14 +37,40 @@ data Bend { offset: F64, heights: List<F64> }
 
 // Returns the pointers of each scale, on a chart of this height.
 pub fn place(drawn: Chart, height: F64) -> List<Pointers> {
+  claim if succeeds { show_every_mark(drawn, result) }
+
   var placed = List<Pointers>()
-  for scale in drawn.scales { placed.push(place_on(scale, drawn.scales.size == 2, height)) }
+  for index, scale in drawn.scales {
+    invariant placed.size == index
+      and every k in 0..index { show_marks_of(drawn.scales[k], placed[k]) }
+
+    placed.push(place_on(scale, drawn.scales.size == 2, height))
+  }
+
   placed
+}
+
+pub spec fn show_every_mark(drawn: Chart, placed: [Pointers]) -> Bool {
+  placed.size == drawn.scales.size
+    and every index, scale in drawn.scales { show_marks_of(scale, placed[index]) }
+}
+
+// Each mark has one pointer, with its name. The tip is on the scale's line, at the height where a
+// ruler is set exactly to its value.
+spec fn show_marks_of(scale: Scale, placed: Pointers) -> Bool {
+  placed.items.size == scale.quantity.named_values.size
+    and every index, mark in scale.quantity.named_values {
+      placed.items[index].name == mark.name
+        and identical(placed.items[index].tip.x, scale.x)
+        and identical(placed.items[index].tip.y, ruler.exact_height(scale, mark.value))
+    }
 }
 
 // They're on the side that has no ticks. Back-to-back scales have no such side, so there they're
 // among their own scale's ticks, and the leaders pass between its labels.
 fn place_on(scale: Scale, is_back_to_back: Bool, height: F64) -> Pointers {
+  claim if succeeds { show_marks_of(scale, result) }
+
   marks = scale.quantity.named_values
   if marks.is_empty() { return Pointers {} }
 
