@@ -932,3 +932,29 @@ test "back-to-back scales move off center to make room for a long name" {
   expect_reliable(described)
   expect (Sheet.new(described.picture()).answer().x > 28.0) == (quantity == "a")
 }
+
+test "marks on an extreme formula or a small card are all legible, or there's a reason" {
+  set_time_limit(120s)
+  var made = 0
+  for seed in 0..600 {
+    var text = invented.extreme(seed) + "\ncard: {["A5", "A6", "90 x 100", "200 x 90"][seed % 4]}"
+    formula = description.parse(text).formula catch problem.Problem(_) { continue }
+    for quantity in formula.inputs + [formula.answer] {
+      range = quantity.axis.range
+      for index, value in [range.low, range.high, range.at(0.5), quantity.axis.value_along(0.98)] {
+        text += "\nmark {quantity.name}: {value}, {"n".repeat(index + 1)}"
+      }
+    }
+
+    picture = picture_of(text) catch problem.Problem(refusal) {
+      expect not ["sample line", "off the scale"].any(words => refusal.message.contains(words))
+      continue
+    }
+
+    expect reader.callouts(picture).size == 4 * (formula.inputs.size + 1)
+    expect_legible(picture)
+    made += 1
+  }
+
+  expect made >= 60
+}

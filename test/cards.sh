@@ -38,3 +38,18 @@ END
 check_card parts.txt 6 2
 echo 'card: 2000 x 2000' >> parts.txt
 check_card parts.txt 6
+
+# The largest card holds over 600 names on each scale.
+check_marks() {
+  names=$(grep -c '<text class="mark"' card.svg)
+  [ "$names" = "$1" ] || { echo "expected $1 names, but got $names"; exit 1; }
+}
+
+for quantity in a b c d; do
+  awk -v q=$quantity 'BEGIN { for (i = 0; i < 600; i++) print "mark " q ": " 5 + i / 20 ", number " i }'
+done >> parts.txt
+check_card parts.txt 6
+check_marks 2400
+
+check_card "$examples/buffer.txt" 4
+check_marks 4
