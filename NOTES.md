@@ -80,6 +80,7 @@
   in how an accent is encoded, but not if they differ in case. Two names may share a value.
 - A pointer is a solid triangle on the side of the line that has no ticks, and a thin line joins it
   to its name. Names are level with their pointers, or else are moved apart, in the same order.
+- The example's dashed lines pass behind a name, and are hidden there.
 - On back-to-back scales, a pointer is among its own scale's ticks, and its line passes between the
   labels to a name beyond them. The labels move outward if many lines need the room, and the scales
   move off center if the names do.

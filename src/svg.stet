@@ -166,15 +166,19 @@ fn draw_scale(scale: Scale, placed: Pointers, color: Str, shared_top: F64?) -> H
     """
 }
 
-// The name is in italics, so that it isn't taken for a label, and it keeps all of its spaces.
+// The name is in italics, so that it isn't taken for a label, and it keeps all of its spaces. It
+// has a white ground, or else an example that uses its value would seem to strike it out.
 fn draw_pointer(pointer: Pointer, is_on_right: Bool, color: Str) -> Html {
   base = pointer.leader[0]
   corners = [-0.5, 0.5].map(side => Point { ..base, y: base.y + side * pointer_width })
   anchor: Anchor = if is_on_right { :start } else { :end }
   at = Point { ..pointer.name_at, y: baseline(pointer.name_at.y, :mark) }
+  (width, height) = (Style.mark.width_of(pointer.name), Style.mark.size)
+  ground = Point { x: if is_on_right { at.x } else { at.x - width }, y: at.y - 0.8 * height }
   """
     <polygon class="pointer" points="{coordinates([pointer.tip] + corners)}"/>
     <polyline class="leader" points="{coordinates(pointer.leader)}" fill="none" stroke="{color}" stroke-width="0.13"/>
+    <rect x="{mm(ground.x)}" y="{mm(ground.y)}" width="{mm(width)}" height="{height}" fill="#fff"/>
     <text class="mark" x="{mm(at.x)}" y="{mm(at.y)}" font-size="{Style.mark.size}" font-style="italic" text-anchor="{anchor.name}" xml:space="preserve">{pointer.name}</text>
 
     """

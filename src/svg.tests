@@ -958,3 +958,19 @@ test "marks on an extreme formula or a small card are all legible, or there's a 
 
   expect made >= 60
 }
+
+test "the example's line passes behind a name, whose ground covers nothing else" {
+  picture = picture_of("{samples.centrifuge}\nmark r: 10, the large rotor\nmark N: 3000, usual")
+  above_example = picture.cut_text(`<g class="scale"`).1 else panic("no scale")
+  expect not above_example.contains("stroke-dasharray")
+
+  names = frames(above_example, (0.0, 0.0)).filter(text => text.is_mark)
+  grounds = sections(above_example, "<rect", "/>")
+  expect names.size == 2 and grounds.size == 2
+  for index, ground in grounds {
+    (name, x, y) = (names[index], attribute(ground, "x"), attribute(ground, "y"))
+    expect x.is_near(name.left, 0.02) and (x + attribute(ground, "width")).is_near(name.right, 0.02)
+    expect y.is_near(name.top, 0.15)
+      and (y + attribute(ground, "height")).is_near(name.bottom, 0.02)
+  }
+}
