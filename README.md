@@ -18,6 +18,7 @@ can't be written.
     r: 5 to 20 cm, rotor radius
     N: 1000 to 15000 rpm, speed
     RCF: × g, relative force
+    mark r: 8.4, the small rotor
     example: r = 10, N = 3000
     tolerance: 12%
     card: A6
@@ -29,9 +30,19 @@ a comment. examples/ has more.
 |-|-|
 | `formula` | On the right, a product of parts such as `2 * a * sqrt(b) / (c + 273.15)`, or a sum of parts such as `a + 0.4 * (b - 20) - 3 * ln(c)`. It has one to five known quantities, and may use `pi`. On the left, the answer or a power of it, such as `1/R` or `c^2`. An answer that has a power or a root is positive, so a card never shows its negative values, such as a lens's virtual images. |
 | a quantity's name | `LOW to HIGH`, then a unit, then a comma and a description. The answer needs no range, and if it has one, its scale stops there. |
+| `mark` and a quantity's name | A value on that quantity's scale, then a comma and a name for it, as in `mark pKa: 4.76, acetate`. There may be several, anywhere in the description. |
 | `example` | A value for each known quantity. Without it, round values are chosen. |
 | `tolerance` | A percentage, or an amount in the answer's unit. No card is made unless it can hold this. Without it, the card states what it can hold. |
 | `card` | `A4`, `A5` (the default), `A6`, or a width and height such as `120 x 180 mm`. |
+
+### Marks
+
+A mark puts a pointer on a scale, the answer's too, with a name in place of the value. The value is
+a number between the scale's ends, or at one. The name is the rest of the line, has at most 24
+characters, and can't be on the same scale twice.
+
+Names take room: 3 mm of height each, and their width beside the scale. If they don't fit, the
+description is refused, and the reason asks for a taller or a wider card.
 
 ### Parts
 
@@ -108,6 +119,9 @@ ticks. All the figures are for a card that's printed at full size.
   step starts where the one before it crossed. Putting those steps into words is only tested.
 - A part that isn't a plain power gets a curve only after its whole range has passed the search for
   holes and turns. That the search finds them all is only tested.
+- Each mark that was read has one pointer, with its name, and there are no others. Its tip is on its
+  own scale's line, at the height that the example's lines would use for that value. That this is
+  the right height, and where the name goes, are only tested.
 - Nothing is saved until a card has passed its checks and been drawn, and no other card is drawn.
   What's in the SVG and the saved file is only tested.
 
@@ -146,6 +160,12 @@ No proof says that a good description gets a card. The tests do.
   - The sentence on where a card is good is there when it should be, and names the right two
     values. Its figures meet the same two tests, at settings that give those answers.
   - Rounding the ends of the answer's scale adds less than a fifth to the expected error.
+- Marks, on 60 more random cards that are read in the same way, and on cards where they're bunched,
+  share a value, are at an end, or are on a very short or a back-to-back scale.
+  - The line from each name leads to a pointer on the right scale, whose tip is within about
+    0.015 mm of its place. A ruler laid through it gives the answer within the tolerance.
+  - Those lines cross no text and none of each other, and no name lies across a scale or a turning
+    line.
 - That turning lines are blank, and that no text overlaps or leaves the card. Text widths are
   estimated for Helvetica or Arial, so a much wider font could break this.
 
