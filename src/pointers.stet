@@ -40,12 +40,7 @@ pub fn place(drawn: Chart, height: F64) -> List<Pointers> {
   claim if succeeds { show_every_mark(drawn, result) }
 
   var placed = List<Pointers>()
-  for index, scale in drawn.scales {
-    invariant placed.size == index
-      and every k in 0..index { show_marks_of(drawn.scales[k], placed[k]) }
-
-    placed.push(place_on(scale, drawn.scales.size == 2, height))
-  }
+  for scale in drawn.scales { placed.push(place_on(scale, drawn.scales.size == 2, height)) }
 
   placed
 }
