@@ -104,32 +104,32 @@ ticks. All the figures are for a card that's printed at full size.
 ## What's proved, checked and tested
 
 **Proved,** for every card that's made
-- The chart is the arrangement with the smallest error of all that the search tried for its space.
-  Its scales are in the winner's order, at its positions and magnifications, and its turning lines
-  are at its positions. The proof stops short of the ticks, and doesn't say that the errors are
-  worked out rightly.
-- The expected error that the card holds is the winner's, and any figures for where the card is good
-  come from that same error. Choosing those places, converting the error to the answer's unit, and
-  putting it into words, are only tested.
-- The instructions, the errors and the example's sentence and lines are all made from that chart,
-  and the example has the engineer's values if there are any.
-- If the engineer gives a tolerance, that's the one that the card holds and the sample lines are
-  checked against. No card has a tighter tolerance than the one worked out for it.
-- The ruler's steps take in every scale once, in the chart's order with the answer last, and each
-  step starts where the one before it crossed. Putting those steps into words is only tested.
-- A part that isn't a plain power gets a curve only after its whole range has passed the search for
-  holes and turns. That the search finds them all is only tested.
-- Each mark that was read has one pointer, with its name, and there are no others. Its tip is on its
-  own scale's line, at the height that the example's lines would use for that value. That this is
-  the right height, and where the name goes, are only tested.
+- Of the arrangements tried, the one with the smallest expected error wins. The scales are in its
+  order, and they and the turning lines stand where it puts them across the card. If the text or the
+  marks' names need more room, the search starts again, and only the last search counts.
+- The expected error on the card, and any figures for where the card is good, come from the winner's.
+- The instructions, the errors and the example are all made from that same chart.
+- If the engineer gives an example, the card uses its values. If the engineer gives a tolerance, the
+  card states it, and the sample lines are checked against it.
+- The ruler's steps use every scale once, with the answer last, and each step starts where the one
+  before it crossed.
+- Each mark on a quantity gets one pointer, with its name, and there are no other pointers. Its tip
+  is on that quantity's scale, where an example with the same value would be drawn.
+- A part that isn't a plain power gets a scale only after a search for holes and turns found none.
 - Nothing is saved until a card has passed its checks and been drawn, and no other card is drawn.
-  What's in the SVG and the saved file is only tested.
 
-No proof says that a good description gets a card. The tests do.
+The proofs start after the description has been read, and stop before the SVG is written. So it's
+only tested that every `mark` line reaches its quantity, and that the file shows what was laid out.
+These are only tested too:
+- that the errors are worked out rightly, and that they and the steps are worded rightly
+- that a pointer is at the right height, and that its name can be read
+- that the search for holes and turns finds them all
+- that a good description gets a card
 
 **Checked on every run,** which stops with no card if a check fails
 - Every quantity has exactly one scale, with at least two labels.
 - Each scale's ticks run one way, and no two share a place, unless it has only its ends.
+- The tolerance is no tighter than the one that the card was worked out to hold.
 - Lines through a grid of sample values, five for each quantity, hit the computed answer within the
   tolerance, wherever that answer is on its scale. They use only the positions of the ticks and
   lines, and the answers come from the formula as it was written.
