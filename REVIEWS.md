@@ -73,3 +73,82 @@ every number ten times as large, it gets a card that says "z ≈ 0".
   Sans's widths, it did on 5 of 455 cards.
 - **`1.8e-5^2` is printed as "1.8e-5²",** which a reader could take for 1.8e-25. The scales are for
   the formula as it was typed.
+
+## 2027-01-07, at 45050a7
+
+The code is the same as at the last review, so its three bugs are still open.
+
+### Tried
+- 4,000 random descriptions without marks, of which 2,946 made cards. They had very narrow, huge,
+  tiny and negative ranges, powers of the answer, answers with a range, and small cards.
+  - Each got the same card or refusal from the build before marks (90a7354), and the same card with
+    its lines shuffled.
+  - No reading missed the tolerance, at 150 settings a card. Measured in Chromium with Liberation
+    Sans, no text overlapped or left the card, the heading and the instructions included.
+  - Each card took back its own tolerance, its example, marks at its answer's ends, and the
+    tolerance that a refusal said it could hold.
+- 8,000 random parts. The 4,292 that made cards were computed to 50 digits at over 300 values each.
+  None had a hole or a turn, or missed its tolerance.
+- 20,000 cards for 15 everyday formulas, read by someone who knows only the labels, and counts ticks.
+- About 80 odd formulas, ranges and units, control characters in titles and units, hard links, and
+  Windows line ends. Nothing panicked. Only a part with 1,000 terms or more took over two seconds
+  (13 s, and 52 s for 5,000, on the largest card).
+
+### Bugs, worst first
+
+**1. A range that ends at `2 * pi` gets a card whose answers are off by a factor of π.**
+
+    formula: s = r * θ
+    r: 5 to 20 cm
+    θ: 0.5 to 2 * pi rad
+    s: cm
+    example: r = 10, θ = 1
+
+- Right: a refusal. NOTES.md says that a unit that looks like more of the range is refused, and
+  `2 * 3.14` and `2*pi` both are.
+- Seen: exit 0 and no message. The θ scale runs from 0.5 to 2, in units of "* pi rad". The card says
+  "r = 10 cm, θ = 1 * pi rad gives s ≈ 10 cm", where that arc is 31.4 cm. `2 π` and `2 * sqrt(3)` do
+  the same.
+
+**2. If the unit is spelled "percent", an error in percentage points is called "percent".**
+
+    formula: T = 100 * 10^-A
+    A: 0 to 2
+    T: percent
+    tolerance: 5
+
+- Right: "Tolerance ±5 percentage points", as with `T: %`. NOTES.md says that if the answer's unit is
+  percent, the card says that or "% of the reading". With `tolerance: 5%`, this card does say the
+  second.
+- Seen: "Tolerance ±5 percent", and "Expected reading error ±0.89 percent". At T = 10, a reader can
+  take the tolerance for ±0.5, where ±5 is meant. `per cent` does the same. A test in
+  src/accuracy.tests accepts this wording, so if it's wanted, it's NOTES.md that has to change.
+
+### For the owner to decide
+- **Counting ticks next to a scale's end can give a wrong answer, beyond the tolerance.** This
+  matters more than either bug. NOTES.md lets the step change onto an end, and README.md says that
+  working out the step isn't tested.
+
+      formula: y = a * (1 - exp(-t / 50))
+      a: 500 to 800
+      t: 15 to 400
+
+  The t scale has five ticks and no label between 100 and 400, so they count as 150, 200, 250, 300
+  and 350. They're really 120, 140, 160, 180 and 200, and the only hint is that the last is longer.
+  A reader who sets a = 700 and t = 200 by counting gets 657, where the answer is 687. That's 4.3%
+  off, on a card that says ±2.3 %. Likewise, for `V = a^3 - b^3` with `a: 5 to 40` and
+  `b: 5 to 6`, the ticks between 5 and 20 count in steps of 2.5, but are 10, 12, 14, 16 and 18. Of
+  the 20,000 cards, 1,553 had a stretch that counts in round steps, and wrongly. On 25, that alone
+  broke the tolerance.
+- **A taller card can be refused as too narrow.** Four of the 2,946 cards were, with 40 mm more
+  height and the same width. This one fits on A6, but not with `card: 105 x 188`:
+
+      formula: y = (m + 384000) * Vmax / exp(0.00011 * rho) * exp(0.059 * Δp)
+      m: 18000 to 50000 mm
+      Vmax: 0.17 to 0.27
+      rho: 900 to 19000
+      Δp: 28 to 62 mm
+      y: 83600 to 2900000 mPa·s
+
+- **Dividing twice hides a hole.** `y = a + 1 / (1 / T)` gets a card with `T: -1 to 2`, and an
+  example at T = 0. The answers are those of `a + T`, so nobody is misled.
