@@ -84,6 +84,26 @@ pub fn tick_elements(group: Str) -> List<Text> {
   sections(group, "<line data-", "/>").map(tick => " {tick}")
 }
 
+// The value of each tick to someone who has only the labels, and takes the ticks between two of
+// them as equal steps. A label belongs to the tick whose tip is nearest.
+pub fn counted_values(group: Str) -> List<F64> {
+  tips = tick_elements(group).map(tick => attribute(tick, "y2"))
+  var values = List<F64>()
+  for label in sections(group, `<text class="label"`, "</text>") {
+    (value, y) = (printed_number(content(label)), attribute(label, "y") - 0.9)
+    steps = (tips.find_min_by(tip => (tip - y).abs()) else panic("no ticks")) + 1 - values.size
+    last = values.last() else value
+    for step in 1..steps {
+      values.push(last + (value - last) * (F64(step) / F64(steps)))
+    }
+
+    values.push(value)
+  }
+
+  expect values.size == tips.size
+  values
+}
+
 fn line_of(group: Str, name_class: Str) -> Line {
   spine = " x1=" + sections(group, "<line x1=", "/>")[0]
   ends = (attribute(spine, "y1"), attribute(spine, "y2"))

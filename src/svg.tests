@@ -663,6 +663,30 @@ fn expect_countable(picture: Str) {
   }
 }
 
+test "the ticks beside a scale's end count as what they are" {
+  (text, setting, answer) = each<(Text, List<(Text, F64)>, F64)>(
+    (
+      "formula: y = a * (1 - exp(-t / 50))\na: 500 to 800\nt: 15 to 400",
+      [("a", 700.0), ("t", 200.0)],
+      687.18,
+    ),
+    ("formula: V = a^3 - b^3\na: 5 to 40\nb: 5 to 6", [("a", 10.0), ("b", 5.0)], 875.0),
+  )
+  picture = picture_of(text)
+  for group in reader.scale_groups(picture) {
+    counted = reader.counted_values(group)
+    for index, tick in reader.tick_elements(group) {
+      expect counted[index].is_near(attribute(tick, "value"), 1e-9)
+    }
+  }
+
+  // The tolerances are no wider than they have to be for someone who knows every tick.
+  sheet = Sheet.new(picture)
+  tolerance = sheet.margin("Tolerance")
+  expect tolerance.amount == if tolerance.is_percent { 2.3 } else { 590.0 }
+  expect sheet.obey(Map.of_pairs(setting)).is_near(answer, tolerance.around(answer))
+}
+
 test "awkward cards are still legible" {
   expect_legible(
     picture_of(
