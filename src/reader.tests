@@ -26,7 +26,8 @@ pub fn printed_number(text: Str) -> F64 {
 
 pub data Point { x: F64, y: F64 }
 
-// A scale or a turning line. Each tick is a value and a height, and the lowest value is first.
+// A scale or a turning line. Each tick is the value that it counts as and a height, and the lowest
+// value is first.
 pub data Line {
   name: Text,
   x: F64,
@@ -109,12 +110,13 @@ fn line_of(group: Str, name_class: Str) -> Line {
   ends = (attribute(spine, "y1"), attribute(spine, "y2"))
   ticks = tick_elements(group)
   expect ticks.all(tick => attribute(tick, "x1") == attribute(spine, "x2"))
+  values = counted_values(group)
   Line {
     name: content(sections(group, "<text class=\"{name_class}\"", "</text>")[0]),
     x: attribute(spine, "x1"),
     top: min(ends.0, ends.1),
     bottom: max(ends.0, ends.1),
-    ticks: ticks.map(tick => (attribute(tick, "value"), attribute(tick, "y1"))),
+    ticks: List.filled_by(ticks.size, index => (values[index], attribute(ticks[index], "y1"))),
     labels: sections(group, `<text class="label"`, "</text>")
       .map(label => printed_number(content(label))),
   }

@@ -648,17 +648,13 @@ fn expect_apart(a: [reader.Point], b: [reader.Point]) {
   for index in 1..a.size { expect way * (a[index].y - b[index].y) >= 0.5 }
 }
 
-// A person finds a tick's value by counting from a label, so the step can only change at a label.
-// The step onto an end is left out, since an end needn't be round.
+// A person finds a tick's value by counting between two labels, and that has to be its true one.
 fn expect_countable(picture: Str) {
   for group in reader.scale_groups(picture) {
     values = reader.tick_elements(group).map(tick => attribute(tick, "value"))
-    labels =
-      sections(group, `<text class="label"`, "</text>").map(label => printed_number(content(label)))
-    for index in 2..values.size - 2 {
-      if labels.has(values[index]) { continue }
-      step = values[index] - values[index - 1]
-      expect (values[index + 1] - values[index]).is_near(step, 1e-3 * step)
+    counted = reader.counted_values(group)
+    for index in 1..values.size {
+      expect counted[index].is_near(values[index], 1e-3 * (values[index] - values[index - 1]))
     }
   }
 }
@@ -673,12 +669,7 @@ test "the ticks beside a scale's end count as what they are" {
     ("formula: V = a^3 - b^3\na: 5 to 40\nb: 5 to 6", [("a", 10.0), ("b", 5.0)], 875.0),
   )
   picture = picture_of(text)
-  for group in reader.scale_groups(picture) {
-    counted = reader.counted_values(group)
-    for index, tick in reader.tick_elements(group) {
-      expect counted[index].is_near(attribute(tick, "value"), 1e-9)
-    }
-  }
+  expect_countable(picture)
 
   // The tolerances are no wider than they have to be for someone who knows every tick.
   sheet = Sheet.new(picture)

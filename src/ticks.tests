@@ -103,6 +103,16 @@ test "so they are on a part's scale, wherever it's crowded" (start: u8, width: u
   expect_readable(part_axis(text, low, low + F64(width / 4) + 1.0), F64(length) + 4.0)
 }
 
+test "and wherever the ends fall between round numbers" {
+  set_time_limit(120s)
+  (shape, low) = (each(Shape.all), each(1.0, 1.5, 4.0, 7.5, 9.9, 18.0, 33.0))
+  for high in [40.0, 45.0, 64.0, 105.0, 264.0, 400.0, 1000.0, 5400.0] {
+    for mm in [4.0, 7.0, 12.0, 21.0, 37.0, 85.0, 146.0] {
+      expect_readable(Axis { curve: shape.curve, range: Range { low, high } }, mm)
+    }
+  }
+}
+
 fn expect_readable(axis: Axis, mm: F64) {
   ticks = graduate(axis, mm)
   apart = mm / axis.levels().width()
@@ -121,7 +131,7 @@ fn expect_readable(axis: Axis, mm: F64) {
   labels = inner.filter(tick => tick.is_labeled).map(tick => axis.curve.level(tick.value) * apart)
   for i in 1..labels.size { expect (labels[i] - labels[i - 1]).abs() > 3.19 }
 
-  for i in 2..ticks.size - 2 {
+  for i in 1..ticks.size - 1 {
     if ticks[i].is_labeled { continue }
     step = ticks[i].value - ticks[i - 1].value
     expect (ticks[i + 1].value - ticks[i].value).is_near(step, step * 1e-6)
