@@ -7,7 +7,7 @@
 
 ## Rules that must always hold
 1. A ruler laid as the card says gives the answer of the formula as it was written, within the
-   tolerance on the card.
+   tolerance on the card. That's so for someone who has only the labels, and counts ticks.
 2. Every quantity has exactly one labeled scale, and turning lines are blank.
 3. The instructions name the scales in the order in which they're used.
 4. No arrangement that was tried has a smaller reading error than the one that's printed.
@@ -22,7 +22,9 @@
     gives the answer within the tolerance.
 12. Every mark in the description is on the card, and a reader can tell which pointer a name belongs
     to.
-13. A description without marks gets the same card as it did before there were marks.
+13. The ticks between two neighboring labels are equal steps, beside an end too.
+14. A description without marks gets the same card as it did before there were marks, except where
+    the other rules need it to change.
 
 ## Other rules
 - A formula with one known quantity needs no ruler: its two scales are back to back on one line.
@@ -65,8 +67,12 @@
   figure is for where the scales are hardest to read.
 - Where an uneven scale would have more than 7 mm between ticks, it gets another label, though none
   below 1e-100. Next to an end, the gap can be up to 1.6 mm more.
-- The step between ticks changes only at a label, or onto an end. If that label is close to an end,
-  the end's own label is moved outward, and its tick slants to meet it.
+- If the step onto an end differs from the others, the last tick before it is labeled. If that label
+  has no room, the ticks there are left out or respaced, or the next label moves inward, whichever
+  is roundest and loses at most a tenth more than the best. A lone tick halfway between an end and a
+  label needn't be round.
+- If a label is close to an end, the end's own label is moved outward, and its tick slants to meet
+  it.
 - An example between two ticks is drawn where its value belongs, and not in proportion.
 - An answer whose whole range is narrower than the tolerance that it could hold is refused.
 - Numbers use a decimal point, and a comma inside one is refused.

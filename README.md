@@ -150,7 +150,8 @@ These are only tested too:
   - A reader who obeys the instructions gets the answer within the tolerance. Where there's no
     answer, the ruler misses the scale, and the card warns of that.
   - The dashed lines pass through the values in the example's sentence, and end at its answer.
-  - The step between ticks changes only at a label or onto an end, so that they can be counted.
+  - The ticks between two labels are equal steps, beside an end too. The reader has only the labels,
+    and finds each tick's value by counting.
   - The expected error and the tolerance are what a shaky hand does on the printed lines at the
     worst setting, with the losses between ticks counted, and no looser but for rounding. The
     settings tried are every combination of the ranges' ends, those where the known quantities are
@@ -169,5 +170,4 @@ These are only tested too:
 - That turning lines are blank, and that no text overlaps or leaves the card. Text widths are
   estimated for Helvetica or Arial, so a much wider font could break this.
 
-**Not tested:** real hands on paper. The simulated reader also knows the value of every tick, where
-a person has to work out the step from the nearest labels.
+**Not tested:** real hands on paper.

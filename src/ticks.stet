@@ -1,8 +1,10 @@
 // Chooses the ticks on a scale, and which of them are labeled.
 //
 // Round numbers called *posts* are placed first, and get the labels. The gap between two posts is
-// then divided evenly, so that a reader can count the ticks that have no label.
+// then divided evenly, so that a reader can count the ticks that have no label. An end can fall
+// anywhere in a gap, so the ticks beside it are then mended to be even too.
 import ./axis { Axis, Range }
+import ./judging
 import ./numbers
 
 pub type Rank = minor | medium | major
@@ -23,36 +25,109 @@ const smallest_label = 1e-100
 // As a fraction of a scale's length.
 const max_even_bow = 0.1
 
+// Rounder ticks beside an end are worth this many times the loss from judging between them.
+const max_extra_loss = 1.1
+
 // A scale of some length.
 data Rule { axis: Axis, mm_per_level: F64 }
 
-// The ticks run from the lowest value to the highest, and both ends are labeled. An end's label may
-// have to be moved outward, to clear the next.
+// The ticks run from the lowest value to the highest, in equal steps from each label to the next.
+// Both ends are labeled. An end's label may have to be moved outward, to clear the next.
 pub fn graduate(axis: Axis, length: F64) -> List<Tick> {
   rule = Rule { axis, mm_per_level: length / axis.levels().width() }
   first_posts = if takes_even_steps(axis) { rule.enclosing_posts() } else { rule.one_digit_posts() }
 
-  var posts: List<F64> = [first_posts[0]]
-  for next in first_posts[1..] { rule.add_posts(edit posts, next) }
-
-  var inner = List<Tick>()
-  for index in 1..posts.size {
-    inner.append(rule.ticks_between(posts[index - 1], posts[index]))
-    inner.push(Tick { value: posts[index], rank: :major })
-  }
-
+  var inner = rule.divide(first_posts)
   inner.retain(tick => axis.range.has(tick.value) and rule.room_at(tick.value) >= tick_gap)
 
   // A post that's close to an end's label does without its own, if a reader can count to it.
-  var ticks: List<Tick> = [Tick { value: axis.range.low, rank: :major, is_labeled: true }]
+  var ticks: List<Tick> = [labeled(axis.range.low)]
   for index, tick in inner {
-    is_labeled = tick.rank is :major
+    is_labeled = tick.is_labeled
       and (rule.room_at(tick.value) >= label_gap or not is_in_even_run(inner, index))
     ticks.push(Tick { ..tick, is_labeled })
   }
 
-  ticks.push(Tick { value: axis.range.high, rank: :major, is_labeled: true })
+  ticks.push(labeled(axis.range.high))
+  rule.with_even_start(rule.with_even_start(ticks).reversed()).reversed()
+}
+
+fn labeled(value: F64) -> Tick { Tick { value, rank: :major, is_labeled: true } }
+
+// The ticks after the first of these rising posts, up to the last, with any more posts that fit.
+fn Rule.divide(self, first_posts: [F64]) -> List<Tick> {
+  var posts: List<F64> = [first_posts[0]]
+  for next in first_posts[1..] { @add_posts(edit posts, next) }
+
+  var ticks = List<Tick>()
+  for index in 1..posts.size {
+    ticks.append(@ticks_between(posts[index - 1], posts[index]))
+    ticks.push(labeled(posts[index]))
+  }
+
   ticks
+}
+
+// If the step from the end isn't that of the ticks after it, the first of them gets a label. Where
+// that has no room, the ticks are changed. They may be given from either end.
+fn Rule.with_even_start(self, take ticks: List<Tick>) -> List<Tick> {
+  if ticks[1].is_labeled or has_even_steps(ticks[..3]) { return ticks }
+
+  ticks[1] = labeled(ticks[1].value)
+  next = next_label(ticks, 1)
+  if next == ticks.size - 1 or @has_label_room(ticks[1], ticks[next]) { return ticks }
+
+  // The roundest choice is first.
+  plain = @redivided(ticks, 0, next)
+  choices = [plain, @with_start_halved(plain), @with_label_moved_on(ticks, next)]
+  losses = choices.map(choice => {
+    judging.errors(@axis.curve, choice.sorted_by(tick => tick.value)).magnitude()
+  })
+
+  least = losses.min() else panic("three choices")
+  choices[losses.find_where(loss => loss <= max_extra_loss * least) else panic("one is least")]
+}
+
+fn next_label(ticks: [Tick], index: Size) -> Size {
+  index
+    + 1
+    + (ticks[index + 1..].find_where(tick => tick.is_labeled) else panic("ends have labels"))
+}
+
+fn Rule.has_label_room(self, a: Tick, b: Tick) -> Bool { @distance(a.value, b.value) >= label_gap }
+
+// Replaces what's between two labeled ticks with even steps, if any fit.
+fn Rule.redivided(self, ticks: [Tick], from: Size, to: Size) -> List<Tick> {
+  stretch = Range.between(ticks[from].value, ticks[to].value)
+  var between = @divide([stretch.low, stretch.high])
+  between.truncate(between.size - 1)
+  if ticks[from].value > ticks[to].value { between.reverse() }
+  ticks[..=from] + between + ticks[to..]
+}
+
+// One tick halfway between two labels can be counted, even if it isn't round.
+fn Rule.with_start_halved(self, take ticks: List<Tick>) -> List<Tick> {
+  gap = Range.between(ticks[0].value, ticks[1].value)
+  middle = numbers.round(gap.at(0.5), numbers.decade(gap.magnitude()) - 14, :nearest)
+  if ticks[1].is_labeled and @has_room([gap.low, middle, gap.high], tick_gap) {
+    ticks.insert(1, Tick { value: middle, rank: :minor })
+  }
+
+  ticks
+}
+
+// Makes way for the first tick's label, by moving the crowded one to the nearest tick with room. If
+// there's none before the label after it, it's left out.
+fn Rule.with_label_moved_on(self, take ticks: List<Tick>, crowded: Size) -> List<Tick> {
+  after = next_label(ticks, crowded)
+  var to = crowded + 1
+  while to < after
+      and not (@has_label_room(ticks[1], ticks[to]) and @has_label_room(ticks[to], ticks[after])) {
+    to += 1
+  }
+
+  ticks[to] = labeled(ticks[to].value)
+  @redivided(ticks, 1, to)
 }
 
 // A part such as T + 273.15 in a product is nearly straight, and is easiest to read in even steps.
@@ -70,8 +145,13 @@ fn is_in_even_run(ticks: [Tick], index: Size) -> Bool {
   if ticks.size < 3 { return false }
 
   middle = index.clamp(1, ticks.size - 2)
-  step = ticks[middle].value - ticks[middle - 1].value
-  (ticks[middle + 1].value - ticks[middle].value).is_near(step, 0.01 * step)
+  has_even_steps(ticks[middle - 1..=middle + 1])
+}
+
+// Whether the second of three ticks is halfway, but for floating point.
+fn has_even_steps(ticks: [Tick]) -> Bool {
+  (first, middle, last) = (ticks[0].value, ticks[1].value, ticks[2].value)
+  (last - middle).is_near(middle - first, 4.0 * F64.epsilon() * max(first.abs(), last.abs()))
 }
 
 // The distance to the nearer end.
