@@ -105,8 +105,8 @@ ticks. All the figures are for a card that's printed at full size.
 
 **Proved,** for every card that's made
 - Of the arrangements tried, the one with the smallest expected error wins. The scales are in its
-  order, and they and the turning lines stand where it puts them across the card. If the text or the
-  marks' names need more room, the search starts again, and only the last search counts.
+  order, and they and the turning lines stand where it puts them across the card. If the text, the
+  labels or the marks' names need more room, the search starts again, and only the last one counts.
 - The expected error on the card, and any figures for where the card is good, come from the winner's.
 - The instructions, the errors and the example are all made from that same chart.
 - If the engineer gives an example, the card uses its values. If the engineer gives a tolerance, the

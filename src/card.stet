@@ -113,7 +113,8 @@ pub fn samples_hit(formula: Formula, drawn: Chart, stated: Accuracy) -> Bool {
 
 // The chart gets the height that the text leaves, but the text depends on the chart. So this starts
 // with the least text that there could be, and shortens the chart until both fit. The
-// marks' names depend on the chart too, so they start with no room, and get more until they fit.
+// marks' names depend on the chart too, so they start with no room, and get more until they fit, as
+// do any labels that are wider than usual.
 fn fit(description: Description) -> Card {
   formula = description.formula
   paper = description.paper
@@ -130,14 +131,16 @@ fn fit(description: Description) -> Card {
   chart_top = margin + height_of(header) + above_chart
 
   var footer_height = height_of(paragraph.wrap(wording.least_text(formula), width))
-  var name_widths = Map<Text, F64>()
+  var name_widths = Map<Text, F64>(), label_widths = Map<Text, F64>()
   loop {
     height = paper.height - margin - footer_height - below_chart - chart_top
     if height < min_chart_side {
       fail refuse("the text leaves no room for a chart, so use a taller card")
     }
 
-    drawn = chart.lay_out(formula, width, height, name_widths)
+    drawn = chart.lay_out(formula, width, height, name_widths, label_widths)
+    if drawn.widen_labels(edit label_widths, height) { continue }
+
     placed = pointers.place(drawn, height)
     if widen(edit name_widths, drawn, placed) { continue }
 

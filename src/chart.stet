@@ -74,12 +74,14 @@ pub data Chart {
 
 pub fn Chart.answer_scale(self) -> read Scale { @scales[@scales.size - 1] }
 
-// `name_widths` has the room to leave for marks, beside each quantity that has any.
+// `name_widths` has the room to leave for marks, beside each quantity that has any, and
+// `label_widths` has that for labels which turned out wider than usual.
 pub fn lay_out(
   formula: Formula,
   width: F64,
   height: F64,
   name_widths: Map<Text, F64> = Map(),
+  label_widths: Map<Text, F64> = Map(),
 ) -> Chart {
   claim if succeeds { has_one_scale_each(formula, result.scales) }
   claim if succeeds { shows_winner(formula, result) }
@@ -94,8 +96,8 @@ pub fn lay_out(
   demand = demand_of(formula, span, height)
   trials = search.search(demand, Space {
     width,
-    inputs: formula.inputs.map(input => room_for(input, height, name_widths)),
-    answer: room_for(formula.answer, height, name_widths),
+    inputs: formula.inputs.map(input => room_for(input, height, name_widths, label_widths)),
+    answer: room_for(formula.answer, height, name_widths, label_widths),
   })
 
   best = trials.best else {
@@ -209,15 +211,38 @@ fn demand_of(formula: Formula, span: F64, height: F64) -> Demand {
   }
 }
 
-// A scale has its longest labels when it's at full height.
-fn room_for(quantity: Quantity, height: F64, name_widths: Map<Text, F64>) -> Room {
-  var widest = 0.0
-  for tick in ticks.graduate(quantity.axis, height) {
-    if tick.is_labeled {
-      widest = max(widest, Style.label.width_of(numbers.show(tick.value)))
+// A scale nearly always has its longest labels when it's at full height.
+fn label_room(quantity: Quantity, height: F64, label_widths: Map<Text, F64>) -> F64 {
+  usual = widest_label(ticks.graduate(quantity.axis, height))
+  max(usual, label_widths.get(quantity.name) else 0.0)
+}
+
+fn widest_label(graduation: [Tick]) -> F64 {
+  labels = graduation.filter(tick => tick.is_labeled).map(tick => numbers.show(tick.value))
+  labels.map(label => Style.label.width_of(label)).max() else panic("the ends are labeled")
+}
+
+// Returns whether any scale's labels needed more room than they had.
+pub fn Chart.widen_labels(self, edit label_widths: Map<Text, F64>, height: F64) -> Bool {
+  var has_grown = false
+  for scale in @scales {
+    width = widest_label(scale.marks.map(mark => mark.tick))
+    if width > label_room(scale.quantity, height, label_widths) {
+      label_widths[scale.quantity.name] = width
+      has_grown = true
     }
   }
 
+  has_grown
+}
+
+fn room_for(
+  quantity: Quantity,
+  height: F64,
+  name_widths: Map<Text, F64>,
+  label_widths: Map<Text, F64>,
+) -> Room {
+  widest = label_room(quantity, height, label_widths)
   heading = max(Style.name.width_of(quantity.name), Style.unit.width_of(quantity.unit))
   names = name_widths.get(quantity.name) else 0.0
   Room { labels: label_offset + widest, heading: heading / 2.0, names }

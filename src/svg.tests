@@ -678,6 +678,22 @@ test "the ticks beside a scale's end count as what they are" {
   expect sheet.obey(Map.of_pairs(setting)).is_near(answer, tolerance.around(answer))
 }
 
+test "a label that only a short scale has keeps clear of the next line" {
+  (a, c, width) = each((14, 4, 86), (14, 5, 92), (22, 5, 106))
+  picture = picture_of(
+    "formula: y = a + b + c\na: 0 to {a}e8\nb: 9e6 to 8e7\nc: 0 to {c}e8\ncard: {width} x 148"
+  )
+
+  sheet = Sheet.new(picture)
+  for group in reader.scale_groups(picture) {
+    for label in frames(group, (0.0, 0.0)).filter(text => not ["a", "b", "c", "y"].has(text.text)) {
+      for line in sheet.scales + sheet.crossings {
+        expect line.x < label.left - 1.98 or line.x > label.right + 1.98
+      }
+    }
+  }
+}
+
 test "awkward cards are still legible" {
   expect_legible(
     picture_of(
