@@ -71,6 +71,13 @@ test "the rest of a number isn't taken for a unit" {
   expect refusal_of_line(line) != "accepted"
 }
 
+test "a range that ends at a multiple of pi or of a root isn't cut short" {
+  rest = each("* pi rad", "π", "* sqrt(3)")
+  expect refusal(
+    "formula: s = r * θ\nr: 5 to 20 cm\nθ: 0.5 to 2 {rest}\ns: cm\nexample: r = 10, θ = 1\n"
+  ).starts_with("line 3: '{rest}' looks like more of the range")
+}
+
 // Ways that people write a number, each with what they mean by it.
 fn spellings(digit: Int) -> List<(Text, F64)> {
   value = F64(digit)
