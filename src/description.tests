@@ -128,6 +128,46 @@ test "a unit can have numbers of its own, with or without a range" {
   expect read.formula.inputs[0].unit == unit and read.formula.answer.unit == unit
 }
 
+test "no constant after a range's end is taken for a unit, whatever joins it on" {
+  operator = each("", "*", "×", "x", "X", "·", "⋅", "/", "÷", "^", "**", "+", "-", "−", "* -")
+  gap = each("", " ", "\u{a0}")
+  for constant in [
+    "pi", "π", "pi/2", "π²", "sqrt(3)", "sqrt (3)", "sqrt 3", "√3", "√(.5)", "√π", "sqrt(1/2)",
+    "sqrt(10^3)", "sqrt(2 * pi)", "sqrt(2π)", "sqrt((1 + 2) / 4)", "sqrt(ln(2))", "ln(2)", "ln2",
+    "ln( 1.5e-3 )", "log(50)", "log10(2)", "exp(1)", "exp(-1)", "exp(−pi)", "sin(1)",
+  ] {
+    for unit in ["", " rad"] {
+      expect refusal_of_line("F: 1 to 2 {operator}{gap}{constant}{unit}, force")
+        .contains("looks like more of the range")
+    }
+  }
+}
+
+test "a unit that only resembles a constant is kept, with or without an operator or a range" {
+  operator = each("", "× ", "/ ")
+  for rest in [
+    "g", "min", "pints", "pixels", "pH", "epi", "πm", "(π rad)", "log(CFU/mL)", "log10(CFU/mL)",
+    "log10 CFU", "log2", "log units", "ln(1/s)", "log(10^9/L)", "log(%)", "sqrt(Hz)", "√Hz",
+    "Hp(10)", "logs (2)", "exp",
+  ] {
+    read = parse("formula: y = a\na: 1 to 2 {operator}{rest}\ny: {operator}{rest}")
+    expect read.formula.inputs[0].unit == operator + rest
+    expect read.formula.answer.unit == operator + rest
+  }
+}
+
+test "each of a product's quantities can have such a unit" {
+  text = """
+    formula: y = a * b * c * d
+    a: 100 to 2000 × g
+    b: 1 to 5 / min
+    c: 1 to 8 pints
+    d: 2 to 9 log(CFU/mL)
+    """
+  expect parse(text).formula.inputs.map(input => input.unit)
+    == ["× g", "/ min", "pints", "log(CFU/mL)"]
+}
+
 test "a quantity can't have the name of another kind of line" {
   name = each("title", "formula", "example", "tolerance", "card")
   equation = each("{name} = a * b", "b = a * {name}")
