@@ -79,6 +79,8 @@
 - A unit that looks like more of the range, as in `10 to 15 000 rpm` or `1 to 5 × 10^3 rpm`, is
   refused. `1/s` and `10^9/L` are units, and so is `(× 10^9/L)` in parentheses. The formula is
   always given the numbers on the scale, whatever their unit.
+- A function of a number counts as more of the range with or without parentheses, as in `√3`. That
+  goes for `cbrt`, `sin`, `cos`, `tan` and their inverses too. `log10` and `log(1/s)` are units.
 - A mark's value has no unit after it. A comma between two digits is inside a number, so a name that
   starts with a digit needs a space before it.
 - A mark on the answer goes by the ends of the printed scale, and not by the range that was given.

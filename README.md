@@ -35,6 +35,17 @@ a comment. examples/ has more.
 | `tolerance` | A percentage, or an amount in the answer's unit. No card is made unless it can hold this. Without it, the card states what it can hold. |
 | `card` | `A4`, `A5` (the default), `A6`, or a width and height such as `120 x 180 mm`. |
 
+### Units
+
+Each end of a range is a plain number, such as `6.28` or `1.5e4`. A unit that looks like more of the
+range is refused. That's one that starts, after any operator, with a number, with the word `pi` or
+`π`, or with a function of a number, as in `1 to 5 × 10^3 rpm`, `0.5 to 2 * pi rad` and
+`1 to 2 * sqrt(3)`.
+
+Anything else is a unit, such as `1/s`, `× g`, `/ min`, `pints`, `log(CFU/mL)` and `(π rad)`. A unit
+is only printed, and the formula gets the numbers on the scale. So `0.5 to 2 (π rad)` runs from 0.5
+to 2, and it's for the formula to multiply by `pi`.
+
 ### Marks
 
 A mark puts a pointer on a scale, the answer's too, with a name in place of the value. The value is

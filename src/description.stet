@@ -164,10 +164,19 @@ fn cut_at_comma(text: Str) -> (Str, Str) {
 
 // What can come before a number's first digit, and what can join more digits to a number.
 const signs = ".+-−–±~<>≤≥"
-const joiners = "{signs}×xX*·/^eE"
+const operators = "{signs}×xX*·⋅/÷^"
+const joiners = "{operators}eE"
 
-// As "000 rpm" and "× 10^3 rpm" do after 15.
+// A formula can't use them all, but an engineer might at the end of a range.
+const functions: List<Text> = [
+  "√", "sqrt", "cbrt", "ln", "log", "exp", "sin", "cos", "tan", "asin", "acos", "atan",
+]
+
+// As "000 rpm", "× 10^3 rpm" and "* pi rad" do after 15.
 fn continues_number(text: Str) -> Bool {
+  (_, operand) = unicode.split_prefix_where(text, c => c.is_space() or operators.contains("{c}"))
+  if starts_with_constant(operand) { return true }
+
   var input = scan.new(text)
   joiner = input.eat_chars_while(c => c.is_space() or joiners.contains("{c}"))
   if joiner.is_empty() {
@@ -186,6 +195,30 @@ fn starts_with_number(text: Str) -> Bool {
     [] => false
   }
 }
+
+// That's pi, or a function of a number, with or without parentheses.
+fn starts_with_constant(text: Str) -> Bool {
+  if is_pi(unicode.split_prefix_where(text, unicode.is_letter).0) { return true }
+
+  functions.any(function => {
+    after_name = text.strip_prefix(function) else return false
+
+    // The digits in log10 are its base.
+    rest = unicode.split_prefix_where(after_name, c => function == "log" and c.is_digit()).1
+    argument = unicode.trim(rest)
+    is_constant(argument.cut(if argument.starts_with("(") { ')' } else { ' ' }).0)
+  })
+}
+
+// Whether the text has a number in it, and no letters but those of arithmetic.
+fn is_constant(text: Str) -> Bool {
+  words =
+    unicode.split_where(text, c => not unicode.is_letter(c)).filter(word => not word.is_empty())
+  (text.chars.any(is_numeral) or words.any(is_pi))
+    and words.all(word => is_pi(word) or functions.has(word) or joiners.contains(word))
+}
+
+fn is_pi(word: Str) -> Bool { word is "pi" | "π" }
 
 fn is_numeral(c: Char) -> Bool { c is '0'..='9' | '¼'..='¾' | '⅐'..='⅞' }
 
