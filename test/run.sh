@@ -29,6 +29,14 @@ expect_text in 'formula'
 expect_exit 2 "$PROGRAM" -o in < in
 expect_text in 'formula:'
 
+# A pipe has a name, but it isn't that of the file that fills it.
+cp in kept
+cat in | expect_exit 2 "$PROGRAM" /dev/stdin -o in
+expect_text err 'description'
+cmp in kept
+cat in | expect_exit 2 "$PROGRAM" /dev/fd/3 -o in 3<&0 < /dev/null
+cmp in kept
+
 expect_exit 2 "$PROGRAM" missing
 expect_text err 'no such file or folder'
 
