@@ -49,9 +49,10 @@ test "whatever fails, the saved card is the old one or the new one" with scenari
   with_tool(() => check_all_or_nothing("rotor.txt -o old.svg"))
 }
 
-test "however a description is given, the file that holds it is never replaced" with scenarios {
+test "however a description is given, a file that holds its text is never replaced" with scenarios {
   with_tool(() => {
-    source = each("rotor.txt", "./rotor.txt", "")
+    write_file("copy.txt", rotor)
+    source = each("rotor.txt", "./rotor.txt", "copy.txt", "")
     expect run_command("{source} -o {each("rotor.txt", "./rotor.txt")}".trim(), input: rotor)
       == CommandResult {
         exit_code: 2,
@@ -65,7 +66,7 @@ test "however a description is given, the file that holds it is never replaced" 
 test "any other file is replaced, even one of the description's size" with scenarios {
   with_tool(() => {
     write_file("old.svg", "x".repeat(rotor.size))
-    expect run_command("-o old.svg", input: rotor) == CommandResult {}
+    expect run_command(each("-o old.svg", "rotor.txt -o old.svg"), input: rotor) == CommandResult {}
     expect read_file("old.svg") == run_command("rotor.txt").stdout
   })
 }
