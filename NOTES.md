@@ -23,7 +23,9 @@
 12. Every mark in the description is on the card, and a reader can tell which pointer a name belongs
     to.
 13. The ticks between two neighboring labels are equal steps, beside an end too.
-14. A description without marks gets the same card as it did before there were marks, except where
+14. A description is never lost to its own card. However it arrives, a file with the same text is
+    kept, and the command exits with 2.
+15. A description without marks gets the same card as it did before there were marks, except where
     the other rules need it to change.
 
 ## Other rules
@@ -99,5 +101,4 @@
   term's, and it varies by more than one part in 1e10. A formula nests at most 64 deep. One that
   loses its digits when it's computed as written, such as `(a^1e-14)^1e14`, is refused, and so is
   a part that does.
-- The card is never saved over its description. If that comes from standard input, the card isn't
-  saved over any file that holds the same text.
+- A file has the same text as a description if it's the same byte for byte.

@@ -9,7 +9,8 @@ the expected reading error and a tolerance.
 
 It reads standard input if no file is named, and prints the card if there's no `-o`. It exits with 1
 if the description is refused, 2 if it can't be read or the options are wrong, and 3 if the card
-can't be written.
+can't be written. A card is never saved over a file that has the same text as its description, and
+trying to exits with 2.
 
 ## Describing a card
 

@@ -33,9 +33,9 @@ fn read_description(options: Options) -> Text {
 
 fn would_replace(options: Options, input: [u8]) -> Bool {
   out = options.out else return false
-  if options.file is some(file) { return io.is_same_file(file.path(), out.path()) }
+  if options.file is some(file) and io.is_same_file(file.path(), out.path()) { return true }
 
-  // Standard input has no name to compare, so this goes by what the file holds.
+  // A pipe doesn't say which file filled it, so this also goes by what the file holds.
   io.stat(out.path()) is some(stat)
     and stat.kind is :file
     and stat.size == input.size
