@@ -78,6 +78,24 @@ test "an answer that has a power is positive, so a lens's virtual images get no 
     == "v has a power, so the formula has to make it positive"
 }
 
+test "ranges that end just at the answer's pole need a range for it" {
+  expect refusal("formula: 1/c = 1/R - 1/a - 1/b\nR: 1 to 10\na: 15 to 100\nb: 30 to 100")
+    == "some values give no positive c, so it needs a range of its own"
+}
+
+test "a scale whose lowest answer is exactly zero starts there, and takes a mark there" {
+  card = make(parse("formula: y = sqrt(0.49 - x^2)\nx: 0 to 0.7\nmark y: 0, rim"))
+  lowest = card.chart.answer_scale().marks[0]
+  expect lowest.tick.value == 0.0
+  expect card.pointers[1].items.map(pointer => (pointer.name, pointer.tip.y)) == [("rim", lowest.y)]
+}
+
+test "an example whose answer is exactly zero says so" {
+  ranges = "r: 0.1 to 1\nx: 0 to 1\ny: 0 to 1\nz: 0 to 1"
+  expect footer_of("formula: z^2 = r^2 - x^2 - y^2\n{ranges}\nexample: r = 0.5, x = 0.3, y = 0.4")
+    .contains("gives z ≈ 0.")
+}
+
 test "a card that's too small is refused" {
   expect refusal("{rotor}\ncard: 10 x 200") == "the card is too narrow for a chart"
   expect refusal("{rotor}\ncard: 45 x 200").ends_with("use a wider card")
