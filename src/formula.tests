@@ -170,3 +170,91 @@ test "a range that holds a solution is never called impossible" {
   ranges = [("a", side - 1.0, side + 1.0), ("b", 0.0, 1.0), ("y", y - 1.0, y + 1.0)]
   expect not refusal("{left} = a + b", ranges).contains("never gives")
 }
+
+// Each right side is exactly zero at these values of a, b and c, and at any multiple of them. It's
+// positive for a higher a, or for a lower b or c.
+const zeros: List<(Text, Int, Int, Int)> = [
+  ("a - b - c", 3, 1, 2),
+  ("a - (b + c)", 1003, 1000, 3),
+  ("a^2 - b^2 - c^2", 13, 5, 12),
+  ("a^3 - 3 * b^3 - 3 * c^3", 3, 1, 2),
+  ("-1/a + 1/b + 1/c", 10, 15, 30),
+  ("sqrt(a) - sqrt(b) - sqrt(c)", 18, 2, 8),
+  ("0.7 * a - b / 0.4 - 0.1 * c", 10, 1, 45),
+  ("ln(a) - 0.5 * ln(b * c)", 6, 4, 9),
+  ("log(a^2 / (b * c))", 6, 4, 9),
+]
+
+// A multiple of some number of up to five digits, and of any size, as a description would give it.
+fn times(whole: Int, digits: u16, size: i8) -> F64 {
+  F64.from_decimal(whole * (Int(digits) + 1), Int(size) / 6)
+}
+
+fn ranges_from(a: F64, b: F64, c: F64) -> List<(Str, F64, F64)> {
+  [("a", a, 2.0 * a), ("b", b / 2.0, b), ("c", c / 2.0, c)]
+}
+
+test "an answer that's exactly zero is zero, whatever the size of its numbers" (
+  digits: u16,
+  size: i8,
+) {
+  (right, a, b, c) = each(zeros)
+  corner = [a, b, c].map(whole => times(whole, digits, size))
+  ranges = ranges_from(corner[0], corner[1], corner[2])
+  for left in ["y", "-y", "y^2", "y^3"] {
+    formula = formula_of("{left} = {right}", ranges)
+    ends = formula.answer.axis.range
+    expect formula.answer_for(corner) == 0.0 and (ends.low == 0.0 or ends.high == 0.0)
+  }
+
+  expect refusal("1/y = {right}", ranges).ends_with("needs a range of its own")
+}
+
+test "an answer that only misses zero in the 11th digit of its numbers is kept" (
+  digits: u16,
+  size: i8,
+) {
+  (right, a, b, c) = each(zeros)
+  corner = [a, b, c].map(whole => times(whole, digits, size))
+  nudged = (1.0 + 1e-11) * corner[0]
+  ranges = ranges_from(nudged, corner[1], corner[2])
+  answer = formula_of("y = {right}", ranges).answer_for([nudged, corner[1], corner[2]])
+  expect answer is some(found) and found > 0.0
+  expect refusal("1/y = {right}", ranges) == "accepted"
+}
+
+test "a part that's exactly zero at an end of its range has a root, and can't divide" (
+  digits: u16,
+  size: i8,
+) {
+  offset = each(1, 1000)
+  [center, radius, square, end] = [
+    times(offset, digits, size),
+    times(3, digits, size),
+    F64.from_decimal(9 * (Int(digits) + 1).pow(2), 2 * (Int(size) / 6)),
+    times(offset + 3, digits, size),
+  ]
+  part = each("{square} - (a - {center})^2", "{center} + {radius} - a", "{radius} - (a - {center})")
+  ranges = [("a", center, end)]
+
+  root = formula_of("y = sqrt({part})", ranges)
+  expect root.answer.axis.range.low == 0.0 and root.answer_for([end]) == 0.0
+  expect root.inputs[0].axis.curve.level(end) == 0.0
+  expect refusal("y = 1 / ({part})", ranges).contains("has no value")
+  expect refusal("y = b * ({part})", ranges + [("b", 1.0, 2.0)]).contains("reaches zero")
+}
+
+test "an answer that's really tiny keeps its value" {
+  product = formula_of("y = a * b", [("a", 1e-9, 1e-8), ("b", 1e-9, 1e-8)])
+  expect product.answer.axis.range == Range { low: 1e-18, high: 1e-16 }
+
+  // It's added to a part that's exactly zero.
+  right = each("sqrt(0.49 - a^2)", "(0.7 - a)^3", "sqrt(7 - 10 * a)")
+  sum = formula_of("y = {right} + b", [("a", 0.0, 0.7), ("b", 1e-30, 1.0)])
+  expect sum.answer_for([0.7, 1e-30]) == 1e-30
+}
+
+test "a constant that's exactly zero gives its quantity no effect" {
+  expect refusal("y = a + b * {each("(0.3 - 0.1 - 0.2)", "ln(0.1 * 3 / 0.3)")}")
+    == "b has no effect in the formula"
+}

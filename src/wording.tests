@@ -43,6 +43,8 @@ test "an example whose terms cancel gives zero" {
   text = "formula: y = a - b - c\na: 0 to 1\nb: 0 to 1\nc: 0 to 1"
   expect plain(example(formula_of(text), chart_of(text), [0.3, 0.1, 0.2])).ends_with("y ≈ 0.")
   expect plain(example(formula_of(text), chart_of(text), [0.300001, 0.1, 0.2])).ends_with("10⁻⁶.")
+  expect plain(example(formula_of(text), chart_of(text), [3e-20, 1e-20, 2e-20])).ends_with("y ≈ 0.")
+  expect plain(example(formula_of(text), chart_of(text), [4e-20, 1e-20, 2e-20])).ends_with("10⁻²⁰.")
 }
 
 test "the errors say where they vary, and where the ruler can miss" {
