@@ -25,7 +25,9 @@
 13. The ticks between two neighboring labels are equal steps, beside an end too.
 14. A description is never lost to its own card. However it arrives, a file with the same text is
     kept, and the command exits with 2.
-15. A description without marks gets the same card as it did before there were marks, except where
+15. An answer that's exactly zero is treated as zero, whatever the size of the numbers that make it
+    up. One that's only tiny keeps its value.
+16. A description without marks gets the same card as it did before there were marks, except where
     the other rules need it to change.
 
 ## Other rules

@@ -89,6 +89,10 @@ a short one. That has two limits.
   `sqrt(0.01 - T^2)` has one at 0.1. Nor is a turn always seen in the last digit or two beside a
   root's zero.
 
+That goes for the answer too. `1/10 - 1/15 - 1/30` is zero, and so is a sum that cancels to about
+its 15th digit, however large or small its terms are. An answer that's only tiny, such as
+`1e-9 * 1e-9`, keeps its value.
+
 ## How the arrangement is chosen
 
 Every order of the quantities is tried, with every left-to-right sequence of the lines that fits and
@@ -154,6 +158,8 @@ These are only tested too:
 - Splitting a formula into parts, and finding where one has no value, turns back or reaches zero.
   The tests have turns as short as 1e-12, cubics whose turns are known, and 400 random expressions,
   of which each that passes is tried at 201 values.
+- That an exact zero is taken as zero, and one that misses in the 11th digit isn't, for sums, powers,
+  roots and logarithms of random numbers from 1e-21 to over 1e25.
 - That the search tries every order, and so does as well however the formula is written.
 - The SVG. A test reads 240 random cards from their text alone, and compares them with its own
   arithmetic. They have ranges of either sign and through zero, several sizes, and every optional

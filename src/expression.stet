@@ -3,6 +3,7 @@
 import math
 import scan
 import unicode
+import ./inexact { Inexact, written }
 import ./numbers
 import ./problem { refuse }
 
@@ -20,10 +21,10 @@ pub type Expression =
 
 pub type Function = ln | log | exp
 
-pub fn Function.of(self, value: F64) -> F64 {
+pub fn Function.of(self, value: Inexact) -> Inexact {
   match self {
     :ln => value.ln()
-    :log => value.log10()
+    :log => value.log()
     :exp => value.exp()
   }
 }
@@ -163,35 +164,38 @@ pub fn Expression.names(self) -> List<Text> {
   }
 }
 
+// What's lost in rounding, as 0.3 - 0.1 - 0.2 is, comes out as exactly zero.
 pub fn Expression.evaluate(self, values: Map<Text, F64>) -> F64 {
-  @compute(-F64.infinity(), name => values.get(name) else panic("every name has a value"))
+  @compute(-F64.infinity(), name => values.get(name) else panic("every name has a value")).value
 }
 
 // For values in ranges over which the expression is known to have a value. Then only rounding can
-// put a negative number under a root, as it does in sqrt(0.01 - T^2) at 0.1, so that counts as
-// zero.
+// put a negative number under a root, so that counts as zero.
 pub fn Expression.evaluate_charted(self, value_of: fn(Str) -> F64) -> F64 {
-  @compute(0.0, value_of)
+  @compute(0.0, value_of).value
 }
 
 // `floor` is the least that can be under a root.
-fn Expression.compute(self, floor: F64, value_of: fn(Str) -> F64) -> F64 {
+fn Expression.compute(self, floor: F64, value_of: fn(Str) -> F64) -> Inexact {
   match self {
-    :number(value, _) => value
-    :name(name) => value_of(name)
+    :number(value, _) => written(value)
+    :name(name) => written(value_of(name))
     :group(inner) => inner.compute(floor, value_of)
-    :square_root(inner) => max(inner.compute(floor, value_of), floor).sqrt()
+    :square_root(inner) => inner.compute(floor, value_of).sqrt(floor)
     :call(function, inner) => function.of(inner.compute(floor, value_of))
-    :negated(inner) => -inner.compute(floor, value_of)
-    :inverted(inner) => 1.0 / inner.compute(floor, value_of)
+    :negated(inner) => inner.compute(floor, value_of).negated()
+    :inverted(inner) => inner.compute(floor, value_of).inverted()
     :power(base, exponent) => {
-      (raised, power) = (base.compute(floor, value_of), exponent.compute(floor, value_of))
-      if power == power.round() { raised.pow(power) } else { max(raised, floor).pow(power) }
+      base.compute(floor, value_of).pow(exponent.compute(floor, value_of), floor)
     }
-    :sum(terms) => terms.sum(term => term.compute(floor, value_of))
+    :sum(terms) => {
+      var total = terms[0].compute(floor, value_of)
+      for term in terms[1..] { total = total.plus(term.compute(floor, value_of)) }
+      total.or_zero()
+    }
     :product(factors) => {
-      var result = 1.0
-      for factor in factors { result *= factor.compute(floor, value_of) }
+      var result = factors[0].compute(floor, value_of)
+      for factor in factors[1..] { result = result.times(factor.compute(floor, value_of)) }
       result
     }
   }

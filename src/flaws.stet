@@ -100,9 +100,18 @@ fn signs_of(expression: Expression, range: Range) -> List<Stretch> {
   size = samples(expression, range).map(value => value.magnitude()).max() else panic("three")
   survey(range, stretch => {
     value = enclose(expression, stretch).value()
-    if value.bounds.low > 0.0 { return Sign.positive }
-    if value.bounds.high < 0.0 { return Sign.negative }
-    if is_lost_in_rounding(value, stretch, size) { :zero } else { :unknown }
+    if value.bounds.least_magnitude() == 0.0 {
+      return if is_lost_in_rounding(value, stretch, size) { Sign.zero } else { Sign.unknown }
+    }
+
+    // Bounds take numbers as they are in binary, where 0.3 - (T - 100) isn't zero at 100.3.
+    zeros = [stretch.low, stretch.high].count(end => expression.evaluate_charted(_ => end) == 0.0)
+    if zeros == 0 {
+      return if value.bounds.low > 0.0 { :positive } else { :negative }
+    }
+
+    is_closest = zeros == 2 or survey.cut(stretch) is none
+    if is_closest and value.bounds.magnitude() < negligible * size { :zero } else { :unknown }
   })
 }
 

@@ -1,6 +1,7 @@
 // Multiplies an expression out into a sum of terms, each of which is a product of factors. What's
 // in one quantity and doesn't multiply out becomes a factor as it stands.
 import ./expression { Expression, Function }
+import ./inexact
 import ./problem { refuse }
 
 pub type Form =
@@ -138,7 +139,7 @@ fn split_logarithm(logarithm: Function, inner: Expression, typical: Map<Text, F6
     else fail refuse("a logarithm of several quantities has to be of their product or quotient")
 
   positive = term.with_sign_in_factor(typical)
-  constant(logarithm.of(positive.coefficient))
+  constant(logarithm.of(inexact.written(positive.coefficient)).value)
     + positive.factors.flat_map(factor => whole(:call(logarithm, factor.expression), :other))
 }
 

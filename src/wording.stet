@@ -67,9 +67,6 @@ fn to_readable_digits(formula: Formula, chart: Chart, answer: F64) -> F64 {
   level = axis.curve.level(answer)
   error =
     (axis.value_at(level + chart.hand_error) - axis.value_at(level - chart.hand_error)).abs() / 2.0
-
-  // Terms that cancel, such as 0.3 - 0.1 - 0.2, leave only noise.
-  if axis.range.has(0.0) and answer.abs() < 1e-6 * error { return 0.0 }
   numbers.round(answer, min(numbers.decade(error), numbers.decade(answer) - 1), :nearest)
 }
 
