@@ -4,6 +4,7 @@ import random
 import ./axis { Range }
 import ./chart { Mark }
 import ./description
+import ./font
 import ./invented { Bend, Invented, Named, Variable, crowded, invent, picture_of }
 import ./problem
 import ./samples
@@ -548,7 +549,8 @@ fn Frame.meets(self, other: Frame) -> Bool {
 fn frames(part: Str, origin: (F64, F64)) -> List<Frame> {
   sections(part, "<text", "</text>").map(element => {
     style = Style.from_name(sections(element, `class="`, `"`)[0]) else panic("no style")
-    width = style.width_of(reader.unescaped(content(element)))
+    text = reader.unescaped(content(element))
+    width = max(style.width_of(text), font.printed_width(text, style))
     before = if element.contains(`"end"`) {
       width
     } else if element.contains(`"middle"`) {
@@ -933,6 +935,14 @@ test "the longest names are printed whole, beside any scale" {
   (name, paper) = each(("W".repeat(23), "A5"), ("small swinging rotor no", "A6"))
   plain = Invented { ..sum_to([10.0, 4.0]), paper }
   expect_reliable(with_marks(plain, quantity, [0.0, high], name))
+}
+
+test "a name in wide letters covers no label, and stays on the paper" {
+  text = each(
+    "{samples.plain_buffer}\nmark pKa: 5, {"Æ".repeat(24)}",
+    "formula: F = 1.8 * C + 32\nC: -20 to 120 °C\nF: °F\ncard: A6\nmark C: 5, {"Ж".repeat(24)}",
+  )
+  expect_legible(picture_of(text))
 }
 
 test "a mark's name can't break the picture" {
