@@ -945,6 +945,16 @@ test "a name in wide letters covers no label, and stays on the paper" {
   expect_legible(picture_of(text))
 }
 
+test "so it is with wide letters in a title, a unit or a description" {
+  word = each("Æ", "Ю", "@", "т", "№", "—", "t", "r").repeat(12)
+  text = each(
+    "title: {word.repeat(40)}\ncard: 600 x 200\na: 0 to 10",
+    "a: 0 to 10 {word}\ny: {word}\ncard: A6",
+    "a: 0 to 10, {word.repeat(9)}",
+  )
+  expect_legible(picture_of("formula: y = a + b\nb: 0 to 10\n{text}"))
+}
+
 test "a mark's name can't break the picture" {
   picture = picture_of("{samples.plain_sum}\nmark a: 1, </text><b>\u{1}\"")
   expect picture.contains("&lt;/text&gt;&lt;b&gt;") and not picture.contains("\u{1}")
