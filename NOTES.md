@@ -11,7 +11,8 @@
 2. Every quantity has exactly one labeled scale, and turning lines are blank.
 3. The instructions name the scales in the order in which they're used.
 4. No arrangement that was tried has a smaller reading error than the one that's printed.
-5. The card can be read: no label covers another or falls off the edge.
+5. The card can be read: no label covers another or falls off the edge. Any text that Helvetica,
+   Arial or Liberation Sans can print fits, or is refused.
 6. A formula that can't be charted is refused with the reason, and no file is written or harmed.
 7. The expected error is the winning arrangement's, and doesn't understate what a hand that's off by
    0.2 mm does on the printed ticks, at any setting in the known quantities' ranges.

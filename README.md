@@ -186,6 +186,10 @@ These are only tested too:
   - Those lines cross no text and none of each other, and no name lies across a scale or a turning
     line.
 - That turning lines are blank, and that no text overlaps or leaves the card. Text widths are
-  estimated for Helvetica or Arial, so a much wider font could break this.
+  estimated for Helvetica, Arial and Liberation Sans, so a much wider font could break this. No
+  estimate is below the real width of any of the 668 characters in Liberation Sans 1.07, whether
+  regular, italic or bold.
 
-**Not tested:** real hands on paper.
+**Not tested:** real hands on paper, and the widths in Helvetica and Arial themselves. Characters
+that Liberation Sans 1.07 lacks get a generous guess. Accents that are stacked high on one letter
+get no extra height.
