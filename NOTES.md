@@ -1,9 +1,7 @@
 # Notes
 
 ## Open questions
-- What if the marks' names don't fit on the card? The ticket lists no such refusal, but every mark
-  has to be there, whole, and rule 5 has to hold. So it's refused, and the reason asks for a wider or
-  a taller card. Names aren't shrunk, turned or broken into rows.
+None.
 
 ## Rules that must always hold
 1. A ruler laid as the card says gives the answer of the formula as it was written, within the
@@ -64,8 +62,10 @@
 - The error at a value is the most that the answer changes there, up or down the scale, for the slip
   that gives the main figure. It's the same kind of margin, worded and rounded in the same way. The
   tolerance is one figure for the whole card.
-- If the answer's own unit is percent, the card says "% of the reading" or "percentage points".
-  `tolerance: 2%` is always the first, and `tolerance: 2` the second.
+- If the answer's unit has `%`, "percent" or "per cent" in it, a percentage is worded "% of the
+  reading". Only the unit `%` gets "percentage points" for an amount, and any other is printed as
+  it's written, as in "±5 percent". `tolerance: 2%` is always a percentage, and `tolerance: 2` an
+  amount.
 - Losses between ticks that push the answer the same way are added in full, as if one setting were
   at the worst place on every scale. Back-to-back scales add only those that face each other.
 - If judging between ticks adds more than a quarter to the expected error, the card says that the
@@ -97,6 +97,7 @@
 - On back-to-back scales, a pointer is among its own scale's ticks, and its line passes between the
   labels to a name beyond them. The labels move outward if many lines need the room, and the scales
   move off center if the names do.
+- Names that don't fit are refused, and aren't shrunk, turned or broken into rows.
 - Names take up width, so marks can change the arrangement, and with it the errors on the card.
 - A quantity can't be named title, formula, example, tolerance, card, pi or sqrt.
 - A card's side is at most 2000 mm, and the chart on it is at least 25 mm each way.

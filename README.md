@@ -117,6 +117,10 @@ R = 4 Ω."
 The *tolerance* that a card can hold is three times the hand's part, plus all the losses between
 ticks. All the figures are for a card that's printed at full size.
 
+If the answer is itself in percent, a figure that's a percentage says "% of the reading". One that's
+an amount says "percentage points" only if the unit is just `%`. Any other unit is printed as it's
+written, as in "±5 percent".
+
 ## What's proved, checked and tested
 
 **Proved,** for every card that's made

@@ -66,7 +66,7 @@ test "a percentage and an amount can't be taken for each other, whatever the ans
   // A bare percentage is only plain where the scale isn't in percent itself.
   expect relative == if ["", "g/L", "‰"].has(unit) { "±2 %" } else { "±2 % of the reading" }
   expect not relative.starts_with(amount) or unit == ""
-  expect amount == "±2 {unit}".trim() or amount == "±2 percentage points"
+  expect amount == if unit == "%" { "±2 percentage points" } else { "±2 {unit}".trim() }
 }
 
 fn spots(curve: Curve, labels: [F64], slip: F64, worst: Margin) -> List<(F64, F64)> {
