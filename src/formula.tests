@@ -144,12 +144,16 @@ const left_sides: List<Text> = [
   "y", "-2 * y", "1/y", "-1/y", "y^2", "y^3", "(-y)^3", "sqrt(y)", "sqrt(y^2)", "sqrt(y)^2",
 ]
 
+const right_sides: List<Text> = ["a - b", "a * b", "-a / b"]
+
 fn side_at(text: Str, a: F64, b: F64, y: F64) -> F64 {
+  require left_sides.has(text) or right_sides.has(text)  // No other names have values.
+
   parse_equation("y = {text}").right.evaluate(Map.of_pairs([("a", a), ("b", b), ("y", y)]))
 }
 
 test "every answer solves the equation as it's written, on both sides" {
-  (left, right) = (each(left_sides), each("a - b", "a * b", "-a / b"))
+  (left, right) = (each(left_sides), each(right_sides))
   ranges = [("a", 1.0, 4.0), ("b", 1.0, 4.0), ("y", -30.0, 30.0)]
   formula = formula_of("{left} = {right}", ranges) catch Problem(problem) {
     expect problem.message == "y has a power, so the formula has to make it positive"
