@@ -2,6 +2,8 @@
 import server/scenarios { CommandResult, check_all_or_nothing, read_file, run_command, write_file }
 import ./samples { rotor }
 
+const body_temperature_card: [u8] = embed "../test/body_temperature.svg"
+
 fn with_tool(scene: fn()) {
   scenarios.run(main, autostart: false, files: [("rotor.txt", rotor), ("old.svg", "old")], scene)
 }
@@ -111,5 +113,69 @@ test "a mark that can't be put on the card is refused, with the reason" with sce
     expect run_command("-o old.svg", input: "{samples.plain_buffer}\n{lines}\n")
       == CommandResult { exit_code: 1, stderr: "nomogram: {reason}\n" }
     expect read_file("old.svg") == "old"
+  })
+}
+
+test "a back-to-back card with a mark and an example is printed byte for byte" with scenarios {
+  input = """
+    formula: F = 1.8 * C + 32
+    C: 0 to 40 °C
+    F: °F
+    mark C: 37, body
+    example: C = 20
+    card: 100 x 100
+    """
+  with_tool(() => {
+    expect run_command("", input: input)
+      == CommandResult { stdout: body_temperature_card.utf8_lossy() }
+  })
+}
+
+test "a description with a comment and five known quantities is read from its file" with scenarios {
+  five = """
+    # Five known quantities, read from a named file.
+    formula: y = a * b * c / (d * e)
+    a: 1 to 3
+    b: 1 to 3
+    c: 1 to 3
+    d: 1 to 3
+    e: 1 to 3
+    card: A4
+    """
+  with_tool(() => {
+    write_file("five.txt", five)
+    expect run_command("five.txt -o card.svg") == CommandResult {}
+    expect read_file("card.svg") is some(card) and card.count(`<g class="scale"`) == 6
+  })
+}
+
+test "a description that's refused at any stage leaves no card behind" with scenarios {
+  six_ranges = "a: 1 to 2\nb: 1 to 2\nc: 1 to 2\nd: 1 to 2\ne: 1 to 2\nf: 1 to 2"
+  long_marks = ["a", "b", "y"].map(name => "mark {name}: 5, the small swinging rotor").join("\n")
+  (input, reason) = each(
+    (
+      "formula: c = (A - B) * D\nA: 0.1 to 2\nB: 0 to 0.05\nD: 1 to 100\n",
+      "mixes a sum with a product",
+    ),
+    ("formula: y = a * b * c * d * e * f\n{six_ranges}\n", "1 to 5 quantities"),
+    ("formula: y = a * (T - 20)\na: 1 to 10\nT: 0 to 40\n", "reaches zero"),
+    ("{samples.plain_sum}\ncard: A6\n{long_marks}\n", "wider card"),
+    ("{samples.fahrenheit}\ntolerance: 5%\n", "can be zero"),
+  )
+  with_tool(() => {
+    refused = run_command("-o card.svg", input: input)
+    expect refused.exit_code == 1 and refused.stdout == "" and refused.stderr.contains(reason)
+    expect read_file("card.svg") is none
+  })
+}
+
+test "a card that can't be written gives the reason, and leaves no card behind" with scenarios {
+  with_tool(() => {
+    failed =
+      run_command("-o nowhere/card.svg", input: "formula: y = a * b\na: 1 to 10\nb: 2 to 5\n")
+    expect failed.exit_code == 3
+      and failed.stdout == ""
+      and failed.stderr.contains("couldn't write")
+    expect read_file("nowhere/card.svg") is none
   })
 }
