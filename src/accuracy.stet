@@ -137,7 +137,7 @@ pub fn show(margin: Margin, unit: Str) -> Text {
 
 // The most that the level is off when a value is placed between two ticks in proportion.
 fn interpolation_error(scale: Scale) -> F64 {
-  judging.errors(scale.quantity.axis.curve, scale.marks.map(mark => mark.tick)).magnitude()
+  judging.errors(scale.quantity.axis.curve, scale.ticks.map(tick => tick.value)).magnitude()
 }
 
 fn margin_for(axis: Axis, slip: F64, is_percent: Bool) -> Margin {

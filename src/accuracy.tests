@@ -52,7 +52,7 @@ test "the samples notice a scale that's out of place by a little more than the t
   tolerance = assess(formula, chart, none).tolerance
   edit scale = chart.scales[each(0..4)]
   shift = 1.1 * tolerance.amount * scale.mm_per_level
-  for edit mark in scale.marks { mark.y += shift }
+  for edit tick in scale.ticks { tick.y += shift }
 
   expect not samples(formula).all(values => hits(formula, chart, tolerance, values))
 }

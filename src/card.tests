@@ -11,7 +11,7 @@ fn refusal(text: Str) -> Text {
 
 test "the chart takes the height that the text leaves" {
   card = make(parse("{each(rotor, five_factors)}\ntitle: {"Long title ".repeat(each(0, 12))}"))
-  lowest = card.chart.scales.flat_map(scale => scale.marks.map(mark => mark.y)).max() else 0.0
+  lowest = card.chart.scales.flat_map(scale => scale.ticks.map(tick => tick.y)).max() else 0.0
   footer_top = card.paper.height - margin - height_of(card.footer)
   expect (footer_top - card.chart_top - lowest).is_near(below_chart + 1.0, 1.01)
 }
@@ -85,8 +85,8 @@ test "ranges that end just at the answer's pole need a range for it" {
 
 test "a scale whose lowest answer is exactly zero starts there, and takes a mark there" {
   card = make(parse("formula: y = sqrt(0.49 - x^2)\nx: 0 to 0.7\nmark y: 0, rim"))
-  lowest = card.chart.answer_scale().marks[0]
-  expect lowest.tick.value == 0.0
+  lowest = card.chart.answer_scale().ticks[0]
+  expect lowest.value == 0.0
   expect card.pointers[1].items.map(pointer => (pointer.name, pointer.tip.y)) == [("rim", lowest.y)]
 }
 
@@ -133,7 +133,7 @@ test "the check on a card notices any line that's slightly out of place, whateve
     index => {
       edit scale = drawn.scales[index]
       shift = each(-0.07, 0.07) * scale.mm_per_level / answer_mm
-      for edit mark in scale.marks { mark.y += shift }
+      for edit tick in scale.ticks { tick.y += shift }
     }
   }
 

@@ -7,37 +7,37 @@ import ./lettering { Style }
 import ./numbers
 import ./problem { refuse }
 import ./search { Room, Space }
-import ./ticks { Tick, label_gap }
+import ./ticks { Rank, label_gap }
 import ./trials { Trials }
 
 // A label starts this far from its scale's line.
 pub const label_offset = 3.4
 
-// A tick in its place. The description's marks are its quantities' named values.
-pub data Mark { tick: Tick, y: F64 }
+// A tick at its height on a scale.
+pub data PlacedTick { value: F64, rank: Rank, is_labeled: Bool, y: F64 }
 
 pub data Scale {
   quantity: Quantity,
   x: F64,
   faces_right: Bool,
   mm_per_level: F64,
-  marks: List<Mark>,  // From the lowest value to the highest.
+  ticks: List<PlacedTick>,  // From the lowest value to the highest.
 }
 
 pub fn Scale.labels(self) -> List<F64> {
-  @marks.filter(mark => mark.tick.is_labeled).map(mark => mark.tick.value)
+  @ticks.filter(tick => tick.is_labeled).map(tick => tick.value)
 }
 
 // Whether each tick has a higher value than the last, and is further along. A scale that has only
 // its ends may be a point.
 pub fn Scale.runs_one_way(self) -> Bool {
-  if @marks.size <= 2 { return true }
+  if @ticks.size <= 2 { return true }
 
-  is_downward = @marks[0].y < @marks[1].y
-  for index in 1..@marks.size {
-    (last, next) = (@marks[index - 1], @marks[index])
+  is_downward = @ticks[0].y < @ticks[1].y
+  for index in 1..@ticks.size {
+    (last, next) = (@ticks[index - 1], @ticks[index])
     is_further = if is_downward { last.y < next.y } else { last.y > next.y }
-    if not (is_further and last.tick.value < next.tick.value) { return false }
+    if not (is_further and last.value < next.value) { return false }
   }
 
   true
@@ -45,11 +45,11 @@ pub fn Scale.runs_one_way(self) -> Bool {
 
 // A label is level with its tick. But an end's label is moved outward if it's too close to the next
 // one, and its tick slants to meet it.
-pub fn label_heights(marks: [Mark]) -> List<F64> {
-  var heights = marks.map(mark => mark.y)
+pub fn label_heights(ticks: [PlacedTick]) -> List<F64> {
+  var heights = ticks.map(tick => tick.y)
   (first, last) = (heights[0], heights[heights.size - 1])
   gap = label_gap.copysign(last - first)
-  inner = marks[1..marks.size - 1].filter(mark => mark.tick.is_labeled).map(mark => mark.y)
+  inner = ticks[1..ticks.size - 1].filter(tick => tick.is_labeled).map(tick => tick.y)
   if inner.first() is some(second) and inner.last() is some(next_to_last) {
     if (second - first).abs() < label_gap { heights[0] = second - gap }
     if (last - next_to_last).abs() < label_gap { heights[heights.size - 1] = next_to_last + gap }
@@ -191,7 +191,7 @@ pub fn has_one_scale_each(formula: Formula, scales: [Scale]) -> Bool {
   quantities = formula.inputs + [formula.answer]
   scales.size == quantities.size
     and quantities.all(each => scales.count(scale => scale.quantity.name == each.name) == 1)
-    and scales.all(scale => scale.marks.count(mark => mark.tick.is_labeled) >= 2)
+    and scales.all(scale => scale.ticks.count(tick => tick.is_labeled) >= 2)
 }
 
 fn middle_answer_level(formula: Formula) -> F64 {
@@ -213,20 +213,21 @@ fn demand_of(formula: Formula, span: F64, height: F64) -> Demand {
 
 // A scale nearly always has its longest labels when it's at full height.
 fn label_room(quantity: Quantity, height: F64, label_widths: Map<Text, F64>) -> F64 {
-  usual = widest_label(ticks.graduate(quantity.axis, height))
+  labeled = ticks.graduate(quantity.axis, height).filter(tick => tick.is_labeled)
+  usual = widest_label(labeled.map(tick => tick.value))
   max(usual, label_widths.get(quantity.name) else 0.0)
 }
 
-fn widest_label(graduation: [Tick]) -> F64 {
-  labels = graduation.filter(tick => tick.is_labeled).map(tick => numbers.show(tick.value))
-  labels.map(label => Style.label.width_of(label)).max() else panic("the ends are labeled")
+fn widest_label(values: [F64]) -> F64 {
+  values.map(value => Style.label.width_of(numbers.show(value))).max()
+    else panic("the ends are labeled")
 }
 
 // Returns whether any scale's labels needed more room than they had.
 pub fn Chart.widen_labels(self, edit label_widths: Map<Text, F64>, height: F64) -> Bool {
   var has_grown = false
   for scale in @scales {
-    width = widest_label(scale.marks.map(mark => mark.tick))
+    width = widest_label(scale.labels())
     if width > label_room(scale.quantity, height, label_widths) {
       label_widths[scale.quantity.name] = width
       has_grown = true
@@ -264,12 +265,14 @@ fn Line.scale(self, quantity: Quantity, ladder: Ladder, middle_level: F64) -> Sc
 
   axis = quantity.axis
   y_per_level = @upward * @mm_per_level
-  marks = ladder.graduation(@mm_per_share).map(tick => Mark {
-    tick,
+  ticks = ladder.graduation(@mm_per_share).map(tick => PlacedTick {
+    value: tick.value,
+    rank: tick.rank,
+    is_labeled: tick.is_labeled,
     y: (@middle_y + y_per_level * (axis.curve.level(tick.value) - middle_level)).round_to(2),
   })
 
-  Scale { quantity, x: @x, faces_right: @is_rightmost, mm_per_level: @mm_per_level, marks }
+  Scale { quantity, x: @x, faces_right: @is_rightmost, mm_per_level: @mm_per_level, ticks }
 }
 
 // It runs a little beyond the furthest crossing.

@@ -13,9 +13,9 @@ test "a longer formula has a turning line for each input after the second" {
 
 test "the scales fill the height and stay inside it, and the answer grows upward" {
   chart = lay_out(formula_of(each(fahrenheit, rotor, three_terms, five_factors)), 130.0, 120.0)
-  ys = chart.scales.flat_map(scale => scale.marks.map(mark => mark.y))
+  ys = chart.scales.flat_map(scale => scale.ticks.map(tick => tick.y))
   expect ys.all(y => 0.0 <= y <= 120.0) and ys.any(y => y == 0.0 or y == 120.0)
-  expect chart.answer_scale().marks[0].y > chart.answer_scale().marks[1].y
+  expect chart.answer_scale().ticks[0].y > chart.answer_scale().ticks[1].y
 }
 
 test "a lone input and its answer are back to back" {
@@ -29,19 +29,19 @@ test "the check on scales notices one that's missing, doubled or bare" {
   expect has_one_scale_each(formula, [a, b, c])
   expect not has_one_scale_each(formula, [a, c])
   expect not has_one_scale_each(formula, [a, a, c])
-  expect not has_one_scale_each(formula, [a, Scale { ..b, marks: [] }, c])
+  expect not has_one_scale_each(formula, [a, Scale { ..b, ticks: [] }, c])
 }
 
 test "the check on a scale notices ticks that double back or share a place" {
   var scale = copy lay_out(formula_of(five_factors), 130.0, 120.0).scales[each(0..6)]
   expect scale.runs_one_way()
 
-  at = each(1, 2, scale.marks.size - 1)
-  (last, next) = (scale.marks[at - 1], scale.marks[at])
-  scale.marks[at] = each(
-    Mark { ..next, y: last.y },
-    Mark { ..next, y: 2.0 * last.y - next.y },
-    Mark { ..next, tick: last.tick },
+  at = each(1, 2, scale.ticks.size - 1)
+  (last, next) = (scale.ticks[at - 1], scale.ticks[at])
+  scale.ticks[at] = each(
+    PlacedTick { ..next, y: last.y },
+    PlacedTick { ..next, y: 2.0 * last.y - next.y },
+    PlacedTick { ..last, y: next.y },
   )
   expect not scale.runs_one_way()
 }

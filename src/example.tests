@@ -8,7 +8,7 @@ test "the example is at labels, and every line of it slants" {
   values = formula.by_name(choose(formula, chart))
   for scale in chart.scales[..formula.inputs.size] {
     value = values.get(scale.quantity.name)
-    expect scale.marks.any(mark => mark.tick.is_labeled and mark.tick.value == value)
+    expect scale.ticks.any(tick => tick.is_labeled and tick.value == value)
   }
 
   expect ruler.follow(chart, values).strokes

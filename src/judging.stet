@@ -1,23 +1,23 @@
 // What's lost when a value is judged in proportion between two ticks, though the scale is uneven.
 import ./axis { Axis, Curve, Range }
-import ./ticks { Tick }
 
 pub const no_error = Range { low: 0.0, high: 0.0 }
 
 // The levels between two neighboring ticks, and how far too low and too high one is set there.
 pub data Gap { levels: Range, errors: Range }
 
-pub fn gaps(curve: Curve, graduation: [Tick]) -> List<Gap> {
-  List.filled_by(graduation.size - 1, index => {
-    values = Range { low: graduation[index].value, high: graduation[index + 1].value }
+pub fn gaps(curve: Curve, tick_values: [F64]) -> List<Gap> {
+  List.filled_by(tick_values.size - 1, index => {
+    values = Range { low: tick_values[index], high: tick_values[index + 1] }
     Gap { levels: Axis { curve, range: values }.levels(), errors: bows(curve, values) }
   })
 }
 
-// How far too low and too high the level is set, anywhere on a scale with these ticks.
-pub fn errors(curve: Curve, graduation: [Tick]) -> Range {
+// How far too low and too high the level is set, anywhere on a scale with ticks at these rising
+// values.
+pub fn errors(curve: Curve, tick_values: [F64]) -> Range {
   var found = no_error
-  for gap in gaps(curve, graduation) {
+  for gap in gaps(curve, tick_values) {
     found = found.including(gap.errors.low).including(gap.errors.high)
   }
 

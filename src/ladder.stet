@@ -36,7 +36,7 @@ pub fn Ladder.new(axis: Axis, span: F64, max_length: F64) -> Ladder {
 }
 
 fn rung_at(axis: Axis, span: F64, length: F64) -> Rung {
-  levels = judging.errors(axis.curve, ticks.graduate(axis, length))
+  levels = judging.errors(axis.curve, ticks.graduate(axis, length).map(tick => tick.value))
   Rung { length, errors: Range { low: levels.low / span, high: levels.high / span } }
 }
 
@@ -67,7 +67,7 @@ pub fn Ladder.error_across(self, answer: Ladder, constant: F64, mm_per_share: F6
 }
 
 fn Ladder.gaps(self, mm_per_share: F64) -> List<judging.Gap> {
-  judging.gaps(@axis.curve, @graduation(mm_per_share))
+  judging.gaps(@axis.curve, @graduation(mm_per_share).map(tick => tick.value))
 }
 
 fn Ladder.rung(self, mm_per_share: F64) -> Rung? {

@@ -7,7 +7,7 @@ test "a scale's ticks fit its length, and its error is that of those very ticks"
   ladder = Ladder.new(axis, span, 150.0)
   for length in [0.0, 0.01, 1.4, 1.7, 3.0, 7.5, 20.0, 64.0, 137.9, 138.1, 149.0, 150.0] {
     drawn = ladder.graduation(4.0 * length)
-    levels = judging.errors(curve, drawn)
+    levels = judging.errors(curve, drawn.map(tick => tick.value))
     expect ladder.judging_errors(4.0 * length)
       == Range { low: levels.low / span, high: levels.high / span }
 

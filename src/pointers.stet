@@ -112,8 +112,8 @@ fn Bend.slant_to(self, heights: [F64]) -> Bend {
 // sliver of each is kept, so that a leader goes around it by the nearer side.
 fn between_labels(scale: Scale, tips: [F64], height: F64) -> List<F64> {
   var labels = List<F64>()
-  for index, y in label_heights(scale.marks) {
-    if scale.marks[index].tick.is_labeled { labels.push(y) }
+  for index, y in label_heights(scale.ticks) {
+    if scale.ticks[index].is_labeled { labels.push(y) }
   }
 
   bounds = Range { low: squeeze(0.0, labels), high: squeeze(height, labels) }
@@ -129,7 +129,7 @@ fn squeeze(y: F64, labels: [F64]) -> F64 {
 
 // Moves heights apart, given in the order of their values, which may run up the card or down it.
 fn spread(scale: Scale, heights: [F64], gap: F64, bounds: Range) -> List<F64> {
-  way = if scale.marks[0].y <= scale.marks[scale.marks.size - 1].y { 1.0 } else { -1.0 }
+  way = if scale.ticks[0].y <= scale.ticks[scale.ticks.size - 1].y { 1.0 } else { -1.0 }
   apart = crowding.spread(
     heights.map(y => way * y),
     gap,

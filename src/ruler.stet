@@ -1,7 +1,7 @@
 // The steps that a reader takes, and a ruler that takes them. The card's instructions are worded
 // from the same steps. The ruler takes its heights from the printed ticks, and never computes
 // the formula.
-import ./chart { Chart, Mark, Scale }
+import ./chart { Chart, PlacedTick, Scale }
 
 // Each holds a position in the chart's list of them.
 pub type Stop = scale(Size) | turning_line(Size)
@@ -108,32 +108,32 @@ fn lay(chart: Chart, values: Map<Text, F64>, height_of: fn(Scale, F64) -> F64) -
 
 // People place a value between two ticks in proportion, whatever the scale's curve.
 fn judged_height(scale: Scale, value: F64) -> F64 {
-  (below, above) = marks_around(scale, value)
-  interpolate(value, (below.tick.value, below.y), (above.tick.value, above.y))
+  (below, above) = ticks_around(scale, value)
+  interpolate(value, (below.value, below.y), (above.value, above.y))
 }
 
 pub fn exact_height(scale: Scale, value: F64) -> F64 {
-  (below, above) = marks_around(scale, value)
+  (below, above) = ticks_around(scale, value)
   curve = scale.quantity.axis.curve
   interpolate(
     curve.level(value),
-    (curve.level(below.tick.value), below.y),
-    (curve.level(above.tick.value), above.y),
+    (curve.level(below.value), below.y),
+    (curve.level(above.value), above.y),
   )
 }
 
-fn marks_around(scale: Scale, value: F64) -> (Mark, Mark) {
-  marks = scale.marks
-  at = marks[1..marks.size - 1].partition_point(mark => mark.tick.value < value)
-  (marks[at], marks[at + 1])
+fn ticks_around(scale: Scale, value: F64) -> (PlacedTick, PlacedTick) {
+  ticks = scale.ticks
+  at = ticks[1..ticks.size - 1].partition_point(tick => tick.value < value)
+  (ticks[at], ticks[at + 1])
 }
 
 // The answer's scale grows upward. A crossing beyond an end reads as that end.
 fn read_off(scale: Scale, y: F64) -> F64 {
-  marks = scale.marks
-  at = marks.find_where(mark => mark.y <= y) else return marks[marks.size - 1].tick.value
-  if at == 0 { return marks[0].tick.value }
-  interpolate(y, (marks[at - 1].y, marks[at - 1].tick.value), (marks[at].y, marks[at].tick.value))
+  ticks = scale.ticks
+  at = ticks.find_where(tick => tick.y <= y) else return ticks[ticks.size - 1].value
+  if at == 0 { return ticks[0].value }
+  interpolate(y, (ticks[at - 1].y, ticks[at - 1].value), (ticks[at].y, ticks[at].value))
 }
 
 fn interpolate(x: F64, first: (F64, F64), second: (F64, F64)) -> F64 {

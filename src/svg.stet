@@ -130,22 +130,22 @@ fn draw_turning_line(line: TurningLine, number: Int) -> Html {
 }
 
 fn draw_scale(scale: Scale, placed: Pointers, color: Str, shared_top: F64?) -> Html {
-  (first, last) = (scale.marks[0].y, scale.marks[scale.marks.size - 1].y)
+  (first, last) = (scale.ticks[0].y, scale.ticks[scale.ticks.size - 1].y)
   outward = if scale.faces_right { 1.0 } else { -1.0 }
   anchor: Anchor = if scale.faces_right { :start } else { :end }
 
   var strokes = List<Html>(), labels = List<Html>()
-  label_ys = label_heights(scale.marks)
-  for index, mark in scale.marks {
-    shift = if mark.tick.is_labeled { placed.label_shift } else { 0.0 }
-    tip = Point { x: scale.x + outward * (tick_length(mark.tick.rank) + shift), y: label_ys[index] }
+  label_ys = label_heights(scale.ticks)
+  for index, tick in scale.ticks {
+    shift = if tick.is_labeled { placed.label_shift } else { 0.0 }
+    tip = Point { x: scale.x + outward * (tick_length(tick.rank) + shift), y: label_ys[index] }
     strokes.push("""
-      <line data-value="{mark.tick.value}" x1="{mm(scale.x)}" y1="{mm(mark.y)}" x2="{mm(tip.x)}" y2="{mm(tip.y)}"/>
+      <line data-value="{tick.value}" x1="{mm(scale.x)}" y1="{mm(tick.y)}" x2="{mm(tip.x)}" y2="{mm(tip.y)}"/>
 
       """)
-    if mark.tick.is_labeled {
+    if tick.is_labeled {
       at = Point { x: scale.x + outward * (label_offset + shift), y: baseline(tip.y, :label) }
-      labels.push(letter("{numbers.show(mark.tick.value)}", :label, at, anchor))
+      labels.push(letter("{numbers.show(tick.value)}", :label, at, anchor))
     }
   }
 
@@ -191,7 +191,7 @@ fn coordinates(points: [Point]) -> Text {
 // The heading stands above this.
 fn top_of(scale: Scale, placed: Pointers) -> F64 {
   leaders = placed.items.flat_map(pointer => pointer.leader.map(point => point.y))
-  (label_heights(scale.marks) + leaders).min() else panic("a scale has ends")
+  (label_heights(scale.ticks) + leaders).min() else panic("a scale has ends")
 }
 
 fn draw_heading(scale: Scale, top: Point, anchor: Anchor) -> Html {

@@ -2,13 +2,12 @@
 // arithmetic of their own.
 import random
 import ./axis { Range }
-import ./chart { Mark }
+import ./chart { PlacedTick }
 import ./description
 import ./font
 import ./invented { Bend, Invented, Named, Variable, crowded, invent, picture_of }
 import ./problem
 import ./samples
-import ./ticks
 import ./reader { Example, Line, Sheet, Values, attribute, content, printed_number, sections }
 
 // Making a card is the slow part, so each is put through every check at once.
@@ -759,19 +758,21 @@ test "a range that reaches the limits of floating point gets a legible card or a
 }
 
 test "a short scale's end labels stay apart, whether or not there are ticks between them" {
-  marks = [9.0, 10.0, 11.0].map(y => Mark { tick: ticks.Tick { value: y, rank: :major }, y })
-  expect label_heights(marks) == [8.4, 10.0, 11.6]
+  ticks = [9.0, 10.0, 11.0].map(y => PlacedTick { value: y, rank: :major, is_labeled: false, y })
+  expect label_heights(ticks) == [8.4, 10.0, 11.6]
   expect_legible(picture_of("formula: y = a + b\na: 0 to {each(30..60) * 20}\nb: 1 to 3"))
 }
 
 test "an end's label is moved clear of a post's, and no other is" {
   sign = each(1.0, -1.0)
-  marks = [9.0, 10.0, 20.0, 22.0].map(y => Mark {
-    tick: ticks.Tick { value: y, rank: :major, is_labeled: true },
+  ticks = [9.0, 10.0, 20.0, 22.0].map(y => PlacedTick {
+    value: y,
+    rank: :major,
+    is_labeled: true,
     y: sign * y,
   })
 
-  expect label_heights(marks) == [6.8, 10.0, 20.0, 23.2].map(y => sign * y)
+  expect label_heights(ticks) == [6.8, 10.0, 20.0, 23.2].map(y => sign * y)
 }
 
 test "the card has its title, its formula and each scale's own unit, and prints at its true size" {

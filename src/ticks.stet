@@ -81,7 +81,8 @@ fn Rule.with_even_start(self, take ticks: List<Tick>) -> List<Tick> {
   plain = @redivided(ticks, 0, next)
   choices = [plain, @with_start_halved(plain), @with_label_moved_on(ticks, next)]
   losses = choices.map(choice => {
-    judging.errors(@axis.curve, choice.sorted_by(tick => tick.value)).magnitude()
+    judging.errors(@axis.curve, choice.map(tick => tick.value).sorted_by(value => value))
+      .magnitude()
   })
 
   least = losses.min() else panic("three choices")
