@@ -11,7 +11,8 @@
 // and the longest line then sets the size of them all.
 import ./ladder { Ladder }
 
-// How far a hand is typically off, across the ruler's edge, each time it sets, marks or reads it.
+// How far a hand is typically off, across the ruler's edge, each time it sets the ruler on a line
+// or takes a crossing from it.
 pub const hand_error_mm = 0.2
 
 // What the lines have to show. A share is a part of the levels that all the inputs span together.

@@ -3,7 +3,7 @@ import scan
 import unicode
 import ./axis { Range }
 import ./expression { Equation, parse_equation }
-import ./formula { Entry, Formula, NamedValue }
+import ./formula { Entry, Formula, Mark }
 import ./numbers
 import ./problem { Problem, refuse }
 
@@ -26,7 +26,7 @@ data Draft {
   title: Text = "",
   equation: Equation? = none,
   entries: List<Entry> = [],
-  marks: Map<Text, Map<Text, NamedValue>> = Map(),  // By quantity, and then by name.
+  marks: Map<Text, Map<Text, Mark>> = Map(),  // By quantity, and then by name.
   example: Map<Text, F64>? = none,
   tolerance: Margin? = none,
   paper: Paper = Paper { width: 148.0, height: 210.0 },
@@ -89,7 +89,7 @@ fn marked_quantity(key: Str) -> Text? {
 }
 
 // Reads "4.76, acetate".
-fn parse_mark(text: Str) -> NamedValue {
+fn parse_mark(text: Str) -> Mark {
   (number, rest) = cut_at_comma(text)
   name = unicode.trim(rest)
   if name.is_empty() {
@@ -100,10 +100,10 @@ fn parse_mark(text: Str) -> NamedValue {
     fail refuse("'{name}' is too long, as a mark's name has at most {max_name_length} characters")
   }
 
-  NamedValue { value: parse_number(number), name }
+  Mark { value: parse_number(number), name }
 }
 
-fn Draft.add_mark(edit self, quantity: Str, mark: NamedValue) {
+fn Draft.add_mark(edit self, quantity: Str, mark: Mark) {
   edit marks = @marks.get_or_insert(quantity, Map())
 
   // An accent looks the same however it's encoded.

@@ -178,7 +178,7 @@ test "a quantity can't have the name of another kind of line" {
 fn marks_of(text: Str) -> List<Text> {
   formula = parse(text).formula
   (formula.inputs + [formula.answer]).flat_map(quantity => {
-    quantity.named_values.map(mark => "{quantity.name}|{mark.value}|{mark.name}")
+    quantity.marks.map(mark => "{quantity.name}|{mark.value}|{mark.name}")
   })
 }
 

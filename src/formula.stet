@@ -12,15 +12,15 @@ const min_variation = 1e-10  // As a fraction of a quantity's size.
 // What the engineer says about a quantity. Only the answer may go without a range.
 pub data Entry { name: Text, range: Range?, unit: Text = "", description: Text = "" }
 
-// One of the description's marks, such as "acetate" at 4.76.
-pub data NamedValue { value: F64, name: Text }
+// A value that the engineer has named, such as "acetate" at 4.76. The card shows it with a pointer.
+pub data Mark { value: F64, name: Text }
 
 pub data Quantity {
   name: Text,
   unit: Text,
   description: Text,
   axis: Axis,
-  named_values: List<NamedValue> = [],  // From the lowest value to the highest.
+  marks: List<Mark> = [],  // From the lowest value to the highest.
 }
 
 pub type Inputs = List<Quantity> where 1 <= it.size <= max_inputs
@@ -75,7 +75,7 @@ pub fn Formula.new(equation: Equation, entries: [Entry]) -> Formula {
 }
 
 // Gives a quantity its marks, which may be in any order.
-pub fn Formula.set_marks(edit self, name: Str, marks: [NamedValue]) {
+pub fn Formula.set_marks(edit self, name: Str, marks: [Mark]) {
   if name == @answer.name { return @answer.set_marks(marks) }
 
   at = @inputs.find_where(input => input.name == name)
@@ -83,14 +83,14 @@ pub fn Formula.set_marks(edit self, name: Str, marks: [NamedValue]) {
   @inputs[at].set_marks(marks)
 }
 
-fn Quantity.set_marks(edit self, marks: [NamedValue]) {
+fn Quantity.set_marks(edit self, marks: [Mark]) {
   range = @axis.range
   if marks.first_where(mark => not range.has(mark.value)) is some(mark) {
     ends = "{numbers.show(range.low)} to {numbers.show(range.high)}"
     fail refuse("the mark '{mark.name}' is off the scale of {@name}, which runs from {ends}")
   }
 
-  @named_values = marks.sorted_by(mark => (mark.value, mark.name[..]))
+  @marks = marks.sorted_by(mark => (mark.value, mark.name[..]))
 }
 
 // Computes the answer from the equation as it was written, given a value for each input. It's none

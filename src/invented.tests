@@ -54,7 +54,7 @@ fn Variable.text(self) -> Text {
     + if @power == 1.0 { "" } else { "^{@power}" }
 }
 
-pub data Named { quantity: Text, value: F64, name: Text }
+pub data Mark { quantity: Text, value: F64, name: Text }
 
 // The answer, y, raised to `answer_power`, is the product of the variables' terms, or else their
 // sum plus the constant.
@@ -67,7 +67,7 @@ pub data Invented {
   example: Values? = none,
   tolerance: Margin? = none,
   paper: Text = "A5",
-  marks: List<Named> = [],
+  marks: List<Mark> = [],
 }
 
 // Most of k's range is crowded into the last few millimeters of its scale.
@@ -139,7 +139,7 @@ pub fn Invented.add_marks(edit self, seed: Int) {
       value = last + pick(edit rng, [0.0, 0.01, 0.05, 0.9]) * (drawn - last)
       values.push(value)
       name = "{mark_names[rng.below(mark_names.size)]} {number}"
-      @marks.push(Named { quantity, value, name })
+      @marks.push(Mark { quantity, value, name })
     }
   }
 

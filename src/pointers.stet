@@ -53,12 +53,11 @@ pub spec fn show_every_mark(drawn: Chart, placed: [Pointers]) -> Bool {
 // Each mark has one pointer, with its name. The tip is on the scale's line, at the height where a
 // ruler is set exactly to its value.
 spec fn show_marks_of(scale: Scale, placed: Pointers) -> Bool {
-  placed.items.size == scale.quantity.named_values.size
-    and every index, mark in scale.quantity.named_values {
-      placed.items[index].name == mark.name
-        and identical(placed.items[index].tip.x, scale.x)
-        and identical(placed.items[index].tip.y, ruler.exact_height(scale, mark.value))
-    }
+  placed.items.size == scale.quantity.marks.size and every index, mark in scale.quantity.marks {
+    placed.items[index].name == mark.name
+      and identical(placed.items[index].tip.x, scale.x)
+      and identical(placed.items[index].tip.y, ruler.exact_height(scale, mark.value))
+  }
 }
 
 // They're on the side that has no ticks. Back-to-back scales have no such side, so there they're
@@ -66,7 +65,7 @@ spec fn show_marks_of(scale: Scale, placed: Pointers) -> Bool {
 fn place_on(scale: Scale, is_back_to_back: Bool, height: F64) -> Pointers {
   claim if succeeds { show_marks_of(scale, result) }
 
-  marks = scale.quantity.named_values
+  marks = scale.quantity.marks
   if marks.is_empty() { return Pointers {} }
 
   tips = marks.map(mark => ruler.exact_height(scale, mark.value))

@@ -151,7 +151,7 @@ pub fn Sheet.answer(self) -> read Line { @crossings[@crossings.size - 1] }
 // crossings.
 pub fn Sheet.cross(self, heights: [F64]) -> List<F64> { @cross_with_slips(heights, () => 0.0) }
 
-// Each setting, mark and reading is off by a new `slip`, measured across the ruler's edge.
+// Each setting and each crossing is off by a new `slip`, measured across the ruler's edge.
 pub fn Sheet.cross_with_slips(self, heights: [F64], slip: fn() -> F64) -> List<F64> {
   var from = Point { x: @settings[0].x, y: heights[0] }, found = List<F64>()
   if heights.size == 1 {
@@ -300,10 +300,10 @@ pub fn Example.last_place(self) -> F64 {
 }
 
 // A mark as it's drawn. The leader starts at the middle of the pointer's base.
-pub data Callout { name: Text, scale: Text, tip: Point, leader: List<Point> }
+pub data DrawnMark { name: Text, scale: Text, tip: Point, leader: List<Point> }
 
 // Follows the line from each name to a pointer, and finds the scale that its tip is on.
-pub fn callouts(picture: Str) -> List<Callout> {
+pub fn drawn_marks(picture: Str) -> List<DrawnMark> {
   pointers = sections(picture, "<polygon", "/>").map(points_of)
   leaders = sections(picture, "<polyline", "/>").map(points_of)
   names = sections(picture, `<text class="mark"`, "</text>")
@@ -319,7 +319,12 @@ pub fn callouts(picture: Str) -> List<Callout> {
 
     // The name runs away from its pointer.
     expect element.contains(`"start"`) == (start.x > tip.x)
-    Callout { name: unescaped(content(element)), scale: scale_at(picture, tip, upper), tip, leader }
+    DrawnMark {
+      name: unescaped(content(element)),
+      scale: scale_at(picture, tip, upper),
+      tip,
+      leader,
+    }
   })
 }
 

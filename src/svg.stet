@@ -98,20 +98,20 @@ fn draw_rows(rows: [Row], top: F64) -> List<Html> {
   parts
 }
 
-fn draw_lines(drawn: Chart, placed: [Pointers]) -> List<Html> {
+fn draw_lines(drawn: Chart, pointers: [Pointers]) -> List<Html> {
   var parts = List<Html>()
   for index, line in drawn.turning_lines { parts.push(draw_turning_line(line, index + 1)) }
 
   // Back-to-back scales have their headings side by side.
   shared_top = if drawn.scales is [left, right] {
-    some(min(top_of(left, placed[0]), top_of(right, placed[1])))
+    some(min(top_of(left, pointers[0]), top_of(right, pointers[1])))
   } else {
     none
   }
 
   for index, scale in drawn.scales {
     color = if index == drawn.scales.size - 1 { answer_ink } else { ink }
-    parts.push(draw_scale(scale, placed[index], color, shared_top))
+    parts.push(draw_scale(scale, pointers[index], color, shared_top))
   }
 
   parts
@@ -129,7 +129,7 @@ fn draw_turning_line(line: TurningLine, number: Int) -> Html {
     """
 }
 
-fn draw_scale(scale: Scale, placed: Pointers, color: Str, shared_top: F64?) -> Html {
+fn draw_scale(scale: Scale, pointers: Pointers, color: Str, shared_top: F64?) -> Html {
   (first, last) = (scale.ticks[0].y, scale.ticks[scale.ticks.size - 1].y)
   outward = if scale.faces_right { 1.0 } else { -1.0 }
   anchor: Anchor = if scale.faces_right { :start } else { :end }
@@ -137,7 +137,7 @@ fn draw_scale(scale: Scale, placed: Pointers, color: Str, shared_top: F64?) -> H
   var strokes = List<Html>(), labels = List<Html>()
   label_ys = label_heights(scale.ticks)
   for index, tick in scale.ticks {
-    shift = if tick.is_labeled { placed.label_shift } else { 0.0 }
+    shift = if tick.is_labeled { pointers.label_shift } else { 0.0 }
     tip = Point { x: scale.x + outward * (tick_length(tick.rank) + shift), y: label_ys[index] }
     strokes.push("""
       <line data-value="{tick.value}" x1="{mm(scale.x)}" y1="{mm(tick.y)}" x2="{mm(tip.x)}" y2="{mm(tip.y)}"/>
@@ -152,10 +152,10 @@ fn draw_scale(scale: Scale, placed: Pointers, color: Str, shared_top: F64?) -> H
   heading = if shared_top is some(top) {
     draw_heading(scale, Point { x: scale.x + outward * 2.0, y: top }, anchor)
   } else {
-    draw_heading(scale, Point { x: scale.x, y: top_of(scale, placed) }, :middle)
+    draw_heading(scale, Point { x: scale.x, y: top_of(scale, pointers) }, :middle)
   }
 
-  marks = placed.items.map(pointer => draw_pointer(pointer, placed.are_on_right, color))
+  marks = pointers.items.map(pointer => draw_pointer(pointer, pointers.are_on_right, color))
   """
     <g class="scale" fill="{color}">
     {heading}<g stroke="{color}" stroke-width="0.3" stroke-linecap="square">{segment(Point { x: scale.x, y: first }, Point { x: scale.x, y: last })}</g>
@@ -189,8 +189,8 @@ fn coordinates(points: [Point]) -> Text {
 }
 
 // The heading stands above this.
-fn top_of(scale: Scale, placed: Pointers) -> F64 {
-  leaders = placed.items.flat_map(pointer => pointer.leader.map(point => point.y))
+fn top_of(scale: Scale, pointers: Pointers) -> F64 {
+  leaders = pointers.items.flat_map(pointer => pointer.leader.map(point => point.y))
   (label_heights(scale.ticks) + leaders).min() else panic("a scale has ends")
 }
 

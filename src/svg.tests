@@ -5,7 +5,7 @@ import ./axis { Range }
 import ./chart { PlacedTick }
 import ./description
 import ./font
-import ./invented { Bend, Invented, Named, Variable, crowded, invent, picture_of }
+import ./invented { Bend, Invented, Mark, Variable, crowded, invent, picture_of }
 import ./problem
 import ./samples
 import ./reader { Example, Line, Sheet, Values, attribute, content, printed_number, sections }
@@ -601,7 +601,7 @@ fn expect_legible(picture: Str) {
 
 // No name lies across a line of the chart. No leader runs through text, or crosses another.
 fn expect_marks_clear(picture: Str, texts: [Frame]) {
-  found = reader.callouts(picture)
+  found = reader.drawn_marks(picture)
   if found.is_empty() { return }
 
   sheet = Sheet.new(picture)
@@ -613,15 +613,15 @@ fn expect_marks_clear(picture: Str, texts: [Frame]) {
 
   // Digits stop at their baseline.
   inked = texts.map(text => Frame { ..text, bottom: text.bottom - 0.2 * Style.label.size })
-  for index, callout in found {
-    for (x, y) in points_along(callout.leader) {
+  for index, drawn in found {
+    for (x, y) in points_along(drawn.leader) {
       dot = Frame { text: "", left: x - 0.1, right: x + 0.1, top: y - 0.1, bottom: y + 0.1 }
-      expect inked.filter(text => text.meets(dot)).map(text => "{callout.name} meets {text.text}")
+      expect inked.filter(text => text.meets(dot)).map(text => "{drawn.name} meets {text.text}")
         == []
     }
 
     for other in found[..index] {
-      if other.scale == callout.scale { expect_apart(callout.leader, other.leader) }
+      if other.scale == drawn.scale { expect_apart(drawn.leader, other.leader) }
     }
   }
 }
@@ -839,20 +839,20 @@ test "a sum with a logarithm in it has an even scale for its answer" {
 // Each name leads to a pointer whose tip is where its value belongs on its own scale, and a ruler
 // that's laid through the tip gives the answer.
 fn expect_marks_as_described(described: Invented, sheet: Sheet, picture: Str) {
-  found = reader.callouts(picture)
+  found = reader.drawn_marks(picture)
   expect found.size == described.marks.size
 
   var rng = random.new(6)
   for mark in described.marks {
-    [callout] = found.filter(each => each.scale == mark.quantity and each.name == mark.name)
+    [drawn] = found.filter(each => each.scale == mark.quantity and each.name == mark.name)
       else panic("{mark.name} is on its scale once")
     scale = sheet.scales.first_where(each => each.name == mark.quantity) else panic("no scale")
-    expect callout.tip.y.is_near(true_height(described, scale, mark.value), 1.5 * rounding_mm)
-    expect scale.reaches(callout.tip.y)
+    expect drawn.tip.y.is_near(true_height(described, scale, mark.value), 1.5 * rounding_mm)
+    expect scale.reaches(drawn.tip.y)
 
     tolerance = sheet.margin("Tolerance")
     place = sheet.settings.find_where(each => each.name == mark.quantity) else {
-      expect scale.value_at(callout.tip.y).is_near(mark.value, tolerance.around(mark.value))
+      expect scale.value_at(drawn.tip.y).is_near(mark.value, tolerance.around(mark.value))
       continue
     }
 
@@ -860,7 +860,7 @@ fn expect_marks_as_described(described: Invented, sheet: Sheet, picture: Str) {
     values[mark.quantity] = mark.value
     answer = described.answer(values) else continue
     var heights = sheet.judge(values)
-    heights[place] = callout.tip.y
+    heights[place] = drawn.tip.y
     crossed = sheet.cross(heights)[sheet.crossings.size - 1]
     expect sheet.answer().value_at(crossed).is_near(answer, tolerance.around(answer))
   }
@@ -884,7 +884,7 @@ test "the usual values are named on their scales" {
   picture = picture_of(text)
   expect_legible(picture)
 
-  found = reader.callouts(picture).sorted_by(callout => callout.name[..])
+  found = reader.drawn_marks(picture).sorted_by(drawn => drawn.name[..])
   expect found.size == wanted.size
   for index, (name, quantity, value) in wanted {
     scale =
@@ -908,7 +908,7 @@ test "a reader can rely on the marks of any description" {
 
 // There's a mark at each of these values.
 fn with_marks(described: Invented, quantity: Str, values: [F64], name: Str = "name") -> Invented {
-  marks = List.filled_by(values.size, k => Named { quantity, value: values[k], name: "{name}{k}" })
+  marks = List.filled_by(values.size, k => Mark { quantity, value: values[k], name: "{name}{k}" })
   Invented { ..described, marks: described.marks + marks }
 }
 
@@ -1003,7 +1003,7 @@ test "marks on an extreme formula or a small card are all legible, or there's a 
       continue
     }
 
-    expect reader.callouts(picture).size == 4 * (formula.inputs.size + 1)
+    expect reader.drawn_marks(picture).size == 4 * (formula.inputs.size + 1)
     expect_legible(picture)
     made += 1
   }
