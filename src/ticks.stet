@@ -28,34 +28,38 @@ const max_even_bow = 0.1
 // Rounder ticks beside an end are worth this many times the loss from judging between them.
 const max_extra_loss = 1.1
 
-// A scale of some length.
-data Rule { axis: Axis, mm_per_level: F64 }
+// An axis at the size at which its scale is printed, so that distances along it are in millimeters.
+data SizedAxis { axis: Axis, mm_per_level: F64 }
 
 // The ticks run from the lowest value to the highest, in equal steps from each label to the next.
 // Both ends are labeled. An end's label may have to be moved outward, to clear the next.
 pub fn graduate(axis: Axis, length: F64) -> List<Tick> {
-  rule = Rule { axis, mm_per_level: length / axis.levels().width() }
-  first_posts = if takes_even_steps(axis) { rule.enclosing_posts() } else { rule.one_digit_posts() }
+  sized = SizedAxis { axis, mm_per_level: length / axis.levels().width() }
+  first_posts = if takes_even_steps(axis) {
+    sized.enclosing_posts()
+  } else {
+    sized.one_digit_posts()
+  }
 
-  var inner = rule.divide(first_posts)
-  inner.retain(tick => axis.range.has(tick.value) and rule.room_at(tick.value) >= tick_gap)
+  var inner = sized.divide(first_posts)
+  inner.retain(tick => axis.range.has(tick.value) and sized.room_at(tick.value) >= tick_gap)
 
   // A post that's close to an end's label does without its own, if a reader can count to it.
   var ticks: List<Tick> = [labeled(axis.range.low)]
   for index, tick in inner {
     is_labeled = tick.is_labeled
-      and (rule.room_at(tick.value) >= label_gap or not is_in_even_run(inner, index))
+      and (sized.room_at(tick.value) >= label_gap or not is_in_even_run(inner, index))
     ticks.push(Tick { ..tick, is_labeled })
   }
 
   ticks.push(labeled(axis.range.high))
-  rule.with_even_start(rule.with_even_start(ticks).reversed()).reversed()
+  sized.with_even_end(sized.with_even_start(ticks))
 }
 
 fn labeled(value: F64) -> Tick { Tick { value, rank: :major, is_labeled: true } }
 
 // The ticks after the first of these rising posts, up to the last, with any more posts that fit.
-fn Rule.divide(self, first_posts: [F64]) -> List<Tick> {
+fn SizedAxis.divide(self, first_posts: [F64]) -> List<Tick> {
   var posts: List<F64> = [first_posts[0]]
   for next in first_posts[1..] { @add_posts(edit posts, next) }
 
@@ -70,7 +74,7 @@ fn Rule.divide(self, first_posts: [F64]) -> List<Tick> {
 
 // If the step from the end isn't that of the ticks after it, the first of them gets a label. Where
 // that has no room, the ticks are changed. They may be given from either end.
-fn Rule.with_even_start(self, take ticks: List<Tick>) -> List<Tick> {
+fn SizedAxis.with_even_start(self, take ticks: List<Tick>) -> List<Tick> {
   if ticks[1].is_labeled or has_even_steps(ticks[..3]) { return ticks }
 
   ticks[1] = labeled(ticks[1].value)
@@ -89,16 +93,23 @@ fn Rule.with_even_start(self, take ticks: List<Tick>) -> List<Tick> {
   choices[losses.find_where(loss => loss <= max_extra_loss * least) else panic("one is least")]
 }
 
+// The high end is mended just as the low one is, by reading the ticks backward.
+fn SizedAxis.with_even_end(self, ticks: [Tick]) -> List<Tick> {
+  @with_even_start(ticks.reversed()).reversed()
+}
+
 fn next_label(ticks: [Tick], index: Size) -> Size {
   index
     + 1
     + (ticks[index + 1..].find_where(tick => tick.is_labeled) else panic("ends have labels"))
 }
 
-fn Rule.has_label_room(self, a: Tick, b: Tick) -> Bool { @distance(a.value, b.value) >= label_gap }
+fn SizedAxis.has_label_room(self, a: Tick, b: Tick) -> Bool {
+  @distance(a.value, b.value) >= label_gap
+}
 
 // Replaces what's between two labeled ticks with even steps, if any fit.
-fn Rule.redivided(self, ticks: [Tick], from: Size, to: Size) -> List<Tick> {
+fn SizedAxis.redivided(self, ticks: [Tick], from: Size, to: Size) -> List<Tick> {
   stretch = Range.between(ticks[from].value, ticks[to].value)
   var between = @divide([stretch.low, stretch.high])
   between.truncate(between.size - 1)
@@ -107,7 +118,7 @@ fn Rule.redivided(self, ticks: [Tick], from: Size, to: Size) -> List<Tick> {
 }
 
 // One tick halfway between two labels can be counted, even if it isn't round.
-fn Rule.with_start_halved(self, take ticks: List<Tick>) -> List<Tick> {
+fn SizedAxis.with_start_halved(self, take ticks: List<Tick>) -> List<Tick> {
   gap = Range.between(ticks[0].value, ticks[1].value)
   middle = numbers.round(gap.at(0.5), numbers.decade(gap.magnitude()) - 14, :nearest)
   if ticks[1].is_labeled and @has_room([gap.low, middle, gap.high], tick_gap) {
@@ -119,7 +130,7 @@ fn Rule.with_start_halved(self, take ticks: List<Tick>) -> List<Tick> {
 
 // Makes way for the first tick's label, by moving the crowded one to the nearest tick with room. If
 // there's none before the label after it, it's left out.
-fn Rule.with_label_moved_on(self, take ticks: List<Tick>, crowded: Size) -> List<Tick> {
+fn SizedAxis.with_label_moved_on(self, take ticks: List<Tick>, crowded: Size) -> List<Tick> {
   after = next_label(ticks, crowded)
   var to = crowded + 1
   while to < after
@@ -156,16 +167,16 @@ fn has_even_steps(ticks: [Tick]) -> Bool {
 }
 
 // The distance to the nearer end.
-fn Rule.room_at(self, value: F64) -> F64 {
+fn SizedAxis.room_at(self, value: F64) -> F64 {
   min(@distance(value, @axis.range.low), @distance(value, @axis.range.high))
 }
 
-fn Rule.distance(self, a: F64, b: F64) -> F64 {
+fn SizedAxis.distance(self, a: F64, b: F64) -> F64 {
   (@axis.curve.level(a) - @axis.curve.level(b)).abs() * @mm_per_level
 }
 
 // Whether those of these rising values that are on the scale are far enough apart.
-fn Rule.has_room(self, values: [F64], gap: F64) -> Bool {
+fn SizedAxis.has_room(self, values: [F64], gap: F64) -> Bool {
   var last: F64? = none
   for value in values {
     if not @axis.range.has(value) { continue }
@@ -178,7 +189,7 @@ fn Rule.has_room(self, values: [F64], gap: F64) -> Bool {
 }
 
 // The multiples of a power of ten that's wider than the range, from below it to above it.
-fn Rule.enclosing_posts(self) -> List<F64> {
+fn SizedAxis.enclosing_posts(self) -> List<F64> {
   range = @axis.range
   place = numbers.decade(range.width()) + 1
   var posts: List<F64> = [
@@ -192,7 +203,7 @@ fn Rule.enclosing_posts(self) -> List<F64> {
 
 // On an uneven scale, numbers such as 20 and 0.5 are placed wherever they fit, the roundest first.
 // The nearest ones beyond each end are posts too, so that the ticks run to the ends.
-fn Rule.one_digit_posts(self) -> List<F64> {
+fn SizedAxis.one_digit_posts(self) -> List<F64> {
   range = @axis.range
   largest = numbers.decade(range.magnitude())
   smallest = if range.has(0.0) {
@@ -222,7 +233,7 @@ fn Rule.one_digit_posts(self) -> List<F64> {
 }
 
 // Adds the posts that fit between the last one and `next`, and then `next`.
-fn Rule.add_posts(self, edit posts: List<F64>, next: F64) {
+fn SizedAxis.add_posts(self, edit posts: List<F64>, next: F64) {
   last = posts[posts.size - 1]
   if last < @axis.range.high and next > @axis.range.low {
     if @finest_division(last, next, max_parts: 10, gap: post_gap) is some(division) {
@@ -242,7 +253,7 @@ fn Rule.add_posts(self, edit posts: List<F64>, next: F64) {
 
 // On a steep curve, even steps are too close together at one end of a gap to be drawn, or else too
 // far apart at the other.
-fn Rule.has_bare_stretch(self, low: F64, high: F64) -> Bool {
+fn SizedAxis.has_bare_stretch(self, low: F64, high: F64) -> Bool {
   shown = @shown_part(low, high)
   if @distance(shown.low, shown.high) <= widest_gap { return false }
 
@@ -257,7 +268,7 @@ fn Rule.has_bare_stretch(self, low: F64, high: F64) -> Bool {
 }
 
 // The roundest number near the middle of a gap that leaves room for the labels at its ends.
-fn Rule.round_middle(self, low: F64, high: F64) -> F64? {
+fn SizedAxis.round_middle(self, low: F64, high: F64) -> F64? {
   shown = @shown_part(low, high)
   middle = Axis { ..@axis, range: shown }.value_along(0.5)
   if middle.abs() < smallest_label { return none }
@@ -273,11 +284,11 @@ fn Rule.round_middle(self, low: F64, high: F64) -> F64? {
   none
 }
 
-fn Rule.shown_part(self, low: F64, high: F64) -> Range {
+fn SizedAxis.shown_part(self, low: F64, high: F64) -> Range {
   Range { low: max(low, @axis.range.low), high: min(high, @axis.range.high) }
 }
 
-fn Rule.ticks_between(self, low: F64, high: F64) -> List<Tick> {
+fn SizedAxis.ticks_between(self, low: F64, high: F64) -> List<Tick> {
   division = @finest_division(low, high, max_parts: 25, gap: tick_gap) else return []
   values = division.values()
   every_nth = if division.step is 5 | 50 | 500 { 2 } else { 5 }
@@ -301,7 +312,7 @@ fn Division.values(self) -> List<F64> {
   )
 }
 
-fn Rule.finest_division(self, low: F64, high: F64, max_parts: Int, gap: F64) -> Division? {
+fn SizedAxis.finest_division(self, low: F64, high: F64, max_parts: Int, gap: F64) -> Division? {
   exponent = numbers.decade(high - low) - 2
   first = try in_units(low, exponent)
   last = try in_units(high, exponent)
