@@ -4,7 +4,7 @@ import ./card
 import ./description
 import ./numbers
 import ./problem { Problem }
-import ./reader { Margin, Values, printed_number, value_of }
+import ./reader { Line, Margin, Sheet, Values, printed_number, value_of }
 import ./svg
 
 // Its term is the coefficient times a power of its value, or of its bend if it has one.
@@ -291,6 +291,21 @@ pub fn Invented.spacing(self, name: Str, value: F64) -> F64 {
   variable = @variables.first_where(v => v.name == name)
   base = variable?.base(value) else value
   if @is_logarithmic() { base.abs().ln() } else { base.pow(variable?.power else @answer_power) }
+}
+
+// Heights are printed to 0.01 mm, so two that should agree can differ by that much.
+pub const rounding_mm = 0.0101
+
+// Where a value belongs on a scale, going by the scale's ends and the formula alone.
+pub fn true_height(described: Invented, scale: Line, value: F64) -> F64 {
+  (first, last) = (scale.ticks[0], scale.ticks[scale.ticks.size - 1])
+  [low, high, level] = [first.0, last.0, value].map(each => described.spacing(scale.name, each))
+    else panic("three values")
+  first.1 + (last.1 - first.1) * (level - low) / (high - low)
+}
+
+pub fn true_settings(described: Invented, sheet: Sheet, values: Values) -> List<F64> {
+  sheet.settings.map(scale => true_height(described, scale, value_of(scale.name, values)))
 }
 
 // The value that's this far along the variable's scale.

@@ -5,10 +5,18 @@ import ./axis { Range }
 import ./chart { PlacedTick }
 import ./description
 import ./font
-import ./invented { Bend, Invented, Mark, Variable, crowded, invent, picture_of }
+import ./invented {
+  Bend, Invented, Mark, Variable, crowded, invent, picture_of, rounding_mm, true_height,
+  true_settings,
+}
+import ./printed_example { expect_example_as_worded }
+import ./printed_scales {
+  expect_countable, expect_lines_in_place, expect_scales_as_described, expect_ticks_in_place,
+  expect_within_tolerance,
+}
 import ./problem
-import ./samples
 import ./reader { Example, Line, Sheet, Values, attribute, content, printed_number, sections }
+import ./samples
 
 // Making a card is the slow part, so each is put through every check at once.
 test "a reader can rely on the card of any description" {
@@ -53,126 +61,6 @@ fn expect_reliable(described: Invented) {
   expect_marks_as_described(described, sheet, picture)
   expect_legible(picture)
   expect_countable(picture)
-}
-
-// Each quantity has one scale, which the instructions name once. A known one's spans just its
-// range.
-fn expect_scales_as_described(described: Invented, sheet: Sheet) {
-  known = described.variables.map(v => v.name).sorted()
-  expect sheet.scales.map(scale => scale.name).sorted() == known + ["y"]
-  expect sheet.settings.map(scale => scale.name).sorted() == known and sheet.answer().name == "y"
-  for scale in sheet.settings {
-    expect described.variables.any(v => v.name == scale.name and (v.low, v.high) == scale.ends())
-  }
-
-  if described.answer_range is some((low, high)) {
-    expect low <= sheet.answer().ends().0 and sheet.answer().ends().1 <= high
-  }
-}
-
-// A reader who obeys the card gets the answer, within the tolerance that it states.
-fn expect_within_tolerance(described: Invented, sheet: Sheet) {
-  tolerance = sheet.margin("Tolerance")
-  if described.tolerance is some(wanted) { expect tolerance == wanted }
-
-  var rng = random.new(1)
-  for _ in 0..40 {
-    values = described.draw_values(edit rng)
-    answer = described.answer(values) else panic("drawn values have an answer")
-    expect sheet.obey(values).is_near(answer, tolerance.around(answer))
-  }
-}
-
-// Heights are printed to 0.01 mm, so two that should agree can differ by that much.
-const rounding_mm = 0.0101
-
-// Where a value belongs on a scale, going by the scale's ends and the formula alone.
-fn true_height(described: Invented, scale: Line, value: F64) -> F64 {
-  (first, last) = (scale.ticks[0], scale.ticks[scale.ticks.size - 1])
-  [low, high, level] = [first.0, last.0, value].map(each => described.spacing(scale.name, each))
-    else panic("three values")
-  first.1 + (last.1 - first.1) * (level - low) / (high - low)
-}
-
-fn true_settings(described: Invented, sheet: Sheet, values: Values) -> List<F64> {
-  sheet.settings.map(scale => true_height(described, scale, reader.value_of(scale.name, values)))
-}
-
-fn expect_ticks_in_place(described: Invented, sheet: Sheet) {
-  for scale in sheet.scales {
-    for (value, y) in scale.ticks {
-      expect y.is_near(true_height(described, scale, value), rounding_mm) and scale.reaches(y)
-    }
-  }
-}
-
-// A steady ruler has no use for the tolerance. It meets every turning line, and crosses the
-// answer's scale just where the answer belongs. If there's no answer, it misses, as the card has to
-// warn.
-fn expect_lines_in_place(described: Invented, sheet: Sheet) {
-  var rng = random.new(2)
-  drawn = List.filled_by(40, _ => described.draw_values(edit rng))
-  for values in drawn + described.corners() {
-    heights = sheet.cross(true_settings(described, sheet, values))
-    y = heights[heights.size - 1]
-    for step in 0..heights.size - 1 { expect sheet.crossings[step].reaches(heights[step]) }
-
-    scale = sheet.answer()
-    if described.answer(values) is some(answer) {
-      expect y.is_near(true_height(described, scale, answer), rounding_mm)
-      expect scale.reaches(y, rounding_mm)
-    } else {
-      expect not scale.reaches(y, -rounding_mm)
-      expect sheet.footer.contains("If the ruler misses the y scale, this card has no answer.")
-    }
-  }
-}
-
-// The dashed lines follow the instructions through the values in the example's sentence, and end at
-// its answer.
-fn expect_example_as_worded(described: Invented, sheet: Sheet, example: Example) {
-  expect example.values.keys() == sheet.settings.map(scale => scale.name)
-  if described.example is some(values) { expect example.values == values }
-
-  // The answer is rounded to its last digit, which is no coarser than the reading error.
-  answer = described.answer(example.values) else panic("the example has no answer")
-  expect example.answer.is_near(answer, 0.501 * example.last_place())
-  expect example.answer.is_near(answer, sheet.margin("Expected reading error").around(answer))
-
-  settings = true_settings(described, sheet, example.values)
-  crossings = sheet.cross(settings)
-  expect example.lines.size == crossings.size and example.dots.size == 3 * crossings.size
-
-  var from = reader.Point { x: sheet.settings[0].x, y: settings[0] }
-  for step, (start, end) in example.lines {
-    next = min(step + 1, settings.size - 1)
-    to = reader.Point { x: sheet.settings[next].x, y: settings[next] }
-    crossing = reader.Point { x: sheet.crossings[step].x, y: crossings[step] }
-    for index, point in [from, to, crossing] { expect_at(example.dots[3 * step + index], point) }
-
-    // Back-to-back scales have a short level line.
-    overhang = if settings.size == 1 { 3.0 } else { 0.0 }
-    expect_at(start, reader.Point { ..from, x: from.x - overhang })
-    expect_at(end, reader.Point { ..to, x: to.x + overhang })
-    expect min(start.x, end.x) < crossing.x < max(start.x, end.x)
-    from = crossing
-  }
-
-  expect_at(example.dots[example.dots.size - 1], reader.Point {
-    x: sheet.answer().x,
-    y: true_height(described, sheet.answer(), answer),
-  })
-}
-
-// The example's points are worked out from rounded heights, and are then rounded themselves.
-fn expect_at(drawn: reader.Point, wanted: reader.Point) {
-  expect drawn.x.is_near(wanted.x, 1e-9) and drawn.y.is_near(wanted.y, 1.5 * rounding_mm)
-}
-
-test "an example that's far from any tick still ends at its answer" {
-  described = Invented { ..crowded, example: Map.of_pairs([("k", 5.0), ("T", 2.5)]) }
-  picture = described.picture()
-  expect_example_as_worded(described, Sheet.new(picture), Example.new(picture))
 }
 
 // Reads one setting many times with a shaky hand.
@@ -649,36 +537,6 @@ fn expect_apart(a: [reader.Point], b: [reader.Point]) {
   for index in 1..a.size { expect way * (a[index].y - b[index].y) >= 0.5 }
 }
 
-// A person finds a tick's value by counting between two labels, and that has to be its true one.
-fn expect_countable(picture: Str) {
-  for group in reader.scale_groups(picture) {
-    values = reader.tick_elements(group).map(tick => attribute(tick, "value"))
-    counted = reader.counted_values(group)
-    for index in 1..values.size {
-      expect counted[index].is_near(values[index], 1e-3 * (values[index] - values[index - 1]))
-    }
-  }
-}
-
-test "the ticks beside a scale's end count as what they are" {
-  (text, setting, answer) = each<(Text, List<(Text, F64)>, F64)>(
-    (
-      "formula: y = a * (1 - exp(-t / 50))\na: 500 to 800\nt: 15 to 400",
-      [("a", 700.0), ("t", 200.0)],
-      687.18,
-    ),
-    ("formula: V = a^3 - b^3\na: 5 to 40\nb: 5 to 6", [("a", 10.0), ("b", 5.0)], 875.0),
-  )
-  picture = picture_of(text)
-  expect_countable(picture)
-
-  // The tolerances are no wider than they have to be for someone who knows every tick.
-  sheet = Sheet.new(picture)
-  tolerance = sheet.margin("Tolerance")
-  expect tolerance.amount == if tolerance.is_percent { 2.3 } else { 590.0 }
-  expect sheet.obey(Map.of_pairs(setting)).is_near(answer, tolerance.around(answer))
-}
-
 test "a label that only a short scale has keeps clear of the next line" {
   (a, c, width) = each((14, 4, 86), (14, 5, 92), (22, 5, 106))
   picture = picture_of(
@@ -817,23 +675,6 @@ test "a handbook's correction has its formula as written, and a reader gets its 
   expect sheet.margin("Tolerance").amount == described.tolerance?.amount
   expect_legible(picture)
   expect_countable(picture)
-}
-
-test "a part's scale is labeled in round values of its own quantity" {
-  scale = Sheet.new(picture_of(samples.gas_volume)).scales.first_where(each => each.name == "t")
-    else panic("t has a scale")
-  expect [0.0, 10.0, 20.0, 30.0].all(value => scale.labels.has(value))
-}
-
-test "a sum with a logarithm in it has an even scale for its answer" {
-  scale = Sheet.new(picture_of(samples.buffer)).answer()
-  (low, high) = scale.ends()
-  for (value, y) in scale.ticks {
-    expect y.is_near(
-      scale.bottom + (scale.top - scale.bottom) * (value - low) / (high - low),
-      rounding_mm,
-    )
-  }
 }
 
 // Each name leads to a pointer whose tip is where its value belongs on its own scale, and a ruler
