@@ -60,3 +60,20 @@ test "the error doesn't depend on the order in which the formula is written" {
   // Arrangements that start out tied are tuned in the order in which they were found.
   expect errors[0].is_near(errors[1], 0.01 * errors[0])
 }
+
+test "a short scale's end labels are moved apart, though there's a tick between them" {
+  ticks = [9.0, 10.0, 11.0].map(y => PlacedTick { value: y, rank: :major, is_labeled: false, y })
+  expect label_heights(ticks) == [8.4, 10.0, 11.6]
+}
+
+test "an end's label is moved clear of a post's, and no other is" {
+  sign = each(1.0, -1.0)
+  ticks = [9.0, 10.0, 20.0, 22.0].map(y => PlacedTick {
+    value: y,
+    rank: :major,
+    is_labeled: true,
+    y: sign * y,
+  })
+
+  expect label_heights(ticks) == [6.8, 10.0, 20.0, 23.2].map(y => sign * y)
+}
