@@ -7,6 +7,10 @@ import ./invented {
   Bend, Invented, Mark, Variable, crowded, invent, picture_of, rounding_mm, true_height,
   true_settings,
 }
+import ./misreading {
+  length_at, length_mm, misjudged_together_mm, places, printed_length_mm, settings_to_try,
+  typical_miss_mm, worst_misjudgment_mm, worst_shake_mm,
+}
 import ./printed_example { expect_example_as_worded }
 import ./printed_scales {
   expect_countable, expect_lines_in_place, expect_scales_as_described, expect_ticks_in_place,
@@ -173,36 +177,6 @@ fn expect_error_as_printed(described: Invented, sheet: Sheet) {
   expect_within(printed_length_mm(described, sheet, "Tolerance"), 3.0 * shake + misjudged.sum())
 }
 
-// The parts of the scales that one setting can use. Back-to-back scales are used at one height, so
-// each of the input's gaps is a place, with the answer's gaps that face it.
-fn places(sheet: Sheet) -> List<Sheet> {
-  [input] = sheet.settings else return [sheet]
-  answer = sheet.answer()
-  var found = List<Sheet>()
-  for index in 1..input.ticks.size {
-    ticks = input.ticks[index - 1..=index]
-    heights = Range.between(ticks[0].1, ticks[1].1)
-    first = max(answer.ticks.partition_point(tick => tick.1 > heights.high) - 1, 0)
-    last = min(answer.ticks.partition_point(tick => tick.1 >= heights.low), answer.ticks.size - 1)
-    if first >= last { continue }
-
-    found.push(Sheet {
-      scales: [],
-      settings: [Line { ..input, ticks }],
-      crossings: [Line { ..answer, ticks: answer.ticks[first..=last] }],
-      footer: "",
-    })
-  }
-
-  found
-}
-
-// A value that's placed too high on the answer's scale is one that's read too low.
-fn misjudged_together_mm(described: Invented, sheet: Sheet, way: F64) -> F64 {
-  sheet.settings.sum(scale => most_misjudged(described, sheet, scale, way).mm)
-    + most_misjudged(described, sheet, sheet.answer(), -way).mm
-}
-
 // The card gives the error at its scale's better end and its middle label, for this same slip,
 // unless that's more than half of the main figure at the middle.
 fn expect_good_spots(described: Invented, sheet: Sheet, slip_mm: F64) {
@@ -243,21 +217,6 @@ fn expect_good_spots(described: Invented, sheet: Sheet, slip_mm: F64) {
   }
 }
 
-// A margin as a length on the answer's scale, up or down from this value, whichever is shorter. A
-// way in which the scale ends first doesn't count.
-fn length_at(described: Invented, sheet: Sheet, printed: reader.Margin, value: F64) -> F64 {
-  scale = sheet.answer()
-  var shortest = F64.infinity()
-  for end in [scale.ends().0, scale.ends().1] {
-    moved = printed.step_from(value, toward: end)
-    if moved == end { continue }
-    length = (true_height(described, scale, moved) - true_height(described, scale, value)).abs()
-    shortest = min(shortest, length)
-  }
-
-  shortest
-}
-
 test "an uneven scale of any kind says where it's good" {
   (power, is_product, is_percent) = each(
     (-1.0, false, true),
@@ -285,40 +244,9 @@ test "an uneven scale of any kind says where it's good" {
   expect Sheet.new(described.picture()).spots().size == 2
 }
 
-// What a figure can have been before it was rounded up to two digits, as a length on the answer's
-// scale.
-fn printed_length_mm(described: Invented, sheet: Sheet, title: Str) -> Range {
-  printed = sheet.margin(title)
-  ends = sheet.answer().ends()
-  Range {
-    low: length_mm(described, sheet, printed.unrounded(), ends),
-    high: length_mm(described, sheet, printed, ends),
-  }
-}
-
 // What's measured has the rounding of the printed heights in it, and only samples each gap.
 fn expect_within(printed: Range, measured: F64) {
   expect 0.97 * printed.low <= measured <= printed.high + 2.0 * rounding_mm
-}
-
-// The ranges' ends, the values that are most misjudged each way, and others in case those aren't
-// the worst.
-fn settings_to_try(described: Invented, sheet: Sheet) -> List<Values> {
-  misjudged = [-1.0, 1.0].flat_map(way => places(sheet).map(place => {
-    Map.of(
-      place.settings,
-      scale => (scale.name, most_misjudged(described, place, scale, way).value),
-    )
-  }))
-
-  var rng = random.new(5)
-  described.corners() + misjudged + List.filled_by(20, _ => described.draw_values(edit rng))
-}
-
-fn worst_shake_mm(described: Invented, sheet: Sheet) -> F64 {
-  settings = settings_to_try(described, sheet)
-  settings.map(values => sheet.shake_mm(true_settings(described, sheet, values))).max()
-    else panic("there are settings")
 }
 
 // What the figure means to someone who reads one setting, however the card works it out.
@@ -356,74 +284,6 @@ test "a crowded end of the answer's scale isn't rounded far beyond the answers t
   }
 
   expect_error_of_possible_answers(described, Sheet.new(described.picture()))
-}
-
-// A margin as a length on the answer's scale, at whichever of these ends that's shortest.
-fn length_mm(described: Invented, sheet: Sheet, printed: reader.Margin, ends: (F64, F64)) -> F64 {
-  scale = sheet.answer()
-  (low, high) = ends
-  lengths = [(low, high), (high, low)].map(((end, other_end)) => {
-    moved = printed.step_from(end, toward: other_end)
-    (true_height(described, scale, moved) - true_height(described, scale, end)).abs()
-  })
-
-  min(lengths[0], lengths[1])
-}
-
-// The root mean square of a shaky hand's misses on the answer's scale, over many settings.
-fn typical_miss_mm(described: Invented, sheet: Sheet) -> F64 {
-  hand_mm = sheet.hand_mm()
-  scale = sheet.answer()
-  var rng = random.new(3), squares = 0.0
-  for _ in 0..600 {
-    values = described.draw_values(edit rng)
-    answer = described.answer(values) else panic("drawn values have an answer")
-    heights = sheet.cross_with_slips(sheet.judge(values), () => hand_mm * rng.normal())
-
-    // Beyond an end there are no ticks to misjudge.
-    var y = heights[heights.size - 1]
-    if scale.reaches(y) { y = true_height(described, scale, scale.value_at(y)) }
-    squares += (y - true_height(described, scale, answer)).powi(2)
-  }
-
-  (squares / 600.0).sqrt()
-}
-
-// The most that judging between one scale's ticks moves the crossing on the answer's.
-fn worst_misjudgment_mm(described: Invented, sheet: Sheet, scale: Line) -> F64 {
-  max(
-    most_misjudged(described, sheet, scale, -1.0).mm,
-    most_misjudged(described, sheet, scale, 1.0).mm,
-  )
-}
-
-data Misjudgment { value: F64, mm: F64 }
-
-const gap_fractions = List.filled_by(49, index => F64(index + 1) / 50.0)
-
-// The same in one direction, which is down the card if `way` is 1, and up it if it's -1.
-fn most_misjudged(described: Invented, sheet: Sheet, scale: Line, way: F64) -> Misjudgment {
-  var worst = Misjudgment { value: scale.ends().0, mm: 0.0 }
-  for index in 1..scale.ticks.size {
-    (low, high) = (scale.ticks[index - 1].0, scale.ticks[index].0)
-
-    // Most gaps are too even to be worth searching. One that bends both ways can be right halfway.
-    is_even = [0.25, 0.5].all(along => {
-      value = low + along * (high - low)
-      scale.height_of(value).is_near(true_height(described, scale, value), rounding_mm)
-    })
-
-    for along in if is_even { [0.5][..] } else { gap_fractions[..] } {
-      value = low + along * (high - low)
-      mm = way * (scale.height_of(value) - true_height(described, scale, value))
-      if mm > worst.mm { worst = Misjudgment { value, mm } }
-    }
-  }
-
-  if scale.name == "y" { return worst }
-  moved =
-    sheet.cross(sheet.settings.map(each => if each.name == scale.name { worst.mm } else { 0.0 }))
-  Misjudgment { ..worst, mm: moved[moved.size - 1] }
 }
 
 test "an extreme formula gets a legible card or a reason, and its sample lines never miss" {
