@@ -6,6 +6,7 @@ import ./misreading {
   length_at, length_mm, misjudged_together_mm, places, printed_length_mm, settings_to_try,
   typical_miss_mm, worst_misjudgment_mm, worst_shake_mm,
 }
+import ./printed_cards { expect_reliable }
 import ./reader { Sheet, Values }
 import ./samples
 
@@ -162,4 +163,69 @@ test "a crowded end of the answer's scale isn't rounded far beyond the answers t
   }
 
   expect_error_of_possible_answers(described, Sheet.new(described.picture()))
+}
+
+test "the errors hold on a tall card, whose ruler is steep at every step" {
+  variables = [("a", 10.0), ("b", each(10.0, 3.0)), ("c", 7.0), ("d", 1.0), ("e", 12.0)].map(
+    ((name, high)) => Variable { name, coefficient: 1.0, power: 1.0, low: 0.0, high }
+  )
+  expect_reliable(Invented { variables: variables[..each(1..=5)], paper: "140 x 500" })
+}
+
+test "the errors hold where several scales are misjudged at once, the same way or not" {
+  set_time_limit(120s)
+  (power, low, high) =
+    each((0.5, 0.0, 100.0), (2.0, 0.0, 10.0), (-1.0, 4.0, 220.0), (3.0, -1.0, 9.0))
+  variables = [("a", 1.0), ("b", each(1.0, -1.0)), ("c", 2.5), ("d", 1.0)].map(
+    ((name, coefficient)) => Variable { name, coefficient, power, low, high }
+  )
+  expect_reliable(Invented { variables: variables[..each(2, 4)] })
+}
+
+test "and where the answer's scale is one of them" {
+  (is_product, answer_power) =
+    each((true, 1.0), (true, -1.0), (false, -1.0), (false, -0.1), (false, 2.0))
+  variables = [("a", 1e6), ("b", 50.0)].map(((name, high)) => Variable {
+    name,
+    coefficient: 1.0,
+    power: 0.3,
+    low: 0.5,
+    high,
+  })
+
+  constant = if is_product { 0.0 } else { 20.0 }
+  expect_reliable(Invented {
+    is_product,
+    answer_power,
+    variables: variables[..each(1, 2)],
+    constant,
+    paper: "A6",
+  })
+}
+
+test "an uneven scale of any kind says where it's good" {
+  (power, is_product, is_percent) = each(
+    (-1.0, false, true),
+    (-2.0, false, false),
+    (2.0, false, false),
+    (3.0, false, true),
+    (1.0, false, true),
+    (1.0, true, false),
+  )
+  var described = Invented {
+    is_product,
+    answer_power: power,
+    variables: ["a", "b"][..each(1, 2)].map(name => Variable {
+      name,
+      coefficient: 1.0,
+      power,
+      low: 4.0,
+      high: 90.0,
+    }),
+    constant: if is_product { 0.0 } else { 1e-5 },
+  }
+
+  described.ask_for_best_tolerance(is_percent)
+  expect_reliable(described)
+  expect Sheet.new(described.picture()).spots().size == 2
 }
