@@ -63,7 +63,7 @@ test "a card with an uneven scale says where it's good" {
   )
 }
 
-test "a card with an even scale doesn't" {
+test "a card with an even scale doesn't say where it's good" {
   text = each(
     "{plain_sum}\ncard: 70 x 180 mm\ntolerance: 0.4",
     "{plain_sum}\ncard: 210 x 148 mm\ntolerance: 0.2",
@@ -109,7 +109,7 @@ test "a curve that's nearly a step gets an honest error and tolerance" {
     > 4.0 * card.chart.hand_error
 }
 
-test "such a curve's ticks stop short of where floating point gives out" {
+test "on a curve that's nearly a step, ticks stop short of where floating point gives out" {
   expect refusal("formula: y = 2.5 * r - q^1e-5\nq: 0 to 1\nr: 1 to 10\ncard: 2000 x 2000")
     == "accepted"
 }

@@ -156,7 +156,7 @@ test "a unit that only resembles a constant is kept, with or without an operator
   }
 }
 
-test "each of a product's quantities can have such a unit" {
+test "each of a product's quantities can have a unit that resembles a constant" {
   text = """
     formula: y = a * b * c * d
     a: 100 to 2000 × g

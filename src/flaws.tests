@@ -81,7 +81,7 @@ test "a turn is found, and placed to three digits" {
   expect verdict("T^3 * (T - 1)", -1.0, 2.0) == "turns_back 0.75"
 }
 
-test "however short or shallow the stretch that goes back" {
+test "a turn is found, however short or shallow the stretch that goes back" {
   sharpness = each("1e3", "1e6", "1e9", "1e12")
   expect verdict("T + 10 / {sharpness} * exp(-({sharpness} * (T - 17.3))^2)", 5.0, 40.0)
     == "turns_back 17.3"
@@ -110,7 +110,7 @@ test "a part may level off, however it's written" {
   expect verdict(text, low, high) == "fine"
 }
 
-test "but it can't stay level" {
+test "a part can't stay level for a stretch" {
   expect verdict("sqrt((T - 5)^2) + T", each(0.0, 4.9999), 10.0) == "unsettled"
   expect verdict(each("T - T", "T / T", "ln(exp(T)) - T"), 1.0, 10.0) == "no_variation"
 }

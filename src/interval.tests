@@ -19,7 +19,7 @@ test "a sum or a product is within its bounds" {
   }
 }
 
-test "so is a power, a logarithm or an exp" {
+test "a power, a logarithm or an exp is within its bounds" {
   a = between(each(ends), each(ends))
   for x in a.samples() {
     expect a.exp().holds(x.exp()) and a.ln().holds(x.ln())

@@ -36,20 +36,20 @@ test "the deepest bow each way is the one that trying many values finds" {
   expect_deepest(whole, -high, -low)
 }
 
-test "so it is for a root, or a power that's nearly 0 or 1" {
+test "the deepest bow is found for a root, or a power that's nearly 0 or 1" {
   (low, high) = each((0.0, 10.0), (1.0, 2.0), (1e-12, 1.0))
   expect_deepest(:power(2.0, each(0.5, 0.1, 1e-5, 1.0001, 1.0 + 1e-15)), low, high)
 }
 
-test "and for an odd power that bows both ways between two ticks" {
+test "the deepest bows are found for an odd power that bows both ways between two ticks" {
   expect_deepest(:power(1.0, each(3.0, 7.0)), F64(each(-12..0)), F64(each(1..13)))
 }
 
-test "and for a slope that's beyond floating point" {
+test "the deepest bow is found for a slope that's beyond floating point" {
   expect_deepest(:power(1e-99, -1.0), 1e-190, 5e-190)
 }
 
-test "and for a part, wherever it's crowded and however often it bends" {
+test "the deepest bows are found for a part, wherever it's crowded and however often it bends" {
   axis = part_axis(
     each(
       "ln(T + 273.15)",

@@ -9,7 +9,7 @@ test "no character prints wider than its estimate, in any style" {
 
 // Arial and later versions of Liberation Sans have these, which weren't measured. Each is at least
 // as wide as the letters that it's made of.
-test "nor does a wide letter with an accent or a tail, or two letters in one" {
+test "the estimate covers a wide letter with an accent or a tail, or two letters in one" {
   (letter, parts) = each(
     ("Ǣ", "Æ"),
     ("ǣ", "æ"),

@@ -65,7 +65,7 @@ test "however a description is given, a file that holds its text is never replac
   })
 }
 
-test "any other file is replaced, even one of the description's size" with scenarios {
+test "a file without the description's text is replaced, even one of its size" with scenarios {
   with_tool(() => {
     write_file("old.svg", "x".repeat(rotor.size))
     expect run_command(each("-o old.svg", "rotor.txt -o old.svg"), input: rotor) == CommandResult {}

@@ -102,7 +102,7 @@ test "an extreme formula gets a legible card or a reason, and its sample lines n
   expect made >= 100
 }
 
-test "so does a tangled part" {
+test "a tangled part gets a legible card, or a reason that doesn't blame its numbers" {
   set_time_limit(120s)
   var rng = random.new(2), made = 0
   for _ in 0..200 {

@@ -124,11 +124,11 @@ test "a steep ruler reads no worse than the card says" {
   expect_true_of_setting("{samples.plain_sum}\ncard: 70 x 180 mm", [("a", 0.0), ("b", 10.0)], 10.0)
 }
 
-test "so does one that takes several steps" {
+test "a ruler that takes several steps reads no worse than the card says" {
   expect_true_of_setting(samples.hydrometer, [("R", 0.0), ("T", 35.0), ("B", 0.0), ("m", 1.5)], 6.9)
 }
 
-test "so does one that's set between far-apart ticks on both scales" {
+test "a ruler that's set between far-apart ticks on both scales reads no worse than the card says" {
   text = "formula: y = 1/a + 1/b\na: 4 to 220\nb: 4 to 220"
   expect_true_of_setting(text, [("a", 70.0), ("b", 70.0)], 2.0 / 70.0)
 }
@@ -147,7 +147,7 @@ test "the error holds where the answer is misjudged the same way as the inputs" 
   expect_error_at_each_setting(described, Sheet.new(described.picture()))
 }
 
-test "so it does with one known quantity" {
+test "the error holds where back-to-back scales are misjudged the same way" {
   a = Variable { name: "a", coefficient: 1.0, power: 2.0, low: 0.5, high: 5e11 }
   described = Invented { is_product: true, answer_power: -1.0, variables: [a], paper: "A6" }
   expect_error_at_each_setting(described, Sheet.new(described.picture()))
@@ -182,7 +182,7 @@ test "the errors hold where several scales are misjudged at once, the same way o
   expect_reliable(Invented { variables: variables[..each(2, 4)] })
 }
 
-test "and where the answer's scale is one of them" {
+test "the errors hold where the answer's scale is misjudged along with the others" {
   (is_product, answer_power) =
     each((true, 1.0), (true, -1.0), (false, -1.0), (false, -0.1), (false, 2.0))
   variables = [("a", 1e6), ("b", 50.0)].map(((name, high)) => Variable {

@@ -156,7 +156,7 @@ test "a name in wide letters covers no label, and stays on the paper" {
   expect_legible(picture_of(text))
 }
 
-test "so it is with wide letters in a title, a unit or a description" {
+test "wide letters in a title, a unit or a description cover no text, and stay on the paper" {
   word = each("Æ", "Ю", "@", "т", "№", "—", "t", "r").repeat(12)
   text = each(
     "title: {word.repeat(40)}\ncard: 600 x 200\na: 0 to 10",

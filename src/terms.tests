@@ -64,7 +64,7 @@ test "a minus sign under a root or a logarithm goes to the factor that's negativ
   expect expanded("log(a * -10 * (b - 102))") == "1, 1 a→0.301, 1 b→2"
 }
 
-test "what has no such form is refused" {
+test "what doesn't multiply out into terms and factors is refused" {
   expect expanded(each("2^(a * b)", "2^(a + b)", "b^a", "exp(a / b)"))
     == "a can't be in an exponent of a power with another quantity"
   expect expanded("(a + b) * (b + c)") == "two sums can't be multiplied on one chart"

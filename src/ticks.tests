@@ -89,7 +89,11 @@ test "ticks are in order, apart but never far apart, and evenly stepped between 
   expect_readable(Axis { curve: shape.curve, range }, F64(length) + 4.0)
 }
 
-test "so they are on a part's scale, wherever it's crowded" (start: u8, width: u8, length: u8) {
+test "a part's ticks are in order, well spaced and evenly stepped, wherever it's crowded" (
+  start: u8,
+  width: u8,
+  length: u8,
+) {
   text = each(
     "ln(T + 273.15)",
     "log(T + 10.01)",
@@ -103,7 +107,7 @@ test "so they are on a part's scale, wherever it's crowded" (start: u8, width: u
   expect_readable(part_axis(text, low, low + F64(width / 4) + 1.0), F64(length) + 4.0)
 }
 
-test "and wherever the ends fall between round numbers" {
+test "ticks are well spaced and evenly stepped, wherever the ends fall between round numbers" {
   set_time_limit(120s)
   (shape, low) = (each(Shape.all), each(1.0, 1.5, 4.0, 7.5, 9.9, 18.0, 33.0))
   for high in [40.0, 45.0, 64.0, 105.0, 264.0, 400.0, 1000.0, 5400.0] {
