@@ -1,11 +1,11 @@
 import ./axis { Range }
-import ./chart { lay_out }
+import ./helpers { chart_of, formula_of }
 import ./problem { Problem }
-import ./samples as described { fahrenheit, five_factors, formula_of, rotor, three_terms }
+import ./samples as described { fahrenheit, five_factors, rotor, three_terms }
 
 fn stated(text: Str, wanted: Margin? = none) -> Text {
   formula = formula_of(text)
-  accuracy = assess(formula, lay_out(formula, 130.0, 120.0), wanted) catch Problem(problem) {
+  accuracy = assess(formula, chart_of(text), wanted) catch Problem(problem) {
     return problem.message.replace("\u{a0}", " ")
   }
 
@@ -33,14 +33,15 @@ test "an answer's range that's narrower than the tolerance is refused" {
 test "back-to-back scales that are crowded at opposite ends don't have their losses added" {
   text =
     each("y^2 = 100 - a^2\na: 0 to 10", "1/y = 0.2 - 1/a\na: {each("6 to 100", "5.5 to 1000")}")
-  chart = lay_out(formula_of("formula: {text}"), 130.0, 120.0)
+  chart = chart_of("formula: {text}")
   squares = chart.hand_error.powi(2) + chart.scales.sum(scale => interpolation_error(scale).powi(2))
   expect chart.error.is_near(squares.sqrt(), 0.005 * chart.error)
 }
 
 test "every sample line hits" {
-  formula = formula_of(each(fahrenheit, rotor, three_terms, five_factors))
-  chart = lay_out(formula, 130.0, 120.0)
+  text = each(fahrenheit, rotor, three_terms, five_factors)
+  formula = formula_of(text)
+  chart = chart_of(text)
   tolerance = assess(formula, chart, none).tolerance
   expect samples(formula).size >= Int(5).pow(formula.inputs.size)
   expect samples(formula).all(values => hits(formula, chart, tolerance, values))
@@ -48,7 +49,7 @@ test "every sample line hits" {
 
 test "the samples notice a scale that's out of place by a little more than the tolerance" {
   formula = formula_of(three_terms)
-  var chart = lay_out(formula, 130.0, 120.0)
+  var chart = chart_of(three_terms)
   tolerance = assess(formula, chart, none).tolerance
   edit scale = chart.scales[each(0..4)]
   shift = 1.1 * tolerance.amount * scale.mm_per_level

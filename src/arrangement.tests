@@ -1,5 +1,5 @@
 import random
-import ./samples { even_demand }
+import ./helpers { even_demand }
 
 test "the textbook chart for a + b has its answer midway, at half size" {
   demand = even_demand([0.5, 0.5], 100.0)

@@ -1,31 +1,32 @@
+import ./helpers { chart_of, formula_of }
 import ./invented { Invented }
 import ./problem { Problem }
-import ./samples { fahrenheit, five_factors, formula_of, rotor, three_terms }
+import ./samples { fahrenheit, five_factors, rotor, three_terms }
 
 test "a longer formula has a turning line for each input after the second" {
   (text, scales, turns) =
     each((fahrenheit, 2, 0), (rotor, 3, 0), (three_terms, 4, 1), (five_factors, 6, 3))
   formula = formula_of(text)
-  chart = lay_out(formula, 130.0, 120.0)
+  chart = chart_of(text)
   expect chart.scales.size == scales and chart.turning_lines.size == turns
   expect chart.answer_scale().quantity.name == formula.answer.name
 }
 
 test "the scales fill the height and stay inside it, and the answer grows upward" {
-  chart = lay_out(formula_of(each(fahrenheit, rotor, three_terms, five_factors)), 130.0, 120.0)
+  chart = chart_of(each(fahrenheit, rotor, three_terms, five_factors))
   ys = chart.scales.flat_map(scale => scale.ticks.map(tick => tick.y))
   expect ys.all(y => 0.0 <= y <= 120.0) and ys.any(y => y == 0.0 or y == 120.0)
   expect chart.answer_scale().ticks[0].y > chart.answer_scale().ticks[1].y
 }
 
 test "a lone input and its answer are back to back" {
-  [celsius, answer] = lay_out(formula_of(fahrenheit), 130.0, 120.0).scales else panic("two scales")
+  [celsius, answer] = chart_of(fahrenheit).scales else panic("two scales")
   expect celsius.x == answer.x and not celsius.faces_right and answer.faces_right
 }
 
 test "the check on scales notices one that's missing, doubled or bare" {
   formula = formula_of(rotor)
-  [a, b, c] = lay_out(formula, 130.0, 120.0).scales else panic("three scales")
+  [a, b, c] = chart_of(rotor).scales else panic("three scales")
   expect has_one_scale_each(formula, [a, b, c])
   expect not has_one_scale_each(formula, [a, c])
   expect not has_one_scale_each(formula, [a, a, c])
@@ -33,7 +34,7 @@ test "the check on scales notices one that's missing, doubled or bare" {
 }
 
 test "the check on a scale notices ticks that double back or share a place" {
-  var scale = copy lay_out(formula_of(five_factors), 130.0, 120.0).scales[each(0..6)]
+  var scale = copy chart_of(five_factors).scales[each(0..6)]
   expect scale.runs_one_way()
 
   at = each(1, 2, scale.ticks.size - 1)

@@ -1,4 +1,5 @@
-const rotor = """
+// It has a comment, a blank line, and a colon and a comma in its text. Its next line is line 7.
+const untidy = """
   # A comment
   title: Rotor force: model 5
   formula: F = 1.118e-5 * r * N^2
@@ -12,11 +13,11 @@ fn refusal(text: Str) -> Text {
   "accepted"
 }
 
-fn refusal_of_line(line: Str) -> Text { refusal("{rotor}\n{line}") }
+fn refusal_of_line(line: Str) -> Text { refusal("{untidy}\n{line}") }
 
 test "every part of a description is read" {
   read =
-    parse("{rotor}\nF: × g, force\nexample: N = 3000, r = 10\ntolerance: 5 %\ncard: 90 x 140 mm")
+    parse("{untidy}\nF: × g, force\nexample: N = 3000, r = 10\ntolerance: 5 %\ncard: 90 x 140 mm")
   expect read.title == "Rotor force: model 5"
   expect read.formula.inputs.map(input => "{input.name}|{input.unit}|{input.description}")
     == ["r|cm|rotor radius, to the tube's tip", "N||"]
@@ -56,8 +57,8 @@ test "an example has each input once, in its range" {
 }
 
 test "a damaged description doesn't crash the reader" (position: u16, c: Char) {
-  at = Int(position) % rotor.size
-  _ = refusal("{rotor[..at]}{c}{rotor[at + 1..]}")
+  at = Int(position) % untidy.size
+  _ = refusal("{untidy[..at]}{c}{untidy[at + 1..]}")
 }
 
 test "the rest of a number isn't taken for a unit" {
@@ -183,14 +184,14 @@ fn marks_of(text: Str) -> List<Text> {
 }
 
 test "marks can be anywhere, and are kept from the lowest value to the highest" {
-  text = "mark r: 20, large\n{rotor}\nmark F: 1e3, pellet\n mark\tr :4,small \nmark r: 4, mini"
+  text = "mark r: 20, large\n{untidy}\nmark F: 1e3, pellet\n mark\tr :4,small \nmark r: 4, mini"
   expect marks_of(text) == ["r|4|mini", "r|4|small", "r|20|large", "F|1000|pellet"]
 }
 
 test "a mark's name is the rest of its line" {
   name =
     each("2,4-D", "1:1,  # 2", "<A & B>", "x".repeat(24), "é".repeat(24), "e\u{301}".repeat(24))
-  expect marks_of("{rotor}\nmark r: 8.4, \u{a0}{name}\u{a0} \r\n") == ["r|8.4|{name}"]
+  expect marks_of("{untidy}\nmark r: 8.4, \u{a0}{name}\u{a0} \r\n") == ["r|8.4|{name}"]
 }
 
 test "a quantity can be called mark, and have marks" {

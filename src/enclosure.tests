@@ -1,7 +1,5 @@
 import random
-import ./expression { parse_equation }
-
-fn parsed(text: Str) -> Expression { parse_equation("y = {text}").right }
+import ./helpers { expression_of }
 
 fn value_at(expression: Expression, value: F64) -> F64 {
   expression.evaluate(Map.of_pairs([("T", value)]))
@@ -20,7 +18,7 @@ const expressions: List<Text> = [
 ]
 
 test "every value and every chord's slope in a stretch is within its bounds" {
-  expression = parsed(each(expressions))
+  expression = expression_of(each(expressions))
   var rng = random.new(1)
   for _ in 0..150 {
     low = 0.1 + 5.0 * rng.float()
@@ -39,7 +37,7 @@ test "every value and every chord's slope in a stretch is within its bounds" {
 }
 
 test "at a single value, the bounds are as close as rounding allows" {
-  expression = parsed(each(expressions))
+  expression = expression_of(each(expressions))
   found = enclose(expression, Range { low: 2.9, high: 2.9 })
   expect found.value().bounds.low.is_near(value_at(expression, 2.9), 1e-12)
   expect found.value().rounding < 1e-12 and found.slope().rounding < 1e-12
@@ -50,6 +48,6 @@ test "at a single value, the bounds are as close as rounding allows" {
 
 test "a slope's sign shows through terms that all but cancel" {
   // The slope is about 2e-9 here, and is the difference of two terms that are about 1.
-  found = enclose(parsed("exp(T) / (1 + exp(T))"), Range { low: 20.0, high: 20.01 })
+  found = enclose(expression_of("exp(T) / (1 + exp(T))"), Range { low: 20.0, high: 20.01 })
   expect found.slope().bounds.low > 0.0
 }

@@ -1,7 +1,8 @@
+import ./helpers { expression_of }
 import ./problem { Problem }
 
 fn value_of(text: Str) -> F64 {
-  parse_equation("y = {text}").right.evaluate(Map.of_pairs([("a", 2.0), ("ρ_1", 3.0)]))
+  expression_of(text).evaluate(Map.of_pairs([("a", 2.0), ("ρ_1", 3.0)]))
 }
 
 fn refusal(text: Str) -> Text {
@@ -29,7 +30,7 @@ test "ln, log and exp are functions before a parenthesis, and otherwise names" {
 }
 
 test "names are listed from left to right" {
-  expect parse_equation("y = b * sqrt(a) / (pi * b^c)").right.names() == ["b", "a", "b", "c"]
+  expect expression_of("b * sqrt(a) / (pi * b^c)").names() == ["b", "a", "b", "c"]
 }
 
 test "an equation is typeset" {

@@ -1,10 +1,10 @@
 import random
-import ./expression { parse_equation }
+import ./helpers { expression_of }
 import ./invented
 import ./numbers
 
 fn verdict(text: Str, low: F64, high: F64, is_factor: Bool = false) -> Text {
-  check(parse_equation("y = {text}").right, Range { low, high }, is_factor) catch Flaw(flaw) {
+  check(expression_of(text), Range { low, high }, is_factor) catch Flaw(flaw) {
     if flaw.kind is :unsettled | :no_variation { return "{flaw.kind.name}" }
     return "{flaw.kind.name} {numbers.round(flaw.at, numbers.decade(flaw.at) - 2, :nearest)}"
   }
@@ -146,7 +146,7 @@ test "no expression is passed that has a hole or a turn among many values" {
     range = Range { low, high: low + [0.5, 3.0, 9.0][rng.below(3)] }
     if verdict(text, range.low, range.high) != "fine" { continue }
 
-    part = parse_equation("y = {text}").right
+    part = expression_of(text)
     values =
       List.filled_by(201, step => part.evaluate(Map.of_pairs([("T", range.at(F64(step) / 200.0))])))
 

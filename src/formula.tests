@@ -1,13 +1,15 @@
 import ./expression { parse_equation }
+import ./helpers { expression_of }
 import ./problem { Problem }
 
-fn formula_of(text: Str, ranges: [(Str, F64, F64)]) -> Formula {
+// A formula over these ranges, made without reading a description.
+fn formula_over(text: Str, ranges: [(Str, F64, F64)]) -> Formula {
   entries = ranges.map(((name, low, high)) => Entry { name, range: Range { low, high } })
   Formula.new(parse_equation(text), entries)
 }
 
 fn refusal(text: Str, ranges: [(Str, F64, F64)] = [("a", 1.0, 2.0), ("b", 3.0, 4.0)]) -> Text {
-  _ = formula_of(text, ranges) catch Problem(problem) { return problem.message }
+  _ = formula_over(text, ranges) catch Problem(problem) { return problem.message }
   "accepted"
 }
 
@@ -22,7 +24,7 @@ test "the levels add up to the answer's" {
     "y = a - 20 * log(3 * a^2 / (b + 1))",
     "y^2 = sqrt(-2 * b * ln(a / 6))",
   )
-  formula = formula_of(text, [("a", 1.0, 5.0), ("b", 2.0, 9.0)])
+  formula = formula_over(text, [("a", 1.0, 5.0), ("b", 2.0, 9.0)])
   answer = formula.answer_for([2.0, 3.0]) else panic("it's in range")
   total = formula.inputs[0].axis.curve.level(2.0) + formula.inputs[1].axis.curve.level(3.0)
   expect formula.answer.axis.curve.level(answer).is_near(formula.constant + total, 1e-12)
@@ -30,22 +32,22 @@ test "the levels add up to the answer's" {
 
 test "the answer's scale covers every possible answer, unless it has a range" {
   ranges = [("a", 3.0, 6.0), ("b", 4.0, 8.0)]
-  whole = formula_of("c^2 = a^2 + b^2", ranges)
+  whole = formula_over("c^2 = a^2 + b^2", ranges)
   expect whole.answer.axis.range == Range { low: 5.0, high: 10.0 }
   expect whole.answer_for([6.0, 8.0]) == 10.0
 
-  cut = formula_of("c^2 = a^2 + b^2", [ranges[0], ranges[1], ("c", 0.0, 7.5)])
+  cut = formula_over("c^2 = a^2 + b^2", [ranges[0], ranges[1], ("c", 0.0, 7.5)])
   expect cut.answer.axis.range == Range { low: 5.0, high: 7.5 }
   expect cut.answer_for([6.0, 8.0]) is none
 }
 
 test "a range for the answer cuts off a pole, and what has no root" {
-  lens = formula_of("1/v = 1/f - 1/u", [("f", 1.0, 4.0), ("u", 2.0, 8.0), ("v", 2.0, 20.0)])
+  lens = formula_over("1/v = 1/f - 1/u", [("f", 1.0, 4.0), ("u", 2.0, 8.0), ("v", 2.0, 20.0)])
   expect lens.answer.axis.range == Range { low: 2.0, high: 20.0 }
   expect lens.answer_for([2.0, 4.0]) == 4.0
   expect lens.answer_for([4.0, 2.0]) is none and lens.answer_for([2.0, 2.0]) is none
 
-  root = formula_of("sqrt(y) = a - b", [("a", 0.0, 5.0), ("b", 0.0, 5.0), ("y", 0.0, 25.0)])
+  root = formula_over("sqrt(y) = a - b", [("a", 0.0, 5.0), ("b", 0.0, 5.0), ("y", 0.0, 25.0)])
   expect root.answer_for([3.0, 1.0]) == 4.0 and root.answer_for([1.0, 3.0]) is none
 }
 
@@ -121,17 +123,17 @@ test "one known quantity makes a product if it's in an exponential, and otherwis
     "5 / 2^a",
     "ln(2) / a",
   ] {
-    expect formula_of("y = {right}", [("a", 1.0, 2.0)]).is_product
+    expect formula_over("y = {right}", [("a", 1.0, 2.0)]).is_product
   }
 
   for right in ["exp(a) + 1", "a * exp(a)", "1 / (a + 1)", "(a + 1)^2", "a * a", "ln(a)"] {
-    expect not formula_of("y = {right}", [("a", 1.0, 2.0)]).is_product
+    expect not formula_over("y = {right}", [("a", 1.0, 2.0)]).is_product
   }
 }
 
 test "an answer under a root is positive, even if the powers cancel" {
   ranges = [("a", 0.0, 2.0), ("b", 0.0, 2.0), ("y", -2.0, 2.0)]
-  expect formula_of("sqrt(y^2) = a - b", ranges).answer_for([0.0, 1.0]) is none
+  expect formula_over("sqrt(y^2) = a - b", ranges).answer_for([0.0, 1.0]) is none
 }
 
 test "a negative range for an answer that has a power is refused for the true reason" {
@@ -149,13 +151,13 @@ const right_sides: List<Text> = ["a - b", "a * b", "-a / b"]
 fn side_at(text: Str, a: F64, b: F64, y: F64) -> F64 {
   require left_sides.has(text) or right_sides.has(text)  // No other names have values.
 
-  parse_equation("y = {text}").right.evaluate(Map.of_pairs([("a", a), ("b", b), ("y", y)]))
+  expression_of(text).evaluate(Map.of_pairs([("a", a), ("b", b), ("y", y)]))
 }
 
 test "every answer solves the equation as it's written, on both sides" {
   (left, right) = (each(left_sides), each(right_sides))
   ranges = [("a", 1.0, 4.0), ("b", 1.0, 4.0), ("y", -30.0, 30.0)]
-  formula = formula_of("{left} = {right}", ranges) catch Problem(problem) {
+  formula = formula_over("{left} = {right}", ranges) catch Problem(problem) {
     expect problem.message == "y has a power, so the formula has to make it positive"
     return
   }
@@ -206,7 +208,7 @@ test "an answer that's exactly zero is zero, whatever the size of its numbers" (
   corner = [a, b, c].map(whole => times(whole, digits, size))
   ranges = ranges_from(corner[0], corner[1], corner[2])
   for left in ["y", "-y", "y^2", "y^3"] {
-    formula = formula_of("{left} = {right}", ranges)
+    formula = formula_over("{left} = {right}", ranges)
     ends = formula.answer.axis.range
     expect formula.answer_for(corner) == 0.0 and (ends.low == 0.0 or ends.high == 0.0)
   }
@@ -222,7 +224,7 @@ test "an answer that only misses zero in the 11th digit of its numbers is kept" 
   corner = [a, b, c].map(whole => times(whole, digits, size))
   nudged = (1.0 + 1e-11) * corner[0]
   ranges = ranges_from(nudged, corner[1], corner[2])
-  answer = formula_of("y = {right}", ranges).answer_for([nudged, corner[1], corner[2]])
+  answer = formula_over("y = {right}", ranges).answer_for([nudged, corner[1], corner[2]])
   expect answer is some(found) and found > 0.0
   expect refusal("1/y = {right}", ranges) == "accepted"
 }
@@ -241,7 +243,7 @@ test "a part that's exactly zero at an end of its range has a root, and can't di
   part = each("{square} - (a - {center})^2", "{center} + {radius} - a", "{radius} - (a - {center})")
   ranges = [("a", center, end)]
 
-  root = formula_of("y = sqrt({part})", ranges)
+  root = formula_over("y = sqrt({part})", ranges)
   expect root.answer.axis.range.low == 0.0 and root.answer_for([end]) == 0.0
   expect root.inputs[0].axis.curve.level(end) == 0.0
   expect refusal("y = 1 / ({part})", ranges).contains("has no value")
@@ -249,12 +251,12 @@ test "a part that's exactly zero at an end of its range has a root, and can't di
 }
 
 test "an answer that's really tiny keeps its value" {
-  product = formula_of("y = a * b", [("a", 1e-9, 1e-8), ("b", 1e-9, 1e-8)])
+  product = formula_over("y = a * b", [("a", 1e-9, 1e-8), ("b", 1e-9, 1e-8)])
   expect product.answer.axis.range == Range { low: 1e-18, high: 1e-16 }
 
   // It's added to a part that's exactly zero.
   right = each("sqrt(0.49 - a^2)", "(0.7 - a)^3", "sqrt(7 - 10 * a)")
-  sum = formula_of("y = {right} + b", [("a", 0.0, 0.7), ("b", 1e-30, 1.0)])
+  sum = formula_over("y = {right} + b", [("a", 0.0, 0.7), ("b", 1e-30, 1.0)])
   expect sum.answer_for([0.7, 1e-30]) == 1e-30
 }
 

@@ -1,4 +1,4 @@
-import ./samples { part_axis }
+import ./helpers { part_axis }
 
 // Tries fractions of the gap that are even, and others that crowd toward each end.
 fn bows_by_trial(curve: Curve, gap: Range) -> Range {

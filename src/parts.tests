@@ -1,7 +1,7 @@
-import ./expression { parse_equation }
+import ./helpers { expression_of }
 
 fn part_of(text: Str, low: F64, high: F64, is_factor: Bool = false) -> Part {
-  Part.new("T", parse_equation("y = {text}").right, Range { low, high }, is_factor)
+  Part.new("T", expression_of(text), Range { low, high }, is_factor)
 }
 
 fn reason(text: Str, low: F64, high: F64, is_factor: Bool = false) -> Text {

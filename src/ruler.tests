@@ -1,8 +1,8 @@
-import ./chart { lay_out }
-import ./samples { fahrenheit, five_factors, formula_of, rotor, three_terms }
+import ./helpers { chart_of }
+import ./samples { fahrenheit, five_factors, rotor, three_terms }
 
 fn reading(text: Str, values: [(Text, F64)]) -> Reading {
-  follow(lay_out(formula_of(text), 130.0, 120.0), Map.of_pairs(values))
+  follow(chart_of(text), Map.of_pairs(values))
 }
 
 test "three inputs take two steps, by way of a turning line" {

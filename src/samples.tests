@@ -1,11 +1,4 @@
 // Descriptions that several modules' tests share.
-import ./arrangement { Demand }
-import ./axis { Axis, Range }
-import ./expression { parse_equation }
-import ./parts { Part }
-import ./description
-import ./formula { Formula }
-import ./ladder { Ladder }
 
 pub const rotor = """
   formula: RCF = 1.118e-5 * r * N^2
@@ -129,29 +122,3 @@ pub const vapor_pressure = """
   example: T = 60
   tolerance: 5%
   """
-
-pub fn formula_of(text: Str) -> Formula { description.parse(text).formula }
-
-// The axis of a term in T.
-pub fn part_axis(text: Str, low: F64, high: F64) -> Axis {
-  range = Range { low, high }
-  part = Part.new("T", parse_equation("y = {text}").right, range, is_factor: false)
-  Axis { curve: :part(Frozen.of(part)), range }
-}
-
-// What a sum of evenly divided scales asks for.
-pub fn even_demand(shares: [F64], height: F64) -> Demand {
-  input_ladders = shares.map(share => even_ladder(share, height))
-  Demand {
-    input_shares: shares,
-    answer_share: 1.0,
-    height,
-    input_ladders,
-    answer_ladder: even_ladder(1.0, height),
-    constant: 0.0,
-  }
-}
-
-fn even_ladder(share: F64, height: F64) -> Ladder {
-  Ladder.new(Axis { curve: :power(1.0, 1.0), range: Range { low: 0.0, high: share } }, 1.0, height)
-}

@@ -1,5 +1,5 @@
 import ./arrangement { Arrangement }
-import ./samples { even_demand }
+import ./helpers { even_demand }
 
 const room = Room { labels: 9.0, heading: 3.0 }
 

@@ -1,12 +1,10 @@
-import ./expression { parse_equation }
+import ./helpers { expression_of }
 import ./problem { Problem }
 
 // A factor that isn't a plain power is shown by its value where every quantity is 2.
 fn expanded(text: Str) -> Text {
   values = Map.of(["a", "b", "c"], name => ("{name}", 2.0))
-  terms = expand(parse_equation("y = {text}").right, values) catch Problem(problem) {
-    return problem.message
-  }
+  terms = expand(expression_of(text), values) catch Problem(problem) { return problem.message }
 
   gather(terms)
     .map(

@@ -1,5 +1,5 @@
 import ./axis { Curve }
-import ./samples { part_axis }
+import ./helpers { part_axis }
 
 const linear = Curve.power(1.0, 1.0)
 const logarithmic = Curve.logarithm(1.0)

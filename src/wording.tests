@@ -1,12 +1,10 @@
-import ./chart { lay_out }
 import ./description { Margin }
-import ./samples { fahrenheit, five_factors, formula_of, rotor }
+import ./helpers { chart_of, formula_of }
+import ./samples { fahrenheit, five_factors, rotor }
 
 fn plain(text: Paragraph) -> Text {
   text.words.map(word => word.text).join(" ").replace("\u{a0}", " ")
 }
-
-fn chart_of(text: Str) -> Chart { lay_out(formula_of(text), 130.0, 120.0) }
 
 fn errors_of(text: Str) -> Text {
   errors(formula_of(text), accuracy.assess(formula_of(text), chart_of(text), none))
