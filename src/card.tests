@@ -1,13 +1,10 @@
 import ./description { parse }
-import ./problem { Problem }
+import ./helpers { refusal_of }
 import ./samples {
   centrifuge, fahrenheit, five_factors, plain_sum, resistors, rotor, thermometer, three_terms,
 }
 
-fn refusal(text: Str) -> Text {
-  _ = make(parse(text)) catch Problem(problem) { return problem.message.replace("\u{a0}", " ") }
-  "accepted"
-}
+fn card_refusal(text: Str) -> Text { refusal_of(() => make(parse(text))) }
 
 test "the chart takes the height that the text leaves" {
   card = make(parse("{each(rotor, five_factors)}\ntitle: {"Long title ".repeat(each(0, 12))}"))
@@ -24,26 +21,26 @@ test "the engineer's example is the one that's drawn" {
 
 test "a tolerance that can't be held is refused, and the one that's offered instead is accepted" {
   offered = make(parse(fahrenheit)).accuracy.tolerance.amount
-  expect refusal("{fahrenheit}\ntolerance: {offered - 0.1}")
+  expect card_refusal("{fahrenheit}\ntolerance: {offered - 0.1}")
     == "a card of this size holds only ±{offered}, so use a larger card or narrower ranges"
-  expect refusal("{fahrenheit}\ntolerance: {offered}") == "accepted"
-  expect refusal("{fahrenheit}\ntolerance: {offered - 0.1}\ncard: A4") == "accepted"
+  expect card_refusal("{fahrenheit}\ntolerance: {offered}") == "accepted"
+  expect card_refusal("{fahrenheit}\ntolerance: {offered - 0.1}\ncard: A4") == "accepted"
 }
 
 test "the tolerance that a card holds is for its steepest ruler" {
-  expect refusal("{plain_sum}\ntolerance: 0.13").contains("holds only ±0.16,")
-  expect refusal("{plain_sum}\ncard: 210 x 148 mm\ntolerance: 0.2") == "accepted"
+  expect card_refusal("{plain_sum}\ntolerance: 0.13").contains("holds only ±0.16,")
+  expect card_refusal("{plain_sum}\ncard: 210 x 148 mm\ntolerance: 0.2") == "accepted"
 
   narrow = "{plain_sum}\ncard: 70 x 180 mm"
-  expect refusal("{narrow}\ntolerance: 0.25").contains("holds only ±0.37,")
+  expect card_refusal("{narrow}\ntolerance: 0.25").contains("holds only ±0.37,")
   expect make(parse("{narrow}\ntolerance: 0.4")).accuracy.expected.amount == 0.13
 
-  expect refusal("{centrifuge}\ntolerance: 10%").contains("holds only ±12 %,")
-  expect refusal("{centrifuge}\ntolerance: 12%") == "accepted"
+  expect card_refusal("{centrifuge}\ntolerance: 10%").contains("holds only ±12\u{a0}%,")
+  expect card_refusal("{centrifuge}\ntolerance: 12%") == "accepted"
 }
 
 test "an answer's range that only a level ruler could read is refused" {
-  expect refusal("formula: y = a + b\na: 0 to 100\nb: 0 to 100\ny: 0 to 5\ncard: 60 x 130")
+  expect card_refusal("formula: y = a + b\na: 0 to 100\nb: 0 to 100\ny: 0 to 5\ncard: 60 x 130")
     == "the range of y is too narrow to read beside the other ranges"
 }
 
@@ -74,12 +71,12 @@ test "a card with an even scale doesn't say where it's good" {
 }
 
 test "an answer that has a power is positive, so a lens's virtual images get no card" {
-  expect refusal("formula: 1/v = 1/f - 1/u\nf: 10 to 20\nu: 2 to 8\nv: -50 to -5")
+  expect card_refusal("formula: 1/v = 1/f - 1/u\nf: 10 to 20\nu: 2 to 8\nv: -50 to -5")
     == "v has a power, so the formula has to make it positive"
 }
 
 test "ranges that end just at the answer's pole need a range for it" {
-  expect refusal("formula: 1/c = 1/R - 1/a - 1/b\nR: 1 to 10\na: 15 to 100\nb: 30 to 100")
+  expect card_refusal("formula: 1/c = 1/R - 1/a - 1/b\nR: 1 to 10\na: 15 to 100\nb: 30 to 100")
     == "some values give no positive c, so it needs a range of its own"
 }
 
@@ -97,9 +94,9 @@ test "an example whose answer is exactly zero says so" {
 }
 
 test "a card that's too small is refused" {
-  expect refusal("{rotor}\ncard: 10 x 200") == "the card is too narrow for a chart"
-  expect refusal("{rotor}\ncard: 45 x 200").ends_with("use a wider card")
-  expect refusal("{rotor}\ncard: 100 x 60").ends_with("use a taller card")
+  expect card_refusal("{rotor}\ncard: 10 x 200") == "the card is too narrow for a chart"
+  expect card_refusal("{rotor}\ncard: 45 x 200").ends_with("use a wider card")
+  expect card_refusal("{rotor}\ncard: 100 x 60").ends_with("use a taller card")
 }
 
 test "a curve that's nearly a step gets an honest error and tolerance" {
@@ -110,7 +107,7 @@ test "a curve that's nearly a step gets an honest error and tolerance" {
 }
 
 test "on a curve that's nearly a step, ticks stop short of where floating point gives out" {
-  expect refusal("formula: y = 2.5 * r - q^1e-5\nq: 0 to 1\nr: 1 to 10\ncard: 2000 x 2000")
+  expect card_refusal("formula: y = 2.5 * r - q^1e-5\nq: 0 to 1\nr: 1 to 10\ncard: 2000 x 2000")
     == "accepted"
 }
 
@@ -146,7 +143,7 @@ test "a formula whose computed answers are rounding noise is refused" {
     "y^1e-14 = a^1e-14 * b^1e-14\na: 1 to 2",
     "y = 1e-300 * a * b * 1e300\na: 1e-23 to 2e-23",
   )
-  expect refusal("formula: {text}\nb: 1 to 2").starts_with("a sample line missed its answer")
+  expect card_refusal("formula: {text}\nb: 1 to 2").starts_with("a sample line missed its answer")
 }
 
 test "the errors aren't those of answers that can't occur" {
@@ -161,14 +158,14 @@ test "the errors aren't those of answers that can't occur" {
 
 test "an answer that's never zero can have a percentage for its tolerance" {
   text = each("c^2 = a^2 + b^2\na: 7 to 70\nb: 7 to 70", "c = a + b\na: 1 to 100\nb: 1 to 100")
-  expect refusal("formula: {text}\ntolerance: 80%") == "accepted"
+  expect card_refusal("formula: {text}\ntolerance: 80%") == "accepted"
 }
 
 test "numbers that floating point can't hold are refused, and don't crash the command" {
   // The first has an a^3 that's computed as zero, and the second an error of over 1e308 percent.
-  expect refusal("formula: y^-30 = (a^3)^0.5\na: 1e-300 to 1\ny: 273.15 to 1e99")
+  expect card_refusal("formula: y^-30 = (a^3)^0.5\na: 1e-300 to 1\ny: 273.15 to 1e99")
     .ends_with("less extreme numbers")
-  expect refusal("formula: y = a\na: 0 to 1e12\ny: 1e-300 to 1e12\ntolerance: 1%")
+  expect card_refusal("formula: y = a\na: 0 to 1e12\ny: 1e-300 to 1e12\ntolerance: 1%")
     == "y gets too near zero for its tolerance to be a percentage"
 }
 
@@ -181,11 +178,11 @@ test "a * b reads as well as b * a" {
 
 test "marks that can't all be read are refused, and never left out" {
   many = List.filled_by(60, index => "mark a: {F64(index) / 6.0}, n{index}").join("\n")
-  expect refusal("{plain_sum}\n{many}") == "the marks on a don't all fit, so use a taller card"
-  expect refusal("{plain_sum}\n{many}\ncard: A4") == "accepted"
+  expect card_refusal("{plain_sum}\n{many}") == "the marks on a don't all fit, so use a taller card"
+  expect card_refusal("{plain_sum}\n{many}\ncard: A4") == "accepted"
 
   long = ["a", "b", "y"].map(name => "mark {name}: 5, the small swinging rotor").join("\n")
-  expect refusal("{plain_sum}\n{long}\ncard: A6")
+  expect card_refusal("{plain_sum}\n{long}\ncard: A6")
     == "the scales and their marks' names don't fit side by side, so use a wider card"
-  expect refusal("{plain_sum}\n{long}\ncard: A4") == "accepted"
+  expect card_refusal("{plain_sum}\n{long}\ncard: A4") == "accepted"
 }

@@ -1,3 +1,5 @@
+import ./helpers { refusal_of }
+
 // It has a comment, a blank line, and a colon and a comma in its text. Its next line is line 7.
 const untidy = """
   # A comment
@@ -8,12 +10,9 @@ const untidy = """
   N: 500 to 1.5e4
   """
 
-fn refusal(text: Str) -> Text {
-  _ = parse(text) catch Problem(problem) { return problem.message }
-  "accepted"
-}
+fn description_refusal(text: Str) -> Text { refusal_of(() => parse(text)) }
 
-fn refusal_of_line(line: Str) -> Text { refusal("{untidy}\n{line}") }
+fn line_refusal(line: Str) -> Text { description_refusal("{untidy}\n{line}") }
 
 test "every part of a description is read" {
   read =
@@ -31,34 +30,34 @@ test "every part of a description is read" {
 test "only the formula and the ranges are required" {
   read = parse("\u{feff}formula: y = a\r\na: -1 to 1\r\n")
   expect read.example is none and read.tolerance is none and read.paper.width == 148.0
-  expect refusal("") == "there's no line such as 'formula: y = a * b^2'"
+  expect description_refusal("") == "there's no line such as 'formula: y = a * b^2'"
 }
 
 test "a mistake is reported with its line" {
-  expect refusal_of_line("F") == "line 7: expected a name, a colon and a value"
-  expect refusal_of_line("r : 1 to 2") == "line 7: r is given twice"
-  expect refusal_of_line("F: 2 to 2") == "line 7: a range has to go from low to high"
-  expect refusal_of_line("F: 1 to inf") == "line 7: 'inf' isn't a number"
-  expect refusal_of_line("F: 1 to 2,000 g") == "line 7: a number can't have a comma in it"
-  expect refusal_of_line("F: 10-500 g") == "line 7: expected a range such as '1 to 10'"
-  expect refusal_of_line("F: 1/s") == "accepted"
-  expect refusal_of_line("tolerance: 0%") == "line 7: the tolerance has to be above zero"
-  expect refusal_of_line("card: B5").starts_with("line 7: expected A4")
-  expect refusal_of_line("card: 100 x 1e9").ends_with("at most 2000 mm")
+  expect line_refusal("F") == "line 7: expected a name, a colon and a value"
+  expect line_refusal("r : 1 to 2") == "line 7: r is given twice"
+  expect line_refusal("F: 2 to 2") == "line 7: a range has to go from low to high"
+  expect line_refusal("F: 1 to inf") == "line 7: 'inf' isn't a number"
+  expect line_refusal("F: 1 to 2,000 g") == "line 7: a number can't have a comma in it"
+  expect line_refusal("F: 10-500 g") == "line 7: expected a range such as '1 to 10'"
+  expect line_refusal("F: 1/s") == "accepted"
+  expect line_refusal("tolerance: 0%") == "line 7: the tolerance has to be above zero"
+  expect line_refusal("card: B5").starts_with("line 7: expected A4")
+  expect line_refusal("card: 100 x 1e9").ends_with("at most 2000 mm")
 }
 
 test "an example has each input once, in its range" {
-  expect refusal_of_line("example: r = 5") == "the example has no value for N"
-  expect refusal_of_line("example: r = 5, r = 6") == "line 7: r is given twice"
-  expect refusal_of_line("example: r = 3, N = 600") == "the example's r is out of range"
-  expect refusal_of_line("example: r = 5, N = 600, F = 1").starts_with("the example has F")
-  expect refusal_of_line("example: r = 5, N = 600\nF: 100 to 900")
+  expect line_refusal("example: r = 5") == "the example has no value for N"
+  expect line_refusal("example: r = 5, r = 6") == "line 7: r is given twice"
+  expect line_refusal("example: r = 3, N = 600") == "the example's r is out of range"
+  expect line_refusal("example: r = 5, N = 600, F = 1").starts_with("the example has F")
+  expect line_refusal("example: r = 5, N = 600\nF: 100 to 900")
     == "the example's answer is out of range"
 }
 
 test "a damaged description doesn't crash the reader" (position: u16, c: Char) {
   at = Int(position) % untidy.size
-  _ = refusal("{untidy[..at]}{c}{untidy[at + 1..]}")
+  _ = description_refusal("{untidy[..at]}{c}{untidy[at + 1..]}")
 }
 
 test "the rest of a number isn't taken for a unit" {
@@ -69,12 +68,12 @@ test "the rest of a number isn't taken for a unit" {
     "F: from 2 to 10 g",
     "F: +2 - 10 g",
   )
-  expect refusal_of_line(line) != "accepted"
+  expect line_refusal(line) != "accepted"
 }
 
 test "a range that ends at a multiple of pi or of a root isn't cut short" {
   rest = each("* pi rad", "π", "* sqrt(3)")
-  expect refusal(
+  expect description_refusal(
     "formula: s = r * θ\nr: 5 to 20 cm\nθ: 0.5 to 2 {rest}\ns: cm\nexample: r = 10, θ = 1\n"
   ).starts_with("line 3: '{rest}' looks like more of the range")
 }
@@ -138,7 +137,7 @@ test "no constant after a range's end is taken for a unit, whatever joins it on"
     "ln( 1.5e-3 )", "log(50)", "log10(2)", "exp(1)", "exp(-1)", "exp(−pi)", "sin(1)",
   ] {
     for unit in ["", " rad"] {
-      expect refusal_of_line("F: 1 to 2 {operator}{gap}{constant}{unit}, force")
+      expect line_refusal("F: 1 to 2 {operator}{gap}{constant}{unit}, force")
         .contains("looks like more of the range")
     }
   }
@@ -172,7 +171,7 @@ test "each of a product's quantities can have a unit that resembles a constant" 
 test "a quantity can't have the name of another kind of line" {
   name = each("title", "formula", "example", "tolerance", "card")
   equation = each("{name} = a * b", "b = a * {name}")
-  expect refusal("formula: {equation}\na: 1 to 2\nb: 1 to 3\n{name}: 1 to 5 mg")
+  expect description_refusal("formula: {equation}\na: 1 to 2\nb: 1 to 3\n{name}: 1 to 5 mg")
     == "line 1: {name} starts a line of its own, so a quantity needs another name"
 }
 
@@ -200,34 +199,34 @@ test "a quantity can be called mark, and have marks" {
 }
 
 test "a mark needs a number and a short name" {
-  expect refusal_of_line("mark r:{each("", " 5", " 5,", " 5, \u{a0}", " 5 small")}")
+  expect line_refusal("mark r:{each("", " 5", " 5,", " 5, \u{a0}", " 5 small")}")
     == "line 7: a mark needs a name, after its value and a comma"
-  expect refusal_of_line("mark r: 5, {"x".repeat(25)}")
+  expect line_refusal("mark r: 5, {"x".repeat(25)}")
     == "line 7: '{"x".repeat(25)}' is too long, as a mark's name has at most 24 characters"
-  expect refusal_of_line("mark r: 5 cm, small") == "line 7: '5 cm' isn't a number"
-  expect refusal_of_line("mark r: nan, small") == "line 7: 'nan' isn't a number"
-  expect refusal_of_line("mark r: 8,4, small") == "line 7: a number can't have a comma in it"
+  expect line_refusal("mark r: 5 cm, small") == "line 7: '5 cm' isn't a number"
+  expect line_refusal("mark r: nan, small") == "line 7: 'nan' isn't a number"
+  expect line_refusal("mark r: 8,4, small") == "line 7: a number can't have a comma in it"
 }
 
 test "a mark is on a quantity of the formula" {
   name = each("R", "r N", "title", "pi")
-  expect refusal_of_line("mark {name}: 5, small") == "{name} has a mark, but isn't in the formula"
+  expect line_refusal("mark {name}: 5, small") == "{name} has a mark, but isn't in the formula"
 }
 
 test "a name is on each scale at most once" {
-  expect refusal_of_line("mark r: 5, é\nmark  r: {each(5, 6)}, é")
+  expect line_refusal("mark r: 5, é\nmark  r: {each(5, 6)}, é")
     == "line 8: r has the mark 'é' twice"
-  expect refusal_of_line("mark r: 5, é\nmark r: 6, e\u{301}").ends_with("twice")
-  expect refusal_of_line("mark r: 5, CO\nmark r: 6, Co\nmark N: 600, CO") == "accepted"
+  expect line_refusal("mark r: 5, é\nmark r: 6, e\u{301}").ends_with("twice")
+  expect line_refusal("mark r: 5, CO\nmark r: 6, Co\nmark N: 600, CO") == "accepted"
 }
 
 test "a mark is between its scale's ends, which for the answer needn't be those of its range" {
-  expect refusal_of_line("mark r: {each("3.999999999", "20.000000001")}, odd")
+  expect line_refusal("mark r: {each("3.999999999", "20.000000001")}, odd")
     == "the mark 'odd' is off the scale of r, which runs from 4 to 20"
 
   // The answers run from 0.3 to 9.87.
   sum = "formula: y = a + b\na: 0.1 to 5\nb: 0.2 to 4.87"
-  expect refusal("{sum}\nmark y: 0.3, least\nmark y: 10, most") == "accepted"
-  expect refusal("{sum}\ny: 0 to 100\nmark y: 11, odd").ends_with("runs from 0.3 to 10")
-  expect refusal("{sum}\ny: 2 to 8\nmark y: 9, odd").ends_with("runs from 2 to 8")
+  expect description_refusal("{sum}\nmark y: 0.3, least\nmark y: 10, most") == "accepted"
+  expect description_refusal("{sum}\ny: 0 to 100\nmark y: 11, odd").ends_with("runs from 0.3 to 10")
+  expect description_refusal("{sum}\ny: 2 to 8\nmark y: 9, odd").ends_with("runs from 2 to 8")
 }

@@ -1,14 +1,10 @@
-import ./helpers { expression_of }
-import ./problem { Problem }
+import ./helpers { expression_of, refusal_of }
 
 fn value_of(text: Str) -> F64 {
   expression_of(text).evaluate(Map.of_pairs([("a", 2.0), ("ρ_1", 3.0)]))
 }
 
-fn refusal(text: Str) -> Text {
-  _ = parse_equation(text) catch Problem(problem) { return problem.message }
-  "accepted"
-}
+fn equation_refusal(text: Str) -> Text { refusal_of(() => parse_equation(text)) }
 
 test "operators bind as they do in mathematics" {
   expect value_of("1 + a * ρ_1^2") == 19.0
@@ -26,7 +22,7 @@ test "ln, log and exp are functions before a parenthesis, and otherwise names" {
   expect value_of("log(50 * a)") == 2.0
   expect value_of("ln (exp(a))^2").is_near(4.0, 1e-12)
   expect parse_equation("ln = log * exp(exp) + log(ln2)").right.names() == ["log", "exp", "ln2"]
-  expect refusal("y = lg(a)") == "expected +, -, *, / or ^ at '(a)'"
+  expect equation_refusal("y = lg(a)") == "expected +, -, *, / or ^ at '(a)'"
 }
 
 test "names are listed from left to right" {
@@ -41,11 +37,11 @@ test "an equation is typeset" {
 }
 
 test "a mistake is reported with its place" {
-  expect refusal("y = 2 a") == "expected +, -, *, / or ^ at 'a'"
-  expect refusal("y = a *") == "expected a number or a name at the end of the formula"
-  expect refusal("y = 1.2.3 * a") == "expected a number at '1.2.3 * a'"
-  expect refusal("y = (a").ends_with("at the end of the formula")
-  expect refusal("y = " + "(".repeat(10_000)) == "the formula is nested too deeply"
+  expect equation_refusal("y = 2 a") == "expected +, -, *, / or ^ at 'a'"
+  expect equation_refusal("y = a *") == "expected a number or a name at the end of the formula"
+  expect equation_refusal("y = 1.2.3 * a") == "expected a number at '1.2.3 * a'"
+  expect equation_refusal("y = (a").ends_with("at the end of the formula")
+  expect equation_refusal("y = " + "(".repeat(10_000)) == "the formula is nested too deeply"
 }
 
-test "no text crashes the parser" (text: Text) { _ = refusal(text) }
+test "no text crashes the parser" (text: Text) { _ = equation_refusal(text) }

@@ -1,5 +1,5 @@
 import ./expression { parse_equation }
-import ./helpers { expression_of }
+import ./helpers { expression_of, refusal_of }
 import ./problem { Problem }
 
 // A formula over these ranges, made without reading a description.
@@ -8,9 +8,11 @@ fn formula_over(text: Str, ranges: [(Str, F64, F64)]) -> Formula {
   Formula.new(parse_equation(text), entries)
 }
 
-fn refusal(text: Str, ranges: [(Str, F64, F64)] = [("a", 1.0, 2.0), ("b", 3.0, 4.0)]) -> Text {
-  _ = formula_over(text, ranges) catch Problem(problem) { return problem.message }
-  "accepted"
+fn formula_refusal(
+  text: Str,
+  ranges: [(Str, F64, F64)] = [("a", 1.0, 2.0), ("b", 3.0, 4.0)],
+) -> Text {
+  refusal_of(() => formula_over(text, ranges))
 }
 
 test "the levels add up to the answer's" {
@@ -52,66 +54,69 @@ test "a range for the answer cuts off a pole, and what has no root" {
 }
 
 test "a formula of the wrong shape is refused" {
-  expect refusal("y = 3") == "the right side needs 1 to 5 quantities, and has 0"
-  expect refusal("y = a*b*c*d*e*f") == "the right side needs 1 to 5 quantities, and has 6"
-  expect refusal("y * y = a * b") == "y has one scale, so it can be in the formula only once"
-  expect refusal("a = a * b") == "a has one scale, so it can be in the formula only once"
-  expect refusal("y = a") == "b isn't in the formula"
-  expect refusal("y = a * b * c") == "c needs a range, as in 'c: 1 to 10'"
+  expect formula_refusal("y = 3") == "the right side needs 1 to 5 quantities, and has 0"
+  expect formula_refusal("y = a*b*c*d*e*f") == "the right side needs 1 to 5 quantities, and has 6"
+  expect formula_refusal("y * y = a * b")
+    == "y has one scale, so it can be in the formula only once"
+  expect formula_refusal("a = a * b") == "a has one scale, so it can be in the formula only once"
+  expect formula_refusal("y = a") == "b isn't in the formula"
+  expect formula_refusal("y = a * b * c") == "c needs a range, as in 'c: 1 to 10'"
   for right in ["a * b + 1", "a * (a + b)", "a * b + a", "a * (b + 1) + ln(b)", "a * ln(a * b)"] {
-    expect refusal("y = {right}").starts_with("the formula mixes a sum with a product")
+    expect formula_refusal("y = {right}").starts_with("the formula mixes a sum with a product")
   }
 
   for left in ["y + 1", "ln(y)", "2^y", "1 / (y + 1)"] {
-    expect refusal("{left} = a + b").starts_with("the left side has to be the answer")
+    expect formula_refusal("{left} = a + b").starts_with("the left side has to be the answer")
   }
 
-  expect refusal("y = a + 0 * b") == "b has no effect in the formula"
-  expect refusal("y = a + b / 0") == "a constant in the formula isn't a finite number"
+  expect formula_refusal("y = a + 0 * b") == "b has no effect in the formula"
+  expect formula_refusal("y = a + b / 0") == "a constant in the formula isn't a finite number"
 }
 
 test "a range that no scale can show is refused" {
   around_zero = [("a", -1.0, 2.0), ("b", 3.0, 4.0)]
-  expect refusal("y = a * b", around_zero).ends_with("can't include zero")
-  expect refusal("y = 1/a + b", around_zero).ends_with("can't include zero")
-  expect refusal("y = a^2 + b", around_zero).ends_with("can't cross zero")
-  expect refusal("y = a^3 + b", around_zero) == "accepted"
-  expect refusal("y = sqrt(a^2)", [("a", -2.0, -1.0)]).ends_with("can't be negative")
-  expect refusal("y^2 = a - b") == "y has a power, so the formula has to make it positive"
-  expect refusal("1/y = 2 * a - b").ends_with("needs a range of its own")
-  expect refusal("y = a", [("a", 1.0, 2.0), ("y", 2.0, 3.0)])
+  expect formula_refusal("y = a * b", around_zero).ends_with("can't include zero")
+  expect formula_refusal("y = 1/a + b", around_zero).ends_with("can't include zero")
+  expect formula_refusal("y = a^2 + b", around_zero).ends_with("can't cross zero")
+  expect formula_refusal("y = a^3 + b", around_zero) == "accepted"
+  expect formula_refusal("y = sqrt(a^2)", [("a", -2.0, -1.0)]).ends_with("can't be negative")
+  expect formula_refusal("y^2 = a - b") == "y has a power, so the formula has to make it positive"
+  expect formula_refusal("1/y = 2 * a - b").ends_with("needs a range of its own")
+  expect formula_refusal("y = a", [("a", 1.0, 2.0), ("y", 2.0, 3.0)])
     == "the formula never gives y in its range"
-  expect refusal("y = a^2000 * b") == "y gets too large or too small to compute with"
-  expect refusal("y = a + b + 1e15 - 1e15") == "y varies too little to compute with"
-  expect refusal("y = a + b + 1e20") == "y varies too little to compute with"
+  expect formula_refusal("y = a^2000 * b") == "y gets too large or too small to compute with"
+  expect formula_refusal("y = a + b + 1e15 - 1e15") == "y varies too little to compute with"
+  expect formula_refusal("y = a + b + 1e20") == "y varies too little to compute with"
 }
 
 test "a plain power's range is refused in its own words, and any other part's with a place" {
   around_zero = [("a", -1.0, 2.0), ("b", 3.0, 4.0)]
-  expect refusal("y = a / (b + 1)", around_zero).ends_with("can't include zero")
-  expect refusal("y = a^2 + ln(b)", around_zero).ends_with("can't cross zero")
-  expect refusal("y = a * a + b", around_zero).contains("a turns back at a ≈ 0,")
-  expect refusal("y = b * (a - 1)", around_zero).contains("reaches zero at a ≈ 1,")
-  expect refusal("y = b / (a - 1)", around_zero).contains("a has no value at a ≈ 1,")
-  expect refusal("y = b * (a + 2)", around_zero) == "accepted"
+  expect formula_refusal("y = a / (b + 1)", around_zero).ends_with("can't include zero")
+  expect formula_refusal("y = a^2 + ln(b)", around_zero).ends_with("can't cross zero")
+  expect formula_refusal("y = a * a + b", around_zero).contains("a turns back at a ≈ 0,")
+  expect formula_refusal("y = b * (a - 1)", around_zero).contains("reaches zero at a ≈ 1,")
+  expect formula_refusal("y = b / (a - 1)", around_zero).contains("a has no value at a ≈ 1,")
+  expect formula_refusal("y = b * (a + 2)", around_zero) == "accepted"
 }
 
 test "multiplying out hides no place where the formula has no value" {
   right = each("a * b / a", "b + a + 1/a - 1/a", "b + 1 / (1 / (a + 0))", "b + a + sqrt(a)^2")
-  expect refusal("y = {right}", [("a", -1.0, 2.0), ("b", 3.0, 4.0)]).contains("a has no value")
+  expect formula_refusal("y = {right}", [("a", -1.0, 2.0), ("b", 3.0, 4.0)])
+    .contains("a has no value")
 }
 
 test "each part of a product has to be positive under a logarithm" {
-  expect refusal("y = log(a / b)", [("a", 1.0, 2.0), ("b", 0.0, 4.0)])
+  expect formula_refusal("y = log(a / b)", [("a", 1.0, 2.0), ("b", 0.0, 4.0)])
     .contains("b has no value at b ≈ 0,")
-  expect refusal("y = log(a / b)", [("a", -2.0, -1.0), ("b", -4.0, -3.0)])
+  expect formula_refusal("y = log(a / b)", [("a", -2.0, -1.0), ("b", -4.0, -3.0)])
     .contains("a has no value")
-  expect refusal("y = log(b * a^2)", [("a", -2.0, -1.0), ("b", 3.0, 4.0)]) == "accepted"
+  expect formula_refusal("y = log(b * a^2)", [("a", -2.0, -1.0), ("b", 3.0, 4.0)]) == "accepted"
 }
 
 test "a quantity that's repeated counts once, and has to have an effect in all" {
-  expect refusal("y = a + a^2 + a^3 + a^4 + a^5 + a^6 + b") == "accepted"
-  expect refusal(each("y = a * b / a", "y = a + b - a")) == "a varies too little to compute with"
+  expect formula_refusal("y = a + a^2 + a^3 + a^4 + a^5 + a^6 + b") == "accepted"
+  expect formula_refusal(each("y = a * b / a", "y = a + b - a"))
+    == "a varies too little to compute with"
 }
 
 test "one known quantity makes a product if it's in an exponential, and otherwise a sum" {
@@ -138,8 +143,11 @@ test "an answer under a root is positive, even if the powers cancel" {
 
 test "a negative range for an answer that has a power is refused for the true reason" {
   // f = 20 and u = 10 give v = -20, so it isn't that the formula never gives such an answer.
-  expect refusal("1/v = 1/f - 1/u", [("f", 10.0, 20.0), ("u", 2.0, 30.0), ("v", -50.0, -5.0)])
-    == "v has a power, so it's taken to be positive, and its range has to reach above zero"
+  expect formula_refusal("1/v = 1/f - 1/u", [
+    ("f", 10.0, 20.0),
+    ("u", 2.0, 30.0),
+    ("v", -50.0, -5.0),
+  ]) == "v has a power, so it's taken to be positive, and its range has to reach above zero"
 }
 
 const left_sides: List<Text> = [
@@ -174,7 +182,7 @@ test "a range that holds a solution is never called impossible" {
   if side.is_nan() { return }
 
   ranges = [("a", side - 1.0, side + 1.0), ("b", 0.0, 1.0), ("y", y - 1.0, y + 1.0)]
-  expect not refusal("{left} = a + b", ranges).contains("never gives")
+  expect not formula_refusal("{left} = a + b", ranges).contains("never gives")
 }
 
 // Each right side is exactly zero at these values of a, b and c, and at any multiple of them. It's
@@ -213,7 +221,7 @@ test "an answer that's exactly zero is zero, whatever the size of its numbers" (
     expect formula.answer_for(corner) == 0.0 and (ends.low == 0.0 or ends.high == 0.0)
   }
 
-  expect refusal("1/y = {right}", ranges).ends_with("needs a range of its own")
+  expect formula_refusal("1/y = {right}", ranges).ends_with("needs a range of its own")
 }
 
 test "an answer that only misses zero in the 11th digit of its numbers is kept" (
@@ -226,7 +234,7 @@ test "an answer that only misses zero in the 11th digit of its numbers is kept" 
   ranges = ranges_from(nudged, corner[1], corner[2])
   answer = formula_over("y = {right}", ranges).answer_for([nudged, corner[1], corner[2]])
   expect answer is some(found) and found > 0.0
-  expect refusal("1/y = {right}", ranges) == "accepted"
+  expect formula_refusal("1/y = {right}", ranges) == "accepted"
 }
 
 test "a part that's exactly zero at an end of its range has a root, and can't divide" (
@@ -246,8 +254,8 @@ test "a part that's exactly zero at an end of its range has a root, and can't di
   root = formula_over("y = sqrt({part})", ranges)
   expect root.answer.axis.range.low == 0.0 and root.answer_for([end]) == 0.0
   expect root.inputs[0].axis.curve.level(end) == 0.0
-  expect refusal("y = 1 / ({part})", ranges).contains("has no value")
-  expect refusal("y = b * ({part})", ranges + [("b", 1.0, 2.0)]).contains("reaches zero")
+  expect formula_refusal("y = 1 / ({part})", ranges).contains("has no value")
+  expect formula_refusal("y = b * ({part})", ranges + [("b", 1.0, 2.0)]).contains("reaches zero")
 }
 
 test "an answer that's really tiny keeps its value" {
@@ -261,6 +269,6 @@ test "an answer that's really tiny keeps its value" {
 }
 
 test "a constant that's exactly zero gives its quantity no effect" {
-  expect refusal("y = a + b * {each("(0.3 - 0.1 - 0.2)", "ln(0.1 * 3 / 0.3)")}")
+  expect formula_refusal("y = a + b * {each("(0.3 - 0.1 - 0.2)", "ln(0.1 * 3 / 0.3)")}")
     == "b has no effect in the formula"
 }

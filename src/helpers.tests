@@ -7,6 +7,13 @@ import ./expression { Expression, parse_equation }
 import ./formula { Formula }
 import ./ladder { Ladder }
 import ./parts { Part }
+import ./problem { Problem }
+
+// The reason that's given for refusing the attempt, or else "accepted".
+pub fn refusal_of<T>(attempt: fn() -> T fails Problem) -> Text {
+  _ = attempt() catch Problem(problem) { return problem.message }
+  "accepted"
+}
 
 // Reads one side of an equation.
 pub fn expression_of(text: Str) -> Expression { parse_equation("y = {text}").right }

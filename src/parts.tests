@@ -1,12 +1,11 @@
-import ./helpers { expression_of }
+import ./helpers { expression_of, refusal_of }
 
 fn part_of(text: Str, low: F64, high: F64, is_factor: Bool = false) -> Part {
   Part.new("T", expression_of(text), Range { low, high }, is_factor)
 }
 
-fn reason(text: Str, low: F64, high: F64, is_factor: Bool = false) -> Text {
-  _ = part_of(text, low, high, is_factor) catch Problem(problem) { return problem.message }
-  "accepted"
+fn part_refusal(text: Str, low: F64, high: F64, is_factor: Bool = false) -> Text {
+  refusal_of(() => part_of(text, low, high, is_factor))
 }
 
 test "a term's level is its value, and a factor's is the logarithm of its size" {
@@ -15,13 +14,13 @@ test "a term's level is its value, and a factor's is the logarithm of its size" 
 }
 
 test "a refusal names the quantity, the trouble and its place" {
-  expect reason("1 / (T + 25.04)", -30.0, 40.0)
+  expect part_refusal("1 / (T + 25.04)", -30.0, 40.0)
     == "the part with T has no value at T ≈ −25, so T needs another range"
-  expect reason("(T - 3.9863)^2", 0.0, 40.0)
+  expect part_refusal("(T - 3.9863)^2", 0.0, 40.0)
     == "the part with T turns back at T ≈ 3.99, so T needs another range"
-  expect reason("T - 1234.5", 0.0, 4000.0, is_factor: true)
+  expect part_refusal("T - 1234.5", 0.0, 4000.0, is_factor: true)
     == "the part with T is a factor, and reaches zero at T ≈ 1230, so T needs another range"
-  expect reason("sqrt((T - 5)^2) + T", 0.0, 10.0)
+  expect part_refusal("sqrt((T - 5)^2) + T", 0.0, 10.0)
     .contains("T can't be settled either way at T ≈ 0,")
 }
 
@@ -31,9 +30,9 @@ test "a root that starts from zero has a value there, in spite of rounding" {
 }
 
 test "a part that floating point can't follow is refused" {
-  expect reason("exp(T)", 0.0, 1000.0) == "T gets too large or too small to compute with"
-  expect reason("exp(-T)", 0.0, 1000.0, is_factor: true).starts_with("T gets too large or")
-  expect reason("T - T", 0.0, 1.0) == "T varies too little to compute with"
-  expect reason("(T + 1e15) - 1e15", 0.0, 10.0).contains("loses too many digits")
-  expect reason("1 + T", 0.0, 1e-14, is_factor: true).contains("loses too many digits")
+  expect part_refusal("exp(T)", 0.0, 1000.0) == "T gets too large or too small to compute with"
+  expect part_refusal("exp(-T)", 0.0, 1000.0, is_factor: true).starts_with("T gets too large or")
+  expect part_refusal("T - T", 0.0, 1.0) == "T varies too little to compute with"
+  expect part_refusal("(T + 1e15) - 1e15", 0.0, 10.0).contains("loses too many digits")
+  expect part_refusal("1 + T", 0.0, 1e-14, is_factor: true).contains("loses too many digits")
 }
