@@ -1,11 +1,11 @@
 // Reads the engineer's description of a card, which is lines of "key: value".
-import scan
 import unicode
 import ./axis { Range }
 import ./expression { Equation, parse_equation }
 import ./formula { Entry, Formula, Mark }
 import ./numbers
 import ./problem { Problem, refuse }
+import ./units
 
 // The card's size in millimeters.
 pub data Paper { width: F64, height: F64 }
@@ -133,7 +133,7 @@ fn parse_entry(name: Str, text: Str) -> Entry {
     if range.low >= range.high { fail refuse("a range has to go from low to high") }
 
     unit = words[3..].join(" ")
-    if continues_number(unit) or has_range_end(words[3..]) {
+    if units.looks_like_more_of_range(unit) {
       fail refuse(
         "'{unit}' looks like more of the range, so write a number as 15000 or 1.5e4, or put a unit in parentheses"
       )
@@ -143,10 +143,7 @@ fn parse_entry(name: Str, text: Str) -> Entry {
   }
 
   // A mistyped range mustn't end up on the card as a unit.
-  has_sign = head.chars.first() is some(first) and signs.contains("{first}")
-  if has_sign or starts_with_number(head) or has_range_end(words) {
-    fail refuse("expected a range such as '1 to 10'")
-  }
+  if units.looks_like_range(head) { fail refuse("expected a range such as '1 to 10'") }
 
   Entry { name, range: none, unit: head.trim(), description }
 }
@@ -160,71 +157,6 @@ fn cut_at_comma(text: Str) -> (Str, Str) {
   }
 
   (head, after_comma)
-}
-
-// What can come before a number's first digit, and what can join more digits to a number.
-const signs = ".+-−–±~<>≤≥"
-const operators = "{signs}×xX*·⋅/÷^"
-const joiners = "{operators}eE"
-
-// A formula can't use them all, but an engineer might at the end of a range.
-const functions: List<Text> = [
-  "√", "sqrt", "cbrt", "ln", "log", "exp", "sin", "cos", "tan", "asin", "acos", "atan",
-]
-
-// As "000 rpm", "× 10^3 rpm" and "* pi rad" do after 15.
-fn continues_number(text: Str) -> Bool {
-  (_, operand) = unicode.split_prefix_where(text, c => c.is_space() or operators.contains("{c}"))
-  if starts_with_constant(operand) { return true }
-
-  var input = scan.new(text)
-  joiner = input.eat_chars_while(c => c.is_space() or joiners.contains("{c}"))
-  if joiner.is_empty() {
-    starts_with_number(text)
-  } else {
-    input.peek() is some(c) and is_numeral(c)
-  }
-}
-
-// Units such as 1/s and 10^9/L don't count.
-fn starts_with_number(text: Str) -> Bool {
-  match text.char_list() {
-    ['1', '/', next, ..] => is_numeral(next)
-    ['1', '0', '^' | '²' | '³' | '¹' | '⁰'..='⁻', ..] => false
-    [first, ..] => is_numeral(first)
-    [] => false
-  }
-}
-
-// That's pi, or a function of a number, with or without parentheses.
-fn starts_with_constant(text: Str) -> Bool {
-  if is_pi(unicode.split_prefix_where(text, unicode.is_letter).0) { return true }
-
-  functions.any(function => {
-    after_name = text.strip_prefix(function) else return false
-
-    // The digits in log10 are its base.
-    rest = unicode.split_prefix_where(after_name, c => function == "log" and c.is_digit()).1
-    argument = unicode.trim(rest)
-    is_constant(argument.cut(if argument.starts_with("(") { ')' } else { ' ' }).0)
-  })
-}
-
-// Whether the text has a number in it, and no letters but those of arithmetic.
-fn is_constant(text: Str) -> Bool {
-  words =
-    unicode.split_where(text, c => not unicode.is_letter(c)).filter(word => not word.is_empty())
-  (text.chars.any(is_numeral) or words.any(is_pi))
-    and words.all(word => is_pi(word) or functions.has(word) or joiners.contains(word))
-}
-
-fn is_pi(word: Str) -> Bool { word is "pi" | "π" }
-
-fn is_numeral(c: Char) -> Bool { c is '0'..='9' | '¼'..='¾' | '⅐'..='⅞' }
-
-// As in "from 2 to 10" or "up to 10".
-fn has_range_end(words: [Str]) -> Bool {
-  words.find("to") is some(at) and words.get(at + 1) is some(next) and continues_number(next)
 }
 
 fn parse_number(text: Str) -> F64 {
