@@ -15,20 +15,16 @@ data Options {
 
 Options is cli.Cli { file as "FILE", out as "-o --out CARD" }
 
-type Failure = refused(Text) | read_failed(Text) | write_failed(Text)
+type Failure = refused(Text) | read_failed(Text) | would_lose_description | write_failed(Text)
 
 // Nothing is written unless a card was made, and no other card is drawn.
 claim before io.save_or_print(_, _) { card.make returned _ and svg.draw returned _ }
 claim before svg.draw(drawn) { last card.make returned made and identical(made, drawn) }
 claim never uses files except [files.read, io.save_or_print]
 
-fn read_description(options: Options) -> Text {
-  input = io.reader_or_stdin(options.file?.path()).read_all()
-  if would_replace(options, input) {
-    fail Failure.read_failed("the card would replace its description")
-  }
-
-  input.into_text() else fail Failure.read_failed("the description isn't UTF-8 text")
+fn check_description_is_kept(options: Options, input: [u8]) {
+  is_replaced = would_replace(options, input) catch e { fail Failure.read_failed("{e}") }
+  if is_replaced { fail Failure.would_lose_description }
 }
 
 fn would_replace(options: Options, input: [u8]) -> Bool {
@@ -50,7 +46,12 @@ fn run(options: Options) {
 
   claim before io.save_or_print(_, _) { would_replace returned false }
 
-  text = read_description(options) catch io.Error(e) { fail Failure.read_failed("{e}") }
+  input = io.reader_or_stdin(options.file?.path()).read_all() catch e {
+    fail Failure.read_failed("{e}")
+  }
+
+  check_description_is_kept(options, input)
+  text = input.into_text() else fail Failure.read_failed("the description isn't UTF-8 text")
   made = card.make(description.parse(text)) catch Problem(e) { fail Failure.refused(e.message) }
   picture = svg.draw(made)
   io.save_or_print(options.out?.path(), add => add(picture)) catch e {
@@ -69,6 +70,7 @@ fn main() -> u8 {
     return match failure {
       :refused(message) => report_error(1, message)
       :read_failed(message) => report_error(2, message)
+      :would_lose_description => report_error(2, "the card would replace its description")
       :write_failed(message) => report_error(3, message)
     }
   }

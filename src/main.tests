@@ -65,6 +65,16 @@ test "however a description is given, a file that holds its text is never replac
   })
 }
 
+test "a description that isn't UTF-8 is kept from its own card too" with scenarios {
+  with_tool(() => {
+    write_file("latin1.txt", [u8(0xb5)])
+    expect run_command("latin1.txt -o latin1.txt") == CommandResult {
+      exit_code: 2,
+      stderr: "nomogram: the card would replace its description\n",
+    }
+  })
+}
+
 test "a file without the description's text is replaced, even one of its size" with scenarios {
   with_tool(() => {
     write_file("old.svg", "x".repeat(rotor.size))
