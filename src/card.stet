@@ -1,5 +1,6 @@
 // Puts a card together: the heading, the chart, and the text below it.
 import ./accuracy { Accuracy }
+import ./allowance { Allowance, Need }
 import ./chart { Chart }
 import ./description { Description, Paper }
 import ./example
@@ -111,10 +112,8 @@ pub fn samples_hit(formula: Formula, drawn: Chart, stated: Accuracy) -> Bool {
     and samples.all(values => accuracy.is_in_place(formula, drawn, values))
 }
 
-// The chart gets the height that the text leaves, but the text depends on the chart. So this starts
-// with the least text that there could be, and shortens the chart until both fit. The
-// marks' names depend on the chart too, so they start with no room, and get more until they fit, as
-// do any labels that are wider than usual.
+// The chart gets the room that the text leaves, but the text depends on the chart. So this starts
+// with the least text that there could be, and lays the chart out again whenever some needs more.
 fn fit(description: Description) -> Card {
   formula = description.formula
   paper = description.paper
@@ -130,55 +129,41 @@ fn fit(description: Description) -> Card {
   )
   chart_top = margin + height_of(header) + above_chart
 
-  var footer_height = height_of(paragraph.wrap(wording.least_text(formula), width))
-  var name_widths = Map<Text, F64>(), label_widths = Map<Text, F64>()
+  var allowance = Allowance.new()
+  _ = allowance.grow([footer_need(paragraph.wrap(wording.least_text(formula), width))])
   loop {
-    height = paper.height - margin - footer_height - below_chart - chart_top
+    height = paper.height - margin - allowance.given_to(:footer) - below_chart - chart_top
     if height < min_chart_side {
       fail refuse("the text leaves no room for a chart, so use a taller card")
     }
 
-    drawn = chart.lay_out(formula, width, height, name_widths, label_widths)
-    if drawn.widen_labels(edit label_widths, height) { continue }
+    drawn = chart.lay_out(formula, width, height, allowance)
+    if allowance.grow(drawn.label_needs(height)) { continue }
 
     placed = pointers.place(drawn, height)
-    if widen(edit name_widths, drawn, placed) { continue }
+    if allowance.grow(pointers.name_needs(drawn, placed)) { continue }
 
     stated = accuracy.assess(formula, drawn, description.tolerance)
     values = description.example else example.choose(formula, drawn)
     footer = footer_for(description, drawn, stated, values)
-    if height_of(footer) <= footer_height {
-      worked = ruler.follow_exactly(drawn, formula.by_name(values))
-      return Card {
-        paper,
-        header,
-        chart: drawn,
-        pointers: placed,
-        chart_top,
-        footer,
-        example_values: values,
-        example: worked,
-        accuracy: stated,
-      }
-    }
+    if allowance.grow([footer_need(footer)]) { continue }
 
-    footer_height = height_of(footer)
+    worked = ruler.follow_exactly(drawn, formula.by_name(values))
+    return Card {
+      paper,
+      header,
+      chart: drawn,
+      pointers: placed,
+      chart_top,
+      footer,
+      example_values: values,
+      example: worked,
+      accuracy: stated,
+    }
   }
 }
 
-// Returns whether any scale's names needed more room. It's given in whole millimeters, so that it
-// can't creep up forever.
-fn widen(edit name_widths: Map<Text, F64>, drawn: Chart, placed: [Pointers]) -> Bool {
-  var has_grown = false
-  for index, scale in drawn.scales {
-    if placed[index].width > (name_widths.get(scale.quantity.name) else 0.0) {
-      name_widths[scale.quantity.name] = placed[index].width.ceil()
-      has_grown = true
-    }
-  }
-
-  has_grown
-}
+fn footer_need(footer: [Row]) -> Need { Need { piece: :footer, mm: height_of(footer) } }
 
 fn footer_for(
   description: Description,

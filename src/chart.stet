@@ -1,5 +1,6 @@
 // The scales and turning lines as they're printed. Positions are in millimeters from the chart's
 // top left corner, and are already rounded as they will be in the file.
+import ./allowance { Allowance, Need }
 import ./arrangement { Arrangement, Demand, input_line }
 import ./formula { Formula, Quantity }
 import ./ladder { Ladder }
@@ -74,14 +75,11 @@ pub data Chart {
 
 pub fn Chart.answer_scale(self) -> read Scale { @scales[@scales.size - 1] }
 
-// `name_widths` has the room to leave for marks, beside each quantity that has any, and
-// `label_widths` has that for labels which turned out wider than usual.
 pub fn lay_out(
   formula: Formula,
   width: F64,
   height: F64,
-  name_widths: Map<Text, F64> = Map(),
-  label_widths: Map<Text, F64> = Map(),
+  allowance: Allowance = Allowance.new(),
 ) -> Chart {
   claim if succeeds { has_one_scale_each(formula, result.scales) }
   claim if succeeds { shows_winner(formula, result) }
@@ -96,12 +94,12 @@ pub fn lay_out(
   demand = demand_of(formula, span, height)
   trials = search.search(demand, Space {
     width,
-    inputs: formula.inputs.map(input => room_for(input, height, name_widths, label_widths)),
-    answer: room_for(formula.answer, height, name_widths, label_widths),
+    inputs: formula.inputs.map(input => room_for(input, height, allowance)),
+    answer: room_for(formula.answer, height, allowance),
   })
 
   best = trials.best else {
-    crowd = if name_widths.is_empty() { "the scales" } else { "the scales and their marks' names" }
+    crowd = if allowance.has_names() { "the scales and their marks' names" } else { "the scales" }
     fail refuse("{crowd} don't fit side by side, so use a wider card")
   }
 
@@ -211,42 +209,28 @@ fn demand_of(formula: Formula, span: F64, height: F64) -> Demand {
   }
 }
 
-// A scale nearly always has its longest labels when it's at full height.
-fn label_room(quantity: Quantity, height: F64, label_widths: Map<Text, F64>) -> F64 {
-  labeled = ticks.graduate(quantity.axis, height).filter(tick => tick.is_labeled)
-  usual = widest_label(labeled.map(tick => tick.value))
-  max(usual, label_widths.get(quantity.name) else 0.0)
-}
-
-fn widest_label(values: [F64]) -> F64 {
-  values.map(value => Style.label.width_of(numbers.show(value))).max()
-    else panic("the ends are labeled")
-}
-
-// Returns whether any scale's labels needed more room than they had.
-pub fn Chart.widen_labels(self, edit label_widths: Map<Text, F64>, height: F64) -> Bool {
-  var has_grown = false
-  for scale in @scales {
-    width = widest_label(scale.labels())
-    if width > label_room(scale.quantity, height, label_widths) {
-      label_widths[scale.quantity.name] = width
-      has_grown = true
-    }
-  }
-
-  has_grown
-}
-
-fn room_for(
-  quantity: Quantity,
-  height: F64,
-  name_widths: Map<Text, F64>,
-  label_widths: Map<Text, F64>,
-) -> Room {
-  widest = label_room(quantity, height, label_widths)
+fn room_for(quantity: Quantity, height: F64, allowance: Allowance) -> Room {
+  widest = max(usual_label_width(quantity, height), allowance.given_to(:labels(quantity.name)))
   heading = max(Style.name.width_of(quantity.name), Style.unit.width_of(quantity.unit))
-  names = name_widths.get(quantity.name) else 0.0
+  names = allowance.given_to(:names(quantity.name))
   Room { labels: label_offset + widest, heading: heading / 2.0, names }
+}
+
+// A scale nearly always has its widest labels when it's at full height, so it always has this room.
+fn usual_label_width(quantity: Quantity, height: F64) -> F64 {
+  labeled = ticks.graduate(quantity.axis, height).filter(tick => tick.is_labeled)
+  widest_label(labeled.map(tick => tick.value))
+}
+
+pub fn widest_label(values: [F64]) -> F64 { Style.label.widest(values.map(numbers.show)) }
+
+// The labels that turned out wider than usual, on a chart of this height.
+pub fn Chart.label_needs(self, height: F64) -> List<Need> {
+  @scales.filter_map(scale => {
+    width = widest_label(scale.labels())
+    if width <= usual_label_width(scale.quantity, height) { return none }
+    Need { piece: :labels(scale.quantity.name), mm: width }
+  })
 }
 
 // One of the winning arrangement's lines, before anything is drawn on it.

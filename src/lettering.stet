@@ -25,6 +25,10 @@ pub fn Style.width_of(self, text: Str) -> F64 {
   ems * @size * if @is_bold { 1.1 } else { 1.0 }
 }
 
+pub fn Style.widest(self, texts: [Text]) -> F64 {
+  texts.map(text => @width_of(text)).max() else panic("there's some text")
+}
+
 const usual_width = 0.8
 
 fn width_in_ems(c: Char) -> F64 {

@@ -1,10 +1,10 @@
 // The pointers for a description's marks, and their names. A thin line, the *leader*, joins each
 // pointer to its name, so that crowded names can move apart while the pointers stay in place.
+import ./allowance { Need }
 import ./axis { Range }
-import ./chart { Chart, Scale, label_heights, label_offset }
+import ./chart { Chart, Scale, label_heights, label_offset, widest_label }
 import ./crowding
 import ./lettering { Style }
-import ./numbers
 import ./problem { refuse }
 import ./ruler { Point }
 
@@ -45,6 +45,14 @@ pub fn place(drawn: Chart, height: F64) -> List<Pointers> {
   placed
 }
 
+// Names ask for whole millimeters, so that their room can't creep up forever.
+pub fn name_needs(drawn: Chart, placed: [Pointers]) -> List<Need> {
+  List.filled_by(placed.size, index => Need {
+    piece: :names(drawn.scales[index].quantity.name),
+    mm: placed[index].width.ceil(),
+  })
+}
+
 pub spec fn show_every_mark(drawn: Chart, placed: [Pointers]) -> Bool {
   placed.size == drawn.scales.size
     and every index, scale in drawn.scales { show_marks_of(scale, placed[index]) }
@@ -73,7 +81,7 @@ fn place_on(scale: Scale, is_back_to_back: Bool, height: F64) -> Pointers {
   if is_back_to_back {
     inner = bends[0].slant_to(between_labels(scale, tips, height))
     label_shift = max(inner.offset + text_clearance - label_offset, 0.0)
-    labels_end = label_offset + label_shift + widest(scale.labels().map(numbers.show), :label)
+    labels_end = label_offset + label_shift + widest_label(scale.labels())
     bends.append([inner, Bend { ..inner, offset: labels_end + text_clearance }])
   }
 
@@ -91,12 +99,8 @@ fn place_on(scale: Scale, is_back_to_back: Bool, height: F64) -> Pointers {
     name_at: Point { x: scale.x + outward * name_offset, y: rows[index] },
   })
 
-  width = name_offset + widest(marks.map(mark => mark.name), :mark)
+  width = name_offset + Style.mark.widest(marks.map(mark => mark.name))
   Pointers { items, are_on_right, width, label_shift }
-}
-
-fn widest(texts: [Text], style: Style) -> F64 {
-  texts.map(text => style.width_of(text)).max() else panic("there's some text")
 }
 
 // The leaders all slant over the same width and keep their order, so none crosses another.
