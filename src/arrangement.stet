@@ -2,8 +2,8 @@
 //
 // Lines are numbered in the order of use. Step k lays the ruler from line 2k to line 2k + 1, and
 // crosses line 2k + 2, which stands between them. So line 0 and the odd lines are inputs, the last
-// line is the answer, and the other even lines are turning lines. With one input there are no
-// steps, and the answer shares line 0.
+// line is the answer, and the other even lines are turning lines. Back-to-back scales have no
+// steps, and share line 0.
 //
 // Any such positions make a correct chart. Where the ruler crosses is a weighted mean of the two
 // heights that it joins, so each line has an *influence*: how far the answer moves when the ruler
@@ -15,6 +15,13 @@ import ./ladder { Ladder }
 // or takes a crossing from it.
 pub const hand_error_mm = 0.2
 
+// A lone input needs no ruler, so its scale is back to back with the answer's, on one line.
+pub type ChartKind = back_to_back | separate_lines
+
+pub fn kind_for(input_count: Int) -> ChartKind {
+  if input_count == 1 { :back_to_back } else { :separate_lines }
+}
+
 // What the lines have to show. A share is a part of the levels that all the inputs span together.
 pub data Demand {
   input_shares: List<F64>,
@@ -24,6 +31,8 @@ pub data Demand {
   answer_ladder: Ladder,
   constant: F64,  // The formula's, which is a level and not a share.
 }
+
+pub fn Demand.kind(self) -> ChartKind { kind_for(@input_shares.size) }
 
 // How far a reading is typically off, as a share.
 pub type ReadingError = F64 where it >= 0.0
@@ -58,14 +67,27 @@ pub fn Arrangement.new(demand: Demand, take order: List<Size>, take xs: List<F64
     demand.input_shares[order[place]] * mm_per_share[input_line(place)]
   })
 
-  hand_error = hand_error_mm * hand_errors_squared(xs, influences, lengths).sqrt() / answer_mm
-  squares = hand_error.powi(2) + judging_errors_squared(demand, order, mm_per_share)
+  losses = judging_losses(demand, order, mm_per_share)
+  (hand_variance, lost_together) = match demand.kind() {
+    // The hand slips once to set and once to read, at one place, which needn't be the worst on both
+    // scales.
+    :back_to_back => (2.0, demand.loss_across(mm_per_share[0]))
+    :separate_lines => (hand_errors_squared(xs, influences, lengths), losses.same_way)
+  }
+
+  // What's lost between ticks counts at least as independent errors do.
+  hand_error = hand_error_mm * hand_variance.sqrt() / answer_mm
+  squares = hand_error.powi(2) + max(losses.squares, lost_together.powi(2))
   Arrangement { order, xs, mm_per_share, hand_error, error: squares.sqrt() }
 }
 
-// What's lost between the scales' ticks counts at least as independent errors do. But one setting
-// can be at the worst place on every scale, and then those that err the same way add up in full.
-fn judging_errors_squared(demand: Demand, order: [Size], mm_per_share: [F64]) -> F64 {
+// What's lost between ticks, by a setting that's at the worst place on every scale.
+data Losses {
+  squares: F64,   // The sum of each scale's loss, squared.
+  same_way: F64,  // The sum of those that err the same way.
+}
+
+fn judging_losses(demand: Demand, order: [Size], mm_per_share: [F64]) -> Losses {
   // Where a value would be set too high, the answer is read too low.
   reading = demand.answer_ladder.judging_errors(mm_per_share[mm_per_share.size - 1])
   var squares = reading.magnitude().powi(2), too_low = reading.high, too_high = -reading.low
@@ -76,14 +98,11 @@ fn judging_errors_squared(demand: Demand, order: [Size], mm_per_share: [F64]) ->
     too_high += errors.high
   }
 
-  // Back-to-back scales are used at one place, which needn't be the worst on both.
-  together = if order.size == 1 {
-    demand.input_ladders[0].error_across(demand.answer_ladder, demand.constant, mm_per_share[0])
-  } else {
-    max(too_low, too_high)
-  }
+  Losses { squares, same_way: max(too_low, too_high) }
+}
 
-  max(squares, together.powi(2))
+fn Demand.loss_across(self, mm_per_share: F64) -> F64 {
+  @input_ladders[0].error_across(@answer_ladder, @constant, mm_per_share)
 }
 
 fn influences_of(xs: [F64]) -> List<F64> {
@@ -105,8 +124,6 @@ fn crossing_fraction(xs: [F64], step: Int) -> F64 {
 // The variance of the answer's height at the worst setting, in units of one hand error's. The input
 // scales have these `lengths`, and their middles are level.
 fn hand_errors_squared(xs: [F64], influences: [F64], lengths: [F64]) -> F64 {
-  if lengths.size == 1 { return 2.0 }
-
   // A setting is as steep upside down, so one end of the first scale will do.
   worst_steps(xs, influences, lengths, 0, lengths[0] / 2.0)
 }

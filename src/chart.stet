@@ -1,7 +1,7 @@
 // The scales and turning lines as they're printed. Positions are in millimeters from the chart's
 // top left corner, and are already rounded as they will be in the file.
 import ./allowance { Allowance, Need }
-import ./arrangement { Arrangement, Demand, input_line }
+import ./arrangement { Arrangement, ChartKind, Demand, input_line }
 import ./formula { Formula, Quantity }
 import ./ladder { Ladder }
 import ./lettering { Style }
@@ -66,6 +66,7 @@ pub fn label_heights(ticks: [PlacedTick]) -> List<F64> {
 pub data TurningLine { x: F64, top: F64, bottom: F64 }
 
 pub data Chart {
+  kind: ChartKind,
   scales: List<Scale>,  // In the order of use, so the answer's is last.
   turning_lines: List<TurningLine>,
   hand_error: F64,  // These are the winning arrangement's, as levels.
@@ -92,6 +93,7 @@ pub fn lay_out(
 
   span = formula.span()
   demand = demand_of(formula, span, height)
+  kind = demand.kind()
   trials = search.search(demand, Space {
     width,
     inputs: formula.inputs.map(input => room_for(input, height, allowance)),
@@ -126,19 +128,27 @@ pub fn lay_out(
 
     input = formula.inputs[index]
     middle = input.axis.levels().at(0.5)
-    scales.push(lines[input_line(place)].scale(input, demand.input_ladders[index], middle))
+    own = lines[input_line(place)]
+    faces_right = kind is :separate_lines and own.is_rightmost
+    scales.push(own.scale(input, demand.input_ladders[index], middle, faces_right))
     span_so_far += input.axis.levels().width()
     if 0 < place < best.order.size - 1 { turning_lines.push(lines[2 * place].blank(span_so_far)) }
   }
 
-  // A lone input is back to back with its answer.
-  if scales.size == 1 { scales[0].faces_right = false }
+  // The answer's line is never the rightmost of several, since it's crossed between two others.
+  answer_middle = middle_answer_level(formula)
   scales.push(
-    lines[lines.size - 1].scale(formula.answer, demand.answer_ladder, middle_answer_level(formula))
+    lines[lines.size - 1].scale(
+      formula.answer,
+      demand.answer_ladder,
+      answer_middle,
+      faces_right: kind is :back_to_back,
+    )
   )
 
   if not has_one_scale_each(formula, scales) { panic("an order has each input once") }
   Chart {
+    kind,
     scales,
     turning_lines,
     hand_error: best.hand_error * span,
@@ -243,7 +253,13 @@ data Line {
   upward: F64,
 }
 
-fn Line.scale(self, quantity: Quantity, ladder: Ladder, middle_level: F64) -> Scale {
+fn Line.scale(
+  self,
+  quantity: Quantity,
+  ladder: Ladder,
+  middle_level: F64,
+  faces_right: Bool,
+) -> Scale {
   claim identical(result.quantity, quantity) and identical(result.x, @x)
   claim identical(result.mm_per_level, @mm_per_level)
 
@@ -256,7 +272,7 @@ fn Line.scale(self, quantity: Quantity, ladder: Ladder, middle_level: F64) -> Sc
     y: (@middle_y + y_per_level * (axis.curve.level(tick.value) - middle_level)).round_to(2),
   })
 
-  Scale { quantity, x: @x, faces_right: @is_rightmost, mm_per_level: @mm_per_level, ticks }
+  Scale { quantity, x: @x, faces_right, mm_per_level: @mm_per_level, ticks }
 }
 
 // It runs a little beyond the furthest crossing.

@@ -20,7 +20,10 @@ test "the scales fill the height and stay inside it, and the answer grows upward
 }
 
 test "a lone input and its answer are back to back" {
-  [celsius, answer] = chart_of(fahrenheit).scales else panic("two scales")
+  chart = chart_of(fahrenheit)
+  expect chart.kind is :back_to_back and chart_of(rotor).kind is :separate_lines
+
+  [celsius, answer] = chart.scales else panic("two scales")
   expect celsius.x == answer.x and not celsius.faces_right and answer.faces_right
 }
 

@@ -1,6 +1,7 @@
 // The pointers for a description's marks, and their names. A thin line, the *leader*, joins each
 // pointer to its name, so that crowded names can move apart while the pointers stay in place.
 import ./allowance { Need }
+import ./arrangement { ChartKind }
 import ./axis { Range }
 import ./chart { Chart, Scale, label_heights, label_offset, widest_label }
 import ./crowding
@@ -40,7 +41,7 @@ pub fn place(drawn: Chart, height: F64) -> List<Pointers> {
   claim if succeeds { show_every_mark(drawn, result) }
 
   var placed = List<Pointers>()
-  for scale in drawn.scales { placed.push(place_on(scale, drawn.scales.size == 2, height)) }
+  for scale in drawn.scales { placed.push(place_on(scale, drawn.kind, height)) }
 
   placed
 }
@@ -70,12 +71,13 @@ spec fn show_marks_of(scale: Scale, placed: Pointers) -> Bool {
 
 // They're on the side that has no ticks. Back-to-back scales have no such side, so there they're
 // among their own scale's ticks, and the leaders pass between its labels.
-fn place_on(scale: Scale, is_back_to_back: Bool, height: F64) -> Pointers {
+fn place_on(scale: Scale, kind: ChartKind, height: F64) -> Pointers {
   claim if succeeds { show_marks_of(scale, result) }
 
   marks = scale.quantity.marks
   if marks.is_empty() { return Pointers {} }
 
+  is_back_to_back = kind is :back_to_back
   tips = marks.map(mark => ruler.exact_height(scale, mark.value))
   var bends: List<Bend> = [Bend { offset: pointer_length, heights: tips }], label_shift = 0.0
   if is_back_to_back {

@@ -1,6 +1,7 @@
 // The steps that a reader takes, and a ruler that takes them. The card's instructions are worded
 // from the same steps. The ruler takes its heights from the printed ticks, and never computes
 // the formula.
+import ./arrangement { kind_for }
 import ./chart { Chart, PlacedTick, Scale }
 
 // Each holds a position in the chart's list of them.
@@ -21,7 +22,7 @@ pub fn steps(input_count: Size) -> List<Step> {
     result[k] is :lay(from, _, _) and result[k - 1] is :lay(_, _, crossing) and from == crossing
   }
 
-  if input_count == 1 { return [:read_across] }
+  if kind_for(input_count) is :back_to_back { return [:read_across] }
 
   var found = List<Step>(), from = Stop.scale(0)
   for next in 1..input_count {

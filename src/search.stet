@@ -29,21 +29,30 @@ pub fn search(demand: Demand, space: Space) -> Trials {
   claim never uses arrangement.Arrangement.new except [Trials.try_out]
 
   var trials = Trials.new()
-  count = demand.input_shares.size
-  if count == 1 {
-    widest = [space.inputs[0], space.answer].map(room => max(room.labels, 2.0 * room.heading))
-
-    // The line is in the middle, or as near it as the names allow.
-    left = max(widest[0] + clearance, space.inputs[0].names)
-    right = max(widest[1] + clearance, space.answer.names)
-    if widest.all(width => width + clearance <= space.width / 2.0) and left + right <= space.width {
-      x = max(left, min(space.width / 2.0, space.width - right))
-      _ = trials.try_out(demand, [0], [as_printed(x)])
-    }
-
-    return trials
+  match demand.kind() {
+    :back_to_back => if shared_line_x(space) is some(x) { _ = trials.try_out(demand, [0], [x]) }
+    :separate_lines => try_layouts(edit trials, demand, space)
   }
 
+  trials
+}
+
+// The line of back-to-back scales is in the middle, or as near it as the names allow. It's none if
+// they don't fit.
+fn shared_line_x(space: Space) -> F64? {
+  widest = [space.inputs[0], space.answer].map(room => max(room.labels, 2.0 * room.heading))
+  left = max(widest[0] + clearance, space.inputs[0].names)
+  right = max(widest[1] + clearance, space.answer.names)
+  fits = widest.all(width => width + clearance <= space.width / 2.0) and left + right <= space.width
+  if fits {
+    as_printed(max(left, min(space.width / 2.0, space.width - right)))
+  } else {
+    none
+  }
+}
+
+fn try_layouts(edit trials: Trials, demand: Demand, space: Space) {
+  count = demand.input_shares.size
   gaps = line_count(count) - 1
   slack = List.filled(gaps, 1.0 / F64(gaps))
   all_sequences = sequences(count)
@@ -62,7 +71,6 @@ pub fn search(demand: Demand, space: Space) -> Trials {
   }
 
   for (error, layout) in leaders { refine(edit trials, demand, space, layout, error) }
-  trials
 }
 
 // Every order of the inputs. Swapping the first two mirrors the chart, but the labels stay on the

@@ -1,5 +1,6 @@
 // Draws a card as an SVG picture, whose units are millimeters.
 import markup
+import ./arrangement { ChartKind }
 import ./card { Card, margin }
 import ./chart { Chart, Scale, TurningLine, label_heights, label_offset }
 import ./lettering { Style, font_family }
@@ -33,7 +34,7 @@ pub fn draw(made: Card) -> Text {
     {divider(margin + height_of(made.header) + 1.0, width)}
     <g class="chart" transform="translate({margin} {mm(made.chart_top)})">
     <g class="example" stroke="{example_ink}" fill="{example_ink}" stroke-width="0.22">
-    {made.example.strokes.map(draw_stroke)}</g>
+    {made.example.strokes.map(stroke => draw_stroke(stroke, made.chart.kind))}</g>
     {draw_lines(made.chart, made.pointers)}</g>
     {divider(footer_top - 1.5, width)}
     <g class="footer">{draw_rows(made.footer, footer_top)}</g>
@@ -103,10 +104,10 @@ fn draw_lines(drawn: Chart, pointers: [Pointers]) -> List<Html> {
   for index, line in drawn.turning_lines { parts.push(draw_turning_line(line, index + 1)) }
 
   // Back-to-back scales have their headings side by side.
-  shared_top = if drawn.scales is [left, right] {
-    some(min(top_of(left, pointers[0]), top_of(right, pointers[1])))
-  } else {
-    none
+  shared_top = match drawn.kind {
+    :back_to_back =>
+      some(min(top_of(drawn.scales[0], pointers[0]), top_of(drawn.scales[1], pointers[1])))
+    :separate_lines => none
   }
 
   for index, scale in drawn.scales {
@@ -203,9 +204,14 @@ fn draw_heading(scale: Scale, top: Point, anchor: Anchor) -> Html {
   "{name}{letter("{quantity.unit}", :unit, lower, anchor)}"
 }
 
-fn draw_stroke(stroke: Stroke) -> Html {
-  // Back-to-back scales are read at one point, so a short level line shows where.
-  reach = if stroke.from.x == stroke.to.x { 3.0 } else { 0.0 }
+// Back-to-back scales are read at one point, so a short level line shows where.
+table stroke_overhang(kind: ChartKind) -> F64 {
+  :back_to_back   => 3.0
+  :separate_lines => 0.0
+}
+
+fn draw_stroke(stroke: Stroke, kind: ChartKind) -> Html {
+  reach = stroke_overhang(kind)
   line = segment(
     Point { ..stroke.from, x: stroke.from.x - reach },
     Point { ..stroke.to, x: stroke.to.x + reach },
