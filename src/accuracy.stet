@@ -146,7 +146,7 @@ fn margin_for(axis: Axis, slip: F64, is_percent: Bool) -> Margin {
 
 // A margin has two digits.
 fn rounded_up(amount: F64, is_percent: Bool) -> Margin {
-  Margin { amount: numbers.round(amount, numbers.decade(amount) - 1, :up), is_percent }
+  Margin { amount: numbers.round_to_digits(amount, 2, :up), is_percent }
 }
 
 // The most that the answer changes when its level slips by this much. An answer's curve bends only

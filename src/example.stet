@@ -28,7 +28,7 @@ pub fn choose(formula: Formula, chart: Chart) -> List<F64> {
   for digits in 1..=17 {
     values = formula.inputs.map(input => {
       exact = input.axis.value_along(middle)
-      rounded = numbers.round(exact, numbers.decade(exact) + 1 - digits, :nearest)
+      rounded = numbers.round_to_digits(exact, digits, :nearest)
       if input.axis.range.has(rounded) { rounded } else { exact }
     })
 

@@ -6,7 +6,7 @@ import ./numbers
 fn verdict(text: Str, low: F64, high: F64, is_factor: Bool = false) -> Text {
   check(expression_of(text), Range { low, high }, is_factor) catch Flaw(flaw) {
     if flaw.kind is :unsettled | :no_variation { return "{flaw.kind.name}" }
-    return "{flaw.kind.name} {numbers.round(flaw.at, numbers.decade(flaw.at) - 2, :nearest)}"
+    return "{flaw.kind.name} {numbers.round_to_digits(flaw.at, 3, :nearest)}"
   }
 
   "fine"

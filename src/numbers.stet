@@ -65,6 +65,11 @@ pub fn round(value: F64, place: Int, direction: Direction) -> F64 {
   F64.from_decimal(multiple, place)
 }
 
+// Rounds to this many significant digits.
+pub fn round_to_digits(value: F64, digits: Int, direction: Direction) -> F64 {
+  round(value, decade(value) + 1 - digits, direction)
+}
+
 expect parse("−1.5e3") == -1500.0
 expect parse("1e999") is none and parse("nan") is none and parse("") is none
 expect superscript("-12") == "⁻¹²" and superscript("0.5") is none
@@ -75,3 +80,5 @@ expect [0.0, -0.25, 120000.0, 1e6, 2e-5, -1.25e9].map(show).join(" ")
 expect decade(999.9) == 2 and decade(1000.0) == 3 and decade(-0.03) == -2
 expect round(0.3, -1, :up) == 0.3 and round(0.31, -1, :up) == 0.4 and round(1e-30, 0, :up) == 1.0
 expect round(-12.5, 0, :down) == -13.0 and round(1006.2, 1, :nearest) == 1010.0
+expect round_to_digits(1234.5, 3, :nearest) == 1230.0 and round_to_digits(0.0411, 2, :up) == 0.042
+expect round_to_digits(-12.5, 1, :down) == -20.0 and round_to_digits(0.0, 2, :up) == 0.0

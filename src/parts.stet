@@ -50,7 +50,7 @@ fn refusal(name: Str, flaw: Flaw) -> Problem {
 }
 
 fn place_of(name: Str, value: F64) -> Text {
-  "at {name} ≈ {numbers.show(numbers.round(value, numbers.decade(value) - 2, :nearest))}"
+  "at {name} ≈ {numbers.show(numbers.round_to_digits(value, 3, :nearest))}"
 }
 
 pub fn Part.level(self, value: F64) -> F64 {

@@ -227,8 +227,8 @@ fn SizedAxis.one_digit_posts(self) -> List<F64> {
     }
   }
 
-  posts.push_unique(numbers.round(range.low, numbers.decade(range.low), :down))
-  posts.push_unique(numbers.round(range.high, numbers.decade(range.high), :up))
+  posts.push_unique(numbers.round_to_digits(range.low, 1, :down))
+  posts.push_unique(numbers.round_to_digits(range.high, 1, :up))
   posts.sorted_by(post => post)
 }
 
@@ -275,7 +275,7 @@ fn SizedAxis.round_middle(self, low: F64, high: F64) -> F64? {
 
   for digits in 0..=15 {
     for direction in [numbers.Direction.nearest, :down, :up] {
-      value = numbers.round(middle, numbers.decade(middle) + 1 - digits, direction)
+      value = numbers.round_to_digits(middle, digits, direction)
       room = min(@distance(shown.low, value), @distance(value, shown.high))
       if shown.has(value) and room >= label_gap { return value }
     }
