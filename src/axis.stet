@@ -23,6 +23,10 @@ pub fn Range.width(self) -> F64 { @high - @low }
 pub fn Range.magnitude(self) -> F64 { max(@low.abs(), @high.abs()) }
 pub fn Range.at(self, fraction: F64) -> F64 { @low * (1.0 - fraction) + @high * fraction }
 
+// A value to try inside the range. The very middle would tell too little, since a curve that bends
+// both ways can be straight there, and it's often a round number.
+pub fn Range.off_center(self) -> F64 { @at(0.382) }
+
 pub fn Range.including(self, value: F64) -> Range {
   Range { low: min(@low, value), high: max(@high, value) }
 }

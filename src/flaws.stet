@@ -13,9 +13,6 @@ pub data Flaw { kind: Kind, at: F64 }
 // Rounding can only stand in for zero if it's less than this part of the usual size.
 const negligible = 1e-6
 
-// A fraction of the way along a range.
-const off_center = 0.382
-
 // Fails with a flaw, unless the part has a value all through the range and only rises or falls.
 pub fn check(part: Expression, range: Range, is_factor: Bool) {
   corners = check_values(part, range)
@@ -50,7 +47,7 @@ fn check_power(base: Expression, exponent: Expression, range: Range) -> List<Ran
   }
 
   // A negative number has whole powers, so a round value mightn't show what's wrong.
-  zeros = zeros_of(base, range, negative => negative.at(off_center))
+  zeros = zeros_of(base, range, negative => negative.off_center())
   for zero in zeros {
     if enclose(exponent, zero).value().bounds.low <= 0.0 {
       fail Flaw { kind: :no_value, at: place_in(zero, range) }
@@ -177,7 +174,7 @@ fn is_lost_in_rounding(estimate: Estimate, stretch: Range, usual: F64) -> Bool {
 
 // The middle one is off center, so that it differs from the ends of a symmetrical part.
 fn samples(expression: Expression, range: Range) -> List<Interval> {
-  [range.low, range.at(off_center), range.high].map(
+  [range.low, range.off_center(), range.high].map(
     value => enclose(expression, Range { low: value, high: value }).value().bounds
   )
 }

@@ -11,10 +11,6 @@ import ./problem { Problem, beyond_arithmetic, refuse, too_little_variation }
 const max_knot_gap = 1.0 / 512.0
 const max_stray = 1e-5
 
-// Where the curve is tried between two knots. One that bends both ways can be straight at the
-// middle.
-const probe_fraction = 0.382
-
 data Knot { value: F64, level: F64 }
 
 // Only `new` makes one, so it has a value all through its range, and only rises or only falls.
@@ -74,7 +70,7 @@ fn Part.trace(self, name: Str, range: Range) -> List<Knot> {
 
   while ahead.pop() is some(next) {
     last = knots[knots.size - 1]
-    probe = @knot(Range { low: last.value, high: next.value }.at(probe_fraction))
+    probe = @knot(Range { low: last.value, high: next.value }.off_center())
     is_needed = last.value < probe.value < next.value
       and (@strays(name, last, probe, next, length)
         or (next.level - last.level).abs() > max_knot_gap * length)
