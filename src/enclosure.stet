@@ -37,7 +37,7 @@ pub fn enclose(expression: Expression, stretch: Range) -> Enclosure {
     :inverted(inner) => enclose(inner, stretch).map(series => raised(series, -1.0))
     :call(function, inner) => enclose(inner, stretch).map(series => called(function, series))
     :power(base, exponent) if exponent.names().is_empty() => {
-      enclose(base, stretch).map(series => raised(series, exponent.evaluate(Map())))
+      enclose(base, stretch).map(series => raised(series, exponent.evaluate_constant()))
     }
     :power(base, exponent) => {
       enclose(base, stretch)

@@ -1,9 +1,7 @@
 import random
 import ./helpers { expression_of }
 
-fn value_at(expression: Expression, value: F64) -> F64 {
-  expression.evaluate(Map.of_pairs([("T", value)]))
-}
+fn value_at(expression: Expression, value: F64) -> F64 { expression.evaluate(_ => value) }
 
 // Each has a value from 0.1 to 9, and between them they have every operation, mostly cancelling.
 const expressions: List<Text> = [

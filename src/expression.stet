@@ -3,7 +3,7 @@
 import math
 import scan
 import unicode
-import ./inexact { Inexact, written }
+import ./inexact { Inexact, NegativeUnderRoot, written }
 import ./numbers
 import ./problem { refuse }
 
@@ -165,37 +165,41 @@ pub fn Expression.names(self) -> List<Text> {
 }
 
 // What's lost in rounding, as 0.3 - 0.1 - 0.2 is, comes out as exactly zero.
-pub fn Expression.evaluate(self, values: Map<Text, F64>) -> F64 {
-  @compute(-F64.infinity(), name => values.get(name) else panic("every name has a value")).value
+pub fn Expression.evaluate(self, value_of: fn(Str) -> F64) -> F64 {
+  @compute(:has_no_value, value_of).value
+}
+
+// For an expression that has no names.
+pub fn Expression.evaluate_constant(self) -> F64 {
+  @evaluate(_ => panic("a constant has no names"))
 }
 
 // For values in ranges over which the expression is known to have a value. Then only rounding can
 // put a negative number under a root, so that counts as zero.
 pub fn Expression.evaluate_charted(self, value_of: fn(Str) -> F64) -> F64 {
-  @compute(0.0, value_of).value
+  @compute(:counts_as_zero, value_of).value
 }
 
-// `floor` is the least that can be under a root.
-fn Expression.compute(self, floor: F64, value_of: fn(Str) -> F64) -> Inexact {
+fn Expression.compute(self, negative: NegativeUnderRoot, value_of: fn(Str) -> F64) -> Inexact {
   match self {
     :number(value, _) => written(value)
     :name(name) => written(value_of(name))
-    :group(inner) => inner.compute(floor, value_of)
-    :square_root(inner) => inner.compute(floor, value_of).sqrt(floor)
-    :call(function, inner) => function.of(inner.compute(floor, value_of))
-    :negated(inner) => inner.compute(floor, value_of).negated()
-    :inverted(inner) => inner.compute(floor, value_of).inverted()
+    :group(inner) => inner.compute(negative, value_of)
+    :square_root(inner) => inner.compute(negative, value_of).sqrt(negative)
+    :call(function, inner) => function.of(inner.compute(negative, value_of))
+    :negated(inner) => inner.compute(negative, value_of).negated()
+    :inverted(inner) => inner.compute(negative, value_of).inverted()
     :power(base, exponent) => {
-      base.compute(floor, value_of).pow(exponent.compute(floor, value_of), floor)
+      base.compute(negative, value_of).pow(exponent.compute(negative, value_of), negative)
     }
     :sum(terms) => {
-      var total = terms[0].compute(floor, value_of)
-      for term in terms[1..] { total = total.plus(term.compute(floor, value_of)) }
+      var total = terms[0].compute(negative, value_of)
+      for term in terms[1..] { total = total.plus(term.compute(negative, value_of)) }
       total.or_zero()
     }
     :product(factors) => {
-      var result = factors[0].compute(floor, value_of)
-      for factor in factors[1..] { result = result.times(factor.compute(floor, value_of)) }
+      var result = factors[0].compute(negative, value_of)
+      for factor in factors[1..] { result = result.times(factor.compute(negative, value_of)) }
       result
     }
   }

@@ -1,7 +1,8 @@
 import ./helpers { expression_of, refusal_of }
 
 fn value_of(text: Str) -> F64 {
-  expression_of(text).evaluate(Map.of_pairs([("a", 2.0), ("ρ_1", 3.0)]))
+  values = Map.of_pairs([("a", 2.0), ("ρ_1", 3.0)])
+  expression_of(text).evaluate(name => values.get(name) else panic("{name} has no value"))
 }
 
 fn equation_refusal(text: Str) -> Text { refusal_of(() => parse_equation(text)) }
@@ -23,6 +24,12 @@ test "ln, log and exp are functions before a parenthesis, and otherwise names" {
   expect value_of("ln (exp(a))^2").is_near(4.0, 1e-12)
   expect parse_equation("ln = log * exp(exp) + log(ln2)").right.names() == ["log", "exp", "ln2"]
   expect equation_refusal("y = lg(a)") == "expected +, -, *, / or ^ at '(a)'"
+}
+
+test "a negative number has no root, unless the expression is known to have a value" {
+  root = expression_of(each("sqrt(a)", "a^1.5"))
+  expect root.evaluate(_ => -1e-9).is_nan() and root.evaluate_charted(_ => -1e-9) == 0.0
+  expect expression_of("a^3").evaluate_charted(_ => -2.0) == -8.0
 }
 
 test "names are listed from left to right" {

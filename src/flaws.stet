@@ -41,7 +41,7 @@ fn check_values(expression: Expression, range: Range) -> List<Range> {
 
 fn check_power(base: Expression, exponent: Expression, range: Range) -> List<Range> {
   if exponent.names().is_empty() {
-    power = exponent.evaluate(Map())
+    power = exponent.evaluate_constant()
     if power < 0.0 { check_nonzero(base, range, :no_value) }
     return if power == power.round() { [] } else { check_not_negative(base, range) }
   }

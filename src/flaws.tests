@@ -147,8 +147,7 @@ test "no expression is passed that has a hole or a turn among many values" {
     if verdict(text, range.low, range.high) != "fine" { continue }
 
     part = expression_of(text)
-    values =
-      List.filled_by(201, step => part.evaluate(Map.of_pairs([("T", range.at(F64(step) / 200.0))])))
+    values = List.filled_by(201, step => part.evaluate(_ => range.at(F64(step) / 200.0)))
 
     // What overflows is refused later.
     if values.any(value => value.abs() > 1e100) { continue }

@@ -159,7 +159,8 @@ const right_sides: List<Text> = ["a - b", "a * b", "-a / b"]
 fn side_at(text: Str, a: F64, b: F64, y: F64) -> F64 {
   require left_sides.has(text) or right_sides.has(text)  // No other names have values.
 
-  expression_of(text).evaluate(Map.of_pairs([("a", a), ("b", b), ("y", y)]))
+  values = Map.of_pairs([("a", a), ("b", b), ("y", y)])
+  expression_of(text).evaluate(name => values.get(name) else panic("{name} has no value"))
 }
 
 test "every answer solves the equation as it's written, on both sides" {

@@ -41,14 +41,23 @@ pub fn Inexact.times(self, other: Inexact) -> Inexact {
 
 pub fn Inexact.inverted(self) -> Inexact { @raised_to(1.0 / @value, written(-1.0)) }
 
-// `floor` is the least that can be under a root.
-pub fn Inexact.sqrt(self, floor: F64) -> Inexact {
-  @raised_to(max(@value, floor).sqrt(), Inexact { value: 0.5, error: 0.0 })
+// What a root makes of a negative number.
+pub type NegativeUnderRoot = has_no_value | counts_as_zero
+
+pub fn Inexact.sqrt(self, negative: NegativeUnderRoot) -> Inexact {
+  @raised_to(@under_root(negative).sqrt(), Inexact { value: 0.5, error: 0.0 })
 }
 
-pub fn Inexact.pow(self, power: Inexact, floor: F64) -> Inexact {
-  base = if power.value == power.value.round() { @value } else { max(@value, floor) }
+pub fn Inexact.pow(self, power: Inexact, negative: NegativeUnderRoot) -> Inexact {
+  base = if power.value == power.value.round() { @value } else { @under_root(negative) }
   @raised_to(base.pow(power.value), power)
+}
+
+fn Inexact.under_root(self, negative: NegativeUnderRoot) -> F64 {
+  match negative {
+    :has_no_value => @value
+    :counts_as_zero => max(@value, 0.0)
+  }
 }
 
 // Gives a power its error. A power of what was taken as zero is exact.

@@ -21,7 +21,7 @@ pub fn expand(expression: Expression, typical: Map<Text, F64>) -> List<Term> {
   match expression {
     :name(_) => whole(expression, :plain(1.0, false))
     :number(value, _) => constant(value)
-    _ if expression.names().is_empty() => constant(expression.evaluate(Map()))
+    _ if expression.names().is_empty() => constant(expression.evaluate_constant())
     :group(inner) => expand(inner, typical)
     :negated(inner) => multiply(constant(-1.0), expand(inner, typical))
     :square_root(inner) => raise(inner, number(0.5), typical)
@@ -118,7 +118,7 @@ fn raise(base: Expression, exponent: Expression, typical: Map<Text, F64>) -> Lis
     "a sum can't be raised to a power or divide if it has several quantities, so move the power to the answer, as in c^2 = a^2 + b^2"
   )
 
-  power = exponent.evaluate(Map())
+  power = exponent.evaluate_constant()
   is_root = power != power.round()
   raised = if is_root { term.with_sign_in_factor(typical) } else { term }
   factors = raised.factors.map(factor => Factor {
@@ -150,7 +150,7 @@ fn Term.with_sign_in_factor(self, typical: Map<Text, F64>) -> Term {
   if not (@coefficient < 0.0) { return self }
 
   negative = @factors.find_where(factor => {
-    typical.has(factor.name) and factor.expression.evaluate(typical) < 0.0
+    typical.get(factor.name) is some(value) and factor.expression.evaluate(_ => value) < 0.0
   })
 
   var factors = @factors

@@ -12,8 +12,8 @@ fn expanded(text: Str) -> Text {
         + term.factors
           .map(factor => match factor.form {
             :plain(power, _) => " {factor.name}^{power}"
-            :exponential => " {factor.name}↑{factor.expression.evaluate(values).round_to(3)}"
-            :other => " {factor.name}→{factor.expression.evaluate(values).round_to(3)}"
+            :exponential => " {factor.name}↑{factor.expression.evaluate(_ => 2.0).round_to(3)}"
+            :other => " {factor.name}→{factor.expression.evaluate(_ => 2.0).round_to(3)}"
           })
           .join("")
     )
