@@ -133,13 +133,14 @@ fn parse_number(edit input: scan.Scanner) -> Expression {
 
 fn eat_minus(edit input: scan.Scanner) -> Bool { input.eat_token("-") or input.eat_token("−") }
 
-pub fn Expression.operands(self) -> List<Expression> {
+// They're borrowed, so that a walk over a formula doesn't copy it at every level.
+pub fn Expression.operands(self) -> List<read Expression> {
   match self {
     :number(_, _) | :name(_) => []
     :group(inner) | :square_root(inner) | :negated(inner) | :inverted(inner) => [inner]
     :call(_, inner) => [inner]
     :power(base, exponent) => [base, exponent]
-    :sum(parts) | :product(parts) => parts
+    :sum(parts) | :product(parts) => parts.map(part => part)
   }
 }
 
@@ -154,14 +155,7 @@ pub fn Expression.multiply_by(edit self, factor: Expression) {
 
 // The names from left to right, with any repeats.
 pub fn Expression.names(self) -> List<Text> {
-  match self {
-    :number(_, _) => []
-    :name(name) => [name]
-    :group(inner) | :square_root(inner) | :negated(inner) | :inverted(inner) => inner.names()
-    :call(_, inner) => inner.names()
-    :power(base, exponent) => base.names() + exponent.names()
-    :sum(parts) | :product(parts) => parts.flat_map(part => part.names())
-  }
+  if self is :name(name) { [name] } else { @operands().flat_map(operand => operand.names()) }
 }
 
 // What's lost in rounding, as 0.3 - 0.1 - 0.2 is, comes out as exactly zero.
