@@ -128,6 +128,9 @@ pub fn lay_out(
 
     input = formula.inputs[index]
     middle = input.axis.levels().at(0.5)
+
+    // Labels are on the left, except on the rightmost line. Back to back, that side is the
+    // answer's.
     own = lines[input_line(place)]
     faces_right = kind is :separate_lines and own.is_rightmost
     scales.push(own.scale(input, demand.input_ladders[index], middle, faces_right))

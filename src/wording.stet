@@ -15,6 +15,7 @@ pub fn instructions(chart: Chart) -> List<Paragraph> {
   })
 }
 
+// To the reader, a "mark" here is a pencil dot on a turning line, and not one of the description's.
 fn describe_step(chart: Chart, step: Step) -> List<Word> {
   :lay(from, to_scale, crossing) = step
     else return words("Find")
