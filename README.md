@@ -1,40 +1,60 @@
 # Straightedge Calculation Charts
 
-Turns a formula into a nomogram: a printable SVG card of parallel scales, on which a ruler laid
-through the known values crosses the answer. The card has numbered instructions, a worked example,
-the expected reading error and a tolerance.
+This command makes a printed card that solves one formula without a calculator, such as a correction
+card that's packed with a laboratory instrument. The card is a *nomogram*: it has a scale for each
+quantity, and a ruler that's laid through the known values crosses the answer. A longer formula
+takes several steps, by way of blank *turning lines*.
 
-    stet build
-    tmp/main examples/viscometer.txt -o tmp/viscometer.svg
+You describe the formula and the ranges of its quantities in a few lines of text. The command
+chooses the arrangement of scales that reads most accurately, and draws the card as SVG, with
+numbered instructions, a worked example, the expected reading error and a tolerance.
 
-It reads standard input if no file is named, and prints the card if there's no `-o`. It exits with 1
-if the description is refused, 2 if it can't be read or the options are wrong, and 3 if the card
-can't be written. A card is never saved over a file that has the same text as its description, and
-trying to exits with 2.
+## Making a card
 
-## Describing a card
+The file examples/centrifuge.txt describes a card for a centrifuge:
 
     title: Centrifugal force
     formula: RCF = 1.118e-5 * r * N^2
+
     r: 5 to 20 cm, rotor radius
     N: 1000 to 15000 rpm, speed
     RCF: × g, relative force
-    mark r: 8.4, the small rotor
+
     example: r = 10, N = 3000
-    tolerance: 12%
     card: A6
 
-Only the formula and the ranges of the known quantities are required. A line that starts with `#` is
-a comment. examples/ has more.
+To build the command and make that card, run these from the project's folder:
 
-| Line | What it takes |
+    stet build
+    tmp/main examples/centrifuge.txt -o tmp/centrifuge.svg
+
+Open tmp/centrifuge.svg in a browser, and print it at full size. Below its three scales, it says:
+
+    1. Lay a ruler from N (speed) to r (rotor radius) and read RCF (relative force) where it crosses.
+    Example (dashed): N = 3000 rpm, r = 10 cm gives RCF ≈ 1010 × g.
+    Expected reading error ±3.6 %, for a hand that's off by 0.2 mm.
+    Tolerance ±12 %.
+
+The command reads standard input if no file is named, and prints the card if there's no `-o`. It
+exits with 1 if the description is refused, 2 if it can't be read or the options are wrong, and 3 if
+the card can't be written. A card is never saved over a file that has the same text as its
+description, and trying to exits with 2.
+
+## Describing a card
+
+Each line of a description has a key, a colon and a value. Only the formula and the ranges of the
+known quantities are required, and a line that starts with `#` is a comment. There are more
+descriptions in examples/.
+
+| Key | What it gives |
 |-|-|
-| `formula` | On the right, a product of parts such as `2 * a * sqrt(b) / (c + 273.15)`, or a sum of parts such as `a + 0.4 * (b - 20) - 3 * ln(c)`. It has one to five known quantities, and may use `pi`. On the left, the answer or a power of it, such as `1/R` or `c^2`. An answer that has a power or a root is positive, so a card never shows its negative values, such as a lens's virtual images. |
-| a quantity's name | `LOW to HIGH`, then a unit, then a comma and a description. The answer needs no range, and if it has one, its scale stops there. |
-| `mark` and a quantity's name | A value on that quantity's scale, then a comma and a name for it, as in `mark pKa: 4.76, acetate`. There may be several, anywhere in the description. |
-| `example` | A value for each known quantity. Without it, round values are chosen. |
-| `tolerance` | A percentage, or an amount in the answer's unit. No card is made unless it can hold this. Without it, the card states what it can hold. |
-| `card` | `A4`, `A5` (the default), `A6`, or a width and height such as `120 x 180 mm`. |
+| `title` | This is printed at the top of the card. |
+| `formula` | The right side is a product of parts such as `2 * a * sqrt(b) / (c + 273.15)`, or a sum of parts such as `a + 0.4 * (b - 20) - 3 * ln(c)`. It has one to five known quantities, and may use `pi`. The left side is the answer or a power of it, such as `1/R` or `c^2`. An answer that has a power or a root is positive, so a card never shows its negative values, such as a lens's virtual images. |
+| a quantity's name | Write `LOW to HIGH`, then a unit, then a comma and a description. The answer needs no range, and if it has one, its scale stops there. |
+| `mark` and a quantity's name | Write a value on that quantity's scale, then a comma and a name for it, as in `mark pKa: 4.76, acetate`. There may be several, anywhere in the description. |
+| `example` | Give a value for each known quantity. Without this line, round values are chosen. |
+| `tolerance` | Give a percentage such as `12%`, or an amount in the answer's unit. No card is made unless it can hold this. Without this line, the card states what it can hold. |
+| `card` | The size is `A4`, `A5` (the default), `A6`, or a width and height such as `120 x 180 mm`. |
 
 ### Units
 
@@ -99,7 +119,7 @@ Every order of the quantities is tried, with every left-to-right sequence of the
 has each crossing between the ruler's two points. The best 500 then have their spacing tuned.
 
 The *expected reading error* has two parts, which are added as independent errors are. One is the
-standard deviation of the answer when each setting, mark and reading is off by 0.2 mm. A slanting
+standard deviation of the answer when each setting and each crossing is off by 0.2 mm. A slanting
 ruler stretches those slips, so this is for the worst setting in the known quantities' ranges,
 through all of the ruler's steps, even if its answer is off the scale. The other is the most that's
 lost on each scale by judging a value between two ticks in proportion. Those losses count as
@@ -123,14 +143,17 @@ written, as in "±5 percent".
 
 ## What's proved, checked and tested
 
-**Proved,** for every card that's made
+### Proved
+
+The compiler proves these things of every card that's made.
+
 - Of the arrangements tried, the one with the smallest expected error wins. The scales are in its
   order, and they and the turning lines stand where it puts them across the card. If the text, the
   labels or the marks' names need more room, the search starts again, and only the last one counts.
 - The expected error on the card, and any figures for where the card is good, come from the winner's.
 - The instructions, the errors and the example are all made from that same chart.
-- If the engineer gives an example, the card uses its values. If the engineer gives a tolerance, the
-  card states it, and the sample lines are checked against it.
+- If you give an example, the card uses its values. If you give a tolerance, the card states it, and
+  the sample lines below are checked against it.
 - The ruler's steps use every scale once, with the answer last, and each step starts where the one
   before it crossed.
 - Each mark on a quantity gets one pointer, with its name, and there are no other pointers. Its tip
@@ -138,15 +161,12 @@ written, as in "±5 percent".
 - A part that isn't a plain power gets a scale only after a search for holes and turns found none.
 - Nothing is saved until a card has passed its checks and been drawn, and no other card is drawn.
 
-The proofs start after the description has been read, and stop before the SVG is written. So it's
-only tested that every `mark` line reaches its quantity, and that the file shows what was laid out.
-These are only tested too:
-- that the errors are worked out rightly, and that they and the steps are worded rightly
-- that a pointer is at the right height, and that its name can be read
-- that the search for holes and turns finds them all
-- that a good description gets a card
+The proofs start after the description has been read, and stop before the SVG is written.
 
-**Checked on every run,** which stops with no card if a check fails
+### Checked on every run
+
+The command checks these things itself, and stops with no card if one fails.
+
 - Every quantity has exactly one scale, with at least two labels.
 - Each scale's ticks run one way, and no two share a place, unless it has only its ends.
 - The tolerance is no tighter than the one that the card was worked out to hold.
@@ -156,44 +176,36 @@ These are only tested too:
 - The same lines, with each value set just where it belongs between its ticks, cross within 0.05 mm
   of the answer.
 
-**Only tested**
-- Reading the description, the reasons for refusing one, that a refusal harms no file, and that the
-  card isn't saved over its description.
-- Splitting a formula into parts, and finding where one has no value, turns back or reaches zero.
-  The tests have turns as short as 1e-12, cubics whose turns are known, and 400 random expressions,
-  of which each that passes is tried at 201 values.
-- That an exact zero is taken as zero, and one that misses in the 11th digit isn't, for sums, powers,
-  roots and logarithms of random numbers from 1e-21 to over 1e25.
-- That the search tries every order, and so does as well however the formula is written.
-- The SVG. A test reads 240 random cards from their text alone, and compares them with its own
-  arithmetic. They have ranges of either sign and through zero, several sizes, and every optional
-  line. 80 have parts that aren't plain powers, some crowded in the middle or bending both ways.
-  - Every tick is within 0.01 mm of its place, and so is the crossing of a ruler that's set exactly.
-  - A reader who obeys the instructions gets the answer within the tolerance. Where there's no
-    answer, the ruler misses the scale, and the card warns of that.
-  - The dashed lines pass through the values in the example's sentence, and end at its answer.
-  - The ticks between two labels are equal steps, beside an end too. The reader has only the labels,
-    and finds each tick's value by counting.
-  - The expected error and the tolerance are what a shaky hand does on the printed lines at the
-    worst setting, with the losses between ticks counted, and no looser but for rounding. The
-    settings tried are every combination of the ranges' ends, those where the known quantities are
-    most misjudged the same way, and 20 more.
-  - At each of those that has an answer, a shaky hand's miss is at most 1.02 times the expected
-    error, since the printed ticks are rounded, and are read in proportion.
-  - The sentence on where a card is good is there when it should be, and names the right two
-    values. Its figures meet the same two tests, at settings that give those answers.
-  - Rounding the ends of the answer's scale adds less than a fifth to the expected error.
-- Marks, on 60 more random cards that are read in the same way, and on cards where they're bunched,
-  share a value, are at an end, or are on a very short or a back-to-back scale.
-  - The line from each name leads to a pointer on the right scale, whose tip is within about
-    0.015 mm of its place. A ruler laid through it gives the answer within the tolerance.
-  - Those lines cross no text and none of each other, and no name lies across a scale or a turning
-    line.
-- That turning lines are blank, and that no text overlaps or leaves the card. Text widths are
-  estimated for Helvetica, Arial and Liberation Sans, so a much wider font could break this. No
-  estimate is below the real width of any of the 668 characters in Liberation Sans 1.07, whether
-  regular, italic or bold.
+### Only tested
 
-**Not tested:** real hands on paper, and the widths in Helvetica and Arial themselves. Characters
-that Liberation Sans 1.07 lacks get a generous guess. Accents that are stacked high on one letter
-get no extra height.
+The rest is only tested. Among other things, the tests read 300 random cards from their SVG alone,
+as a person would, and compare them with arithmetic of their own.
+
+- A description is read rightly, with each mark on its quantity. A good one gets a card, and a bad
+  one gets the reason and harms no file. A card isn't saved over its description.
+- A formula is split into the right parts, and the search for holes and turns finds them.
+- An exact zero is taken as zero, and a tiny answer isn't.
+- The search tries every order of the quantities.
+- The SVG shows what was laid out. Ticks and pointers are at the right heights, the dashed lines
+  match the example's sentence, and turning lines are blank.
+- A reader who obeys the instructions, and counts the ticks between labels, gets the answer within
+  the tolerance. Where there's no answer, the ruler misses the scale, and the card warns of that.
+- The errors and the tolerance are worded rightly, and are what a simulated shaky hand does on the
+  printed ticks.
+- No text overlaps or leaves the card, and each mark's name leads to its own pointer.
+
+The cards haven't been tested with real hands on paper.
+
+### Fonts
+
+Text widths are estimated for Helvetica, Arial and Liberation Sans, so text could overlap in a much
+wider font. It's tested that no estimate is below the real width of any of the 668 characters in
+Liberation Sans 1.07, whether regular, italic or bold. The widths in Helvetica and Arial themselves
+aren't tested. Characters that Liberation Sans 1.07 lacks get a generous guess, and accents that are
+stacked high on one letter get no extra height.
+
+## Changing the program
+
+Run `stet prove` for the proofs, and `stet test --scripts` for the tests. Each module's tests are
+beside it in src/, and those that read a finished card are in src/printed_*.tests. NOTES.md has the
+rules that must always hold, and the smaller ones that this page leaves out.
