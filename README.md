@@ -190,9 +190,10 @@ as a person would, and compare them with arithmetic of their own.
   match the example's sentence, and turning lines are blank.
 - A reader who obeys the instructions, and counts the ticks between labels, gets the answer within
   the tolerance. Where there's no answer, the ruler misses the scale, and the card warns of that.
-- The errors and the tolerance are worded rightly, and are what a simulated shaky hand does on the
-  printed ticks.
-- No text overlaps or leaves the card, and each mark's name leads to its own pointer.
+- The errors and the tolerance are what a simulated shaky hand does on the printed ticks. They and
+  the instructions are worded rightly.
+- No text overlaps or leaves the card. A mark's name lies across no scale or turning line, and the
+  line to its pointer crosses no text and no other such line.
 
 The cards haven't been tested with real hands on paper.
 
